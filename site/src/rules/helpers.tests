@@ -1,3 +1,36 @@
 import time { Date }
+import ./countries { Country }
+import ./festival { Deadline, Festival }
+import ./film { Film }
+import ./premiere { Definition, Premiere }
 
 pub fn day(text: Str) -> Date { Date.parse(text) else panic("{text} isn't a date") }
+
+pub fn shifted(date: Date, days: Int) -> Date { date.plus_days(days) else panic("out of range") }
+
+pub fn today() -> Date { day("2027-01-09") }
+
+pub fn irish_film() -> Film {
+  Film { title: "Low Tide", home: :ireland, minutes: 15, completed: day("2026-11-01") }
+}
+
+// It runs for five days. It invites 30 days before it opens, and wants an answer in a week.
+pub fn festival_in(country: Country, opens: Str, requires: Premiere = :world) -> Festival {
+  Festival {
+    name: "{country.label} Shorts",
+    city: "Town",
+    country,
+    deadlines: [
+      Deadline { tier: :early, day: day("2027-01-20"), fee: 19.99 },
+      Deadline { tier: :late, day: day("2027-02-20"), fee: 40 },
+    ],
+    notifies: shifted(day(opens), -30),
+    reply_by: shifted(day(opens), -23),
+    opens: day(opens),
+    closes: shifted(day(opens), 4),
+    max_minutes: 15,
+    completed_since: day("2026-11-01"),
+    requires,
+    definition: Definition { counted: [:festival, :public, :online] },
+  }
+}

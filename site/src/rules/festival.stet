@@ -1,0 +1,106 @@
+// A festival's dates, fees and rules.
+import time { Date }
+import ./countries { Country }
+import ./film { Film, Minutes }
+import ./premiere { Area, Definition, Kind, Premiere }
+
+pub type Euros = Decimal(2)
+pub type Fee = Euros where 0 <= it <= 10_000, "Give a fee from 0 to 10,000 euros."
+pub type Percent = Int where 0 <= it <= 100, "Give a percentage from 0 to 100."
+
+// `kind` is how a screening at such a festival looks to the others.
+pub table Format | label: Str                        | kind: Kind {
+  cinema         | "Festival in cinemas"             | :festival
+  student        | "Festival for student films"      | :student_festival
+  online         | "Online festival, open worldwide" | :online
+}
+
+pub table Tier | label: Str {
+  early        | "Early"
+  regular      | "Regular"
+  late         | "Late"
+}
+
+pub data Deadline { tier: Tier, day: Date, fee: Fee }
+
+pub data Festival {
+  name: Text,
+  city: Text,
+  country: Country,
+  format: Format = :cinema,
+  deadlines: List<Deadline>,
+  student_discount: Percent = 0,
+  // It sends its invitations on one day, and needs an answer by another.
+  notifies: Date,
+  reply_by: Date,
+  opens: Date,
+  closes: Date,
+  max_minutes: Minutes,
+  completed_since: Date,
+  requires: Premiere,
+  definition: Definition,
+} where @opens <= @closes
+
+pub fn Festival.area(self) -> Area {
+  if @format == :online { :worldwide } else { :within(@country) }
+}
+
+// The first deadline that can still be met. A film can't be sent before it's finished.
+pub fn Festival.next_deadline(self, film: Film, today: Date) -> Deadline? {
+  claim (result is none) == not @deadlines.any(deadline => deadline.is_open(film, today))
+  claim if result is some(next) {
+    @deadlines.has(next) and next.is_open(film, today) and every other in @deadlines {
+      if other.is_open(film, today) { next.day <= other.day }
+    }
+  }
+
+  claim if result is some(next) { today <= next.day }
+
+  @deadlines.filter(deadline => deadline.is_open(film, today)).min_by(deadline => deadline.day)
+}
+
+fn Deadline.is_open(self, film: Film, today: Date) -> Bool {
+  today <= @day and (@day >= (film.completed else today))
+}
+
+// What this film pays at `deadline`. A discounted fee is rounded down to the cent.
+pub fn Festival.fee(self, deadline: Deadline, film: Film) -> Fee {
+  claim result <= deadline.fee
+  claim if not film.is_student_film { result == deadline.fee }
+  claim if film.is_student_film {
+    0 <= deadline.fee.units * (100 - @student_discount) - result.units * 100 < 100
+  }
+
+  if not film.is_student_film { return deadline.fee }
+  Euros.units(deadline.fee.units * (100 - @student_discount) / 100)
+}
+
+// A reason, other than its premiere, that a festival won't take the film.
+pub type Obstacle = too_long | too_old | not_a_student_film | missed_deadline | finished_too_late
+
+// What's wrong with the film itself, whenever it's sent.
+pub fn Festival.objections(self, film: Film) -> List<Obstacle> {
+  claim result.has(:too_long) == (film.minutes * 60 + film.seconds > @max_minutes * 60)
+  claim result.has(:too_old) == (film.completed is some(day) and day < @completed_since)
+  claim result.has(:not_a_student_film) == (@format == :student and not film.is_student_film)
+
+  var found = List<Obstacle>()
+  if film.length_in_seconds() > @max_minutes * 60 { found.push(:too_long) }
+  if film.completed is some(day) and day < @completed_since { found.push(:too_old) }
+  if @format == :student and not film.is_student_film { found.push(:not_a_student_film) }
+  found
+}
+
+// Everything that stops the film from being sent now.
+pub fn Festival.obstacles(self, film: Film, today: Date) -> List<Obstacle> {
+  claim result.is_empty()
+    == (@objections(film).is_empty() and @next_deadline(film, today) is not none)
+
+  var found = @objections(film)
+  if @next_deadline(film, today) is none {
+    is_still_open = @deadlines.any(deadline => today <= deadline.day)
+    found.push(if is_still_open { :finished_too_late } else { :missed_deadline })
+  }
+
+  found
+}
