@@ -1,7 +1,7 @@
 // The film, and the showings that its maker arranges herself.
 import time { Date }
 import ./countries { Country }
-import ./premiere { Area, Kind }
+import ./premiere { Area, Event, Kind }
 
 pub type Minutes = Int where 0 <= it <= 999, "Give a whole number of minutes, up to 999."
 pub type Seconds = Int where 0 <= it <= 59, "Give a number of seconds from 0 to 59."
@@ -34,4 +34,16 @@ pub data Screening {
   audience: Size? = none,
   // False while it's only an idea.
   is_confirmed: Bool = true,
+}
+
+pub fn Screening.event(self, id: Int) -> Event {
+  Event {
+    source: :screening(id),
+    name: @name,
+    kind: @kind,
+    area: @area,
+    day: @day,
+    audience: @audience,
+    is_fact: @is_confirmed,
+  }
 }

@@ -1,7 +1,9 @@
 import time { Date }
 import ./countries { Country }
+import ./entry { Entry, Progress, Status, Submission }
 import ./festival { Deadline, Festival }
-import ./film { Film }
+import ./film { Film, Screening }
+import ./pack { Pack }
 import ./premiere { Definition, Premiere }
 
 pub fn day(text: Str) -> Date { Date.parse(text) else panic("{text} isn't a date") }
@@ -33,4 +35,35 @@ pub fn festival_in(country: Country, opens: Str, requires: Premiere = :world) ->
     requires,
     definition: Definition { counted: [:festival, :public, :online] },
   }
+}
+
+pub fn sent(status: Status, slot: Date? = none) -> Progress {
+  :sent(Submission { status, paid: 25, declared: :world, slot })
+}
+
+pub fn entry_in(
+  country: Country,
+  opens: Str,
+  requires: Premiere = :world,
+  progress: Progress = :chosen,
+) -> Entry {
+  Entry { festival: festival_in(country, opens, requires: requires), progress }
+}
+
+pub fn cinema_night(country: Country, date: Str, is_confirmed: Bool = true) -> Screening {
+  Screening {
+    name: "Cinema night",
+    kind: :public,
+    area: :within(country),
+    day: day(date),
+    is_confirmed,
+  }
+}
+
+// The entries, and the screenings, are numbered from 1.
+pub fn pack_of(entries: [Entry], screenings: [Screening] = []) -> Pack {
+  var pack = Pack { film: irish_film() }
+  for entry in entries { pack.add_entry(entry) }
+  for screening in screenings { pack.add_screening(screening) }
+  pack
 }

@@ -1,0 +1,80 @@
+// A festival, and how far the film has got with it.
+import time { Date }
+import ./festival { Fee, Festival }
+import ./film { Film }
+import ./premiere { Event, Occasion, Premiere }
+
+pub table Status | label: Str {
+  waiting        | "Sent, waiting to hear"
+  invited        | "Invited, not answered yet"
+  confirmed      | "Confirmed"
+  rejected       | "Not selected"
+  withdrawn      | "Withdrawn or declined"
+}
+
+// `declared` is the premiere that the festival was told of, which later facts may make untrue.
+// `slot` is the day of the film's own screening, once that's known.
+pub data Submission { status: Status, paid: Fee, declared: Premiere, slot: Date? = none }
+
+pub type Progress = listed | chosen | sent(Submission)
+
+pub data Entry { festival: Festival, progress: Progress = :listed }
+
+pub fn Entry.submission(self) -> Submission? {
+  if @progress is :sent(submission) { submission } else { none }
+}
+
+pub fn Entry.has_status(self, status: Status) -> Bool {
+  @progress is :sent(submission) and submission.status == status
+}
+
+// Whether the film may still screen here, though that isn't settled. An entry that hasn't been
+// sent is pending for as long as it could be.
+pub fn Entry.is_pending(self, film: Film, today: Date) -> Bool {
+  match @progress {
+    :listed => false
+    :chosen => @festival.obstacles(film, today).is_empty()
+    :sent(submission) => submission.status is :waiting | :invited
+  }
+}
+
+// The first and last days on which the film might be shown. Until it has a confirmed slot during
+// the festival, that could be any day of it.
+pub fn Entry.window(self) -> (Date, Date) {
+  spec slot = if @has_status(:confirmed) { @submission()?.slot } else { none }
+  claim if slot is some(day) and @festival.opens <= day <= @festival.closes {
+    result == (day, day)
+  } else {
+    result == (@festival.opens, @festival.closes)
+  }
+
+  if @progress is :sent(submission) and submission.status == :confirmed {
+    if submission.slot is some(day) and @festival.opens <= day <= @festival.closes {
+      return (day, day)
+    }
+  }
+
+  (@festival.opens, @festival.closes)
+}
+
+// The screening as the other festivals would see it.
+pub fn Entry.event(self, id: Int) -> Event {
+  Event {
+    source: :entry(id),
+    name: @festival.name,
+    kind: @festival.format.kind,
+    area: @festival.area(),
+    day: @window().0,
+    is_fact: @has_status(:confirmed),
+  }
+}
+
+pub fn Entry.occasion(self, id: Int, film: Film) -> Occasion {
+  Occasion {
+    source: :entry(id),
+    host: @festival.country,
+    home: film.home,
+    last_day: @window().1,
+    definition: @festival.definition,
+  }
+}

@@ -1,0 +1,80 @@
+// Everything that the filmmaker has entered, and the facts and possibilities that it amounts to.
+import time { Date }
+import ./entry { Entry }
+import ./film { Film, Screening }
+import ./premiere { Event, Premiere }
+
+pub data Pack {
+  film: Film,
+  screenings: Map<Int, Screening> = Map(),
+  entries: Map<Int, Entry> = Map(),
+}
+
+// Every showing of the film that has happened, will happen or might.
+pub fn Pack.events(self, today: Date) -> List<Event> {
+  claim every id, screening in @screenings { result.has(screening.event(id)) }
+  claim every id, entry in @entries {
+    if entry.has_status(:confirmed) or entry.is_pending(@film, today) {
+      result.has(entry.event(id))
+    }
+  }
+
+  // Nothing else is an event, and only what's confirmed is a fact.
+  claim every event in result {
+    match event.source {
+      :screening(id) => @screenings.get(id) is some(screening)
+        and event == screening.event(id)
+        and event.is_fact == screening.is_confirmed
+      :entry(id) => @entries.get(id) is some(entry)
+        and event == entry.event(id)
+        and if event.is_fact {
+          entry.has_status(:confirmed)
+        } else {
+          entry.is_pending(@film, today)
+        }
+    }
+  }
+
+  var events = List<Event>()
+  for id, screening in @screenings { events.push(screening.event(id)) }
+  for id, entry in @entries {
+    if entry.has_status(:confirmed) or entry.is_pending(@film, today) {
+      events.push(entry.event(id))
+    }
+  }
+
+  events
+}
+
+// The premiere that the film can honestly claim at the festival with this id.
+pub fn Pack.claim_at(self, id: Int, today: Date) -> Premiere {
+  require @entries.has(id)
+  spec occasion = @entries[id].occasion(id, @film)
+  claim every other, screening in @screenings {
+    if screening.is_confirmed { not occasion.loses(result, screening.event(other)) }
+  }
+
+  claim every other, entry in @entries {
+    if entry.has_status(:confirmed) { not occasion.loses(result, entry.event(other)) }
+  }
+
+  // However many entries are pending, the world premiere is there until something is confirmed.
+  claim if @screenings.all((_, screening) => not screening.is_confirmed)
+      and @entries.all((other, entry) => other == id or not entry.has_status(:confirmed)) {
+    result == :world
+  }
+
+  @entries[id].occasion(id, @film).best_claim(@events(today))
+}
+
+pub fn Pack.add_screening(edit self, take screening: Screening) {
+  @screenings[unused_id(@screenings.keys())] = screening
+}
+
+pub fn Pack.add_entry(edit self, take entry: Entry) { @entries[unused_id(@entries.keys())] = entry }
+
+fn unused_id(ids: [Int]) -> Int {
+  claim not ids.has(result)
+
+  (ids.max() else 0) + 1
+}

@@ -1,0 +1,69 @@
+import ./entry { Progress }
+import ./festival { Festival }
+import ./helpers { cinema_night, day, entry_in, pack_of, sent, today }
+
+fn claim_in_july_after(progress: Progress) -> Premiere {
+  pack =
+    pack_of([entry_in(:spain, "2027-06-01", progress: progress), entry_in(:france, "2027-07-01")])
+  pack.claim_at(2, today())
+}
+
+test "an earlier festival costs a premiere only once it's confirmed" {
+  for progress in [
+    Progress.listed,
+    :chosen,
+    sent(:waiting),
+    sent(:invited),
+    sent(:rejected),
+    sent(:withdrawn),
+  ] {
+    expect claim_in_july_after(progress) == :world
+  }
+
+  expect claim_in_july_after(sent(:confirmed)) == :national
+}
+
+test "a confirmed screening is a fact even before it takes place, and an idea isn't" {
+  entries = [entry_in(:france, "2027-07-01")]
+  expect pack_of(entries, screenings: [cinema_night(:ireland, "2027-05-01")]).claim_at(1, today())
+    == :international
+  idea = cinema_night(:ireland, "2027-05-01", is_confirmed: false)
+  expect pack_of(entries, screenings: [idea]).claim_at(1, today()) == :world
+}
+
+test "two festivals that overlap each count against the other, until their slots are known" {
+  var pack = pack_of([
+    entry_in(:spain, "2027-06-01", progress: sent(:confirmed)),
+    entry_in(:france, "2027-06-03", progress: sent(:confirmed)),
+  ])
+  expect (pack.claim_at(1, today()), pack.claim_at(2, today())) == (:national, :national)
+
+  pack.entries[1].progress = sent(:confirmed, slot: day("2027-06-05"))
+  pack.entries[2].progress = sent(:confirmed, slot: day("2027-06-04"))
+  expect (pack.claim_at(1, today()), pack.claim_at(2, today())) == (:national, :world)
+}
+
+test "a slot outside the festival's dates is ignored" {
+  entry = entry_in(:spain, "2027-06-01", progress: sent(:confirmed, slot: day("2027-05-01")))
+  expect entry.window() == (day("2027-06-01"), day("2027-06-05"))
+}
+
+test "an online festival is an online release everywhere" {
+  var pack = pack_of([
+    entry_in(:japan, "2027-06-01", progress: sent(:confirmed)),
+    entry_in(:france, "2027-07-01"),
+  ])
+  expect pack.claim_at(2, today()) == :continental
+  pack.entries[1].festival.format = :online
+  expect pack.claim_at(2, today()) == :no_premiere
+}
+
+test "an entry that was never sent stops being a possibility at its last deadline" {
+  pack = pack_of([
+    entry_in(:spain, "2027-06-01"),
+    entry_in(:france, "2027-07-01", progress: sent(:waiting)),
+  ])
+  expect pack.events(day("2027-02-20")).map(event => event.name)
+    == ["Spain Shorts", "France Shorts"]
+  expect pack.events(day("2027-02-21")).map(event => event.name) == ["France Shorts"]
+}
