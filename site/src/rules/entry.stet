@@ -38,6 +38,11 @@ pub fn Entry.is_pending(self, film: Film, today: Date) -> Bool {
   }
 }
 
+// Whether the film will screen here, or still may.
+pub fn Entry.is_in_play(self, film: Film, today: Date) -> Bool {
+  @has_status(:confirmed) or @is_pending(film, today)
+}
+
 // The first and last days on which the film might be shown. Until it has a confirmed slot during
 // the festival, that could be any day of it.
 pub fn Entry.window(self) -> (Date, Date) {

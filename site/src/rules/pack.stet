@@ -1,6 +1,6 @@
 // Everything that the filmmaker has entered, and the facts and possibilities that it amounts to.
 import time { Date }
-import ./entry { Entry }
+import ./entry { Entry, Submission }
 import ./film { Film, Screening }
 import ./premiere { Event, Premiere }
 
@@ -38,9 +38,7 @@ pub fn Pack.events(self, today: Date) -> List<Event> {
   var events = List<Event>()
   for id, screening in @screenings { events.push(screening.event(id)) }
   for id, entry in @entries {
-    if entry.has_status(:confirmed) or entry.is_pending(@film, today) {
-      events.push(entry.event(id))
-    }
+    if entry.is_in_play(@film, today) { events.push(entry.event(id)) }
   }
 
   events
@@ -65,6 +63,16 @@ pub fn Pack.claim_at(self, id: Int, today: Date) -> Premiere {
   }
 
   @entries[id].occasion(id, @film).best_claim(@events(today))
+}
+
+// The pack as it would be if this festival invited the film, and she said yes.
+pub fn Pack.accepting(self, id: Int) -> Pack {
+  var pack = copy self
+  if edit pack.entries.get(id) is some(entry) and not entry.has_status(:confirmed) {
+    entry.progress = :sent(Submission { status: :confirmed, paid: 0, declared: :no_premiere })
+  }
+
+  pack
 }
 
 pub fn Pack.add_screening(edit self, take screening: Screening) {

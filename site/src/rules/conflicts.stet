@@ -1,0 +1,101 @@
+// Finds each event that uses up, or would use up, a premiere that a festival insists on.
+import time { Date }
+import ./entry { Entry }
+import ./film { Film }
+import ./pack { Pack }
+import ./premiere { Clause, Event, Occasion, Premiere }
+
+// The two events, and the rule: `later` requires this premiere, and counts `earlier` by `clause`.
+pub data Conflict {
+  earlier: Event,
+  later: Event,
+  occasion: Occasion,
+  requires: Premiere,
+  clause: Clause,
+}
+
+pub fn between(earlier: Event, id: Int, entry: Entry, film: Film) -> Conflict? {
+  spec at_festival = entry.occasion(id, film)
+  claim (result is not none) == at_festival.loses(entry.festival.requires, earlier)
+  claim if result is some(conflict) {
+    conflict.earlier == earlier
+      and conflict.later == entry.event(id)
+      and conflict.is_explained()
+      and conflict.occasion == at_festival
+      and conflict.requires == entry.festival.requires
+  }
+
+  occasion = entry.occasion(id, film)
+  requires = entry.festival.requires
+  if not occasion.loses(requires, earlier) { return none }
+  clause = try occasion.definition.clause_for(earlier.kind, earlier.audience)
+  Conflict { earlier, later: entry.event(id), occasion, requires, clause }
+}
+
+// It's about two different events, and the rule that it names really is broken by the earlier.
+spec fn Conflict.is_explained(self) -> Bool {
+  @earlier.source != @later.source
+    and @requires != :no_premiere
+    and @occasion.loses(@requires, @earlier)
+    and @occasion.definition.clause_for(@earlier.kind, @earlier.audience) == some(@clause)
+}
+
+// Every conflict with a festival where the film will screen, or still may.
+pub fn find_all(pack: Pack, today: Date) -> List<Conflict> {
+  claim every id, entry in pack.entries {
+    every event in pack.events(today) {
+      if entry.is_in_play(pack.film, today)
+          and between(event, id, entry, pack.film) is some(conflict) {
+        result.has(conflict)
+      }
+    }
+  }
+
+  claim every conflict in result {
+    conflict.is_explained()
+      and pack.events(today).has(conflict.earlier)
+      and conflict.later.source is :entry(id)
+      and pack.entries.get(id) is some(entry)
+      and entry.is_in_play(pack.film, today)
+      and between(conflict.earlier, id, entry, pack.film) == some(conflict)
+  }
+
+  events = pack.events(today)
+  var found = List<Conflict>()
+  for id, entry in pack.entries {
+    if not entry.is_in_play(pack.film, today) { continue }
+    found.append(against(id, entry, pack.film, events))
+  }
+
+  found
+}
+
+// The conflicts in which this festival is the one that would be ruled out.
+pub fn against(id: Int, entry: Entry, film: Film, events: [Event]) -> List<Conflict> {
+  events.filter_map(event => between(event, id, entry, film))
+}
+
+// The conflicts that a screening at this festival would cause, whether or not it's been chosen.
+pub fn caused_by(id: Int, entry: Entry, pack: Pack, today: Date) -> List<Conflict> {
+  event = entry.event(id)
+  var found = List<Conflict>()
+  for other_id, other in pack.entries {
+    if not other.is_in_play(pack.film, today) { continue }
+    if between(event, other_id, other, pack.film) is some(conflict) { found.push(conflict) }
+  }
+
+  found
+}
+
+spec fn meets_premiere_rule(pack: Pack, id: Int, today: Date) -> Bool {
+  pack.entries.get(id) is some(entry)
+    and entry.occasion(id, pack.film).can_claim(entry.festival.requires, pack.events(today))
+}
+
+// No premiere is spent by surprise. Saying yes to one festival costs the film its place at another
+// just when the two were in conflict beforehand.
+pub proof fn accepting_does_what_was_foretold(pack: Pack, yes: Int, other: Int, today: Date) {
+  require yes != other and pack.entries.has(yes) and meets_premiere_rule(pack, other, today)
+  claim meets_premiere_rule(pack.accepting(yes), other, today)
+    == (between(pack.entries[yes].event(yes), other, pack.entries[other], pack.film) is none)
+}
