@@ -1,0 +1,74 @@
+// How the film stands with one festival, which is what every screen reports.
+import time { Date }
+import ./conflicts { Conflict }
+import ./entry { Entry }
+import ./festival { Obstacle }
+import ./pack { Pack }
+import ./premiere { Event, Occasion, Premiere }
+
+pub type Verdict =
+  | clear        // Nothing is in its way.
+  | contested    // It conflicts with another possibility.
+  | would_spoil  // Screening here would break the rule of a festival that's confirmed.
+  | ruled_out    // A fact has used up the premiere that it requires.
+  | ineligible   // The film fails one of its other rules.
+  | confirmed
+  | over  // It turned the film down, or was turned down.
+
+pub type Outlook {
+  pub readonly key id: Int,
+  pub readonly entry: Entry,
+  pub readonly occasion: Occasion,
+  pub readonly events: List<Event>,
+  // The best premiere by the facts, and the best if every possibility came true as well.
+  pub readonly premiere: Premiere,
+  pub readonly fallback: Premiere,
+  pub readonly obstacles: List<Obstacle>,
+  // The conflicts in which it's the later event, and those in which it's the earlier.
+  pub readonly suffers: List<Conflict>,
+  pub readonly causes: List<Conflict>,
+}
+  claim @occasion.can_claim(@premiere, @events)
+  claim every event in @events { not @occasion.loses(@fallback, event) }
+
+pub fn of(pack: Pack, id: Int, today: Date) -> Outlook {
+  require pack.entries.has(id)
+  claim result.id == id and result.entry == pack.entries[id]
+  claim result.premiere == pack.claim_at(id, today)
+  claim result.is_ruled_out()
+    == not result.occasion.can_claim(pack.entries[id].festival.requires, pack.events(today))
+
+  entry = pack.entries[id]
+  events = pack.events(today)
+  occasion = entry.occasion(id, pack.film)
+  festival = entry.festival
+  Outlook {
+    id,
+    entry,
+    occasion,
+    events,
+    premiere: pack.claim_at(id, today),
+    fallback: occasion.best_claim(events.map(event => Event { ..event, is_fact: true })),
+    obstacles: if entry.progress is :sent(_) {
+      festival.objections(pack.film)
+    } else {
+      festival.obstacles(pack.film, today)
+    },
+    suffers: conflicts.against(id, entry, pack.film, events),
+    causes: conflicts.caused_by(id, entry, pack, today),
+  }
+}
+
+pub fn Outlook.is_ruled_out(self) -> Bool { @suffers.any(conflict => conflict.earlier.is_fact) }
+
+// The facts and the possibilities that count against `premiere` here, in order of date.
+pub fn Outlook.threats_to(self, premiere: Premiere) -> List<Event> {
+  @events.filter(event => @occasion.loses(premiere, event)).sorted_by(event => event.day)
+}
+
+// The premiere that the festival was told of, if the facts no longer bear it out.
+pub fn Outlook.false_declaration(self) -> Premiere? {
+  submission = try @entry.submission()
+  if submission.status is :rejected | :withdrawn { return none }
+  if @occasion.can_claim(submission.declared, @events) { none } else { submission.declared }
+}

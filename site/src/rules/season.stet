@@ -1,0 +1,73 @@
+// The whole pack, worked out for one day.
+import time { Date }
+import ./conflicts { Conflict }
+import ./outlook { Outlook, Verdict }
+import ./pack { Pack }
+import ./premiere { Event, Source }
+
+pub data Season {
+  pack: Pack,
+  today: Date,
+  // Every festival, chosen or not, in order of its opening day.
+  outlooks: List<Outlook>,
+  conflicts: List<Conflict>,
+}
+
+pub fn of(pack: Pack, today: Date) -> Season {
+  var outlooks = List<Outlook>()
+  for id, _ in pack.entries { outlooks.push(outlook.of(pack, id, today)) }
+  outlooks.sort_by(it => it.entry.festival.opens)
+
+  found = conflicts.find_all(pack, today)
+  Season {
+    pack,
+    today,
+    outlooks,
+    conflicts: found.sorted_by(it => (not it.earlier.is_fact, it.earlier.day, it.later.day)),
+  }
+}
+
+pub fn Season.outlook(self, id: Int) -> read Outlook? { @outlooks.first_where(it => it.id == id) }
+
+pub fn Season.chosen(self) -> List<Outlook> { @outlooks.filter(it => it.entry.progress != :listed) }
+
+fn Season.is_ruled_out(self, source: Source) -> Bool {
+  @conflicts.any(it => it.earlier.is_fact and it.later.source == source)
+}
+
+// Whether a conflict leaves nothing to decide, because one side is out of the running anyway.
+pub fn Season.is_moot(self, conflict: Conflict) -> Bool {
+  claim if conflict.earlier.is_fact or conflict.later.is_fact { not result }
+
+  not conflict.earlier.is_fact
+    and not conflict.later.is_fact
+    and (@is_ruled_out(conflict.earlier.source) or @is_ruled_out(conflict.later.source))
+}
+
+pub fn Season.live_conflicts(self) -> List<Conflict> { @conflicts.filter(it => not @is_moot(it)) }
+
+pub fn Season.moot_conflicts(self) -> List<Conflict> { @conflicts.filter(it => @is_moot(it)) }
+
+// What she gives up by screening at this festival, in order of date: the later festivals that it
+// rules out, and the earlier possibilities that she'd have to turn down.
+pub fn Season.rivals(self, outlook: Outlook) -> List<Event> {
+  var found = List<Event>()
+  for event in outlook.suffers.map(it => it.earlier) + outlook.causes.map(it => it.later) {
+    is_out = not event.is_fact and @is_ruled_out(event.source)
+    if not is_out and not found.has(event) { found.push(event) }
+  }
+
+  found.sorted_by(event => event.day)
+}
+
+pub fn Season.verdict(self, outlook: Outlook) -> Verdict {
+  claim if result is :clear | :contested | :would_spoil | :confirmed { not outlook.is_ruled_out() }
+
+  entry = outlook.entry
+  if entry.has_status(:rejected) or entry.has_status(:withdrawn) { return :over }
+  if outlook.is_ruled_out() { return :ruled_out }
+  if entry.has_status(:confirmed) { return :confirmed }
+  if not outlook.obstacles.is_empty() { return :ineligible }
+  if outlook.causes.any(it => it.later.is_fact) { return :would_spoil }
+  if @rivals(outlook).is_empty() { :clear } else { :contested }
+}
