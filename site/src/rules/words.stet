@@ -1,0 +1,110 @@
+// How the page says things, so that a rule reads the same on every screen and on paper.
+import time { Date }
+import ./conflicts { Conflict }
+import ./countries { Country }
+import ./festival { Euros, Festival, Obstacle }
+import ./film { Film }
+import ./premiere { Area, Clause, Event, Occasion, Premiere }
+
+pub fn month(day: Date) -> Text { time.month_names[day.month - 1].first_bytes(3) }
+
+pub fn date(day: Date) -> Text { "{day.day} {month(day)} {day.year}" }
+
+pub fn dates(first: Date, last: Date) -> Text {
+  if first == last { return date(first) }
+  if first.year_month() == last.year_month() { return "{first.day}–{date(last)}" }
+  "{date(first)} – {date(last)}"
+}
+
+pub fn money(amount: Euros) -> Text { "€{amount}" }
+
+pub fn length(film: Film) -> Text {
+  if film.seconds == 0 { "{film.minutes} min" } else { "{film.minutes} min {film.seconds} s" }
+}
+
+// Joins items as in "a, b and c".
+pub fn list(items: [Text]) -> Text {
+  last = items.last() else return ""
+  if items.size == 1 { last } else { "{items[..items.size - 1].join(", ")} and {last}" }
+}
+
+pub fn names(events: [Event]) -> Text { list(events.map(event => event.name)) }
+
+pub fn area(place: Area) -> Text {
+  if place is :within(country) { country.label } else { "Worldwide" }
+}
+
+pub fn event_details(event: Event) -> Text {
+  crowd = if event.audience is some(people) { " for {people}" } else { "" }
+  "{event.kind.label}{crowd} · {area(event.area)} · {date(event.day)}"
+}
+
+pub fn premiere(level: Premiere, host: Country) -> Text {
+  match level {
+    :world => "World premiere"
+    :international => "International premiere"
+    :continental => "{host.continent.adjective} premiere"
+    :national => "National premiere"
+    :no_premiere => "No premiere"
+  }
+}
+
+// A premiere as it's written inside a sentence.
+pub fn the_premiere(level: Premiere, host: Country) -> Text {
+  match level {
+    :world => "the world premiere"
+    :international => "the international premiere"
+    :continental => "the {host.continent.adjective} premiere"
+    :national => "the national premiere"
+    :no_premiere => "no premiere"
+  }
+}
+
+pub fn territory(level: Premiere, at: Occasion) -> Text {
+  match level {
+    :international if at.host != at.home => "outside {at.home.in_prose()}"
+    :international => "anywhere, since the film is from {at.home.in_prose()} too"
+    :continental => "in {at.host.continent.label}"
+    :national => "in {at.host.in_prose()}"
+    :world | :no_premiere => "anywhere in the world"
+  }
+}
+
+pub fn clause(counted: Clause) -> Text {
+  match counted {
+    :counts_kind(kind) => kind.plural
+    :crowd_over(limit) => "private screenings for more than {limit.with_noun("person", "people")}"
+  }
+}
+
+// The words that go between a conflict's two events.
+pub fn conflict_verb(conflict: Conflict) -> Str {
+  match (conflict.earlier.is_fact, conflict.later.is_fact) {
+    (true, false) => "rules out"
+    (true, true) => "breaks your agreement with"
+    (false, false) => "would rule out"
+    (false, true) => "would break your agreement with"
+  }
+}
+
+pub fn conflict_rule(conflict: Conflict) -> Text {
+  required = the_premiere(conflict.requires, conflict.occasion.host)
+  place = territory(conflict.requires, conflict.occasion)
+  rule = "{conflict.later.name} requires {required}, and counts earlier {clause(conflict.clause)} {place}."
+  if conflict.earlier.day < conflict.later.day { return rule }
+  "{rule} The dates overlap, so {conflict.earlier.name} may come first."
+}
+
+pub fn conflict(found: Conflict) -> Text {
+  "{found.earlier.name} {conflict_verb(found)} {found.later.name}. {conflict_rule(found)}"
+}
+
+pub fn obstacle(reason: Obstacle, festival: Festival, film: Film) -> Text {
+  match reason {
+    :too_long => "The limit is {festival.max_minutes} min, and the film runs {length(film)}."
+    :too_old => "It only takes films completed on or after {date(festival.completed_since)}."
+    :not_a_student_film => "It only takes student films."
+    :missed_deadline => "Its last deadline has passed."
+    :finished_too_late => "The film won’t be finished by its last deadline."
+  }
+}
