@@ -1,5 +1,4 @@
 import ./entry { Progress }
-import ./festival { Festival }
 import ./helpers { cinema_night, day, entry_in, pack_of, sent, today }
 
 fn claim_in_july_after(progress: Progress) -> Premiere {

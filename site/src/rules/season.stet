@@ -71,3 +71,13 @@ pub fn Season.verdict(self, outlook: Outlook) -> Verdict {
   if outlook.causes.any(it => it.later.is_fact) { return :would_spoil }
   if @rivals(outlook).is_empty() { :clear } else { :contested }
 }
+
+// The festivals where the film will screen, or still may.
+pub fn Season.in_play(self) -> List<Outlook> {
+  @outlooks.filter(it => it.entry.is_in_play(@pack.film, @today))
+}
+
+// How many of the festivals in play can be offered the world premiere, and how many there are.
+pub fn Season.world_premiere_count(self) -> (Int, Int) {
+  (@in_play().count(it => it.premiere == :world), @in_play().size)
+}

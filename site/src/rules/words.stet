@@ -5,6 +5,7 @@ import ./countries { Country }
 import ./festival { Euros, Festival, Obstacle }
 import ./film { Film }
 import ./premiere { Area, Clause, Event, Occasion, Premiere }
+import ./season { Season }
 
 pub fn month(day: Date) -> Text { time.month_names[day.month - 1].first_bytes(3) }
 
@@ -107,4 +108,33 @@ pub fn obstacle(reason: Obstacle, festival: Festival, film: Film) -> Text {
     :missed_deadline => "Its last deadline has passed."
     :finished_too_late => "The film won’t be finished by its last deadline."
   }
+}
+
+pub fn credits(film: Film) -> Text {
+  var parts = List<Text>()
+  if not film.director.is_blank() { parts.push(film.director) }
+  parts.push(film.home.label)
+  if film.completed is some(day) { parts.push("{day.year}") }
+  if film.length_in_seconds() > 0 { parts.push(length(film)) }
+  parts.join(" · ")
+}
+
+pub fn summary(season: Season) -> Text {
+  in_play = season.in_play()
+  if in_play.is_empty() {
+    return "Choose some festivals to see what you can claim at each."
+  }
+
+  ruled_out = in_play.count(it => it.is_ruled_out())
+  possible = season.live_conflicts().count(it => not it.earlier.is_fact)
+  var parts = List<Text>()
+  if ruled_out > 0 {
+    parts.push("{ruled_out.with_noun("festival is", "festivals are")} ruled out")
+  }
+
+  if possible > 0 {
+    parts.push("{possible.with_noun("conflict", "conflicts")} can still be avoided")
+  }
+
+  if parts.is_empty() { "None of your festivals are in conflict." } else { "{list(parts)}." }
 }

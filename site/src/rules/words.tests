@@ -1,7 +1,6 @@
 import ./example
 import ./helpers { cinema_night, day, entry_in, pack_of, today }
 import ./pack { Pack }
-import ./season
 
 fn sentences(pack: Pack) -> List<Text> { season.of(pack, today()).live_conflicts().map(conflict) }
 
