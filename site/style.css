@@ -30,8 +30,9 @@ main { padding: 1.25rem var(--page-margin) 4rem; }
 main, .screen { display: grid; grid-template-columns: minmax(0, 1fr); gap: 1.75rem; }
 main section { display: grid; grid-template-columns: minmax(0, 1fr); gap: 0.85rem; align-content: start; }
 
+h1, h2, h3 { font-family: var(--font-heading); }
 h1 { font-size: 2rem; }
-h2 { font-size: 1.45rem; }
+h2 { font-size: 1.6rem; }
 h3 { font-size: 1.25rem; }
 hgroup p { color: var(--muted-foreground); }
 details[open] > summary { margin-bottom: 0.75rem; }

@@ -23,11 +23,49 @@ test "each conflict shows its two events and its rule" {
       "Release on my channel > Copper Sky",
     ]
   expect tab.texts(css(".settled .verb")) == ["rules out"]
-  expect tab.texts(css(".settled .badge")) == ["Fact", "Possible"]
+  expect tab.texts(css(".settled .badge")) == ["Fact", "Pending"]
   expect tab.texts(css(".settled small"))
     == ["Degree show · Ireland · 30 Jan 2027", "Festival screening · Italy · 9 Oct 2027"]
   expect tab.has_text(
     css(".settled .rule"),
     "Premio Bora requires the world premiere, and counts earlier degree shows anywhere in the world.",
   )
+}
+
+test "the chart lists the season in order, with the premiere for each festival" {
+  tab = open_tab("/")
+  expect tab.texts(css(".lane strong")) == [
+    "Cast and crew night",
+    "Graduation showcase",
+    "Harbour Light",
+    "First Reel",
+    "Lanterne d’Or",
+    "Long Night Shorts",
+    "Release on my channel",
+    "Copper Sky",
+    "Premio Bora",
+    "Paper Crane Week",
+  ]
+  expect tab.texts(css(".lane:not(.own) small")) == [
+    "World premiere", "World premiere", "World premiere", "World premiere", "World premiere",
+    "Ruled out", "World premiere",
+  ]
+}
+
+test "the chart's bars are at their dates, and its arrows join the events in conflict" {
+  tab = open_tab("/")
+  track = tab.bounding_boxes(css(".track"))[0]
+  bars = tab.bounding_boxes(css(".track .run"))
+
+  // Lanterne d’Or opens on day 130 of the 258 that the chart spans.
+  (harbour, lanterne) = (bars[0], bars[2])
+  expect (lanterne.x - track.x - track.width * (0.08 + 0.9 * 130.0 / 258.0)).abs() < 1.0
+  answer = tab.bounding_boxes(css(".track .answer"))[2]
+  expect (answer.x + answer.width - track.x - track.width * (0.08 + 0.9 * 90.0 / 258.0)).abs() < 1.0
+
+  expect tab.count(css(".arrow")) == 5 and tab.count(css(".arrow.settled")) == 1
+  arrow = tab.bounding_boxes(css(".arrow"))[1]
+  expect (arrow.x - harbour.x).abs() < 1.0 and harbour.y < arrow.y < harbour.y + harbour.height
+  expect lanterne.x < arrow.x + arrow.width < lanterne.x + lanterne.width
+  expect 0.0 < lanterne.y - arrow.y - arrow.height < 10.0
 }

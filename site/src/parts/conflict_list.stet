@@ -19,7 +19,7 @@ view Party(event: Event) {
   <div class="party">
     <strong>{event.name}</strong>
     <span class="badge">
-      if event.is_fact { "Fact" } else { "Possible" }
+      if event.is_fact { "Fact" } else if event.source is :entry(_) { "Pending" } else { "Idea" }
     </span>
     <small>{words.event_details(event)}</small>
   </div>

@@ -4,6 +4,7 @@ import ./conflicts { Conflict }
 import ./countries { Country }
 import ./festival { Euros, Festival, Obstacle }
 import ./film { Film }
+import ./outlook { Outlook, Verdict }
 import ./premiere { Area, Clause, Event, Occasion, Premiere }
 import ./season { Season }
 
@@ -137,4 +138,21 @@ pub fn summary(season: Season) -> Text {
   }
 
   if parts.is_empty() { "None of your festivals are in conflict." } else { "{list(parts)}." }
+}
+
+// How the film stands with a festival, in a few words.
+pub fn standing(verdict: Verdict, outlook: Outlook) -> Text {
+  claimed = premiere(outlook.premiere, outlook.occasion.host)
+  match verdict {
+    :clear | :contested => if outlook.premiere == :no_premiere {
+      "No premiere needed"
+    } else {
+      claimed
+    }
+    :confirmed => "Confirmed · {claimed}"
+    :would_spoil => "Must be turned down"
+    :ruled_out => "Ruled out"
+    :ineligible => "Not eligible"
+    :over => "Over"
+  }
 }

@@ -1,4 +1,5 @@
 // The first screen, which shows the whole season and its conflicts.
+import ../parts/chart { Chart }
 import ../parts/conflict_list { ConflictList }
 import ../parts/ticket { Ticket }
 import ../rules/season { Season }
@@ -6,7 +7,18 @@ import ../state
 
 pub view Overview() {
   <Ticket season={state.season}/>
+  <Timeline/>
   <Conflicts season={state.season}/>
+}
+
+view Timeline() {
+  <section id="timeline">
+    <hgroup>
+      <h2>"The season"</h2>
+      <p>"Under each festival is the premiere that you can honestly claim there today."</p>
+    </hgroup>
+    <Chart season={state.season}/>
+  </section>
 }
 
 view Conflicts(season: Season) {
