@@ -6,10 +6,11 @@
 :root {
   --background: light-dark(#faf6ef, #171312);
   --gold: light-dark(#87620f, #e3bd6d);
+  --gold-soft: light-dark(#f5ead0, #2b2314);
   --font-heading: "Iowan Old Style", "Palatino Linotype", Palatino, Georgia, "Liberation Serif", serif;
   --font-size: 15px;
   --radius: 8px;
-  --page-margin: max(1rem, 50vw - 34rem);
+  --page-margin: max(1rem, 50vw - 37rem);
 }
 
 .app { overflow-wrap: break-word; }
@@ -38,3 +39,6 @@ hgroup p { color: var(--muted-foreground); }
 details[open] > summary { margin-bottom: 0.75rem; }
 
 .eyebrow { font-size: 0.72rem; font-weight: 600; letter-spacing: 0.14em; text-transform: uppercase; }
+
+/* A list of festivals in a table's cell must not be cut short. */
+.wrapping td, .wrapping td * { white-space: normal; }

@@ -69,3 +69,57 @@ test "the chart's bars are at their dates, and its arrows join the events in con
   expect lanterne.x < arrow.x + arrow.width < lanterne.x + lanterne.width
   expect 0.0 < lanterne.y - arrow.y - arrow.height < 10.0
 }
+
+test "each acceptance is listed with what it rules out" {
+  tab = open_tab("/")
+  expect tab.texts(css("#trade-offs tbody strong")) == [
+    "Harbour Light", "First Reel", "Lanterne d’Or", "Long Night Shorts", "Copper Sky",
+    "Paper Crane Week",
+  ]
+  expect tab.texts(css("#trade-offs tbody span:is(.danger, .muted)")) == [
+    "Lanterne d’Or",
+    "Lanterne d’Or",
+    "Harbour Light, First Reel and Long Night Shorts",
+    "Lanterne d’Or",
+    "Release on my channel",
+    "Nothing",
+  ]
+}
+
+test "supposing a yes shows its cost, and saves nothing" {
+  tab = open_tab("/")
+  tab.click("Suppose yes to Harbour Light")
+  expect tab.texts(css(".lane:not(.own) small")) == [
+    "Confirmed · World premiere",
+    "International premiere",
+    "Ruled out",
+    "International premiere",
+    "International premiere",
+    "Ruled out",
+    "International premiere",
+  ]
+  expect tab.texts(css(".outcome li strong")) == ["Harbour Light rules out Lanterne d’Or."]
+  expect tab.count(css(".outcome li")) == 5
+  expect tab.is_visible(
+    "At Copper Sky you could claim the international premiere, instead of the world premiere."
+  )
+  expect tab.stored_keys(:local) == []
+
+  tab.click("Stop supposing")
+  expect not tab.is_checked("Suppose yes to Harbour Light") and tab.count(css(".outcome li")) == 0
+}
+
+test "supposing a later yes shows which earlier invitations would have to be turned down" {
+  tab = open_tab("/")
+  tab.click("Suppose yes to Lanterne d’Or")
+  expect tab.texts(css(".lane:not(.own) small"))[..4]
+    == ["Must be turned down", "Must be turned down", "Confirmed · World premiere", "Ruled out"]
+
+  tab.click("Suppose yes to First Reel")
+  expect tab.is_visible("First Reel breaks your agreement with Lanterne d’Or.")
+  tab.click("Suppose yes to Lanterne d’Or")
+  expect tab.texts(css(".outcome h3")) == ["If you say yes to First Reel"]
+
+  // Long Night Shorts doesn't count student festivals.
+  expect tab.texts(css(".lane:not(.own) small"))[3] == "World premiere"
+}

@@ -1,6 +1,6 @@
 .chart {
   --row: 2.9rem;
-  --names: 18.5rem;
+  --names: 17.5rem;
   --bar: 1.1rem;
   margin: 0;
   border: 1px solid var(--border);
@@ -13,7 +13,7 @@ ol { margin: 0; padding: 0; list-style: none; }
 .lane {
   --tone: var(--muted-foreground);
   display: grid;
-  grid-template-columns: var(--names) 1fr;
+  grid-template-columns: 3rem calc(var(--names) - 3rem) 1fr;
   height: var(--row);
   border-top: 1px solid color-mix(in srgb, var(--border) 60%, transparent);
 }
@@ -22,7 +22,9 @@ ol { margin: 0; padding: 0; list-style: none; }
 .lane[data-verdict="ruled_out"], .lane[data-verdict="would_spoil"] { --tone: var(--destructive); }
 .lane[data-verdict="ruled_out"] strong { color: var(--muted-foreground); text-decoration: line-through; }
 
-.name { display: grid; align-content: center; padding: 0 0.9rem; line-height: 1.25; }
+.corner { position: absolute; top: 0; left: 0.8rem; color: var(--muted-foreground); font-size: 0.75rem; line-height: 2rem; }
+.control { display: grid; place-items: center end; }
+.name { display: grid; align-content: center; padding: 0 0.6rem; line-height: 1.25; }
 .name strong, .name small { overflow: hidden; text-overflow: ellipsis; white-space: nowrap; }
 .name strong { font-weight: 600; }
 .own .name strong { font-weight: 400; }
@@ -87,7 +89,6 @@ figcaption .run { height: 0.8rem; }
 .line { border: 0 dashed; border-top-width: 1.5px; color: var(--warning-mark); }
 
 @media (max-width: 720px) {
-  .chart { --names: 11.5rem; font-size: 0.85rem; }
-  .name { padding: 0 0.4rem 0 0.6rem; }
+  .chart { --names: 12.5rem; font-size: 0.85rem; }
   .past span, .tick:not(:nth-child(3n)) span { display: none; }
 }

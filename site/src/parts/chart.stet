@@ -5,11 +5,13 @@ import ../rules/season { Season }
 import ../rules/timeline { Link, Row, Scale }
 import ../rules/words
 
-pub view Chart(season: Season) {
+// `switch` draws a control at the start of a festival's row.
+pub view Chart(season: Season, switch: view(Outlook)) {
   live chart = timeline.of(season)
 
   <figure class="chart">
     <div class="plot">
+      <span class="corner" aria-hidden="true">"Suppose yes"</span>
       <div class="overlay" aria-hidden="true">
         <span class="past" style.width="{timeline.today_at}%"><span>"Past"</span></span>
         for tick in @chart.scale.ticks() {
@@ -22,7 +24,9 @@ pub view Chart(season: Season) {
       <ol>
         for row in @chart.rows key row.event.source {
           if row.outlook is some(outlook) {
-            <FestivalRow season={season} outlook={outlook} scale={@chart.scale}/>
+            <FestivalRow season={season} outlook={outlook} scale={@chart.scale}>
+              switch(outlook)
+            </FestivalRow>
           } else {
             <ScreeningRow row={row} scale={@chart.scale}/>
           }
@@ -33,12 +37,13 @@ pub view Chart(season: Season) {
   </figure>
 }
 
-view FestivalRow(season: Season, outlook: Outlook, scale: Scale) {
+view FestivalRow(season: Season, outlook: Outlook, scale: Scale, children: view()) {
   festival = outlook.entry.festival
   verdict = season.verdict(outlook)
   (first, last) = outlook.entry.window()
 
   <li class="lane" data-verdict={verdict.name}>
+    <div class="control">children()</div>
     <div class="name">
       <strong>{festival.name}</strong>
       <small>{words.standing(verdict, outlook)}</small>
@@ -77,6 +82,7 @@ fn width(scale: Scale, first: Date, last: Date) -> F64 { scale.at(last) - scale.
 
 view ScreeningRow(row: Row, scale: Scale) {
   <li class="lane own" class.idea={not row.event.is_fact}>
+    <div class="control"></div>
     <div class="name">
       <strong>{row.event.name}</strong>
       <small>

@@ -31,7 +31,7 @@ pub fn Season.outlook(self, id: Int) -> read Outlook? { @outlooks.first_where(it
 
 pub fn Season.chosen(self) -> List<Outlook> { @outlooks.filter(it => it.entry.progress != :listed) }
 
-fn Season.is_ruled_out(self, source: Source) -> Bool {
+pub fn Season.is_ruled_out(self, source: Source) -> Bool {
   @conflicts.any(it => it.earlier.is_fact and it.later.source == source)
 }
 
@@ -80,4 +80,16 @@ pub fn Season.in_play(self) -> List<Outlook> {
 // How many of the festivals in play can be offered the world premiere, and how many there are.
 pub fn Season.world_premiere_count(self) -> (Int, Int) {
   (@in_play().count(it => it.premiere == :world), @in_play().size)
+}
+
+// The pending festivals that no fact has ruled out.
+pub fn Season.contenders(self) -> List<Outlook> {
+  @outlooks.filter(it => it.entry.is_pending(@pack.film, @today) and not it.is_ruled_out())
+}
+
+// The season as it would be if she said yes to each of these festivals.
+pub fn Season.supposing(self, ids: [Int]) -> Season {
+  var pack = copy @pack
+  for id in ids { pack = pack.accepting(id) }
+  of(pack, @today)
 }

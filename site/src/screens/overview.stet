@@ -1,7 +1,8 @@
 // The first screen, which shows the whole season and its conflicts.
-import ../parts/chart { Chart }
 import ../parts/conflict_list { ConflictList }
 import ../parts/ticket { Ticket }
+import ../parts/trade_offs { TradeOffs }
+import ../parts/what_if { WhatIf }
 import ../rules/season { Season }
 import ../state
 
@@ -17,7 +18,11 @@ view Timeline() {
       <h2>"The season"</h2>
       <p>"Under each festival is the premiere that you can honestly claim there today."</p>
     </hgroup>
-    <Chart season={state.season}/>
+    <WhatIf actual={state.season}/>
+  </section>
+  <section id="trade-offs">
+    <h2>"What each yes would cost"</h2>
+    <TradeOffs season={state.season}/>
   </section>
 }
 

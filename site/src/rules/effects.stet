@@ -1,0 +1,49 @@
+// What a change to the pack would cost, so that she can see it before she makes it.
+import ./conflicts { Conflict }
+import ./countries { Country }
+import ./premiere { Premiere }
+import ./season { Season }
+
+// A festival that stays open to the film, but with a lesser premiere.
+pub data Downgrade { key id: Int, name: Text, host: Country, from: Premiere, to: Premiere }
+
+pub data Effects { conflicts: List<Conflict>, downgrades: List<Downgrade> }
+
+pub fn Effects.is_empty(self) -> Bool { @conflicts.is_empty() and @downgrades.is_empty() }
+
+// Whether something is lost for certain, and not just put at risk.
+pub fn Effects.is_costly(self) -> Bool {
+  @conflicts.any(it => it.earlier.is_fact or it.later.is_fact)
+}
+
+pub fn between(before: Season, after: Season) -> Effects {
+  Effects {
+    conflicts: after.live_conflicts().filter(conflict => is_news(conflict, before)),
+    downgrades: downgrades(before, after),
+  }
+}
+
+// A festival that's already ruled out can't be lost again, unless it has been confirmed.
+fn is_news(conflict: Conflict, before: Season) -> Bool {
+  if not conflict.later.is_fact and before.is_ruled_out(conflict.later.source) { return false }
+  not before.conflicts.any(known => {
+    known.earlier.source == conflict.earlier.source
+      and known.later.source == conflict.later.source
+      and known.earlier.is_fact == conflict.earlier.is_fact
+      and known.later.is_fact == conflict.later.is_fact
+  })
+}
+
+fn downgrades(before: Season, after: Season) -> List<Downgrade> {
+  after.in_play().filter_map(now => {
+    from = (try before.outlook(now.id)).premiere
+    if now.is_ruled_out() or Int(now.premiere) <= Int(from) { return none }
+    Downgrade {
+      id: now.id,
+      name: now.entry.festival.name,
+      host: now.occasion.host,
+      from,
+      to: now.premiere,
+    }
+  })
+}
