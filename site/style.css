@@ -42,3 +42,29 @@ details[open] > summary { margin-bottom: 0.75rem; }
 
 /* A list of festivals in a table's cell must not be cut short. */
 .wrapping td, .wrapping td * { white-space: normal; }
+
+.masthead [role="tablist"] { align-self: stretch; gap: 1.5rem; border: 0; box-shadow: none; }
+.masthead [role="tab"] { height: auto; font-size: 1rem; }
+.tools { display: flex; margin-inline-start: auto; }
+
+.example {
+  display: flex;
+  flex-wrap: wrap;
+  gap: 0.4rem 0.5rem;
+  align-items: center;
+  margin-bottom: -0.75rem;
+  padding: 0.45rem 0.5rem 0.45rem 1rem;
+  border-radius: var(--radius);
+  background: var(--gold-soft);
+}
+.example p { flex: 1 1 18rem; margin: 0; }
+
+.two-up { display: grid; grid-template-columns: repeat(auto-fit, minmax(min(26rem, 100%), 1fr)); gap: 2rem; }
+.fields { display: grid; grid-template-columns: minmax(0, 1fr); gap: 1rem; }
+.pair { display: grid; grid-template-columns: repeat(auto-fit, minmax(8.5rem, 1fr)); gap: 1rem; align-items: start; }
+.fields :is(input:not([type="checkbox"], [type="radio"]), select, textarea) { width: 100%; min-width: 0; max-width: none; }
+
+@media (max-width: 720px) {
+  .masthead { flex-wrap: wrap; padding-top: 0.5rem; }
+  .masthead [role="tablist"] { order: 1; flex-basis: 100%; justify-content: space-between; gap: 0.25rem; min-height: 2.75rem; }
+}

@@ -1,17 +1,77 @@
 // A festival entry form that keeps a short film from spending its premiere by accident.
 import icons { Icon }
 import site
+import widgets/tabs
+import widgets/toasts
 import widgets/tooltips
+import ./screens/film_screen { FilmScreen }
 import ./screens/overview { Overview }
+import ./sections { Section }
+import ./state
 
 const config = site.Config { base: "./" }
 
 view Page() {
   <div class="app">
-    <header class="masthead">
-      <span class="wordmark"><Icon name={icons.clapperboard}/>"Entry Pack"</span>
-    </header>
-    <main><Overview/></main>
+    <Masthead/>
+    <main>
+      if state.is_example { <ExampleNotice/> }
+      <tabs.Panel id="sections" class="screen">
+        match sections.current {
+          :season => <Overview/>
+          :film => <FilmScreen/>
+        }
+      </tabs.Panel>
+    </main>
+    <toasts.ToastList/>
     <tooltips.Tooltips/>
   </div>
+}
+
+view Masthead() {
+  <header class="masthead">
+    <span class="wordmark"><Icon name={icons.clapperboard}/>"Entry Pack"</span>
+    <tabs.Tabs
+      id="sections"
+      aria-label="Sections"
+      items={Section.all}
+      selected={sections.current}
+      on.select={sections.show(value)}
+    >
+      view label(section) { {section.label} }
+    </tabs.Tabs>
+    <div class="tools">
+      <button
+        class="ghost icon"
+        aria-label="Undo"
+        data-tip="Undo"
+        disabled={not state.can_undo}
+        on.click={state.undo_change()}
+      >
+        <Icon name={icons.undo_2}/>
+      </button>
+      <button
+        class="ghost icon"
+        aria-label="Redo"
+        data-tip="Redo"
+        disabled={not state.can_redo}
+        on.click={state.redo_change()}
+      >
+        <Icon name={icons.redo_2}/>
+      </button>
+    </div>
+  </header>
+}
+
+view ExampleNotice() {
+  <aside class="example">
+    <p>"This is an example film. Try anything on it, or begin with your own."</p>
+    <button class="small ghost" on.click={state.keep_example()}>"Keep this pack"</button>
+    <button class="small primary" on.click={start_new_film()}>"Start with my film"</button>
+  </aside>
+}
+
+fn start_new_film() {
+  state.start_afresh()
+  sections.show(:film)
 }

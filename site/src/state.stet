@@ -1,9 +1,13 @@
-// The pack that's open, which is saved in the browser.
+// The pack that's open, which is saved in the browser. Other files change it by the functions here,
+// so that every change can be undone.
 import json { Json }
 import locale
 import storage
 import time { Date }
+import extra/undo
+import ./rules/catalogue
 import ./rules/example
+import ./rules/film { Film }
 import ./rules/pack { Pack }
 import ./rules/season as seasons
 
@@ -12,11 +16,58 @@ Saved is Json
 
 pub var today = local_today()
 
-live store = storage.slot("entry-pack", example_on(@today))
+var history = undo.History<Saved>.new(max_steps: 100)
+
+// A run of edits to the film's form is undone in one step, and not a key at a time.
+var is_editing_film = false
+
+live store = storage.slot("entry-pack", example_on(@today), on.outside_change: forget_history())
 
 pub live pack = @store.value.pack
 pub live season = seasons.of(@pack, @today)
 pub live is_example = @store.value.is_example
+pub live can_undo = @history.can_undo()
+pub live can_redo = @history.can_redo()
+
+pub fn change(make_change: pure fn(edit Pack)) { save(saved => make_change(edit saved.pack)) }
+
+pub fn change_film(make_change: pure fn(edit Film)) {
+  if not @is_editing_film { @history.record(@store.value) }
+  @store.change(saved => make_change(edit saved.pack.film))
+  @is_editing_film = true
+}
+
+pub fn start_afresh() {
+  fresh = catalogue.new_pack(Film { home: @pack.film.home }, @today)
+  save(saved => saved = Saved { pack: fresh })
+}
+
+pub fn keep_example() { save(saved => saved.is_example = false) }
+
+fn save(make_change: pure fn(edit Saved)) {
+  before = copy @store.value
+  @store.change(saved => make_change(edit saved))
+  if @store.value != before { @history.record(before) }
+  @is_editing_film = false
+}
+
+pub fn undo_change() {
+  var saved = copy @store.value
+  if @history.undo(edit saved) { @store.set(saved) }
+  @is_editing_film = false
+}
+
+pub fn redo_change() {
+  var saved = copy @store.value
+  if @history.redo(edit saved) { @store.set(saved) }
+  @is_editing_film = false
+}
+
+// Undo must not erase what another tab has saved.
+fn forget_history() {
+  @history.clear()
+  @is_editing_film = false
+}
 
 fn example_on(day: Date) -> Saved { Saved { pack: example.pack(day), is_example: true } }
 

@@ -1,0 +1,91 @@
+// The form for the film itself, which saves as she types.
+import ../parts/country_options { CountryOptions }
+import ../state
+
+pub view FilmScreen() {
+  <div class="two-up">
+    <FilmForm/>
+  </div>
+}
+
+view FilmForm() {
+  live film = state.pack.film
+
+  <section>
+    <hgroup>
+      <h1>"Your film"</h1>
+      <p>"It’s saved in this browser as you type, and is sent nowhere."</p>
+    </hgroup>
+    <div class="card fields">
+      <label>
+        "Title"
+        <input value={@film.title} on.input={state.change_film(it => it.title = copy value)}/>
+      </label>
+      <div class="pair">
+        <label>
+          "Director"
+          <input
+            value={@film.director}
+            on.input={state.change_film(it => it.director = copy value)}
+          />
+        </label>
+        <label>
+          "School"
+          <input value={@film.school} on.input={state.change_film(it => it.school = copy value)}/>
+        </label>
+      </div>
+      <label>
+        "Logline"
+        <textarea
+          value={@film.logline}
+          on.input={state.change_film(it => it.logline = copy value)}
+        ></textarea>
+      </label>
+      <fieldset>
+        <legend>"Length, with the credits"</legend>
+        <div class="pair">
+          <label>
+            "Minutes"
+            <input
+              inputmode="numeric"
+              value={@film.minutes}
+              on.change={state.change_film(it => it.minutes = value)}
+            />
+          </label>
+          <label>
+            "Seconds"
+            <input
+              inputmode="numeric"
+              value={@film.seconds}
+              on.change={state.change_film(it => it.seconds = value)}
+            />
+          </label>
+        </div>
+      </fieldset>
+      <div class="pair">
+        <label>
+          "Completion date"
+          <input
+            type="date"
+            value={@film.completed}
+            on.change={state.change_film(it => it.completed = value)}
+          />
+        </label>
+        <label>
+          "Country of production"
+          <select value={@film.home} on.change={state.change_film(it => it.home = value)}>
+            <CountryOptions/>
+          </select>
+        </label>
+      </div>
+      <label>
+        <input
+          type="checkbox"
+          checked={@film.is_student_film}
+          on.change={state.change_film(it => it.is_student_film = checked)}
+        />
+        "I made it as a student"
+      </label>
+    </div>
+  </section>
+}

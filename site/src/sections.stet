@@ -1,0 +1,9 @@
+// The page's screens, which are shown as tabs.
+pub table Section | label: Str {
+  season          | "Season"
+  film            | "Film"
+}
+
+pub var current = Section.season
+
+pub fn show(section: Section) { @current = section }
