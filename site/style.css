@@ -38,7 +38,7 @@ h3 { font-size: 1.25rem; }
 hgroup p { color: var(--muted-foreground); }
 details[open] > summary { margin-bottom: 0.75rem; }
 
-.eyebrow { font-size: 0.72rem; font-weight: 600; letter-spacing: 0.14em; text-transform: uppercase; }
+.eyebrow { margin: 0; font-size: 0.72rem; font-weight: 600; letter-spacing: 0.14em; text-transform: uppercase; }
 
 /* A list of festivals in a table's cell must not be cut short. */
 .wrapping td, .wrapping td * { white-space: normal; }
@@ -63,6 +63,12 @@ details[open] > summary { margin-bottom: 0.75rem; }
 .fields { display: grid; grid-template-columns: minmax(0, 1fr); gap: 1rem; }
 .pair { display: grid; grid-template-columns: repeat(auto-fit, minmax(8.5rem, 1fr)); gap: 1rem; align-items: start; }
 .fields :is(input:not([type="checkbox"], [type="radio"]), select, textarea) { width: 100%; min-width: 0; max-width: none; }
+
+/* It hangs from the top, so that its fields stay still while the preview grows. */
+dialog.editor { width: min(38rem, 100% - 1.5rem); max-width: none; max-height: calc(100dvh - 4rem); margin: 2rem auto auto; }
+dialog.editor form { max-width: none; }
+dialog.editor h2 { font-size: 1.5rem; }
+.preview { display: grid; gap: 0.5rem; padding: 0.85rem 1rem; border-radius: var(--radius); background: var(--gold-soft); }
 
 @media (max-width: 720px) {
   .masthead { flex-wrap: wrap; padding-top: 0.5rem; }

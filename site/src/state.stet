@@ -7,7 +7,7 @@ import time { Date }
 import extra/undo
 import ./rules/catalogue
 import ./rules/example
-import ./rules/film { Film }
+import ./rules/film { Film, Screening }
 import ./rules/pack { Pack }
 import ./rules/season as seasons
 
@@ -29,7 +29,11 @@ pub live is_example = @store.value.is_example
 pub live can_undo = @history.can_undo()
 pub live can_redo = @history.can_redo()
 
-pub fn change(make_change: pure fn(edit Pack)) { save(saved => make_change(edit saved.pack)) }
+pub fn put_screening(id: Int?, screening: Screening) {
+  save(saved => saved.pack.put_screening(id, screening))
+}
+
+pub fn remove_screening(id: Int) { save(saved => _ = saved.pack.screenings.swap_remove(id)) }
 
 pub fn change_film(make_change: pure fn(edit Film)) {
   if not @is_editing_film { @history.record(@store.value) }

@@ -18,15 +18,13 @@ pub view EffectList(effects: Effects) {
     for drop in effects.downgrades {
       <li>
         <span class="warning"><Icon name={icons.circle_arrow_down}/></span>
-        <div>
-          "At {drop.name} you could claim {words.the_premiere(drop.to, drop.host)}, instead of {words.the_premiere(drop.from, drop.host)}."
-        </div>
+        <div>"{drop.name} drops to {words.the_premiere(drop.to, drop.host)}."</div>
       </li>
     }
     if effects.is_empty() {
       <li>
         <span class="success"><Icon name={icons.circle_check}/></span>
-        <div>"This costs you nothing at the festivals that you’ve chosen."</div>
+        <div>"This rules nothing out, and takes away none of your claims."</div>
       </li>
     }
   </ul>

@@ -5,7 +5,7 @@ import ./premiere { Premiere }
 import ./season { Season }
 
 // A festival that stays open to the film, but with a lesser premiere.
-pub data Downgrade { key id: Int, name: Text, host: Country, from: Premiere, to: Premiere }
+pub data Downgrade { key id: Int, name: Text, host: Country, to: Premiere }
 
 pub data Effects { conflicts: List<Conflict>, downgrades: List<Downgrade> }
 
@@ -42,7 +42,6 @@ fn downgrades(before: Season, after: Season) -> List<Downgrade> {
       id: now.id,
       name: now.entry.festival.name,
       host: now.occasion.host,
-      from,
       to: now.premiere,
     }
   })

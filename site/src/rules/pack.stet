@@ -79,6 +79,11 @@ pub fn Pack.add_screening(edit self, take screening: Screening) {
   @screenings[unused_id(@screenings.keys())] = screening
 }
 
+// Replaces the screening that has this id, or adds one if `id` is none.
+pub fn Pack.put_screening(edit self, id: Int?, take screening: Screening) {
+  if id is some(known) { @screenings[known] = screening } else { @add_screening(screening) }
+}
+
 pub fn Pack.add_entry(edit self, take entry: Entry) { @entries[unused_id(@entries.keys())] = entry }
 
 fn unused_id(ids: [Int]) -> Int {

@@ -1,6 +1,7 @@
 // The whole pack, worked out for one day.
 import time { Date }
 import ./conflicts { Conflict }
+import ./effects { Effects }
 import ./outlook { Outlook, Verdict }
 import ./pack { Pack }
 import ./premiere { Event, Source }
@@ -92,4 +93,15 @@ pub fn Season.supposing(self, ids: [Int]) -> Season {
   var pack = copy @pack
   for id in ids { pack = pack.accepting(id) }
   of(pack, @today)
+}
+
+// The festivals in play that count `event` as an earlier showing.
+pub fn Season.counting(self, event: Event) -> List<Outlook> {
+  @in_play().filter(it => it.occasion.counts(event))
+}
+
+pub fn Season.effects_of(self, make_change: fn(edit Pack)) -> Effects {
+  var pack = copy @pack
+  make_change(edit pack)
+  effects.between(self, of(pack, @today))
 }

@@ -1,10 +1,11 @@
 // The form for the film itself, which saves as she types.
 import ../parts/country_options { CountryOptions }
+import ../parts/screening_list { ScreeningList }
 import ../state
 
 pub view FilmScreen() {
   <div class="two-up">
-    <FilmForm/>
+    <FilmForm/><ScreeningList/>
   </div>
 }
 
@@ -13,7 +14,7 @@ view FilmForm() {
 
   <section>
     <hgroup>
-      <h1>"Your film"</h1>
+      <h2>"Your film"</h2>
       <p>"It’s saved in this browser as you type, and is sent nowhere."</p>
     </hgroup>
     <div class="card fields">

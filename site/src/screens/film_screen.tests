@@ -60,3 +60,83 @@ test "two tabs keep each other's changes, and Undo can't erase them" {
   expect (first.value("Director"), second.value("Title")) == ("Ana Reis", "Low Tide")
   expect first.is_disabled("Undo")
 }
+
+test "each screening says which festivals count it" {
+  tab = open_tab("/")
+  tab.click("Film")
+  expect tab.texts(css(".screening .details")) == [
+    "Private screening for 60 · Ireland · 4 Jan 2027",
+    "Degree show · Ireland · 30 Jan 2027",
+    "Open online release · Worldwide · 7 Sep 2027",
+  ]
+  expect tab.texts(css(".counted")) == [
+    "It doesn’t count at any of your festivals.",
+    "It counts at Premio Bora.",
+    "It counts at Copper Sky and Premio Bora.",
+  ]
+}
+
+test "an upload is warned of before it's saved, and Cancel leaves the premiere alone" {
+  tab = open_tab("/")
+  tab.click("Film")
+  tab.click("Add a screening")
+  tab.type("Kind", "Open online release")
+  tab.type("Date", "2027-03-02")
+  expect tab.texts(css(".preview strong")) == [
+    "Open online release rules out Harbour Light.",
+    "Open online release rules out Lanterne d’Or.",
+    "Open online release rules out Long Night Shorts.",
+    "Open online release rules out Copper Sky.",
+  ]
+  expect tab.is_visible("Save anyway")
+
+  tab.type("Can be watched in", "Japan")
+  expect tab.count(css(".preview strong")) == 2
+  tab.type("Kind", "Password link")
+  expect tab.is_visible("This rules nothing out, and takes away none of your claims.")
+    and tab.is_visible("Save")
+  tab.click("Cancel")
+  expect tab.count(css(".screening")) == 3 and tab.is_disabled("Undo")
+}
+
+test "one more guest than a festival allows spends the premiere there" {
+  tab = open_tab("/")
+  tab.click("Film")
+  tab.click("Edit Cast and crew night")
+  tab.type("Audience", "100")
+  expect tab.is_visible("Save")
+  tab.type("Audience", "101")
+  tab.click("Save anyway")
+  expect tab.count(css(".screening")) == 3
+  tab.click("Season")
+  expect tab.texts(css("[data-verdict=ruled_out] strong")) == ["Lanterne d’Or", "Premio Bora"]
+  expect tab.has_text(
+    css("#conflicts"),
+    "counts earlier private screenings for more than 100 people",
+  )
+}
+
+test "a half-filled screening isn't saved, and nor is an idea whose day has passed" {
+  tab = open_tab("/")
+  tab.click("Film")
+  tab.click("Add a screening")
+  tab.click("Save")
+  expect tab.is_visible("Give the date.")
+  tab.type("Date", "2027-02-28")
+  tab.click("It has happened, or is confirmed")
+  tab.click("Save")
+  expect tab.has_text(css("dialog [role=alert]"), "That day has passed.")
+  tab.press("escape")
+  tab.click("Add a screening")
+  expect tab.value("Date") == "" and tab.count(css(".screening")) == 3
+}
+
+test "removing a screening gives the premiere back, until it's undone" {
+  tab = open_tab("/")
+  tab.click("Film")
+  tab.click("Remove Graduation showcase")
+  tab.click("Season")
+  expect tab.texts(css(".tally")) == ["yours to claim at 7 of 7 festivals"]
+  tab.click("Undo")
+  expect tab.texts(css(".tally")) == ["yours to claim at 6 of 7 festivals"]
+}

@@ -100,9 +100,7 @@ test "supposing a yes shows its cost, and saves nothing" {
   ]
   expect tab.texts(css(".outcome li strong")) == ["Harbour Light rules out Lanterne d’Or."]
   expect tab.count(css(".outcome li")) == 5
-  expect tab.is_visible(
-    "At Copper Sky you could claim the international premiere, instead of the world premiere."
-  )
+  expect tab.is_visible("Copper Sky drops to the international premiere.")
   expect tab.stored_keys(:local) == []
 
   tab.click("Stop supposing")
