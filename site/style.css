@@ -6,6 +6,7 @@
 :root {
   --background: light-dark(#faf6ef, #171312);
   --gold: light-dark(#87620f, #e3bd6d);
+  --gold-bright: #d09b2c;
   --gold-soft: light-dark(#f5ead0, #2b2314);
   --font-heading: "Iowan Old Style", "Palatino Linotype", Palatino, Georgia, "Liberation Serif", serif;
   --font-size: 15px;
@@ -32,8 +33,7 @@ main, .screen { display: grid; grid-template-columns: minmax(0, 1fr); gap: 1.75r
 main section { display: grid; grid-template-columns: minmax(0, 1fr); gap: 0.85rem; align-content: start; }
 
 h1, h2, h3 { font-family: var(--font-heading); }
-h1 { font-size: 2rem; }
-h2 { font-size: 1.6rem; }
+h1, h2 { font-size: 1.6rem; }
 h3 { font-size: 1.25rem; }
 hgroup p { color: var(--muted-foreground); }
 details[open] > summary { margin-bottom: 0.75rem; }
@@ -60,6 +60,9 @@ details[open] > summary { margin-bottom: 0.75rem; }
 .example p { flex: 1 1 18rem; margin: 0; }
 
 .two-up { display: grid; grid-template-columns: repeat(auto-fit, minmax(min(26rem, 100%), 1fr)); gap: 2rem; }
+.heading { display: flex; flex-wrap: wrap; gap: 0.75rem; align-items: end; }
+.heading hgroup { flex: 1 1 20rem; }
+.festival-grid { display: grid; grid-template-columns: repeat(auto-fill, minmax(min(20rem, 100%), 1fr)); gap: 1rem; }
 .fields { display: grid; grid-template-columns: minmax(0, 1fr); gap: 1rem; }
 .pair { display: grid; grid-template-columns: repeat(auto-fit, minmax(8.5rem, 1fr)); gap: 1rem; align-items: start; }
 .fields :is(input:not([type="checkbox"], [type="radio"]), select, textarea) { width: 100%; min-width: 0; max-width: none; }

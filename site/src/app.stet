@@ -4,6 +4,7 @@ import site
 import widgets/tabs
 import widgets/toasts
 import widgets/tooltips
+import ./screens/festivals { Festivals }
 import ./screens/film_screen { FilmScreen }
 import ./screens/overview { Overview }
 import ./sections { Section }
@@ -20,6 +21,7 @@ view Page() {
         match sections.current {
           :season => <Overview/>
           :film => <FilmScreen/>
+          :festivals => <Festivals/>
         }
       </tabs.Panel>
     </main>

@@ -2,6 +2,7 @@
 pub table Section | label: Str {
   season          | "Season"
   film            | "Film"
+  festivals       | "Festivals"
 }
 
 pub var current = Section.season

@@ -35,6 +35,8 @@ pub fn put_screening(id: Int?, screening: Screening) {
 
 pub fn remove_screening(id: Int) { save(saved => _ = saved.pack.screenings.swap_remove(id)) }
 
+pub fn choose(id: Int, is_chosen: Bool) { save(saved => saved.pack.choose(id, is_chosen)) }
+
 pub fn change_film(make_change: pure fn(edit Film)) {
   if not @is_editing_film { @history.record(@store.value) }
   @store.change(saved => make_change(edit saved.pack.film))

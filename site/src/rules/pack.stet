@@ -86,6 +86,13 @@ pub fn Pack.put_screening(edit self, id: Int?, take screening: Screening) {
 
 pub fn Pack.add_entry(edit self, take entry: Entry) { @entries[unused_id(@entries.keys())] = entry }
 
+// An entry that has been sent stays chosen, since it can only be withdrawn.
+pub fn Pack.choose(edit self, id: Int, is_chosen: Bool) {
+  if edit @entries.get(id) is some(entry) and entry.submission() is none {
+    entry.progress = if is_chosen { :chosen } else { :listed }
+  }
+}
+
 fn unused_id(ids: [Int]) -> Int {
   claim not ids.has(result)
 

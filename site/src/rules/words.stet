@@ -2,10 +2,11 @@
 import time { Date }
 import ./conflicts { Conflict }
 import ./countries { Country }
+import ./entry { Entry }
 import ./festival { Euros, Festival, Obstacle }
 import ./film { Film }
 import ./outlook { Outlook, Verdict }
-import ./premiere { Area, Clause, Event, Occasion, Premiere }
+import ./premiere { Area, Clause, Definition, Event, Kind, Occasion, Premiere }
 import ./season { Season }
 
 pub fn month(day: Date) -> Text { time.month_names[day.month - 1].first_bytes(3) }
@@ -32,8 +33,8 @@ pub fn list(items: [Text]) -> Text {
 
 pub fn names(events: [Event]) -> Text { list(events.map(event => event.name)) }
 
-pub fn area(place: Area) -> Text {
-  if place is :within(country) { country.label } else { "Worldwide" }
+pub fn area(reach: Area) -> Text {
+  if reach is :within(country) { country.label } else { "Worldwide" }
 }
 
 pub fn event_details(event: Event) -> Text {
@@ -91,8 +92,8 @@ pub fn conflict_verb(conflict: Conflict) -> Str {
 
 pub fn conflict_rule(conflict: Conflict) -> Text {
   required = the_premiere(conflict.requires, conflict.occasion.host)
-  place = territory(conflict.requires, conflict.occasion)
-  rule = "{conflict.later.name} requires {required}, and counts earlier {clause(conflict.clause)} {place}."
+  inside = territory(conflict.requires, conflict.occasion)
+  rule = "{conflict.later.name} requires {required}, and counts earlier {clause(conflict.clause)} {inside}."
   if conflict.earlier.day < conflict.later.day { return rule }
   "{rule} The dates overlap, so {conflict.earlier.name} may come first."
 }
@@ -155,4 +156,58 @@ pub fn standing(verdict: Verdict, outlook: Outlook) -> Text {
     :ineligible => "Not eligible"
     :over => "Over"
   }
+}
+
+// Why the film stands as it does with a festival, in sentences.
+pub fn reasons(season: Season, outlook: Outlook) -> List<Text> {
+  rivals = season.rivals(outlook)
+  match season.verdict(outlook) {
+    :ruled_out => outlook.suffers.filter(it => it.earlier.is_fact).map(conflict)
+    :would_spoil => outlook.causes.filter(it => it.later.is_fact).map(conflict)
+    :ineligible =>
+      outlook.obstacles.map(it => obstacle(it, outlook.entry.festival, season.pack.film))
+    :contested => ["Saying yes would mean giving up {names(rivals)}."]
+    :confirmed if not rivals.is_empty() => ["It can’t be combined with {names(rivals)}."]
+    :clear | :confirmed => ["It conflicts with nothing that’s still open to you."]
+    :over => []
+  }
+}
+
+pub fn place(festival: Festival) -> Text {
+  if festival.format == :online { return "Online, from {festival.country.in_prose()}" }
+  if festival.city.is_blank() {
+    festival.country.label
+  } else {
+    "{festival.city}, {festival.country.label}"
+  }
+}
+
+pub fn definition(rules: Definition) -> Text {
+  var counted =
+    Kind.all.filter(kind => rules.counted.has(kind)).map(kind => clause(:counts_kind(kind)))
+  if rules.crowd_limit is some(limit) and not rules.counted.has(:private) {
+    counted.push(clause(:crowd_over(limit)))
+  }
+
+  if counted.is_empty() { "No earlier showings" } else { "Earlier {list(counted)}" }
+}
+
+pub fn limits(festival: Festival) -> Text {
+  films = if festival.format == :student { "Student films" } else { "Films" }
+  "{films} of up to {festival.max_minutes} min, completed since {date(festival.completed_since)}"
+}
+
+// What was paid, or else what it would cost to send the film now and how long that price lasts.
+pub fn quote(entry: Entry, film: Film, today: Date) -> Text {
+  if entry.submission() is some(submission) { return "{money(submission.paid)} paid" }
+  festival = entry.festival
+  deadline = festival.next_deadline(film, today) else return "No deadline can be met"
+  fee = festival.fee(deadline, film)
+  discount = if fee < deadline.fee {
+    ", with {festival.student_discount}% off for students"
+  } else {
+    ""
+  }
+
+  "{money(fee)} until {date(deadline.day)}{discount}"
 }

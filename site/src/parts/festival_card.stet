@@ -1,0 +1,58 @@
+import ../rules/entry { Entry }
+import ../rules/outlook { Outlook }
+import ../rules/words
+import ../state
+
+pub view FestivalCard(outlook: Outlook) {
+  festival = outlook.entry.festival
+  verdict = state.season.verdict(outlook)
+
+  <article
+    class="card festival"
+    aria-label={festival.name}
+    class.chosen={outlook.entry.progress != :listed}
+    data-verdict={verdict.name}
+  >
+    <header>
+      <h3>{festival.name}</h3>
+      <p>"{words.place(festival)} · {words.dates(festival.opens, festival.closes)}"</p>
+    </header>
+    <Terms entry={outlook.entry}/>
+    <div class="verdict">
+      <strong>
+        if verdict is :clear | :contested and outlook.premiere != :no_premiere {
+          "You can claim {words.the_premiere(outlook.premiere, festival.country)}"
+        } else {
+          {words.standing(verdict, outlook)}
+        }
+      </strong>
+      for i, reason in words.reasons(state.season, outlook) key i { <p>{reason}</p> }
+    </div>
+    <footer>
+      if outlook.entry.submission() is some(submission) {
+        <span class="badge">{submission.status.label}</span>
+      } else {
+        <label>
+          <input
+            type="checkbox"
+            aria-label="Enter {festival.name}"
+            checked={outlook.entry.progress == :chosen}
+            on.change={state.choose(outlook.id, checked)}
+          />
+          "Enter this festival"
+        </label>
+      }
+    </footer>
+  </article>
+}
+
+view Terms(entry: Entry) {
+  festival = entry.festival
+
+  <dl class="terms">
+    <dt>"Requires"</dt><dd>{words.premiere(festival.requires, festival.country)}</dd>
+    <dt>"Counts"</dt><dd>{words.definition(festival.definition)}</dd>
+    <dt>"Takes"</dt><dd>{words.limits(festival)}</dd>
+    <dt>"Fee"</dt><dd>{words.quote(entry, state.pack.film, state.today)}</dd>
+  </dl>
+}

@@ -1,0 +1,47 @@
+import test_tabs { BrowserTab, css, open_tab }
+
+with test_tabs
+
+fn open_festivals() -> BrowserTab {
+  tab = open_tab("/")
+  tab.click("Festivals")
+  tab
+}
+
+fn on_card(name: Str, selector: Str) -> Text { css("article[aria-label='{name}'] {selector}") }
+
+test "a card gives the festival's own rules, and this film's fee" {
+  tab = open_festivals()
+  expect tab.texts(on_card("Long Night Shorts", "dd")) == [
+    "International premiere",
+    "Earlier festival screenings, public screenings, open online releases and TV broadcasts",
+    "Films of up to 25 min, completed since 2 Feb 2026",
+    "€16.50 until 15 Apr 2027, with 25% off for students",
+  ]
+  expect tab.has_text(on_card("Lanterne d’Or", "dl"), "private screenings for more than 100 people")
+}
+
+test "a card says why a festival can't be entered, or what it would cost, before it's chosen" {
+  tab = open_festivals()
+  expect tab.texts(on_card("Ten Below", ".verdict > *"))
+    == ["Not eligible", "The limit is 10 min, and the film runs 14 min 32 s."]
+  expect tab.has_text(
+    on_card("Premio Bora", ".verdict"),
+    "Graduation showcase rules out Premio Bora.",
+  )
+  expect tab.texts(on_card("Open Window", ".verdict p"))
+    == ["Saying yes would mean giving up Copper Sky."]
+  expect tab.texts(on_card("Cortos del Faro", ".verdict p"))
+    == ["It conflicts with nothing that’s still open to you."]
+}
+
+test "choosing a festival brings in its conflicts, and dropping one takes them away" {
+  tab = open_festivals()
+  tab.click("Enter Open Window")
+  expect tab.texts(on_card("Copper Sky", ".verdict p"))
+    == ["Saying yes would mean giving up Open Window and Release on my channel."]
+  tab.click("Enter First Reel")
+  expect tab.has_text(css("hgroup"), "7 of 12 chosen.")
+  expect tab.texts(on_card("Lanterne d’Or", ".verdict p"))
+    == ["Saying yes would mean giving up Harbour Light and Long Night Shorts."]
+}
