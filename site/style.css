@@ -71,6 +71,9 @@ details[open] > summary { margin-bottom: 0.75rem; }
 dialog.editor { width: min(38rem, 100% - 1.5rem); max-width: none; max-height: calc(100dvh - 4rem); margin: 2rem auto auto; }
 dialog.editor form { max-width: none; }
 dialog.editor h2 { font-size: 1.5rem; }
+dialog.editor h3 { padding-top: 1rem; border-top: 1px solid var(--border); }
+dialog.editor [role="alert"] { flex: 1 1 14rem; margin: 0; }
+.checklist { display: grid; grid-template-columns: repeat(auto-fill, minmax(10.5rem, 1fr)); gap: 0.4rem; }
 .preview { display: grid; gap: 0.5rem; padding: 0.85rem 1rem; border-radius: var(--radius); background: var(--gold-soft); }
 
 @media (max-width: 720px) {

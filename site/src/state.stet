@@ -7,6 +7,7 @@ import time { Date }
 import extra/undo
 import ./rules/catalogue
 import ./rules/example
+import ./rules/festival { Festival }
 import ./rules/film { Film, Screening }
 import ./rules/pack { Pack }
 import ./rules/season as seasons
@@ -34,6 +35,12 @@ pub fn put_screening(id: Int?, screening: Screening) {
 }
 
 pub fn remove_screening(id: Int) { save(saved => _ = saved.pack.screenings.swap_remove(id)) }
+
+pub fn put_festival(id: Int?, festival: Festival) {
+  save(saved => saved.pack.put_festival(id, festival))
+}
+
+pub fn remove_festival(id: Int) { save(saved => _ = saved.pack.entries.swap_remove(id)) }
 
 pub fn choose(id: Int, is_chosen: Bool) { save(saved => saved.pack.choose(id, is_chosen)) }
 

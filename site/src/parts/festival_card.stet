@@ -1,9 +1,16 @@
+import icons { Icon }
+import widgets/toasts
 import ../rules/entry { Entry }
 import ../rules/outlook { Outlook }
 import ../rules/words
 import ../state
 
-pub view FestivalCard(outlook: Outlook) {
+pub view FestivalCard(outlook: Outlook, on.open) {
+  fn remove() {
+    toasts.show("Removed {outlook.entry.festival.name}. Undo brings it back.")
+    state.remove_festival(outlook.id)
+  }
+
   festival = outlook.entry.festival
   verdict = state.season.verdict(outlook)
 
@@ -41,6 +48,24 @@ pub view FestivalCard(outlook: Outlook) {
           />
           "Enter this festival"
         </label>
+      }
+      <button
+        class="ghost icon"
+        aria-label="Edit {festival.name}"
+        data-tip="Edit its rules"
+        on.click={on.open()}
+      >
+        <Icon name={icons.pencil}/>
+      </button>
+      if outlook.entry.submission() is none {
+        <button
+          class="ghost icon"
+          aria-label="Remove {festival.name}"
+          data-tip="Remove"
+          on.click={remove()}
+        >
+          <Icon name={icons.trash_2}/>
+        </button>
       }
     </footer>
   </article>

@@ -9,8 +9,9 @@ pub view Preview(effects: Effects) {
   </div>
 }
 
-pub view DialogButtons(effects: Effects?, on.cancel) {
+pub view DialogButtons(effects: Effects?, problem: Text?, on.cancel) {
   <footer>
+    if problem is some(message) { <p class="danger" role="alert">{message}</p> }
     <button type="button" on.click={on.cancel()}>"Cancel"</button>
     if effects is some(found) and found.is_costly() {
       <button class="danger">"Save anyway"</button>

@@ -27,10 +27,11 @@ pub view ScreeningDialog(id: Int?, initial: ScreeningDraft, on.close) {
       </h2>
       <ScreeningFields draft={edit @draft}/>
       if @effects is some(effects) { <Preview effects={effects}/> }
-      if @has_tried and @draft.problem(state.today) is some(message) {
-        <p class="alert danger" role="alert">{message}</p>
-      }
-      <DialogButtons effects={@effects} on.cancel={on.close()}/>
+      <DialogButtons
+        effects={@effects}
+        problem={if @has_tried { @draft.problem(state.today) } else { none }}
+        on.cancel={on.close()}
+      />
     </form>
   </dialog.AlertDialog>
 }

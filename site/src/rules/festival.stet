@@ -36,7 +36,7 @@ pub data Festival {
   opens: Date,
   closes: Date,
   max_minutes: Minutes,
-  completed_since: Date,
+  completed_since: Date?,
   requires: Premiere,
   definition: Definition,
 } where @opens <= @closes
@@ -81,12 +81,13 @@ pub type Obstacle = too_long | too_old | not_a_student_film | missed_deadline | 
 // What's wrong with the film itself, whenever it's sent.
 pub fn Festival.objections(self, film: Film) -> List<Obstacle> {
   claim result.has(:too_long) == (film.minutes * 60 + film.seconds > @max_minutes * 60)
-  claim result.has(:too_old) == (film.completed is some(day) and day < @completed_since)
+  claim result.has(:too_old)
+    == (film.completed is some(day) and @completed_since is some(first) and day < first)
   claim result.has(:not_a_student_film) == (@format == :student and not film.is_student_film)
 
   var found = List<Obstacle>()
   if film.length_in_seconds() > @max_minutes * 60 { found.push(:too_long) }
-  if film.completed is some(day) and day < @completed_since { found.push(:too_old) }
+  if film.completed is some(day) and day < (@completed_since else day) { found.push(:too_old) }
   if @format == :student and not film.is_student_film { found.push(:not_a_student_film) }
   found
 }

@@ -1,6 +1,7 @@
 // Everything that the filmmaker has entered, and the facts and possibilities that it amounts to.
 import time { Date }
 import ./entry { Entry, Submission }
+import ./festival { Festival }
 import ./film { Film, Screening }
 import ./premiere { Event, Premiere }
 
@@ -85,6 +86,15 @@ pub fn Pack.put_screening(edit self, id: Int?, take screening: Screening) {
 }
 
 pub fn Pack.add_entry(edit self, take entry: Entry) { @entries[unused_id(@entries.keys())] = entry }
+
+// Changes the rules of the festival that has this id. A new festival is added as a chosen one.
+pub fn Pack.put_festival(edit self, id: Int?, take festival: Festival) {
+  if id is some(known) and @entries.has(known) {
+    @entries[known].festival = festival
+  } else {
+    @add_entry(Entry { festival, progress: :chosen })
+  }
+}
 
 // An entry that has been sent stays chosen, since it can only be withdrawn.
 pub fn Pack.choose(edit self, id: Int, is_chosen: Bool) {

@@ -105,7 +105,7 @@ pub fn conflict(found: Conflict) -> Text {
 pub fn obstacle(reason: Obstacle, festival: Festival, film: Film) -> Text {
   match reason {
     :too_long => "The limit is {festival.max_minutes} min, and the film runs {length(film)}."
-    :too_old => "It only takes films completed on or after {date(festival.completed_since)}."
+    :too_old => "The film was completed too long ago for it."
     :not_a_student_film => "It only takes student films."
     :missed_deadline => "Its last deadline has passed."
     :finished_too_late => "The film won’t be finished by its last deadline."
@@ -194,7 +194,8 @@ pub fn definition(rules: Definition) -> Text {
 
 pub fn limits(festival: Festival) -> Text {
   films = if festival.format == :student { "Student films" } else { "Films" }
-  "{films} of up to {festival.max_minutes} min, completed since {date(festival.completed_since)}"
+  age = if festival.completed_since is some(day) { ", completed since {date(day)}" } else { "" }
+  "{films} of up to {festival.max_minutes} min{age}"
 }
 
 // What was paid, or else what it would cost to send the film now and how long that price lasts.

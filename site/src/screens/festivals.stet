@@ -1,8 +1,13 @@
 // Every festival in the pack, to compare and choose from.
+import icons { Icon }
 import ../parts/festival_card { FestivalCard }
+import ../parts/festival_dialog { FestivalDialog }
+import ../rules/festival_draft { FestivalDraft }
 import ../state
 
 pub view Festivals() {
+  var editing: (Int?, FestivalDraft)? = none
+
   <section>
     <header class="heading">
       <hgroup>
@@ -11,9 +16,20 @@ pub view Festivals() {
           "{state.season.chosen().size} of {state.season.outlooks.size} chosen. The festivals that came with this page, and their rules, are invented."
         </p>
       </hgroup>
+      <button on.click={@editing = (none, FestivalDraft { country: state.pack.film.home })}>
+        <Icon name={icons.plus}/>"Add a festival"
+      </button>
     </header>
     <div class="festival-grid">
-      for outlook in state.season.outlooks { <FestivalCard outlook={outlook}/> }
+      for outlook in state.season.outlooks {
+        <FestivalCard
+          outlook={outlook}
+          on.open={@editing = (some(outlook.id), FestivalDraft.of(outlook.entry.festival))}
+        />
+      }
     </div>
+    if @editing is some((id, draft)) {
+      <FestivalDialog id={id} initial={draft} on.close={@editing = none}/>
+    }
   </section>
 }

@@ -45,3 +45,39 @@ test "choosing a festival brings in its conflicts, and dropping one takes them a
   expect tab.texts(on_card("Lanterne d’Or", ".verdict p"))
     == ["Saying yes would mean giving up Harbour Light and Long Night Shorts."]
 }
+
+test "changing what a festival counts changes what can be claimed there" {
+  tab = open_festivals()
+  tab.click("Edit Premio Bora")
+  tab.click("Degree show")
+  tab.click("Save")
+  expect tab.texts(on_card("Premio Bora", ".verdict strong"))
+    == ["You can claim the world premiere"]
+
+  tab.click("Edit Harbour Light")
+  tab.click("Private screening")
+  tab.click("Save anyway")
+  expect tab.texts(on_card("Harbour Light", ".verdict strong")) == ["Ruled out"]
+  expect tab.texts(on_card("Harbour Light", ".badge")) == ["Sent, waiting to hear"]
+}
+
+test "a festival of her own is refused until it's complete, and is then checked like any other" {
+  tab = open_festivals()
+  tab.click("Add a festival")
+  tab.click("Save")
+  expect tab.is_visible("Give the festival a name.")
+  tab.type("Name", "Attic Films")
+  tab.type("Country", "Mexico")
+  expect tab.is_visible("Give at least one deadline, with its fee.")
+  tab.type("Regular deadline", "2027-04-01")
+  tab.type("Regular fee, in euros", "7.5")
+  for field in ["Invitations", "Answer by", "Opens", "Closes"] { tab.type(field, "2027-08-01") }
+  tab.click("Save")
+  expect tab.is_checked("Enter Attic Films")
+  expect tab.texts(on_card("Attic Films", "dd"))[3] == "€7.50 until 1 Apr 2027"
+  expect tab.texts(on_card("Attic Films", ".verdict p"))
+    == ["Saying yes would mean giving up Long Night Shorts and Copper Sky."]
+
+  tab.click("Remove Attic Films")
+  expect tab.has_text(css("hgroup"), "7 of 12 chosen.")
+}
