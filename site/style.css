@@ -80,3 +80,9 @@ dialog.editor [role="alert"] { flex: 1 1 14rem; margin: 0; }
   .masthead { flex-wrap: wrap; padding-top: 0.5rem; }
   .masthead [role="tablist"] { order: 1; flex-basis: 100%; justify-content: space-between; gap: 0.25rem; min-height: 2.75rem; }
 }
+
+@media print {
+  :root { --background: white; }
+  .masthead, .example, .screen-only { display: none !important; }
+  main, .screen, main section { display: block; padding: 0; }
+}

@@ -4,6 +4,7 @@ import site
 import widgets/tabs
 import widgets/toasts
 import widgets/tooltips
+import ./screens/entries { Entries }
 import ./screens/festivals { Festivals }
 import ./screens/film_screen { FilmScreen }
 import ./screens/overview { Overview }
@@ -22,6 +23,7 @@ view Page() {
           :season => <Overview/>
           :film => <FilmScreen/>
           :festivals => <Festivals/>
+          :entries => <Entries/>
         }
       </tabs.Panel>
     </main>

@@ -3,6 +3,7 @@ pub table Section | label: Str {
   season          | "Season"
   film            | "Film"
   festivals       | "Festivals"
+  entries         | "Entries"
 }
 
 pub var current = Section.season

@@ -87,6 +87,15 @@ pub fn Occasion.covers(self, premiere: Premiere, area: Area) -> Bool {
   }
 }
 
+// The premieres that there are to be had here.
+pub fn Occasion.premieres(self) -> List<Premiere> {
+  if @host == @home {
+    [:world, :continental, :national]
+  } else {
+    [:world, :international, :continental, :national]
+  }
+}
+
 // Nobody can tell which of two showings on one day is first, so each is earlier than the other.
 pub fn Occasion.follows(self, event: Event) -> Bool {
   event.source != @source and event.day <= @last_day
