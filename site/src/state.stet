@@ -6,6 +6,7 @@ import storage
 import time { Date }
 import extra/undo
 import ./rules/catalogue
+import ./rules/entry { Progress }
 import ./rules/example
 import ./rules/festival { Festival }
 import ./rules/film { Film, Screening }
@@ -43,6 +44,10 @@ pub fn put_festival(id: Int?, festival: Festival) {
 pub fn remove_festival(id: Int) { save(saved => _ = saved.pack.entries.swap_remove(id)) }
 
 pub fn choose(id: Int, is_chosen: Bool) { save(saved => saved.pack.choose(id, is_chosen)) }
+
+pub fn set_progress(id: Int, progress: Progress) {
+  save(saved => saved.pack.set_progress(id, progress))
+}
 
 pub fn change_film(make_change: pure fn(edit Film)) {
   if not @is_editing_film { @history.record(@store.value) }

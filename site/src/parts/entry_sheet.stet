@@ -7,6 +7,7 @@ import ../rules/sheet { Sheet }
 import ../rules/words
 import ../state
 import ./laurels { Laurels }
+import ./progress_dialog { ProgressButton }
 
 pub view EntrySheet(outlook: Outlook) {
   festival = outlook.entry.festival
@@ -31,12 +32,18 @@ pub view EntrySheet(outlook: Outlook) {
       if prepared is some(ready) { <Contents sheet={ready}/> } else { <WhyNot outlook={outlook}/> }
     </div>
     <aside class="notes">
+      <p>
+        <span class="badge progress">
+          {outlook.entry.submission()?.status.label else "Not sent yet"}
+        </span>
+      </p>
       if prepared is some(ready) {
         <Ladder outlook={outlook}/>
         <button aria-label="Copy the entry for {festival.name}" on.click={copy_sheet(ready)}>
           <Icon name={icons.clipboard_copy}/>"Copy the entry"
         </button>
       }
+      <ProgressButton outlook={outlook}/>
     </aside>
   </article>
 }
@@ -87,7 +94,7 @@ view Ladder(outlook: Outlook) {
 
 view Rung(outlook: Outlook, level: Premiere) {
   threats = outlook.threats_to(level)
-  facts = threats.filter(event => event.is_fact)
+  facts = outlook.spent_by(level)
 
   <li>
     <strong>{words.premiere(level, outlook.occasion.host)}</strong>

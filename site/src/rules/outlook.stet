@@ -66,6 +66,10 @@ pub fn Outlook.threats_to(self, premiere: Premiere) -> List<Event> {
   @events.filter(event => @occasion.loses(premiere, event)).sorted_by(event => event.day)
 }
 
+pub fn Outlook.spent_by(self, premiere: Premiere) -> List<Event> {
+  @threats_to(premiere).filter(event => event.is_fact)
+}
+
 // The premiere that the festival was told of, if the facts no longer bear it out.
 pub fn Outlook.false_declaration(self) -> Premiere? {
   submission = try @entry.submission()

@@ -1,6 +1,6 @@
 // Everything that the filmmaker has entered, and the facts and possibilities that it amounts to.
 import time { Date }
-import ./entry { Entry, Submission }
+import ./entry { Entry, Progress, Submission }
 import ./festival { Festival }
 import ./film { Film, Screening }
 import ./premiere { Event, Premiere }
@@ -101,6 +101,10 @@ pub fn Pack.choose(edit self, id: Int, is_chosen: Bool) {
   if edit @entries.get(id) is some(entry) and entry.submission() is none {
     entry.progress = if is_chosen { :chosen } else { :listed }
   }
+}
+
+pub fn Pack.set_progress(edit self, id: Int, progress: Progress) {
+  if edit @entries.get(id) is some(entry) { entry.progress = progress }
 }
 
 fn unused_id(ids: [Int]) -> Int {

@@ -212,3 +212,10 @@ pub fn quote(entry: Entry, film: Film, today: Date) -> Text {
 
   "{money(fee)} until {date(deadline.day)}{discount}"
 }
+
+// What to do about having told a festival of a premiere that the facts don't bear out.
+pub fn correction(outlook: Outlook, declared: Premiere) -> Text {
+  host = outlook.occasion.host
+  spent_by = names(outlook.spent_by(declared))
+  "{outlook.entry.festival.name} was offered {the_premiere(declared, host)}, but it counts {spent_by} as earlier. Tell them that you can claim {the_premiere(outlook.premiere, host)}."
+}

@@ -70,3 +70,80 @@ test "a printout has the entries, and none of her private notes" {
   expect tab.screen().split_text("by your own definition").list().size == 7
   expect not tab.screen().contains("At risk from") and not tab.is_visible("Premio Bora")
 }
+
+fn confirm(tab: BrowserTab, name: Str) {
+  tab.click("Update the status: {name}")
+  tab.type("Status", "Confirmed")
+  tab.click("Save anyway")
+}
+
+test "sending an entry, or being invited, spends nothing" {
+  tab = open_entries()
+  tab.click("Mark as sent: Long Night Shorts")
+  expect tab.value("Fee paid, in euros") == "16.50" and tab.value("What you told them") == "world"
+  tab.click("Save")
+  tab.click("Update the status: Harbour Light")
+  tab.type("Status", "Invited, not answered yet")
+  tab.click("Save")
+  expect tab.texts(css(".progress"))[..4] == [
+    "Invited, not answered yet",
+    "Not sent yet",
+    "Sent, waiting to hear",
+    "Sent, waiting to hear",
+  ]
+  expect tab.texts(css(".claim")) == List.filled(6, "World premiere")
+}
+
+test "confirming a festival warns first, and then rewrites the other entries" {
+  tab = open_entries()
+  tab.click("Update the status: Lanterne d’Or")
+  tab.type("Status", "Confirmed")
+  expect tab.texts(css(".preview strong")) == [
+    "Lanterne d’Or rules out Long Night Shorts.",
+    "Harbour Light would break your agreement with Lanterne d’Or.",
+    "First Reel would break your agreement with Lanterne d’Or.",
+  ]
+  tab.click("Save anyway")
+  expect tab.texts(css(".claim")) == ["World premiere", "North American premiere", "Asian premiere"]
+  expect tab.has_text(
+    on_sheet("Copper Sky", ".declaration"),
+    "would be the North American premiere and the national premiere of",
+  )
+  expect tab.texts(on_sheet("Copper Sky", ".history p"))[2]
+    == "Lanterne d’Or: Festival screening · France · 9 Jul 2027 (counts under your rules)"
+  expect tab.texts(on_sheet("Copper Sky", ".ladder small"))[0] == "Spent by Lanterne d’Or"
+}
+
+test "withdrawing from a confirmed festival gives its premiere back" {
+  tab = open_entries()
+  confirm(tab, "Harbour Light")
+  expect tab.texts(on_sheet("Copper Sky", ".claim")) == ["International premiere"]
+  tab.click("Update the status: Harbour Light")
+  tab.type("Status", "Withdrawn or declined")
+  tab.click("Save")
+  expect tab.texts(on_sheet("Copper Sky", ".claim")) == ["World premiere"]
+}
+
+test "an entry is never offered a spent premiere, and recording one brings a warning" {
+  tab = open_entries()
+  confirm(tab, "Harbour Light")
+  tab.click("Mark as sent: Copper Sky")
+  expect tab.value("What you told them") == "international" and tab.count(css("dialog .alert")) == 0
+  tab.type("What you told them", "World premiere")
+  expect tab.texts(css("dialog .alert")) == [
+    "Copper Sky was offered the world premiere, but it counts Harbour Light as earlier. Tell them that you can claim the international premiere.",
+  ]
+}
+
+test "a screening day outside the festival, or a blank fee, is refused" {
+  tab = open_entries()
+  tab.click("Update the status: Harbour Light")
+  tab.type("Status", "Confirmed")
+  tab.type("Day of your screening, if you know it", "2027-06-09")
+  tab.click("Save")
+  expect tab.is_visible("The festival runs 3–8 Jun 2027. Choose one of those days.")
+  tab.type("Fee paid, in euros", "")
+  expect tab.is_visible("Give the fee that you paid, even if it’s 0.")
+  tab.click("Cancel")
+  expect tab.is_disabled("Undo")
+}

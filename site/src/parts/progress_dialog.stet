@@ -1,0 +1,83 @@
+// Records that an entry was sent or answered. Confirming one is how a premiere gets spent, so this
+// shows the cost first.
+import widgets/dialog
+import ../rules/entry { Status }
+import ../rules/outlook { Outlook }
+import ../rules/premiere { Premiere }
+import ../rules/progress_draft { ProgressDraft }
+import ../rules/words
+import ../state
+import ./preview { DialogButtons, Preview }
+
+pub view ProgressButton(outlook: Outlook) {
+  var is_open = false
+
+  name = outlook.entry.festival.name
+  label = if outlook.entry.submission() is none { "Mark as sent" } else { "Update the status" }
+
+  <button aria-label="{label}: {name}" on.click={@is_open = true}>{label}</button>
+  if @is_open {
+    <ProgressDialog outlook={outlook} on.close={@is_open = false}/>
+  }
+}
+
+view ProgressDialog(outlook: Outlook, on.close) {
+  var draft = ProgressDraft.of(outlook, state.season)
+  var has_tried = false
+
+  live festival = outlook.entry.festival
+  live progress = @draft.progress(@festival)
+  live effects =
+    @progress.map(it => state.season.effects_of(pack => pack.set_progress(outlook.id, it)))
+
+  fn save() {
+    @has_tried = true
+    state.set_progress(outlook.id, @progress else return)
+    on.close()
+  }
+
+  <dialog.AlertDialog aria-label="Entry" class="editor" on.close={on.close()}>
+    <form class="fields" on.submit={save()}>
+      <h2>"Your entry for {@festival.name}"</h2>
+      <label>
+        "Status"
+        <select value={edit @draft.status}>
+          <option value="">"Not sent yet"</option>
+          for status in Status.all { <option value={status.name}>{status.label}</option> }
+        </select>
+      </label>
+      if @draft.status is not none { <SentFields outlook={outlook} draft={edit @draft}/> }
+      if @effects is some(effects)
+          and (@draft.status == some(Status.confirmed) or not effects.is_empty()) {
+        <Preview effects={effects}/>
+      }
+      <DialogButtons
+        effects={@effects}
+        problem={if @has_tried { @draft.problem(@festival) } else { none }}
+        on.cancel={on.close()}
+      />
+    </form>
+  </dialog.AlertDialog>
+}
+
+view SentFields(outlook: Outlook, edit draft: ProgressDraft) {
+  <div class="pair">
+    <label>"Fee paid, in euros" <input inputmode="decimal" value={edit @draft.paid}/></label>
+    <label>
+      "What you told them"
+      <select value={edit @draft.declared}>
+        for level in Premiere.all {
+          <option value={level.name}>{words.premiere(level, outlook.occasion.host)}</option>
+        }
+      </select>
+    </label>
+  </div>
+  if not outlook.occasion.can_claim(@draft.declared, outlook.events) {
+    <p class="alert warning">{words.correction(outlook, @draft.declared)}</p>
+  }
+  if @draft.status == some(Status.confirmed) {
+    <label>
+      "Day of your screening, if you know it" <input type="date" value={edit @draft.slot}/>
+    </label>
+  }
+}

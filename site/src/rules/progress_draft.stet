@@ -1,0 +1,54 @@
+// What's in the form that records how an entry is going.
+import time { Date }
+import ./entry { Progress, Status, Submission }
+import ./festival { Fee, Festival }
+import ./outlook { Outlook }
+import ./premiere { Premiere }
+import ./season { Season }
+import ./words
+
+// `status` is none for an entry that hasn't been sent.
+pub data ProgressDraft { status: Status?, paid: Fee?, declared: Premiere, slot: Date? = none }
+
+// An entry that hasn't been sent starts as one that's being sent now, just as its sheet has it.
+pub fn ProgressDraft.of(outlook: Outlook, season: Season) -> ProgressDraft {
+  claim if outlook.entry.submission() is none {
+    outlook.occasion.can_claim(result.declared, outlook.events)
+  }
+
+  if outlook.entry.submission() is some(sent) {
+    return ProgressDraft {
+      status: sent.status,
+      paid: sent.paid,
+      declared: sent.declared,
+      slot: sent.slot,
+    }
+  }
+
+  (festival, film) = (outlook.entry.festival, season.pack.film)
+  paid = festival.next_deadline(film, season.today).map(deadline => festival.fee(deadline, film))
+  ProgressDraft { status: :waiting, paid, declared: outlook.premiere }
+}
+
+pub fn ProgressDraft.problem(self, festival: Festival) -> Text? {
+  status = try @status
+  if @paid is none { return "Give the fee that you paid, even if it’s 0." }
+  if status == :confirmed
+      and @slot is some(day)
+      and not (festival.opens <= day <= festival.closes) {
+    return "The festival runs {words.dates(festival.opens, festival.closes)}. Choose one of those days."
+  }
+
+  none
+}
+
+pub fn ProgressDraft.progress(self, festival: Festival) -> Progress? {
+  if @problem(festival) is not none { return none }
+  status = @status else return :chosen
+  :sent(Submission {
+    status,
+    paid: try @paid,
+    declared: @declared,
+    slot: if status == :confirmed { @slot } else { none },
+  })
+}
