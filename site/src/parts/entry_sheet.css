@@ -1,4 +1,4 @@
-.entry { display: grid; grid-template-columns: minmax(0, 1fr) 19rem; gap: 1.5rem; align-items: start; margin-bottom: 1rem; }
+.entry { display: grid; grid-template-columns: minmax(0, 1fr) 19rem; gap: 1.5rem; align-items: start; margin-bottom: 1rem; scroll-margin-top: 1rem; }
 p { margin: 0; }
 
 .paper {

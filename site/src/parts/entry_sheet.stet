@@ -13,7 +13,12 @@ pub view EntrySheet(outlook: Outlook) {
   festival = outlook.entry.festival
   prepared = sheet.prepare(state.season, outlook)
 
-  <article class="entry" class.unprepared={prepared is none} aria-label={festival.name}>
+  <article
+    id="entry-{outlook.id}"
+    class="entry"
+    class.unprepared={prepared is none}
+    aria-label={festival.name}
+  >
     <div class="paper">
       <header>
         <div>

@@ -64,6 +64,8 @@ pub fn Season.rivals(self, outlook: Outlook) -> List<Event> {
 pub fn Season.verdict(self, outlook: Outlook) -> Verdict {
   claim if result is :clear | :contested | :would_spoil | :confirmed { not outlook.is_ruled_out() }
 
+  claim if result is :clear | :contested { outlook.obstacles.is_empty() }
+
   entry = outlook.entry
   if entry.has_status(:rejected) or entry.has_status(:withdrawn) { return :over }
   if outlook.is_ruled_out() { return :ruled_out }

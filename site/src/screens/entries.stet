@@ -1,12 +1,19 @@
 // The pack itself, with an entry for each chosen festival.
 import icons { Icon }
 import ../parts/entry_sheet { EntrySheet }
+import ../parts/fee_table { FeeTable }
 import ../sections
 import ../state
 
 pub view Entries() {
   chosen = state.season.chosen()
 
+  if not chosen.is_empty() {
+    <section id="fees" class="screen-only">
+      <h2>"Fees"</h2>
+      <FeeTable season={state.season}/>
+    </section>
+  }
   <section id="entries">
     <header class="heading screen-only">
       <hgroup>

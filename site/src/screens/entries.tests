@@ -1,4 +1,4 @@
-import test_tabs { BrowserTab, css, open_tab }
+import test_tabs { BrowserTab, css, open_tab, wait }
 
 with test_tabs
 
@@ -146,4 +146,39 @@ test "a screening day outside the festival, or a blank fee, is refused" {
   expect tab.is_visible("Give the fee that you paid, even if it’s 0.")
   tab.click("Cancel")
   expect tab.is_disabled("Undo")
+}
+
+test "the fees add up, and leave out a festival that's ruled out" {
+  tab = open_entries()
+  expect tab.texts(css("#fees tbody tr")).size == 7
+  expect tab.texts(css("#fees tbody td:last-child"))
+    == ["€12.00", "€0.00", "€35.00", "€16.50", "€40.50", "–", "€10.00"]
+
+  // The late fees are €10 more, less each student discount: 10 + 7.50 + 9 + 5.
+  expect tab.texts(css("#fees dd")) == ["€47.00", "€67.00", "€114.00", "€31.50"]
+
+  tab.click("Mark as sent: Copper Sky")
+  tab.type("Fee paid, in euros", "41")
+  tab.click("Save")
+  expect tab.texts(css("#fees dd")) == ["€88.00", "€26.50", "€114.50", "€22.50"]
+}
+
+test "a fee that was paid stays paid, but nothing more is due where she can no longer screen" {
+  tab = open_entries()
+  confirm(tab, "Lanterne d’Or")
+  expect tab.texts(css("#fees dd"))[..3] == ["€47.00", "€50.50", "€97.50"]
+}
+
+test "a fee goes up when its deadline passes, even on a page that's left open" {
+  first_visit = open_tab("/")
+  first_visit.click("Keep this pack")
+  first_visit.close()
+  wait(12 * 24h)
+
+  // It's now 13 March, the day of First Reel's early deadline.
+  tab = open_entries()
+  expect tab.texts(on_sheet("First Reel", "dd")).has("€0.00 until 13 Mar 2027")
+  wait(16h)
+  expect tab.texts(on_sheet("First Reel", "dd")).has("€10.00 until 3 Apr 2027")
+  expect tab.texts(css("#fees dd"))[1] == "€77.00"
 }
