@@ -1,0 +1,108 @@
+// Every date that lies ahead, in order.
+import time { Date }
+import ./choices { Choice, Rival }
+import ./fees
+import ./festival { Fee }
+import ./outlook { Outlook }
+import ./premiere { Event }
+import ./season { Season }
+import ./words
+
+pub type Topic = deadline | news | answer | choice | blind_choice | screening
+
+pub data Item { day: Date, topic: Topic, title: Text, notes: List<Text> = [] }
+
+pub fn Item.is_choice(self) -> Bool { @topic is :choice | :blind_choice }
+
+pub fn of(season: Season) -> List<Item> {
+  var items = List<Item>()
+  for outlook in season.in_play() { items.append(for_festival(outlook, season)) }
+  for id, screening in season.pack.screenings {
+    items.push(for_screening(screening.event(id), season))
+  }
+
+  items.filter(item => item.day >= season.today).sorted_by(item => (item.day, Int(item.topic)))
+}
+
+fn for_festival(outlook: Outlook, season: Season) -> List<Item> {
+  (entry, festival) = (outlook.entry, outlook.entry.festival)
+  (first, last) = entry.window()
+  if entry.has_status(:confirmed) {
+    // A festival that has opened stays on the agenda until it closes.
+    day = if first < season.today <= last { season.today } else { first }
+    note = "{words.place(festival)} · {words.dates(first, last)}"
+    return [Item { day, topic: :screening, title: "Screening at {festival.name}", notes: [note] }]
+  }
+
+  var items = List<Item>()
+  if fees.charge(season, outlook) is :due(amount, until, _) {
+    items.push(Item {
+      day: until,
+      topic: :deadline,
+      title: "Send to {festival.name}",
+      notes: [fee_note(outlook, amount, until, season)],
+    })
+  } else if entry.progress == :chosen or outlook.is_ruled_out() {
+    return []
+  }
+
+  if not entry.has_status(:invited) {
+    items.push(Item { day: festival.notifies, topic: :news, title: "Hear from {festival.name}" })
+  }
+
+  choice = choices.at(entry.event(outlook.id), season)
+  title = if entry.has_status(:invited) {
+    "Answer {festival.name}"
+  } else {
+    "Answer {festival.name}, if it invites you"
+  }
+
+  items.push(
+    if choice.rivals.is_empty() {
+      Item { day: choice.day, topic: :answer, title }
+    } else {
+      for_choice(choice, title)
+    }
+  )
+  items
+}
+
+fn fee_note(outlook: Outlook, amount: Fee, until: Date, season: Season) -> Text {
+  festival = outlook.entry.festival
+  later = festival.deadlines.filter(it => it.day > until).min_by(it => it.day)
+    else return "{words.money(amount)}. This is its last deadline."
+  "{words.money(amount)}. After that it’s {words.money(festival.fee(later, season.pack.film))}, until {words.date(later.day)}."
+}
+
+fn for_screening(event: Event, season: Season) -> Item {
+  choice = choices.at(event, season)
+  if not event.is_fact and not choice.rivals.is_empty() {
+    return for_choice(choice, "Decide on {event.name}")
+  }
+
+  title = if event.is_fact { event.name } else { "{event.name}, if it goes ahead" }
+  Item { day: event.day, topic: :screening, title, notes: [words.event_details(event)] }
+}
+
+fn for_choice(choice: Choice, title: Str) -> Item {
+  topic: Topic = if choice.is_blind() { :blind_choice } else { :choice }
+  Item {
+    day: choice.day,
+    topic,
+    title,
+    notes: choice.rivals.map(rival => rival_note(rival, choice.day)),
+  }
+}
+
+fn rival_note(rival: Rival, day: Date) -> Text {
+  known = match rival.knowledge {
+    :confirmed => "which you’ve already confirmed"
+    :invited => "which has invited you"
+    :her_own_idea => "as you’ve planned it"
+    :hears_in_time(news) => "whose news is due in time, on {words.date(news)}"
+    :hears_too_late(news) if news == day => "whose news isn’t due until that same day"
+    :hears_too_late(news) => "whose news isn’t due until {words.date(news)}, {time.days_between(day, news).with_noun("day", "days")} too late"
+  }
+
+  "A yes gives up {rival.event.name}, {known}."
+}
