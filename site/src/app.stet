@@ -4,6 +4,7 @@ import site
 import widgets/tabs
 import widgets/toasts
 import widgets/tooltips
+import ./screens/dates { Dates }
 import ./screens/entries { Entries }
 import ./screens/festivals { Festivals }
 import ./screens/film_screen { FilmScreen }
@@ -23,6 +24,7 @@ view Page() {
           :season => <Overview/>
           :film => <FilmScreen/>
           :festivals => <Festivals/>
+          :dates => <Dates/>
           :entries => <Entries/>
         }
       </tabs.Panel>

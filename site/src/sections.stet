@@ -3,6 +3,7 @@ pub table Section | label: Str {
   season          | "Season"
   film            | "Film"
   festivals       | "Festivals"
+  dates           | "Dates"
   entries         | "Entries"
 }
 

@@ -1,0 +1,57 @@
+import test_tabs { BrowserTab, css, open_tab }
+
+with test_tabs
+
+fn open_dates() -> BrowserTab {
+  tab = open_tab("/")
+  tab.click("Dates")
+  tab
+}
+
+test "the agenda starts with the deadlines of entries that haven't been sent" {
+  tab = open_dates()
+  expect tab.texts(css(".item strong"))[..4] == [
+    "Send to First Reel",
+    "Send to Long Night Shorts",
+    "Hear from Harbour Light",
+    "Answer Harbour Light, if it invites you",
+  ]
+  expect tab.texts(css(".item time"))[..4]
+    == ["13 Mar 2027", "15 Apr 2027", "28 Apr 2027", "8 May 2027"]
+  expect tab.texts(css(".when small"))[0] == "in 12 days"
+  expect tab.texts(css(".note"))[1] == "€16.50. After that it’s €24.00, until 6 May 2027."
+  expect not tab.screen().contains("Premio Bora")
+}
+
+test "each choice gives its day, what a yes gives up, and whether she'll know by then" {
+  tab = open_dates()
+  tab.click("Only the choices")
+  expect tab.is_visible("You may have to choose 4 times.")
+  expect tab.texts(css(".item time")) == ["8 May 2027", "26 May 2027", "30 May 2027", "14 Aug 2027"]
+  expect tab.texts(css(".note")) == [
+    "A yes gives up Lanterne d’Or, whose news isn’t due until 20 May 2027, 12 days too late.",
+    "A yes gives up Lanterne d’Or, whose news is due in time, on 20 May 2027.",
+    "A yes gives up Long Night Shorts, whose news isn’t due until 15 Jun 2027, 16 days too late.",
+    "A yes gives up Release on my channel, as you’ve planned it.",
+  ]
+  expect tab.count(css("[data-topic=blind_choice]")) == 2
+}
+
+test "the calendar file has the dates that are shown" {
+  tab = open_dates()
+  tab.click("Only the choices")
+  tab.click("Download for my calendar")
+  [file] = tab.downloads() else panic("there should be one file")
+  lines = file.text().lines()
+  expect lines.filter_map(line => line.strip_prefix("DTSTART;VALUE=DATE:"))
+    == ["20270508", "20270526", "20270530", "20270814"]
+  expect lines.has(`SUMMARY:Answer Harbour Light\, if it invites you`)
+}
+
+test "an empty pack has no dates" {
+  tab = open_tab("/")
+  tab.click("Start with my film")
+  tab.click("Dates")
+  expect tab.is_visible("You have no choices to make.")
+  expect tab.count(css(".item")) == 0 and tab.is_disabled("Download for my calendar")
+}
