@@ -6,6 +6,8 @@ import ./laurels { Laurels }
 pub view Ticket(season: Season) {
   film = season.pack.film
   (open, chosen) = season.world_premiere_count()
+  promised =
+    season.in_play().filter(it => it.premiere == :world and it.entry.has_status(:confirmed))
 
   <header class="ticket">
     <div class="billing">
@@ -22,6 +24,8 @@ pub view Ticket(season: Season) {
         <span class="tally">
           if chosen == 0 {
             "no festival in play"
+          } else if not promised.is_empty() {
+            "goes to {words.list(promised.map(it => it.entry.festival.name))}"
           } else if open == 0 {
             "spent at all your festivals"
           } else {

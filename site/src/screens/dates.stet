@@ -2,6 +2,7 @@
 import browser
 import icons { Icon }
 import time { Date }
+import ../parts/reminder_list { ReminderList }
 import ../rules/agenda { Item }
 import ../rules/calendar_file
 import ../rules/words
@@ -18,6 +19,7 @@ pub view Dates() {
     Files.download(File([text], "festival-dates.ics"))
   }
 
+  <ReminderList/>
   <section class="dates">
     <header class="heading">
       <hgroup>

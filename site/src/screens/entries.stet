@@ -2,12 +2,14 @@
 import icons { Icon }
 import ../parts/entry_sheet { EntrySheet }
 import ../parts/fee_table { FeeTable }
+import ../parts/reminder_list { ReminderList }
 import ../sections
 import ../state
 
 pub view Entries() {
   chosen = state.season.chosen()
 
+  <ReminderList/>
   if not chosen.is_empty() {
     <section id="fees" class="screen-only">
       <h2>"Fees"</h2>

@@ -182,3 +182,24 @@ test "a fee goes up when its deadline passes, even on a page that's left open" {
   expect tab.texts(on_sheet("First Reel", "dd")).has("€10.00 until 3 Apr 2027")
   expect tab.texts(css("#fees dd"))[1] == "€77.00"
 }
+
+test "a confirmation says which entries to withdraw, and which to correct" {
+  tab = open_entries()
+  tab.click("Mark as sent: Copper Sky")
+  tab.click("Save")
+  expect tab.count(css(".reminders")) == 0
+  confirm(tab, "Harbour Light")
+  expect tab.texts(css(".reminders li")) == [
+    "Withdraw from Lanterne d’Or, or ask for an exception. Harbour Light rules out Lanterne d’Or. Lanterne d’Or requires the world premiere, and counts earlier festival screenings anywhere in the world.",
+    "Copper Sky was offered the world premiere, but it counts Harbour Light as earlier. Tell them that you can claim the international premiere.",
+  ]
+
+  tab.click("Update the status: Copper Sky")
+  tab.type("What you told them", "International premiere")
+  tab.click("Save")
+  tab.click("Season")
+  expect tab.count(css(".reminders li")) == 1
+  expect tab.texts(css(".tally")) == ["goes to Harbour Light"]
+  expect tab.texts(css(".summary"))
+    == ["2 festivals are ruled out and 1 conflict can still be avoided."]
+}

@@ -1,5 +1,6 @@
 // The first screen, which shows the whole season and its conflicts.
 import ../parts/conflict_list { ConflictList }
+import ../parts/reminder_list { ReminderList }
 import ../parts/ticket { Ticket }
 import ../parts/trade_offs { TradeOffs }
 import ../parts/what_if { WhatIf }
@@ -8,6 +9,7 @@ import ../state
 
 pub view Overview() {
   <Ticket season={state.season}/>
+  <ReminderList/>
   <Timeline/>
   <Conflicts season={state.season}/>
 }

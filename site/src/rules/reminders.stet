@@ -1,0 +1,39 @@
+// What she has to put right, because the facts have moved on or the pack may be out of date.
+import ./outlook { Outlook }
+import ./season { Season }
+import ./words
+
+pub fn of(season: Season) -> List<Text> {
+  var found = List<Text>()
+  if not season.pack.film.is_described() {
+    found.push(
+      "Give the film’s title, length and completion date, so that it can be checked against each festival’s limits."
+    )
+  }
+
+  for _, screening in season.pack.screenings {
+    if screening.is_confirmed or screening.day >= season.today { continue }
+    found.push(
+      "Did {screening.name} go ahead on {words.date(screening.day)}? Confirm it or remove it before you send another entry."
+    )
+  }
+
+  found + season.in_play().filter_map(outlook => about_entry(outlook, season))
+}
+
+// The most pressing thing to do about an entry that has been sent.
+fn about_entry(outlook: Outlook, season: Season) -> Text? {
+  submission = try outlook.entry.submission()
+  festival = outlook.entry.festival
+  verdict = season.verdict(outlook)
+  if verdict is :ruled_out | :would_spoil | :ineligible {
+    return "Withdraw from {festival.name}, or ask for an exception. {words.reasons(season, outlook).join(" ")}"
+  }
+
+  if outlook.false_declaration() is some(declared) { return words.correction(outlook, declared) }
+  match submission.status {
+    :waiting if festival.notifies < season.today => "{festival.name} was due to send its news on {words.date(festival.notifies)}. Update the entry once you’ve heard."
+    :invited if festival.reply_by < season.today => "Your answer to {festival.name} was due on {words.date(festival.reply_by)}. If you said yes, mark it as confirmed."
+    else => none
+  }
+}
