@@ -64,7 +64,7 @@ details[open] > summary { margin-bottom: 0.75rem; }
 .heading hgroup { flex: 1 1 20rem; }
 .festival-grid { display: grid; grid-template-columns: repeat(auto-fill, minmax(min(20rem, 100%), 1fr)); gap: 1rem; }
 .fields { display: grid; grid-template-columns: minmax(0, 1fr); gap: 1rem; }
-.pair { display: grid; grid-template-columns: repeat(auto-fit, minmax(8.5rem, 1fr)); gap: 1rem; align-items: start; }
+.pair { display: grid; grid-template-columns: repeat(auto-fit, minmax(10rem, 1fr)); gap: 1rem; align-items: start; }
 .fields :is(input:not([type="checkbox"], [type="radio"]), select, textarea) { width: 100%; min-width: 0; max-width: none; }
 
 /* It hangs from the top, so that its fields stay still while the preview grows. */

@@ -1,9 +1,11 @@
 // A festival entry form that keeps a short film from spending its premiere by accident.
 import icons { Icon }
 import site
+import widgets/dialog
 import widgets/tabs
 import widgets/toasts
 import widgets/tooltips
+import ./parts/pack_actions
 import ./screens/dates { Dates }
 import ./screens/entries { Entries }
 import ./screens/festivals { Festivals }
@@ -18,6 +20,11 @@ view Page() {
   <div class="app">
     <Masthead/>
     <main>
+      if state.is_unreadable {
+        <p class="alert danger" role="alert">
+          "The pack that was saved here couldn’t be read, so this is the example. You can open a backup under Film."
+        </p>
+      }
       if state.is_example { <ExampleNotice/> }
       <tabs.Panel id="sections" class="screen">
         match sections.current {
@@ -29,13 +36,14 @@ view Page() {
         }
       </tabs.Panel>
     </main>
+    <dialog.ConfirmDialog/>
     <toasts.ToastList/>
     <tooltips.Tooltips/>
   </div>
 }
 
 view Masthead() {
-  <header class="masthead">
+  <header id="top" class="masthead">
     <span class="wordmark"><Icon name={icons.clapperboard}/>"Entry Pack"</span>
     <tabs.Tabs
       id="sections"
@@ -73,11 +81,8 @@ view ExampleNotice() {
   <aside class="example">
     <p>"This is an example film. Try anything on it, or begin with your own."</p>
     <button class="small ghost" on.click={state.keep_example()}>"Keep this pack"</button>
-    <button class="small primary" on.click={start_new_film()}>"Start with my film"</button>
+    <button class="small primary" on.click={pack_actions.start_new_film()}>
+      "Start with my film"
+    </button>
   </aside>
-}
-
-fn start_new_film() {
-  state.start_afresh()
-  sections.show(:film)
 }

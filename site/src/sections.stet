@@ -9,4 +9,7 @@ pub table Section | label: Str {
 
 pub var current = Section.season
 
-pub fn show(section: Section) { @current = section }
+pub fn show(section: Section) {
+  @current = section
+  Window.scroll_to("top")
+}

@@ -28,6 +28,8 @@ live store = storage.slot("entry-pack", example_on(@today), on.outside_change: f
 pub live pack = @store.value.pack
 pub live season = seasons.of(@pack, @today)
 pub live is_example = @store.value.is_example
+pub live has_saved_work = @store.found is not none
+pub live is_unreadable = @store.is_unreadable
 pub live can_undo = @history.can_undo()
 pub live can_redo = @history.can_redo()
 
@@ -55,10 +57,15 @@ pub fn change_film(make_change: pure fn(edit Film)) {
   @is_editing_film = true
 }
 
+pub fn replace_pack(other: Pack) { save(saved => saved = Saved { pack: other }) }
+
 pub fn start_afresh() {
-  fresh = catalogue.new_pack(Film { home: @pack.film.home }, @today)
-  save(saved => saved = Saved { pack: fresh })
+  replace_pack(catalogue.new_pack(Film { home: @pack.film.home }, @today))
 }
+
+pub fn backup() -> Text { json.encode(@store.value) }
+
+pub fn read_backup(text: Str) -> Pack? { json.try_decode<Saved>(text)?.pack }
 
 pub fn keep_example() { save(saved => saved.is_example = false) }
 

@@ -44,7 +44,7 @@ ol { margin: 0; padding: 0; list-style: none; }
 .track > .dot, .track > .deadline { translate: -50% -50%; }
 .idea .dot { background: var(--card); }
 
-.overlay { position: absolute; inset: 2rem 0 0 var(--names); }
+.overlay { position: absolute; overflow-x: clip; inset: 2rem 0 0 var(--names); }
 .past, .tick { position: absolute; top: -2rem; bottom: 0; color: var(--muted-foreground); font-size: 0.75rem; white-space: nowrap; }
 .past { border-right: 1px solid var(--input); background: var(--muted); text-align: center; }
 .tick { border-left: 1px solid color-mix(in srgb, var(--border) 60%, transparent); }
@@ -90,5 +90,5 @@ figcaption .run { height: 0.8rem; }
 
 @media (max-width: 720px) {
   .chart { --names: 12.5rem; font-size: 0.85rem; }
-  .past span, .tick:not(:nth-child(3n)) span { display: none; }
+  .past span, .tick:not(:nth-child(3n + 2)) span { display: none; }
 }

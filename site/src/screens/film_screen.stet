@@ -1,12 +1,20 @@
 // The form for the film itself, which saves as she types.
 import ../parts/country_options { CountryOptions }
+import ../parts/pack_actions { PackActions }
 import ../parts/screening_list { ScreeningList }
+import ../sections
 import ../state
 
 pub view FilmScreen() {
   <div class="two-up">
     <FilmForm/><ScreeningList/>
   </div>
+  <p>
+    <button class="link" on.click={sections.show(:festivals)}>
+      "Next, choose your festivals →"
+    </button>
+  </p>
+  <PackActions/>
 }
 
 view FilmForm() {

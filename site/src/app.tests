@@ -1,0 +1,75 @@
+import test_tabs { css, open_blank_tab, open_tab }
+
+with test_tabs
+
+test "a backup carries the whole pack to another browser" {
+  tab = open_tab("/")
+  tab.click("Film")
+  tab.type("Title", "Low Tide")
+  tab.click("Remove Graduation showcase")
+  tab.click("Download a backup")
+
+  phone = open_tab("/", browser: "phone")
+  phone.click("Film")
+  phone.add_file("pack.json", "application/json", tab.downloads()[0].body)
+  phone.type(css("input[type=file]"), "pack.json")
+  phone.click("Season")
+  expect phone.texts(css("h1")) == ["Low Tide"]
+  expect phone.texts(css(".tally")) == ["yours to claim at 7 of 7 festivals"]
+}
+
+test "a file that isn't a backup changes nothing" {
+  tab = open_tab("/")
+  tab.click("Film")
+  tab.add_file("notes.json", "application/json", "\{}".bytes)
+  tab.type(css("input[type=file]"), "notes.json")
+  expect tab.is_visible("That file isn’t a backup from this page, so nothing has changed.")
+  expect tab.value("Title") == "The Salt Year"
+}
+
+test "her own work is only replaced after asking, even if it was typed over the example" {
+  tab = open_tab("/")
+  tab.click("Film")
+  tab.type("Title", "Low Tide")
+  tab.click("Start with my film")
+  tab.click("Cancel")
+  expect tab.value("Title") == "Low Tide"
+  tab.reload()
+  tab.click("Film")
+  tab.click("Start a new film")
+  tab.click("Replace it")
+  expect tab.value("Title") == ""
+}
+
+test "a damaged save is reported, and isn't passed off as the example" {
+  tab = open_tab("/")
+  tab.store(:local, "entry-pack", "not a pack")
+  tab.reload()
+  expect tab.has_text(css("main > [role=alert]"), "couldn’t be read")
+}
+
+test "a status can't be saved for a festival that another tab has just dropped" {
+  (first, second) = (open_tab("/"), open_tab("/"))
+  first.click("Entries")
+  first.click("Mark as sent: Copper Sky")
+  second.click("Festivals")
+  second.click("Remove Copper Sky")
+  expect first.count(css("dialog")) == 0 and first.count(css(".entry")) == 6
+}
+
+test "every screen fits a phone" {
+  tab = open_blank_tab()
+  tab.resize(360, 740)
+  tab.visit("/")
+  for section in Section.all {
+    tab.click(section.label)
+    expect not tab.overflows_horizontally(css("html"))
+  }
+}
+
+test "no run of clicks and typing breaks the page" {
+  set_time_limit(120s)
+  tab = open_tab("/")
+  tab.click(each(Section.all).label)
+  tab.run_random_steps(40)
+}
