@@ -25,7 +25,7 @@ h1 { margin: 0; font-size: clamp(1.9rem, 5vw, 2.7rem); font-style: italic; line-
 .stub.spent { --gold: #cdb0ab; }
 .stub strong { font: 700 1.3rem/1.1 var(--font-heading); letter-spacing: 0.06em; text-transform: uppercase; }
 .spent strong { text-decoration: line-through; }
-.tally { color: #fff6e9; font-size: 0.85rem; line-height: 1.25; }
+.tally { color: #fff6e9; font-size: 0.85rem; line-height: 1.25; text-wrap: balance; }
 
 /* These are the two notches at the ends of the perforation. */
 .stub::before, .stub::after {

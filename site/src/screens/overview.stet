@@ -5,20 +5,33 @@ import ../parts/ticket { Ticket }
 import ../parts/trade_offs { TradeOffs }
 import ../parts/what_if { WhatIf }
 import ../rules/season { Season }
+import ../sections
 import ../state
 
 pub view Overview() {
   <Ticket season={state.season}/>
   <ReminderList/>
-  <Timeline/>
-  <Conflicts season={state.season}/>
+  if state.season.chosen().is_empty() {
+    <div class="empty">
+      <p>
+        "Describe the film and list its screenings. Then choose festivals, and the season is drawn here."
+      </p>
+      <div class="row">
+        <button on.click={sections.show(:film)}>"Describe the film"</button>
+        <button class="primary" on.click={sections.show(:festivals)}>"Choose festivals"</button>
+      </div>
+    </div>
+  } else {
+    <Timeline/>
+    <Conflicts season={state.season}/>
+  }
 }
 
 view Timeline() {
   <section id="timeline">
     <hgroup>
       <h2>"The season"</h2>
-      <p>"Under each festival is the premiere that you can honestly claim there today."</p>
+      <p>"Under each festival is the premiere that you can honestly claim there."</p>
     </hgroup>
     <WhatIf actual={state.season}/>
   </section>

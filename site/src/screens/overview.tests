@@ -121,3 +121,26 @@ test "supposing a later yes shows which earlier invitations would have to be tur
   // Long Night Shorts doesn't count student festivals.
   expect tab.texts(css(".lane:not(.own) small"))[3] == "World premiere"
 }
+
+test "the first screen gives the next choice" {
+  tab = open_tab("/")
+  expect tab.texts(css(".next-choice h3")) == ["8 May 2027"]
+  expect tab.has_text(
+    css(".next-choice"),
+    "Answer Harbour Light, if it invites you. A yes gives up Lanterne d’Or",
+  )
+  tab.click("See all the dates →")
+  expect tab.is_visible("You may have to choose 4 times.")
+}
+
+test "an empty season says where to begin" {
+  tab = open_tab("/")
+  tab.click("Start with my film")
+  tab.click("Season")
+  expect tab.count(css(".reminders li")) == 1
+  tab.click("Choose festivals")
+  tab.click("Enter Ironworks")
+  tab.click("Season")
+  expect tab.texts(css(".tally")) == ["yours to claim at 1 of 1 festival"]
+  expect tab.is_visible("No screening, past or possible, rules out a festival that you’ve chosen.")
+}
