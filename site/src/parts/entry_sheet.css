@@ -28,6 +28,7 @@ dt, dd { margin: 0; }
 .notes { display: grid; gap: 0.6rem; padding-top: 0.25rem; }
 .ladder { display: grid; gap: 0.5rem; margin: 0 0 0.4rem; padding: 0; list-style: none; }
 .ladder strong { font-weight: 600; }
+.fallback { font-size: 0.9rem; }
 .ladder small { display: block; }
 
 @media (max-width: 820px) {

@@ -63,7 +63,7 @@ fn declaration(season: Season, outlook: Outlook) -> Text {
   if levels.is_empty() { return "“{title}” is not offered as a premiere of any kind." }
 
   statement = "As of {words.date(season.today)}, and by your own definition, this screening would be {words.list(levels)} of “{title}”."
-  if outlook.fallback == outlook.premiere { return statement }
+  if declared(outlook).all(level => outlook.threats_to(level).is_empty()) { return statement }
   "{statement} Earlier screenings are possible, but not confirmed. I will tell you if one changes this."
 }
 

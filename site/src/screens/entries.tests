@@ -42,6 +42,8 @@ test "the notes say what puts each premiere at risk" {
     "At risk from Harbour Light and Lanterne d’Or",
     "Safe",
   ]
+  expect tab.texts(on_sheet("Long Night Shorts", ".fallback"))
+    == ["If they all go ahead, that leaves the national premiere."]
   expect tab.texts(on_sheet("Harbour Light", ".ladder strong"))
     == ["World premiere", "European premiere", "National premiere"]
 }
