@@ -96,7 +96,9 @@ view Ladder(outlook: Outlook) {
     for level in outlook.occasion.premieres() { <Rung outlook={outlook} level={level}/> }
   </ul>
   if outlook.fallback != outlook.premiere {
-    <p class="fallback">"If they all go ahead, that leaves {words.the_premiere(outlook.fallback, outlook.occasion.host)}."</p>
+    <p class="fallback">
+      "If they all go ahead, that leaves {words.the_premiere(outlook.fallback, outlook.occasion.host)}."
+    </p>
   }
 }
 

@@ -57,6 +57,26 @@ pub fn Pack.claim_at(self, id: Int, today: Date) -> Premiere {
     if entry.has_status(:confirmed) { not occasion.loses(result, entry.event(other)) }
   }
 
+  // The same again for the world premiere, straight from what she entered, with no helper between.
+  spec here = @entries[id].festival
+  claim every _, screening in @screenings {
+    if screening.is_confirmed
+        and screening.day <= here.opens
+        and here.definition.counted.has(screening.kind) {
+      result != :world
+    }
+  }
+
+  claim every other, entry in @entries {
+    if other != id
+        and entry.progress is :sent(sent)
+        and sent.status == :confirmed
+        and entry.festival.closes <= here.opens
+        and here.definition.counted.has(entry.festival.format.kind) {
+      result != :world
+    }
+  }
+
   // However many entries are pending, the world premiere is there until something is confirmed.
   claim if @screenings.all((_, screening) => not screening.is_confirmed)
       and @entries.all((other, entry) => other == id or not entry.has_status(:confirmed)) {

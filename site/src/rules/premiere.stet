@@ -140,6 +140,17 @@ pub fn Occasion.best_claim(self, events: [Event]) -> Premiere {
     }
   }
 
+  claim every event in events {
+    if event.is_fact
+        and event.source != @source
+        and event.day <= @last_day
+        and @definition.counted.has(event.kind) {
+      if event.area is :within(country) and country.continent == @host.continent {
+        result != :continental
+      }
+    }
+  }
+
   claim if @host == @home { result != :international }
 
   if @can_claim(:world, events) { return :world }

@@ -12,9 +12,19 @@ pub data Season {
   // Every festival, chosen or not, in order of its opening day.
   outlooks: List<Outlook>,
   conflicts: List<Conflict>,
+  // The festivals in play whose premiere a fact has used up.
+  ruled_out: Set<Source>,
 }
 
 pub fn of(pack: Pack, today: Date) -> Season {
+  claim is_permutation(result.conflicts, conflicts.find_all(pack, today))
+  claim every it in result.outlooks {
+    pack.entries.has(it.id)
+      and it.premiere == pack.claim_at(it.id, today)
+      and it.occasion == pack.entries[it.id].occasion(it.id, pack.film)
+      and it.events == pack.events(today)
+  }
+
   var outlooks = List<Outlook>()
   for id, _ in pack.entries { outlooks.push(outlook.of(pack, id, today)) }
   outlooks.sort_by(it => it.entry.festival.opens)
@@ -25,6 +35,7 @@ pub fn of(pack: Pack, today: Date) -> Season {
     today,
     outlooks,
     conflicts: found.sorted_by(it => (not it.earlier.is_fact, it.earlier.day, it.later.day)),
+    ruled_out: Set.of(found.filter(it => it.earlier.is_fact).map(it => it.later.source)),
   }
 }
 
@@ -32,9 +43,7 @@ pub fn Season.outlook(self, id: Int) -> read Outlook? { @outlooks.first_where(it
 
 pub fn Season.chosen(self) -> List<Outlook> { @outlooks.filter(it => it.entry.progress != :listed) }
 
-pub fn Season.is_ruled_out(self, source: Source) -> Bool {
-  @conflicts.any(it => it.earlier.is_fact and it.later.source == source)
-}
+pub fn Season.is_ruled_out(self, source: Source) -> Bool { @ruled_out.has(source) }
 
 // Whether a conflict leaves nothing to decide, because one side is out of the running anyway.
 pub fn Season.is_moot(self, conflict: Conflict) -> Bool {
