@@ -44,6 +44,8 @@ test "the notes say what puts each premiere at risk" {
   ]
   expect tab.texts(on_sheet("Long Night Shorts", ".fallback"))
     == ["If they all go ahead, that leaves the national premiere."]
+  expect tab.texts(on_sheet("Long Night Shorts", ".ladder li:has(.badge) strong"))
+    == ["International premiere"]
   expect tab.texts(on_sheet("Harbour Light", ".ladder strong"))
     == ["World premiere", "European premiere", "National premiere"]
 }
@@ -152,7 +154,7 @@ test "a screening day outside the festival, or a blank fee, is refused" {
 
 test "the fees add up, and leave out a festival that's ruled out" {
   tab = open_entries()
-  expect tab.texts(css("#fees tbody tr")).size == 7
+  expect tab.texts(css("#fees tbody td"))[4..8] == ["First Reel", "To send", "13 Mar 2027", "€0.00"]
   expect tab.texts(css("#fees tbody td:last-child"))
     == ["€12.00", "€0.00", "€35.00", "€16.50", "€40.50", "–", "€10.00"]
 
@@ -204,4 +206,17 @@ test "a confirmation says which entries to withdraw, and which to correct" {
   expect tab.texts(css(".tally")) == ["goes to Harbour Light"]
   expect tab.texts(css(".summary"))
     == ["2 festivals are ruled out and 1 conflict can still be avoided."]
+}
+
+test "the day of her screening is kept, and goes on the agenda" {
+  tab = open_entries()
+  tab.click("Update the status: Harbour Light")
+  tab.type("Status", "Confirmed")
+  tab.type("Day of your screening, if you know it", "2027-06-05")
+  tab.click("Save anyway")
+  tab.click("Update the status: Harbour Light")
+  expect tab.value("Day of your screening, if you know it") == "2027-06-05"
+  tab.click("Cancel")
+  tab.click("Dates")
+  expect tab.texts(css("[data-topic=screening] time"))[0] == "5 Jun 2027"
 }

@@ -63,6 +63,15 @@ test "the chart's bars are at their dates, and its arrows join the events in con
   answer = tab.bounding_boxes(css(".track .answer"))[2]
   expect (answer.x + answer.width - track.x - track.width * (0.08 + 0.9 * 90.0 / 258.0)).abs() < 1.0
 
+  // The online release is planned for day 190, and First Reel's early deadline is on day 12.
+  for (mark, day) in [
+    (tab.bounding_boxes(css(".track .dot"))[2], 190.0),
+    (tab.bounding_boxes(css(".track .deadline"))[0], 12.0),
+  ] {
+    expect (mark.x + mark.width / 2.0 - track.x - track.width * (0.08 + 0.9 * day / 258.0)).abs()
+      < 1.0
+  }
+
   expect tab.count(css(".arrow")) == 5 and tab.count(css(".arrow.settled")) == 1
   arrow = tab.bounding_boxes(css(".arrow"))[1]
   expect (arrow.x - harbour.x).abs() < 1.0 and harbour.y < arrow.y < harbour.y + harbour.height
@@ -76,6 +85,7 @@ test "each acceptance is listed with what it rules out" {
     "Harbour Light", "First Reel", "Lanterne d’Or", "Long Night Shorts", "Copper Sky",
     "Paper Crane Week",
   ]
+  expect tab.texts(css("#trade-offs tbody td"))[1..3] == ["3 Jun 2027", "National premiere"]
   expect tab.texts(css("#trade-offs tbody span:is(.danger, .muted)")) == [
     "Lanterne d’Or",
     "Lanterne d’Or",
