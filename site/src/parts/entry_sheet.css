@@ -17,7 +17,7 @@ p { margin: 0; }
 
 header { display: flex; flex-wrap: wrap; gap: 0.75rem; align-items: center; justify-content: space-between; }
 h3 { margin: 0; font-size: 1.7rem; }
-.claim { width: min-content; font: 700 0.9rem/1.15 var(--font-heading); letter-spacing: 0.06em; text-transform: uppercase; }
+.claim { width: min-content; overflow-wrap: normal; font: 700 0.9rem/1.15 var(--font-heading); letter-spacing: 0.06em; text-transform: uppercase; }
 
 dl { display: grid; grid-template-columns: auto minmax(0, 1fr); gap: 0.25rem 1.25rem; margin: 0; padding-top: 1rem; border-top: 1px solid var(--border); }
 dt { color: var(--muted-foreground); font-size: inherit; font-weight: 400; }
