@@ -49,6 +49,8 @@ The brief leaves some things open, and they were settled like this.
 - **An invitation is still a possibility** until you confirm it. So is a festival that you've chosen
   but not sent to, for as long as the film meets its limits and a deadline is open. A confirmed
   screening is a fact even before it takes place.
+- **An entry that's ruled out is still pending** until you withdraw it or untick it, since a festival
+  can make an exception. It goes on putting other premieres at risk, but brings no choice.
 - **Nothing is settled by the passing of time.** An idea whose day has gone, or an overdue answer,
   stays a possibility, and the page asks you what happened.
 - **What you told a festival is recorded,** even if it was untrue or has become so. The page then
@@ -60,8 +62,9 @@ The brief leaves some things open, and they were settled like this.
 `stet prove` shows these for every pack. The claims are in site/src/rules.
 
 - The premiere that's worked out for a festival is one that no confirmed screening or confirmed entry
-  has used up there, and it's the best such one. An entry that's prepared names no premiere that a
-  fact has used up, and none is prepared for a festival that a fact has ruled out.
+  has used up there, and it's the best such one. No premiere that's picked for an entry's
+  declaration has been used up either, and no entry is prepared for a festival that a fact has ruled out. Putting
+  the declaration into words is only tested.
 - Only what's confirmed is a fact. Every pending entry and every idea is a possibility, and nothing
   else is.
 - Every event that would use up a premiere required by a pending or confirmed festival is found as a
@@ -73,11 +76,12 @@ The brief leaves some things open, and they were settled like this.
   the first that can still be met, and its fee has the right discount. No fee is due for a festival
   that's ruled out or whose limits the film fails.
 - The choice that's worked out for a possibility includes every rival that's to be settled on that
-  day or later, apart from conflicts where one side is ruled out already.
+  day or later, apart from conflicts where one side is ruled out already. Which day each has to be
+  settled by is only tested.
 
 Those claims and the code share the definitions of "earlier" and of each premiere's territory. Further
-claims check the worst mistakes without them, and a test compares both with a separate model on
-generated packs.
+claims check the worst mistakes without them, and a test compares the premieres and the number of
+conflicts with a separate model, on generated packs.
 
 The rest is only tested: the wording, the chart, the previews of a change, the totals, the reminders,
 putting the choices on the agenda and calling them blind, the calendar file, saving, Undo and

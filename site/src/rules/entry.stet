@@ -31,6 +31,9 @@ pub fn Entry.has_status(self, status: Status) -> Bool {
 // Whether the film may still screen here, though that isn't settled. An entry that hasn't been
 // sent is pending for as long as it could be.
 pub fn Entry.is_pending(self, film: Film, today: Date) -> Bool {
+  claim if @has_status(:waiting) or @has_status(:invited) { result }
+  claim if @progress == :listed or @has_status(:rejected) or @has_status(:withdrawn) { not result }
+
   match @progress {
     :listed => false
     :chosen => @festival.obstacles(film, today).is_empty()

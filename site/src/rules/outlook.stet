@@ -36,6 +36,10 @@ pub fn of(pack: Pack, id: Int, today: Date) -> Outlook {
   claim result.id == id and result.entry == pack.entries[id]
   claim result.occasion == pack.entries[id].occasion(id, pack.film)
     and result.events == pack.events(today)
+  claim if result.entry.progress == :chosen {
+    result.obstacles == result.entry.festival.obstacles(pack.film, today)
+  }
+
   claim result.premiere == pack.claim_at(id, today)
   claim result.is_ruled_out()
     == not result.occasion.can_claim(pack.entries[id].festival.requires, pack.events(today))

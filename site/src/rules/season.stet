@@ -25,6 +25,10 @@ pub fn of(pack: Pack, today: Date) -> Season {
       and it.events == pack.events(today)
   }
 
+  claim every source in result.ruled_out {
+    any it in conflicts.find_all(pack, today) { it.earlier.is_fact and it.later.source == source }
+  }
+
   var outlooks = List<Outlook>()
   for id, _ in pack.entries { outlooks.push(outlook.of(pack, id, today)) }
   outlooks.sort_by(it => it.entry.festival.opens)
