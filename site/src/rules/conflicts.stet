@@ -77,6 +77,29 @@ pub fn against(id: Int, entry: Entry, film: Film, events: [Event]) -> List<Confl
 
 // The conflicts that a screening at this festival would cause, whether or not it's been chosen.
 pub fn caused_by(id: Int, entry: Entry, pack: Pack, today: Date) -> List<Conflict> {
+  claim every other_id, other in pack.entries {
+    if other.is_in_play(pack.film, today)
+        and between(entry.event(id), other_id, other, pack.film) is some(conflict) {
+      result.has(conflict)
+    }
+  }
+
+  claim every conflict in result {
+    conflict.later.source is :entry(other_id)
+      and pack.entries.get(other_id) is some(other)
+      and other.is_in_play(pack.film, today)
+      and between(entry.event(id), other_id, other, pack.film) == some(conflict)
+  }
+
+  // She can't lose a festival that she never chose, or one that's already over.
+  claim every conflict in result {
+    if conflict.later.source is :entry(other_id) and pack.entries.get(other_id) is some(other) {
+      other.progress != :listed
+        and not other.has_status(:rejected)
+        and not other.has_status(:withdrawn)
+    }
+  }
+
   event = entry.event(id)
   var found = List<Conflict>()
   for other_id, other in pack.entries {
@@ -87,7 +110,7 @@ pub fn caused_by(id: Int, entry: Entry, pack: Pack, today: Date) -> List<Conflic
   found
 }
 
-spec fn meets_premiere_rule(pack: Pack, id: Int, today: Date) -> Bool {
+pub spec fn meets_premiere_rule(pack: Pack, id: Int, today: Date) -> Bool {
   pack.entries.get(id) is some(entry)
     and entry.occasion(id, pack.film).can_claim(entry.festival.requires, pack.events(today))
 }

@@ -36,10 +36,15 @@ pub fn of(pack: Pack, id: Int, today: Date) -> Outlook {
   claim result.id == id and result.entry == pack.entries[id]
   claim result.occasion == pack.entries[id].occasion(id, pack.film)
     and result.events == pack.events(today)
-  claim if result.entry.progress == :chosen {
+  claim if result.entry.progress is :sent(_) {
+    // A deadline can't be missed by a film that has been sent.
+    result.obstacles == result.entry.festival.objections(pack.film)
+  } else {
     result.obstacles == result.entry.festival.obstacles(pack.film, today)
   }
 
+  claim result.suffers == conflicts.against(id, pack.entries[id], pack.film, pack.events(today))
+  claim result.causes == conflicts.caused_by(id, pack.entries[id], pack, today)
   claim result.premiere == pack.claim_at(id, today)
   claim result.is_ruled_out()
     == not result.occasion.can_claim(pack.entries[id].festival.requires, pack.events(today))

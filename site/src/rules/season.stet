@@ -17,6 +17,8 @@ pub data Season {
 }
 
 pub fn of(pack: Pack, today: Date) -> Season {
+  claim result.pack == pack and result.today == today
+  claim is_permutation(result.outlooks, pack.entries.keys().map(id => outlook.of(pack, id, today)))
   claim is_permutation(result.conflicts, conflicts.find_all(pack, today))
   claim every it in result.outlooks {
     pack.entries.has(it.id)
@@ -27,6 +29,10 @@ pub fn of(pack: Pack, today: Date) -> Season {
 
   claim every source in result.ruled_out {
     any it in conflicts.find_all(pack, today) { it.earlier.is_fact and it.later.source == source }
+  }
+
+  claim every it in conflicts.find_all(pack, today) {
+    if it.earlier.is_fact { result.ruled_out.has(it.later.source) }
   }
 
   var outlooks = List<Outlook>()
@@ -51,20 +57,42 @@ pub fn Season.is_ruled_out(self, source: Source) -> Bool { @ruled_out.has(source
 
 // Whether a conflict leaves nothing to decide, because one side is out of the running anyway.
 pub fn Season.is_moot(self, conflict: Conflict) -> Bool {
-  claim if conflict.earlier.is_fact or conflict.later.is_fact { not result }
+  claim if conflict.earlier.is_fact or conflict.later.is_fact {
+    not result
+  } else {
+    result == (@ruled_out.has(conflict.earlier.source) or @ruled_out.has(conflict.later.source))
+  }
 
   not conflict.earlier.is_fact
     and not conflict.later.is_fact
     and (@is_ruled_out(conflict.earlier.source) or @is_ruled_out(conflict.later.source))
 }
 
-pub fn Season.live_conflicts(self) -> List<Conflict> { @conflicts.filter(it => not @is_moot(it)) }
+pub fn Season.live_conflicts(self) -> List<Conflict> {
+  claim every it: Conflict { result.has(it) == (@conflicts.has(it) and not @is_moot(it)) }
 
-pub fn Season.moot_conflicts(self) -> List<Conflict> { @conflicts.filter(it => @is_moot(it)) }
+  @conflicts.filter(it => not @is_moot(it))
+}
+
+pub fn Season.moot_conflicts(self) -> List<Conflict> {
+  // No conflict falls between the two lists, or is in both.
+  claim every it in @conflicts { result.has(it) != @live_conflicts().has(it) }
+
+  @conflicts.filter(it => @is_moot(it))
+}
 
 // What she gives up by screening at this festival, in order of date: the later festivals that it
 // rules out, and the earlier possibilities that she'd have to turn down.
 pub fn Season.rivals(self, outlook: Outlook) -> List<Event> {
+  claim every event: Event {
+    result.has(event)
+      == ((outlook.suffers.any(it => it.earlier == event)
+          or outlook.causes.any(it => it.later == event))
+        and (event.is_fact or not @ruled_out.has(event.source)))
+  }
+
+  claim every event in result { result.count(it => it == event) == 1 }
+
   var found = List<Event>()
   for event in outlook.suffers.map(it => it.earlier) + outlook.causes.map(it => it.later) {
     is_out = not event.is_fact and @is_ruled_out(event.source)
@@ -78,6 +106,15 @@ pub fn Season.verdict(self, outlook: Outlook) -> Verdict {
   claim if result is :clear | :contested | :would_spoil | :confirmed { not outlook.is_ruled_out() }
 
   claim if result is :clear | :contested { outlook.obstacles.is_empty() }
+
+  spec is_over = outlook.entry.has_status(:rejected) or outlook.entry.has_status(:withdrawn)
+  claim (result == :over) == is_over
+  claim (result == :ruled_out) == (not is_over and outlook.is_ruled_out())
+  claim (result == :confirmed)
+    == (outlook.entry.has_status(:confirmed) and not outlook.is_ruled_out())
+  claim if result == :ineligible { not outlook.obstacles.is_empty() }
+  claim if result == :would_spoil { outlook.causes.any(it => it.later.is_fact) }
+  claim if result is :clear | :contested { (result == :clear) == @rivals(outlook).is_empty() }
 
   entry = outlook.entry
   if entry.has_status(:rejected) or entry.has_status(:withdrawn) { return :over }
@@ -119,4 +156,26 @@ pub fn Season.effects_of(self, make_change: fn(edit Pack)) -> Effects {
   var pack = copy @pack
   make_change(edit pack)
   effects.between(self, of(pack, @today))
+}
+
+// From the pack to the table of what each yes would cost: all that she's told to give up is hers to
+// lose.
+pub proof fn rivals_are_hers_to_lose(pack: Pack, id: Int, today: Date) {
+  require pack.entries.has(id)
+  claim every rival in of(pack, today).rivals(outlook.of(pack, id, today)) {
+    rival.source != :entry(id) and pack.events(today).has(rival)
+  }
+}
+
+// And the table leaves out no festival that's open to her now, and that the yes would rule out.
+pub proof fn every_loss_is_listed(pack: Pack, yes: Int, other: Int, today: Date) {
+  require yes != other and pack.entries.has(yes) and pack.entries.has(other)
+  require pack.entries[other].is_in_play(pack.film, today)
+  require conflicts.meets_premiere_rule(pack, other, today)
+  require not conflicts.meets_premiere_rule(pack.accepting(yes), other, today)
+  claim of(pack, today).rivals(outlook.of(pack, yes, today)).has(pack.entries[other].event(other))
+
+  conflicts.accepting_does_what_was_foretold(pack, yes, other, today)
+  prove not of(pack, today).ruled_out.has(:entry(other))
+  prove outlook.of(pack, yes, today).causes.any(it => it.later == pack.entries[other].event(other))
 }

@@ -42,6 +42,22 @@ test "a conflict with a festival that's already ruled out leaves nothing to deci
   expect verdicts(pack) == [:clear, :ruled_out]
 }
 
+fn given_up_for_spain(french_progress: Progress) -> List<Text> {
+  french = entry_in(:france, "2027-07-01", progress: french_progress)
+  season = of(pack_of([entry_in(:spain, "2027-06-01"), french]), today())
+  season.rivals(season.outlooks[0]).map(it => it.name)
+}
+
+test "a yes gives up only a festival that's still in play" {
+  for progress in [Progress.chosen, sent(:waiting), sent(:invited), sent(:confirmed)] {
+    expect given_up_for_spain(progress) == ["France Shorts"]
+  }
+
+  for progress in [Progress.listed, sent(:rejected), sent(:withdrawn)] {
+    expect given_up_for_spain(progress) == []
+  }
+}
+
 test "a declaration is false once a fact contradicts it" {
   var pack = three_in_a_row()
   pack.entries[3].progress = sent(:waiting)
