@@ -18,6 +18,33 @@ pub fn charge(season: Season, outlook: Outlook) -> Charge {
       and season.today <= until
   }
 
+  // One is due for every chosen festival that can take the film without breaking an agreement.
+  spec terms = outlook.entry.festival
+  spec deadline = terms.next_deadline(season.pack.film, season.today)
+  claim (result is :due(_, _, _))
+    == (outlook.entry.progress == :chosen
+      and not outlook.is_ruled_out()
+      and outlook.obstacles.is_empty()
+      and not outlook.causes.any(it => it.later.is_fact)
+      and deadline is not none)
+  claim if result is :paid(_) { outlook.entry.progress is :sent(_) }
+  claim if result is :due(amount, until, _) {
+    deadline is some(it) and until == it.day and amount == terms.fee(it, season.pack.film)
+  }
+
+  // However late she leaves it she pays no more than `at_most`, which some deadline does charge.
+  claim if result is :due(amount, until, at_most) {
+    amount <= at_most and every it in terms.deadlines {
+      if it.day > until { terms.fee(it, season.pack.film) <= at_most }
+    }
+  }
+
+  claim if result is :due(amount, until, at_most) and at_most != amount {
+    any it in terms.deadlines {
+      it.day > until and terms.fee(it, season.pack.film) == at_most
+    }
+  }
+
   (festival, film) = (outlook.entry.festival, season.pack.film)
   if outlook.entry.progress is :sent(submission) { return :paid(submission.paid) }
   if outlook.entry.progress == :listed or season.verdict(outlook) is not (:clear | :contested) {
@@ -25,13 +52,29 @@ pub fn charge(season: Season, outlook: Outlook) -> Charge {
   }
 
   next = festival.next_deadline(film, season.today) else return :nothing
-  dearest = festival.deadlines.filter(it => it.day >= next.day).max_by(it => it.fee) else next
-  :due(festival.fee(next, film), next.day, festival.fee(dearest, film))
+  amount = festival.fee(next, film)
+  later_fees = festival.deadlines.filter(it => it.day > next.day).map(it => festival.fee(it, film))
+  :due(amount, next.day, max(amount, later_fees.max() else amount))
 }
 
 pub data Totals { paid: Euros = 0, due: Euros = 0, due_at_most: Euros = 0 }
 
 pub fn totals(season: Season) -> Totals {
+  claim result.paid.units
+    == season.outlooks.sum(it => if it.entry.progress is :sent(sent) { sent.paid.units } else { 0 })
+  claim result.due.units == season.outlooks.sum(it => if charge(season, it) is :due(amount, _, _) {
+    amount.units
+  } else {
+    0
+  })
+
+  claim result.due_at_most.units
+    == season.outlooks.sum(it => if charge(season, it) is :due(_, _, at_most) {
+      at_most.units
+    } else {
+      0
+    })
+
   var sums = Totals {}
   for outlook in season.outlooks {
     match charge(season, outlook) {

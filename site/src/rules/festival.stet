@@ -45,7 +45,8 @@ pub fn Festival.area(self) -> Area {
   if @format == :online { :worldwide } else { :within(@country) }
 }
 
-// The first deadline that can still be met. A film can't be sent before it's finished.
+// The first deadline that can still be met. A film can't be sent before it's finished. If two
+// are on the same day, it's the cheaper.
 pub fn Festival.next_deadline(self, film: Film, today: Date) -> Deadline? {
   claim (result is none) == not @deadlines.any(deadline => deadline.is_open(film, today))
   claim if result is some(next) {
@@ -55,11 +56,16 @@ pub fn Festival.next_deadline(self, film: Film, today: Date) -> Deadline? {
   }
 
   claim if result is some(next) { today <= next.day }
+  claim if result is some(next) {
+    every other in @deadlines { if other.day == next.day { next.fee <= other.fee } }
+  }
 
-  @deadlines.filter(deadline => deadline.is_open(film, today)).min_by(deadline => deadline.day)
+  @deadlines.filter(deadline => deadline.is_open(film, today)).min_by(deadline => (deadline.day, deadline.fee))
 }
 
 fn Deadline.is_open(self, film: Film, today: Date) -> Bool {
+  claim result == not (@day < today or (film.completed is some(completed) and @day < completed))
+
   today <= @day and (@day >= (film.completed else today))
 }
 

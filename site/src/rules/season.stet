@@ -113,7 +113,10 @@ pub fn Season.verdict(self, outlook: Outlook) -> Verdict {
   claim (result == :confirmed)
     == (outlook.entry.has_status(:confirmed) and not outlook.is_ruled_out())
   claim if result == :ineligible { not outlook.obstacles.is_empty() }
-  claim if result == :would_spoil { outlook.causes.any(it => it.later.is_fact) }
+  claim if result is :clear | :contested | :would_spoil {
+    outlook.obstacles.is_empty() and (result == :would_spoil) == outlook.causes.any(it => it.later.is_fact)
+  }
+
   claim if result is :clear | :contested { (result == :clear) == @rivals(outlook).is_empty() }
 
   entry = outlook.entry

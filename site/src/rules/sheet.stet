@@ -20,6 +20,14 @@ pub fn prepare(season: Season, outlook: Outlook) -> Sheet? {
       and sheet.premiere == outlook.premiere
   }
 
+  // Every other entry that isn't over gets one. A confirmed one does whatever else is against it.
+  claim (result is not none) == (season.pack.film.is_described()
+    and not outlook.entry.has_status(:rejected)
+    and not outlook.entry.has_status(:withdrawn)
+    and not outlook.is_ruled_out()
+    and (outlook.entry.has_status(:confirmed)
+      or (outlook.obstacles.is_empty() and not outlook.causes.any(it => it.later.is_fact))))
+
   if not season.pack.film.is_described() { return none }
   if season.verdict(outlook) is not (:clear | :contested | :confirmed) { return none }
   Sheet {
@@ -50,6 +58,7 @@ fn particulars(season: Season, outlook: Outlook) -> List<(Text, Text)> {
 // needn't include each other, so each that holds is named.
 fn declared(outlook: Outlook) -> List<Premiere> {
   claim every level in result { outlook.occasion.can_claim(level, outlook.events) }
+  claim if outlook.premiere != :no_premiere { result.has(outlook.premiere) }
 
   if outlook.premiere == :world { return [:world] }
   Premiere.all.filter(

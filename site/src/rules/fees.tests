@@ -1,0 +1,42 @@
+import ./entry { Entry }
+import ./festival { Deadline }
+import ./helpers { day, entry_in, pack_of, sent, today }
+
+fn charge_for(entry: Entry, date: Date = today()) -> Charge {
+  whole = season.of(pack_of([entry]), date)
+  charge(whole, whole.outlooks[0])
+}
+
+// The early deadline is on 20 January.
+fn with_fees(early: Fee, late: Fee, late_day: Str) -> Entry {
+  var entry = entry_in(:france, "2027-07-01")
+  entry.festival.deadlines[0].fee = early
+  entry.festival.deadlines[1] = Deadline { tier: :late, day: day(late_day), fee: late }
+  entry
+}
+
+test "the fee that's due is the next deadline's, with the discount" {
+  var entry = with_fees(20, 40, "2027-02-20")
+  entry.festival.student_discount = 25
+  expect charge_for(entry, date: day("2027-01-20")) == :due(15, day("2027-01-20"), 30)
+  expect charge_for(entry, date: day("2027-01-21")) == :due(30, day("2027-02-20"), 30)
+  expect charge_for(entry, date: day("2027-02-21")) == :nothing
+}
+
+test "a fee that falls later costs nothing extra" {
+  expect charge_for(with_fees(20, 5, "2027-02-20")) == :due(20, day("2027-01-20"), 20)
+}
+
+test "of two deadlines on one day the cheaper is quoted, and the other isn't a later fee" {
+  expect charge_for(with_fees(20, 40, "2027-01-20")) == :due(20, day("2027-01-20"), 20)
+  expect charge_for(with_fees(40, 20, "2027-01-20")) == :due(20, day("2027-01-20"), 20)
+}
+
+test "a fee stays paid when the entry is over, and none is due for one that's only listed" {
+  entries = [sent(:rejected), sent(:withdrawn), :listed, :chosen].map(progress => {
+    entry_in(:france, "2027-07-01", progress: progress)
+  })
+
+  expect totals(season.of(pack_of(entries), today()))
+    == Totals { paid: 50, due: 19.99, due_at_most: 40 }
+}
