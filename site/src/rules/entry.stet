@@ -33,6 +33,8 @@ pub fn Entry.has_status(self, status: Status) -> Bool {
 pub fn Entry.is_pending(self, film: Film, today: Date) -> Bool {
   claim if @has_status(:waiting) or @has_status(:invited) { result }
   claim if @progress == :listed or @has_status(:rejected) or @has_status(:withdrawn) { not result }
+  claim if @has_status(:confirmed) { not result }
+  claim if @progress == :chosen { result == @festival.obstacles(film, today).is_empty() }
 
   match @progress {
     :listed => false
@@ -67,6 +69,14 @@ pub fn Entry.window(self) -> (Date, Date) {
 
 // The screening as the other festivals would see it.
 pub fn Entry.event(self, id: Int) -> Event {
+  claim result.source == :entry(id) and result.name == @festival.name and result.day == @window().0
+  claim result.is_fact == (@progress is :sent(sent) and sent.status == :confirmed)
+  claim match @festival.format {
+    :cinema => result.kind == :festival and result.area == :within(@festival.country)
+    :student => result.kind == :student_festival and result.area == :within(@festival.country)
+    :online => result.kind == :online and result.area == :worldwide
+  }
+
   Event {
     source: :entry(id),
     name: @festival.name,
@@ -78,6 +88,10 @@ pub fn Entry.event(self, id: Int) -> Event {
 }
 
 pub fn Entry.occasion(self, id: Int, film: Film) -> Occasion {
+  claim result.source == :entry(id) and result.definition == @festival.definition
+  claim result.host == @festival.country and result.home == film.home
+  claim result.last_day == @window().1
+
   Occasion {
     source: :entry(id),
     host: @festival.country,

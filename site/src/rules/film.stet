@@ -37,6 +37,9 @@ pub data Screening {
 }
 
 pub fn Screening.event(self, id: Int) -> Event {
+  claim result.source == :screening(id) and result.name == @name and result.is_fact == @is_confirmed
+  claim (result.kind, result.area, result.day, result.audience) == (@kind, @area, @day, @audience)
+
   Event {
     source: :screening(id),
     name: @name,

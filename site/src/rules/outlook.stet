@@ -83,6 +83,11 @@ pub fn Outlook.spent_by(self, premiere: Premiere) -> List<Event> {
 
 // The premiere that the festival was told of, if the facts no longer bear it out.
 pub fn Outlook.false_declaration(self) -> Premiere? {
+  claim (result is not none) == (@entry.progress is :sent(sent)
+    and sent.status is :waiting | :invited | :confirmed
+    and any event in @events { event.is_fact and @occasion.loses(sent.declared, event) })
+  claim if result is not none { result == @entry.submission()?.declared }
+
   submission = try @entry.submission()
   if submission.status is :rejected | :withdrawn { return none }
   if @occasion.can_claim(submission.declared, @events) { none } else { submission.declared }

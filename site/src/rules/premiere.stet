@@ -77,6 +77,17 @@ pub data Occasion {
 // Whether a showing in `area` is inside the territory that `premiere` is about. A film has no
 // international premiere in its own country, so there that territory is the whole world.
 pub fn Occasion.covers(self, premiere: Premiere, area: Area) -> Bool {
+  claim if premiere == :world { result }
+  claim if premiere == :no_premiere { not result }
+
+  // A showing that the festival's own audience could have seen is inside every territory.
+  claim if premiere != :no_premiere and (area == :worldwide or area == :within(@host)) { result }
+  claim if area is :within(elsewhere) and elsewhere != @host {
+    (if premiere == :national { not result })
+      and (if premiere == :international { result == (elsewhere != @home) })
+      and (if premiere == :continental { result == (elsewhere.continent == @host.continent) })
+  }
+
   :within(country) = area else return premiere != :no_premiere
   match premiere {
     :world => true
@@ -107,11 +118,21 @@ pub fn Occasion.counts(self, event: Event) -> Bool {
 
 // Whether `event` uses up `premiere` here, if it takes place.
 pub fn Occasion.loses(self, premiere: Premiere, event: Event) -> Bool {
+  // The whole rule is spelled out here, so that a slip in a helper can't change the claims with it.
+  spec is_a_crowd = event.kind == :private and @definition.crowd_limit is some(limit)
+    and (if event.audience is some(people) { people > limit })
+  claim result == (event.source != @source
+    and event.day <= @last_day
+    and (@definition.counted.has(event.kind) or is_a_crowd)
+    and @covers(premiere, event.area))
+
   @counts(event) and @covers(premiere, event.area)
 }
 
 // Whether no fact has used up `premiere`.
 pub fn Occasion.can_claim(self, premiere: Premiere, events: [Event]) -> Bool {
+  claim result == every event in events { if @loses(premiere, event) { not event.is_fact } }
+
   not events.any(event => event.is_fact and @loses(premiere, event))
 }
 
