@@ -16,6 +16,9 @@ import ./state
 
 const config = site.Config { base: "./" }
 
+// Whichever button leads there, saved work is only replaced once she has agreed.
+claim before state.replace_pack(_) { pack_actions.may_replace returned true }
+
 view Page() {
   <div class="app">
     <Masthead/>

@@ -41,6 +41,20 @@ test "her own work is only replaced after asking, even if it was typed over the 
   expect tab.value("Title") == ""
 }
 
+test "a backup replaces saved work only after asking" {
+  tab = open_tab("/")
+  tab.click("Film")
+  tab.click("Download a backup")
+  tab.type("Title", "Low Tide")
+  tab.add_file("pack.json", "application/json", tab.downloads()[0].body)
+  tab.type(css("input[type=file]"), "pack.json")
+  tab.click("Cancel")
+  expect tab.value("Title") == "Low Tide"
+  tab.type(css("input[type=file]"), "pack.json")
+  tab.click("Replace it")
+  expect tab.value("Title") == "The Salt Year"
+}
+
 test "a damaged save is reported, and isn't passed off as the example" {
   tab = open_tab("/")
   tab.store(:local, "entry-pack", "not a pack")

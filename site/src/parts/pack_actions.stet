@@ -56,7 +56,7 @@ pub action start_new_film() {
 }
 
 // Undo doesn't outlast a reload, so saved work is only replaced after asking.
-fn may_replace() -> Bool {
+pub fn may_replace() -> Bool {
   if not state.has_saved_work { return true }
   await dialog.confirm(
     "Replace this pack?",

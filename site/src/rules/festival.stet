@@ -57,10 +57,14 @@ pub fn Festival.next_deadline(self, film: Film, today: Date) -> Deadline? {
 
   claim if result is some(next) { today <= next.day }
   claim if result is some(next) {
-    every other in @deadlines { if other.day == next.day { next.fee <= other.fee } }
+    every other in @deadlines {
+      if other.day == next.day { next.fee <= other.fee }
+    }
   }
 
-  @deadlines.filter(deadline => deadline.is_open(film, today)).min_by(deadline => (deadline.day, deadline.fee))
+  @deadlines
+    .filter(deadline => deadline.is_open(film, today))
+    .min_by(deadline => (deadline.day, deadline.fee))
 }
 
 fn Deadline.is_open(self, film: Film, today: Date) -> Bool {

@@ -66,6 +66,19 @@ pub fn FestivalDraft.festival(self) -> Festival {
     result.notifies <= result.reply_by <= result.opens <= result.closes
   }
 
+  // The premiere rule that's saved, and the days that it's judged by, are the ones that she typed.
+  claim if succeeds {
+    (result.country, result.format, result.requires) == (@country, @format, @requires)
+      and some(result.opens) == @opens
+      and some(result.closes) == @closes
+      and result.definition.counted == @counted
+      and if @crowd_limit is some(limit) {
+        result.definition.crowd_limit is some(saved) and saved == limit
+      } else {
+        result.definition.crowd_limit is none
+      }
+  }
+
   name = unicode.trim(@name)
   insist(not name.is_empty(), "Give the festival a name.")
   max_minutes = @max_minutes else fail Mistake { message: "Give the longest film that it takes." }

@@ -83,9 +83,10 @@ pub fn Outlook.spent_by(self, premiere: Premiere) -> List<Event> {
 
 // The premiere that the festival was told of, if the facts no longer bear it out.
 pub fn Outlook.false_declaration(self) -> Premiere? {
-  claim (result is not none) == (@entry.progress is :sent(sent)
-    and sent.status is :waiting | :invited | :confirmed
-    and any event in @events { event.is_fact and @occasion.loses(sent.declared, event) })
+  claim (result is not none)
+    == (@entry.progress is :sent(sent)
+      and sent.status is :waiting | :invited | :confirmed
+      and any event in @events { event.is_fact and @occasion.loses(sent.declared, event) })
   claim if result is not none { result == @entry.submission()?.declared }
 
   submission = try @entry.submission()

@@ -88,6 +88,11 @@ pub fn Pack.claim_at(self, id: Int, today: Date) -> Premiere {
 
 // The pack as it would be if this festival invited the film, and she said yes.
 pub fn Pack.accepting(self, id: Int) -> Pack {
+  claim result.film == @film and result.screenings == @screenings
+  claim every other, entry in @entries {
+    if other != id or entry.has_status(:confirmed) { result.entries.get(other) == entry }
+  }
+
   var pack = copy self
   if edit pack.entries.get(id) is some(entry) and not entry.has_status(:confirmed) {
     entry.progress = :sent(Submission { status: :confirmed, paid: 0, declared: :no_premiere })
@@ -97,18 +102,34 @@ pub fn Pack.accepting(self, id: Int) -> Pack {
 }
 
 pub fn Pack.add_screening(edit self, take screening: Screening) {
+  claim @screenings.size == old @screenings.size + 1 and @screenings.values().has(screening)
+  claim every id, other in old @screenings { @screenings.get(id) == other }
+
   @screenings[unused_id(@screenings.keys())] = screening
 }
 
 // Replaces the screening that has this id, or adds one if `id` is none.
 pub fn Pack.put_screening(edit self, id: Int?, take screening: Screening) {
+  claim every other, it in old @screenings {
+    if some(other) != id { @screenings.get(other) == it }
+  }
+
+  claim if id is some(known) { @screenings.get(known) == screening }
+
   if id is some(known) { @screenings[known] = screening } else { @add_screening(screening) }
 }
 
-pub fn Pack.add_entry(edit self, take entry: Entry) { @entries[unused_id(@entries.keys())] = entry }
+pub fn Pack.add_entry(edit self, take entry: Entry) {
+  claim @entries.size == old @entries.size + 1 and @entries.values().has(entry)
+  claim every id, other in old @entries { @entries.get(id) == other }
+
+  @entries[unused_id(@entries.keys())] = entry
+}
 
 // Changes the rules of the festival that has this id. A new festival is added as a chosen one.
 pub fn Pack.put_festival(edit self, id: Int?, take festival: Festival) {
+  claim every other, entry in old @entries { @entries.get(other)?.progress == some(entry.progress) }
+
   if id is some(known) and @entries.has(known) {
     @entries[known].festival = festival
   } else {
@@ -118,6 +139,10 @@ pub fn Pack.put_festival(edit self, id: Int?, take festival: Festival) {
 
 // An entry that has been sent stays chosen, since it can only be withdrawn.
 pub fn Pack.choose(edit self, id: Int, is_chosen: Bool) {
+  claim every other, entry in old @entries {
+    if other != id or entry.progress is :sent(_) { @entries.get(other) == entry }
+  }
+
   if edit @entries.get(id) is some(entry) and entry.submission() is none {
     entry.progress = if is_chosen { :chosen } else { :listed }
   }

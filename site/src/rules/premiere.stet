@@ -119,19 +119,23 @@ pub fn Occasion.counts(self, event: Event) -> Bool {
 // Whether `event` uses up `premiere` here, if it takes place.
 pub fn Occasion.loses(self, premiere: Premiere, event: Event) -> Bool {
   // The whole rule is spelled out here, so that a slip in a helper can't change the claims with it.
-  spec is_a_crowd = event.kind == :private and @definition.crowd_limit is some(limit)
+  spec is_a_crowd = event.kind == :private
+    and @definition.crowd_limit is some(limit)
     and (if event.audience is some(people) { people > limit })
-  claim result == (event.source != @source
-    and event.day <= @last_day
-    and (@definition.counted.has(event.kind) or is_a_crowd)
-    and @covers(premiere, event.area))
+  claim result
+    == (event.source != @source
+      and event.day <= @last_day
+      and (@definition.counted.has(event.kind) or is_a_crowd)
+      and @covers(premiere, event.area))
 
   @counts(event) and @covers(premiere, event.area)
 }
 
 // Whether no fact has used up `premiere`.
 pub fn Occasion.can_claim(self, premiere: Premiere, events: [Event]) -> Bool {
-  claim result == every event in events { if @loses(premiere, event) { not event.is_fact } }
+  claim result == every event in events {
+    if @loses(premiere, event) { not event.is_fact }
+  }
 
   not events.any(event => event.is_fact and @loses(premiere, event))
 }

@@ -16,6 +16,16 @@ pub fn ProgressDraft.of(outlook: Outlook, season: Season) -> ProgressDraft {
     outlook.occasion.can_claim(result.declared, outlook.events)
   }
 
+  // What she told them stays on record, even if it has become untrue.
+  claim if outlook.entry.progress is :sent(sent) {
+    result == ProgressDraft {
+      status: sent.status,
+      paid: sent.paid,
+      declared: sent.declared,
+      slot: sent.slot,
+    }
+  }
+
   if outlook.entry.submission() is some(sent) {
     return ProgressDraft {
       status: sent.status,
@@ -43,6 +53,20 @@ pub fn ProgressDraft.problem(self, festival: Festival) -> Text? {
 }
 
 pub fn ProgressDraft.progress(self, festival: Festival) -> Progress? {
+  claim if @status is none { result == some(Progress.chosen) }
+  claim if @paid is not none
+      and (if @slot is some(day) { festival.opens <= day <= festival.closes }) {
+    result is not none
+  }
+
+  claim if @status is some(status) and result is some(progress) {
+    progress is :sent(sent)
+      and sent.status == status
+      and some(sent.paid) == @paid
+      and sent.declared == @declared
+      and (if status == :confirmed { sent.slot == @slot })
+  }
+
   if @problem(festival) is not none { return none }
   status = @status else return :chosen
   :sent(Submission {

@@ -46,6 +46,30 @@ pub fn ScreeningDraft.screening(self, today: Date) -> Screening? {
   // A screening that has already happened can't be passed off as a mere possibility.
   claim if result is some(screening) { screening.is_confirmed or screening.day >= today }
 
+  // A fact is never refused, and what's saved is what she typed.
+  claim if @is_confirmed and @day is not none { result is not none }
+  claim if result is some(it) {
+    it.kind == @kind and some(it.day) == @day and it.is_confirmed == @is_confirmed
+  }
+
+  claim if result is some(it) and @kind == :private {
+    if @audience is some(people) {
+      it.audience is some(saved) and saved == people
+    } else {
+      it.audience is none
+    }
+  }
+
+  claim if result is some(it) {
+    if @kind is not (:online | :locked_link | :broadcast) {
+      it.area == :within(@venue)
+    } else if @limited_to is some(country) {
+      it.area == :within(country)
+    } else {
+      it.area == :worldwide
+    }
+  }
+
   if @problem(today) is not none { return none }
   day = try @day
   name = unicode.trim(@name)

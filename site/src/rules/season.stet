@@ -114,7 +114,8 @@ pub fn Season.verdict(self, outlook: Outlook) -> Verdict {
     == (outlook.entry.has_status(:confirmed) and not outlook.is_ruled_out())
   claim if result == :ineligible { not outlook.obstacles.is_empty() }
   claim if result is :clear | :contested | :would_spoil {
-    outlook.obstacles.is_empty() and (result == :would_spoil) == outlook.causes.any(it => it.later.is_fact)
+    outlook.obstacles.is_empty()
+      and (result == :would_spoil) == outlook.causes.any(it => it.later.is_fact)
   }
 
   claim if result is :clear | :contested { (result == :clear) == @rivals(outlook).is_empty() }
@@ -167,6 +168,14 @@ pub proof fn rivals_are_hers_to_lose(pack: Pack, id: Int, today: Date) {
   require pack.entries.has(id)
   claim every rival in of(pack, today).rivals(outlook.of(pack, id, today)) {
     rival.source != :entry(id) and pack.events(today).has(rival)
+  }
+
+  prove every it in outlook.of(pack, id, today).suffers {
+    it.earlier.source != :entry(id) and pack.events(today).has(it.earlier)
+  }
+
+  prove every it in outlook.of(pack, id, today).causes {
+    it.later.source != :entry(id) and pack.events(today).has(it.later)
   }
 }
 

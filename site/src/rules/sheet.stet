@@ -21,12 +21,13 @@ pub fn prepare(season: Season, outlook: Outlook) -> Sheet? {
   }
 
   // Every other entry that isn't over gets one. A confirmed one does whatever else is against it.
-  claim (result is not none) == (season.pack.film.is_described()
-    and not outlook.entry.has_status(:rejected)
-    and not outlook.entry.has_status(:withdrawn)
-    and not outlook.is_ruled_out()
-    and (outlook.entry.has_status(:confirmed)
-      or (outlook.obstacles.is_empty() and not outlook.causes.any(it => it.later.is_fact))))
+  claim (result is not none)
+    == (season.pack.film.is_described()
+      and not outlook.entry.has_status(:rejected)
+      and not outlook.entry.has_status(:withdrawn)
+      and not outlook.is_ruled_out()
+      and (outlook.entry.has_status(:confirmed)
+        or (outlook.obstacles.is_empty() and not outlook.causes.any(it => it.later.is_fact))))
 
   if not season.pack.film.is_described() { return none }
   if season.verdict(outlook) is not (:clear | :contested | :confirmed) { return none }
