@@ -26,13 +26,7 @@ pub view FestivalCard(outlook: Outlook, on.open) {
     </header>
     <Terms entry={outlook.entry}/>
     <div class="verdict">
-      <strong>
-        if verdict is :clear | :contested and outlook.premiere != :no_premiere {
-          "You can claim {words.the_premiere(outlook.premiere, festival.country)}"
-        } else {
-          {words.standing(verdict, outlook)}
-        }
-      </strong>
+      <strong>{words.headline(verdict, outlook)}</strong>
       for i, reason in words.reasons(state.season, outlook) key i { <p>{reason}</p> }
     </div>
     <footer>

@@ -6,8 +6,7 @@ import ./laurels { Laurels }
 pub view Ticket(season: Season) {
   film = season.pack.film
   (open, chosen) = season.world_premiere_count()
-  promised =
-    season.in_play().filter(it => it.premiere == :world and it.entry.has_status(:confirmed))
+  promised = season.world_premiere_hosts()
 
   <header class="ticket">
     <div class="billing">

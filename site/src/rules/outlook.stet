@@ -28,6 +28,7 @@ pub type Outlook {
   pub readonly suffers: List<Conflict>,
   pub readonly causes: List<Conflict>,
 }
+  claim @occasion.host == @entry.festival.country
   claim @occasion.can_claim(@premiere, @events)
   claim every event in @events { not @occasion.loses(@fallback, event) }
 

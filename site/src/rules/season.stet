@@ -136,7 +136,21 @@ pub fn Season.in_play(self) -> List<Outlook> {
 
 // How many of the festivals in play can be offered the world premiere, and how many there are.
 pub fn Season.world_premiere_count(self) -> (Int, Int) {
+  claim result.0 <= @in_play().count(it => it.occasion.can_claim(:world, it.events))
+
   (@in_play().count(it => it.premiere == :world), @in_play().size)
+}
+
+// The confirmed festivals that get the world premiere. There can be several, since each has its own
+// definition.
+pub fn Season.world_premiere_hosts(self) -> List<Outlook> {
+  claim every it in @outlooks {
+    result.has(it) == (it.entry.has_status(:confirmed) and it.premiere == :world)
+  }
+
+  claim every it in result { it.occasion.can_claim(:world, it.events) }
+
+  @outlooks.filter(it => it.premiere == :world and it.entry.has_status(:confirmed))
 }
 
 // The pending festivals that no fact has ruled out.

@@ -64,6 +64,9 @@ pub fn the_premiere(level: Premiere, host: Country) -> Text {
 }
 
 pub fn territory(level: Premiere, at: Occasion) -> Text {
+  claim if level == :national { result.ends_with(at.host.in_prose()) }
+  claim if level == :continental { result.ends_with(at.host.continent.label) }
+
   match level {
     :international if at.host != at.home => "outside {at.home.in_prose()}"
     :international => "anywhere, since the film is from {at.home.in_prose()} too"
@@ -91,6 +94,11 @@ pub fn conflict_verb(conflict: Conflict) -> Str {
 }
 
 pub fn conflict_rule(conflict: Conflict) -> Text {
+  claim result.starts_with(conflict.later.name)
+  claim result.contains(the_premiere(conflict.requires, conflict.occasion.host))
+  claim result.contains(clause(conflict.clause))
+  claim result.contains(territory(conflict.requires, conflict.occasion))
+
   required = the_premiere(conflict.requires, conflict.occasion.host)
   inside = territory(conflict.requires, conflict.occasion)
   rule = "{conflict.later.name} requires {required}, and counts earlier {clause(conflict.clause)} {inside}."
@@ -99,6 +107,9 @@ pub fn conflict_rule(conflict: Conflict) -> Text {
 }
 
 pub fn conflict(found: Conflict) -> Text {
+  claim result.starts_with(found.earlier.name) and result.contains(found.later.name)
+  claim result.ends_with(conflict_rule(found))
+
   "{found.earlier.name} {conflict_verb(found)} {found.later.name}. {conflict_rule(found)}"
 }
 
@@ -143,6 +154,12 @@ pub fn summary(season: Season) -> Text {
 
 // How the film stands with a festival, in a few words.
 pub fn standing(verdict: Verdict, outlook: Outlook) -> Text {
+  claim if verdict is :clear | :contested | :confirmed and outlook.premiere != :no_premiere {
+    result.ends_with(premiere(outlook.premiere, outlook.entry.festival.country))
+  }
+
+  claim if result.ends_with("World premiere") { outlook.occasion.can_claim(:world, outlook.events) }
+
   claimed = premiere(outlook.premiere, outlook.occasion.host)
   match verdict {
     :clear | :contested => if outlook.premiere == :no_premiere {
@@ -155,6 +172,21 @@ pub fn standing(verdict: Verdict, outlook: Outlook) -> Text {
     :ruled_out => "Ruled out"
     :ineligible => "Not eligible"
     :over => "Over"
+  }
+}
+
+// The same for a festival's card, where a premiere that's on offer is put as a sentence.
+pub fn headline(verdict: Verdict, outlook: Outlook) -> Text {
+  claim if verdict is :clear | :contested and outlook.premiere != :no_premiere {
+    result.ends_with(the_premiere(outlook.premiere, outlook.entry.festival.country))
+  } else {
+    result == standing(verdict, outlook)
+  }
+
+  if verdict is :clear | :contested and outlook.premiere != :no_premiere {
+    "You can claim {the_premiere(outlook.premiere, outlook.occasion.host)}"
+  } else {
+    standing(verdict, outlook)
   }
 }
 

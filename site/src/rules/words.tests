@@ -1,5 +1,6 @@
+import ./entry { Progress }
 import ./example
-import ./helpers { cinema_night, day, entry_in, pack_of, today }
+import ./helpers { cinema_night, day, entry_in, pack_of, sent, today }
 import ./pack { Pack }
 
 fn sentences(pack: Pack) -> List<Text> { season.of(pack, today()).live_conflicts().map(conflict) }
@@ -21,6 +22,45 @@ test "a surprising conflict says why it's one" {
   expect sentences(pack) == [
     "Cinema night rules out Ireland Shorts. Ireland Shorts requires the international premiere, and counts earlier public screenings anywhere, since the film is from Ireland too. The dates overlap, so Cinema night may come first.",
   ]
+}
+
+test "a rule's territory is the festival's, and not the film's" {
+  entries = [
+    entry_in(:philippines, "2027-06-01", requires: :national),
+    entry_in(:japan, "2027-05-01", requires: :continental),
+  ]
+  expect sentences(pack_of(entries, screenings: [cinema_night(:philippines, "2026-12-01")])) == [
+    "Cinema night rules out Japan Shorts. Japan Shorts requires the Asian premiere, and counts earlier public screenings in Asia.",
+    "Cinema night rules out Philippines Shorts. Philippines Shorts requires the national premiere, and counts earlier public screenings in the Philippines.",
+  ]
+}
+
+// How an Irish film stands with a Japanese festival that requires no premiere, after one screening.
+fn in_japan_after(shown_in: Country, progress: Progress) -> (Text, Text) {
+  entry = entry_in(:japan, "2027-06-01", requires: :no_premiere, progress: progress)
+  whole = season.of(pack_of([entry], screenings: [cinema_night(shown_in, "2026-12-01")]), today())
+  verdict = whole.verdict(whole.outlooks[0])
+  (standing(verdict, whole.outlooks[0]), headline(verdict, whole.outlooks[0]))
+}
+
+test in_japan_after {
+  :ireland, :chosen         => ("International premiere", "You can claim the international premiere")
+  :france, :chosen          => ("Asian premiere", "You can claim the Asian premiere")
+  :india, :chosen           => ("National premiere", "You can claim the national premiere")
+  :japan, :chosen           => ("No premiere needed", "No premiere needed")
+  :ireland, sent(:rejected) => ("Over", "Over")
+}
+
+test "a confirmed festival reads as the premiere that's left for it" {
+  expect [Country.ireland, :france, :india, :japan].map(
+    it => in_japan_after(it, sent(:confirmed)).0
+  )
+    == [
+      "Confirmed · International premiere",
+      "Confirmed · Asian premiere",
+      "Confirmed · National premiere",
+      "Confirmed · No premiere",
+    ]
 }
 
 test "dates and lists are no longer than they need to be" {
