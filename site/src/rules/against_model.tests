@@ -1,0 +1,91 @@
+// Compares the real rules with those in model.tests, on generated packs.
+import ./conflicts { Conflict }
+import ./fees
+import ./helpers { today }
+import ./model { Clash, Entered, Party, Shown, World }
+import ./season as seasons
+import ./sheet
+
+fn as_clashes(conflicts: [Conflict]) -> List<Clash> {
+  in_order(conflicts.map(it => Clash {
+    earlier: Party { name: it.earlier.name, is_fact: it.earlier.is_fact },
+    later: Party { name: it.later.name, is_fact: it.later.is_fact },
+    requires: it.requires,
+    clause: it.clause,
+  }))
+}
+
+fn in_order(clashes: [Clash]) -> List<Clash> {
+  clashes.sorted_by(it => "{it.earlier.name} {it.later.name}")
+}
+
+test "each conflict has the model's two events and rule" (
+  own: List<Shown>,
+  entered: List<Entered>,
+  is_student_film: Bool,
+) {
+  world = World.of(own, entered, is_student_film)
+  season = seasons.of(world.pack(), today())
+  expected = in_order(world.clashes())
+  expect as_clashes(season.conflicts) == expected
+  expect as_clashes(season.live_conflicts()) == expected.filter(it => not world.is_moot(it))
+  expect as_clashes(season.moot_conflicts()) == expected.filter(it => world.is_moot(it))
+}
+
+test "each festival has the model's premiere, verdict and cost" (
+  own: List<Shown>,
+  entered: List<Entered>,
+  is_student_film: Bool,
+) {
+  world = World.of(own, entered, is_student_film)
+  season = seasons.of(world.pack(), today())
+  for index, at in world.entered {
+    found = season.outlook(index + 1) else panic("every festival has an outlook")
+    (left, is_confirmed) = (world.left(index), at.stage == :confirmed)
+    expect found.premiere == left[0]
+    expect found.fallback == world.left(index, if_all_go_ahead: true)[0]
+    expect season.verdict(found) == world.verdict(index)
+    expect season.rivals(found).map(it => it.name).sorted() == world.given_up_for(index).sorted()
+    expect season.world_premiere_hosts().has(found) == (is_confirmed and left.has(:world))
+    expect season.contenders().has(found)
+      == (world.is_in_play(at) and not is_confirmed and left.has(at.requires))
+  }
+}
+
+test "each entry is charged for, prepared and corrected as the model says" (
+  own: List<Shown>,
+  entered: List<Entered>,
+  is_student_film: Bool,
+) {
+  world = World.of(own, entered, is_student_film)
+  season = seasons.of(world.pack(), today())
+  for index, at in world.entered {
+    found = season.outlook(index + 1) else panic("every festival has an outlook")
+    (left, verdict) = (world.left(index), world.verdict(index))
+    expect (fees.charge(season, found) is :due(_, _, _))
+      == (at.stage == :chosen and verdict is :clear | :contested)
+    expect (found.false_declaration() is not none)
+      == (at.stage is :waiting | :invited | :confirmed and not left.has(at.declared))
+
+    prepared = sheet.prepare(season, found)
+    expect (prepared is not none) == (verdict is :clear | :contested | :confirmed)
+    paper = prepared else continue
+
+    // The world premiere is named alone. Without it, so is each other that's left.
+    continent = if at.land is :home | :near { "European" } else { "Asian" }
+    names: List<Text> = ["world", "international", continent, "national"]
+    expected = if left.has(:world) { [:world] } else { left.filter(it => it != :no_premiere) }
+    expect names.filter(name => paper.declaration.contains("the {name} premiere"))
+      == expected.map(it => names[Int(it)])
+
+    disclosed = paper.history.map(line => (Text(line.cut(':').0), line.contains("(counts under")))
+    var earlier = List<(Text, Bool)>()
+    for name, it in world.others(index) {
+      if it.is_confirmed and it.may_precede(at) {
+        earlier.push((name, it.spends(:world, at) is not none))
+      }
+    }
+
+    expect disclosed.sorted() == earlier.sorted()
+  }
+}
