@@ -18,7 +18,7 @@ pub view EffectList(effects: Effects) {
     for drop in effects.downgrades {
       <li>
         <span class="warning"><Icon name={icons.circle_arrow_down}/></span>
-        <div>"{drop.name} drops to {words.the_premiere(drop.to, drop.host)}."</div>
+        <div>{words.downgrade(drop)}</div>
       </li>
     }
     if effects.is_empty() {

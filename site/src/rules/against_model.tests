@@ -1,8 +1,10 @@
 // Compares the real rules with those in model.tests, on generated packs.
+import ./agenda
 import ./conflicts { Conflict }
+import ./effects
 import ./fees
 import ./helpers { today }
-import ./model { Clash, Entered, Party, Shown, World }
+import ./model { Clash, Entered, Party, Shown, Stage, World, june }
 import ./season as seasons
 import ./sheet
 
@@ -87,5 +89,46 @@ test "each entry is charged for, prepared and corrected as the model says" (
     }
 
     expect disclosed.sorted() == earlier.sorted()
+  }
+}
+
+test "a conflict that can be avoided is on the agenda by the day that its first side is due" (
+  own: List<Shown>,
+  entered: List<Entered>,
+) {
+  world = World.of(own, entered, true)
+  items = agenda.of(seasons.of(world.pack(), today())).filter(it => it.is_choice())
+  for clash in world.clashes() {
+    if clash.earlier.is_fact or clash.later.is_fact or world.is_moot(clash) { continue }
+    first = [clash.earlier, clash.later]
+        .filter(it => world.has_dates(it))
+        .min_by(it => world.last_chance(it))
+      else continue
+    second = if first == clash.earlier { clash.later } else { clash.earlier }
+    expect items.any(it => {
+      it.day == june(world.last_chance(first))
+        and it.title.contains(first.name)
+        and it.notes.any(note => note.contains(second.name))
+    })
+  }
+}
+
+test "a preview names each festival where a change takes a premiere away" (
+  was: Shown,
+  now: Shown,
+  entered: List<Entered>,
+  stage: Stage?,
+) {
+  before = World.of([was], entered, true)
+  var after = World.of([now], entered, true)
+  if stage is some(next) and not entered.is_empty() { after.entered[0].stage = next }
+  found = effects.between(seasons.of(before.pack(), today()), seasons.of(after.pack(), today()))
+  for index, at in after.entered {
+    if not after.is_in_play(at) or not before.left(index).has(at.requires) { continue }
+    lost = before.left(index).filter(it => not after.left(index).has(it))
+    expect found.conflicts.any(it => it.earlier.is_fact and it.later.source == :entry(index + 1))
+      == lost.has(at.requires)
+    expect found.downgrades.any(it => it.id == index + 1)
+      == (not lost.is_empty() and not lost.has(at.requires))
   }
 }

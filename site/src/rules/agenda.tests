@@ -53,6 +53,17 @@ test "a rival that's overdue but still pending isn't forgotten" {
     == ["2027-07-09 choice: A yes gives up Spain Shorts, whose news is due in time, on 2 May 2027."]
 }
 
+test "a choice isn't left to a rival that has no dates on the agenda" {
+  // Spain would spoil the confirmed Japan, so she's not told to send to it.
+  pack = pack_of([
+    entry_in(:spain, "2027-06-01"),
+    entry_in(:japan, "2027-07-01", progress: sent(:confirmed)),
+    entry_in(:france, "2027-08-01", requires: :continental, progress: sent(:waiting)),
+  ])
+  expect choices_in(pack)
+    == ["2027-07-09 choice: A yes gives up Spain Shorts, whose news is due in time, on 2 May 2027."]
+}
+
 test "an idea of her own has to be settled by its day" {
   idea = cinema_night(:ireland, "2027-04-30", is_confirmed: false)
   expect choices_in(pack_of([entry_in(:spain, "2027-06-01")], screenings: [idea])) == [

@@ -37,12 +37,22 @@ fn knowledge_of(rival: Event, day: Date, pack: Pack) -> Knowledge {
 }
 
 fn opponent(event: Event, conflict: Conflict) -> Event? {
+  claim (result is none) == (conflict.earlier != event and conflict.later != event)
+
   if conflict.earlier == event { return conflict.later }
   if conflict.later == event { conflict.earlier } else { none }
 }
 
+// An unsent entry that would break an agreement isn't to be sent, so it has no dates on the agenda.
+fn is_held_back(event: Event, season: Season) -> Bool {
+  event.source is :entry(id)
+    and season.outlook(id) is some(it)
+    and it.entry.progress == :chosen
+    and season.verdict(it) == :would_spoil
+}
+
 // The choice that comes with a possible event. A rival that she has to settle sooner is left out,
-// since that has a choice of its own.
+// if that has a choice of its own.
 pub fn at(event: Event, season: Season) -> Choice {
   claim result.event == event and result.day == last_chance(event, season.pack)
 
@@ -53,11 +63,20 @@ pub fn at(event: Event, season: Season) -> Choice {
     }
   }
 
+  claim every rival in result.rivals {
+    any conflict in season.live_conflicts() {
+      (conflict.earlier == event and conflict.later == rival.event)
+        or (conflict.later == event and conflict.earlier == rival.event)
+    }
+  }
+
   day = last_chance(event, season.pack)
   var rivals = List<Rival>()
   for conflict in season.live_conflicts() {
     other = opponent(event, conflict) else continue
-    is_settled_sooner = not other.is_fact and season.today <= last_chance(other, season.pack) < day
+    is_settled_sooner = not other.is_fact
+      and season.today <= last_chance(other, season.pack) < day
+      and not is_held_back(other, season)
     if is_settled_sooner or rivals.any(it => it.event == other) { continue }
     rivals.push(Rival { event: other, knowledge: knowledge_of(other, day, season.pack) })
   }

@@ -4,8 +4,12 @@ import ./countries { Country }
 import ./premiere { Premiere }
 import ./season { Season }
 
-// A festival that stays open to the film, but with a lesser premiere.
-pub data Downgrade { key id: Int, name: Text, host: Country, to: Premiere }
+// An international premiere needn't include the continental one. So moving a screening home can
+// lose that, even though the best premiere gets better.
+pub type Loss = drops_to(Premiere) | loses(Premiere)
+
+// A festival that stays open to the film, but with a premiere less to claim.
+pub data Downgrade { key id: Int, name: Text, host: Country, loss: Loss }
 
 pub data Effects { conflicts: List<Conflict>, downgrades: List<Downgrade> }
 
@@ -17,6 +21,15 @@ pub fn Effects.is_costly(self) -> Bool {
 }
 
 pub fn between(before: Season, after: Season) -> Effects {
+  // No premiere goes unmentioned at a festival that stays open to the film.
+  claim every now in after.in_play() {
+    every level: Premiere {
+      if before.outlook(now.id) is some(was) and was.can_claim(level) and not now.can_claim(level) {
+        now.is_ruled_out() or result.downgrades.any(it => it.id == now.id)
+      }
+    }
+  }
+
   Effects {
     conflicts: after.live_conflicts().filter(conflict => is_news(conflict, before)),
     downgrades: downgrades(before, after),
@@ -36,13 +49,18 @@ fn is_news(conflict: Conflict, before: Season) -> Bool {
 
 fn downgrades(before: Season, after: Season) -> List<Downgrade> {
   after.in_play().filter_map(now => {
-    from = (try before.outlook(now.id)).premiere
-    if now.is_ruled_out() or Int(now.premiere) <= Int(from) { return none }
+    was = try before.outlook(now.id)
+    if now.is_ruled_out() { return none }
+    lost = try Premiere.all.first_where(level => was.can_claim(level) and not now.can_claim(level))
     Downgrade {
       id: now.id,
       name: now.entry.festival.name,
       host: now.occasion.host,
-      to: now.premiere,
+      loss: if Int(now.premiere) > Int(was.premiere) {
+        :drops_to(now.premiere)
+      } else {
+        :loses(lost)
+      },
     }
   })
 }

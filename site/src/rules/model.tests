@@ -34,6 +34,7 @@ pub data Entered {
   format: Format,
   opens: Offset,
   is_long: Bool,
+  answer: Offset,
   slot: Offset?,
   stage: Stage,
   hitch: Hitch?,
@@ -54,7 +55,7 @@ pub fn festival_name(index: Int) -> Text { "Festival {index}" }
 
 fn screening_name(index: Int) -> Text { "Screening {index}" }
 
-fn june(offset: Int) -> Date { shifted(day("2027-06-01"), offset) }
+pub fn june(offset: Int) -> Date { shifted(day("2027-06-01"), offset) }
 
 // The real pack. A festival's id in it is its index here, plus 1.
 pub fn World.pack(self) -> Pack {
@@ -84,6 +85,8 @@ fn Entered.entry(self, name: Str) -> Entry {
   made.festival.name = name
   made.festival.closes = june(@closes())
   made.festival.opens = june(@opens)
+  made.festival.notifies = june(@answer_by() - 1)
+  made.festival.reply_by = june(@answer_by())
   made.festival.format = @format
   made.festival.definition = Definition {
     counted: Kind.all.filter(kind => @counts(kind)),
@@ -93,7 +96,9 @@ fn Entered.entry(self, name: Str) -> Entry {
   match @hitch {
     some(:too_long) => made.festival.max_minutes = 14
     some(:too_old) => made.festival.completed_since = day("2026-11-02")
-    some(:missed_deadline) => for edit it in made.festival.deadlines { it.day = shifted(today(), -1) }
+    some(:missed_deadline) => for edit it in made.festival.deadlines {
+      it.day = shifted(today(), -1)
+    }
     none => {}
   }
 
@@ -112,6 +117,9 @@ fn Entered.counts(self, kind: Kind) -> Bool {
 fn Entered.closes(self) -> Int {
   @opens + if @is_long { 2 } else { 0 }
 }
+
+// It invites on the day before this one.
+fn Entered.answer_by(self) -> Int { min(@answer, @opens) }
 
 fn Entered.known_day(self) -> Offset? {
   slot = try @slot
@@ -248,4 +256,23 @@ pub fn World.verdict(self, index: Int) -> Verdict {
   if not @is_eligible(at) { return :ineligible }
   if @caused(index).any(it => it.later.is_fact) { return :would_spoil }
   if @given_up_for(index).is_empty() { :clear } else { :contested }
+}
+
+// The last day on which a possibility can be settled.
+pub fn World.last_chance(self, party: Party) -> Int {
+  for index, it in @own {
+    if screening_name(index) == party.name { return it.on_day }
+  }
+
+  @entered[@index_of(party) else panic("it's a screening or a festival")].answer_by()
+}
+
+// An unsent entry that she'd have to turn down has no dates.
+pub fn World.has_dates(self, party: Party) -> Bool {
+  index = @index_of(party) else return true
+  @entered[index].stage != :chosen or @verdict(index) != :would_spoil
+}
+
+fn World.index_of(self, party: Party) -> Int? {
+  (try party.name.strip_prefix("Festival ")).to_int()
 }

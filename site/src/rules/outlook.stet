@@ -71,6 +71,10 @@ pub fn of(pack: Pack, id: Int, today: Date) -> Outlook {
   }
 }
 
+pub fn Outlook.can_claim(self, premiere: Premiere) -> Bool {
+  @occasion.can_claim(premiere, @events)
+}
+
 pub fn Outlook.is_ruled_out(self) -> Bool { @suffers.any(conflict => conflict.earlier.is_fact) }
 
 // The facts and the possibilities that count against `premiere` here, in order of date.

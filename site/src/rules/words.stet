@@ -2,6 +2,7 @@
 import time { Date }
 import ./conflicts { Conflict }
 import ./countries { Country }
+import ./effects { Downgrade }
 import ./entry { Entry }
 import ./festival { Euros, Festival, Obstacle }
 import ./film { Film }
@@ -111,6 +112,13 @@ pub fn conflict(found: Conflict) -> Text {
   claim result.ends_with(conflict_rule(found))
 
   "{found.earlier.name} {conflict_verb(found)} {found.later.name}. {conflict_rule(found)}"
+}
+
+pub fn downgrade(drop: Downgrade) -> Text {
+  match drop.loss {
+    :drops_to(level) => "{drop.name} drops to {the_premiere(level, drop.host)}."
+    :loses(level) => "{drop.name} loses {the_premiere(level, drop.host)}."
+  }
 }
 
 pub fn obstacle(reason: Obstacle, festival: Festival, film: Film) -> Text {
