@@ -139,6 +139,21 @@ test "an entry is never offered a spent premiere, and recording one brings a war
   ]
 }
 
+test "an entry's notes and form name the festival's continent, and not the film's" {
+  tab = open_entries()
+  expect tab.texts(on_sheet("Paper Crane Week", ".ladder strong"))[2] == "Asian premiere"
+  expect tab.texts(on_sheet("Paper Crane Week", ".fallback"))
+    == ["If they all go ahead, that leaves the Asian premiere."]
+  confirm(tab, "Lanterne d’Or")
+  tab.click("Mark as sent: Paper Crane Week")
+  tab.type("What you told them", "International premiere")
+  expect tab.texts(css("dialog .alert")) == [
+    "Paper Crane Week was offered the international premiere, but it counts Lanterne d’Or as earlier. Tell them that you can claim the Asian premiere.",
+  ]
+  tab.type("What you told them", "Asian premiere")
+  expect tab.count(css("dialog .alert")) == 0
+}
+
 test "a screening day outside the festival, or a blank fee, is refused" {
   tab = open_entries()
   tab.click("Update the status: Harbour Light")

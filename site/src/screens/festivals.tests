@@ -81,3 +81,20 @@ test "a festival of her own is refused until it's complete, and is then checked 
   tab.click("Remove Attic Films")
   expect tab.has_text(css("hgroup"), "7 of 12 chosen.")
 }
+
+test "a card offers the premiere of the festival's continent, and not the film's" {
+  tab = open_tab("/")
+  tab.click("Film")
+  tab.click("Add a screening")
+  tab.type("Date", "2027-02-01")
+  tab.type("Country", "Ghana")
+  expect tab.is_visible("Paper Crane Week drops to the Asian premiere.")
+  tab.click("Save anyway")
+  tab.click("Festivals")
+  expect tab.texts(on_card("Paper Crane Week", ".verdict strong"))
+    == ["You can claim the Asian premiere"]
+  expect tab.texts(on_card("Paper Crane Week", "dd"))[0] == "Asian premiere"
+  expect tab.texts(on_card("Harmattan Shorts", ".verdict p")) == [
+    "Public screening rules out Harmattan Shorts. Harmattan Shorts requires the national premiere, and counts earlier public screenings in Ghana.",
+  ]
+}

@@ -1,5 +1,5 @@
 // A page test's clock starts on 1 March 2027, so the example's dates are counted from then.
-import test_tabs { css, open_tab }
+import test_tabs { BrowserTab, css, open_tab }
 
 with test_tabs
 
@@ -153,4 +153,60 @@ test "an empty season says where to begin" {
   tab.click("Season")
   expect tab.texts(css(".tally")) == ["yours to claim at 1 of 1 festival"]
   expect tab.is_visible("No screening, past or possible, rules out a festival that you’ve chosen.")
+}
+
+// Records an entry's status, and comes back to the season.
+fn record(tab: BrowserTab, opener: Str, status: Str) {
+  tab.click("Entries")
+  tab.click(opener)
+  tab.type("Status", status)
+  tab.click(css("dialog footer button:last-child"))
+  tab.click("Season")
+}
+
+test "the world premiere doesn't go to a confirmed festival where it has been spent" {
+  tab = open_tab("/")
+  record(tab, "Update the status: Lanterne d’Or", "Confirmed")
+  record(tab, "Mark as sent: Paper Crane Week", "Confirmed")
+  expect tab.texts(css(".tally")) == ["goes to Lanterne d’Or"]
+  expect tab.texts(css(".lane[data-verdict=confirmed] small"))
+    == ["Confirmed · World premiere", "Confirmed · Asian premiere"]
+}
+
+test "a yes doesn't cost a festival that has turned the film down" {
+  tab = open_tab("/")
+  record(tab, "Update the status: Lanterne d’Or", "Not selected")
+  expect tab.texts(css("#trade-offs tbody td")).chunks(4).map(row => "{row[0]}, {row[2]}: {row[3]}")
+    == [
+      "Harbour Light, National premiere: Nothing",
+      "First Reel, No premiere: Nothing",
+      "Long Night Shorts, International premiere: Nothing",
+      "Copper Sky, North American premiere: Release on my channel",
+      "Paper Crane Week, Asian premiere: Nothing",
+    ]
+  expect tab.texts(css(".tally")) == ["yours to claim at 5 of 6 festivals"]
+  expect tab.texts(css(".conflict .badge")) == ["Fact", "Pending", "Idea", "Pending"]
+}
+
+test "one public screening spends the world premiere everywhere, and no conflict is hidden" {
+  tab = open_tab("/")
+  tab.click("Film")
+  tab.click("Add a screening")
+  tab.type("Date", "2027-02-01")
+  tab.click("Save anyway")
+  tab.click("Season")
+  expect tab.texts(css(".spent .tally")) == ["spent at all your festivals"]
+  tab.click("9 more with a festival that’s already ruled out")
+  expect tab.texts(css("#conflicts details .party strong")).chunks(2).map(pair => pair.join(" > "))
+    == [
+      "Harbour Light > Lanterne d’Or",
+      "Harbour Light > Premio Bora",
+      "First Reel > Lanterne d’Or",
+      "First Reel > Premio Bora",
+      "Lanterne d’Or > Long Night Shorts",
+      "Lanterne d’Or > Premio Bora",
+      "Long Night Shorts > Premio Bora",
+      "Release on my channel > Premio Bora",
+      "Copper Sky > Premio Bora",
+    ]
 }
