@@ -1,4 +1,5 @@
 import ./entry { Entry }
+import ./festival { Deadline }
 import ./helpers { cinema_night, day, entry_in, pack_of, sent, today }
 import ./pack { Pack }
 
@@ -62,6 +63,41 @@ test "a choice isn't left to a rival that has no dates on the agenda" {
   ])
   expect choices_in(pack)
     == ["2027-07-09 choice: A yes gives up Spain Shorts, whose news is due in time, on 2 May 2027."]
+}
+
+test "one rival whose news comes too late makes the choice blind" {
+  var pack = spain_and(entry_in(:france, "2027-08-01"))
+  pack.add_entry(entry_in(:japan, "2027-09-01", progress: sent(:invited)))
+  expect choices_in(pack)[0].starts_with("2027-05-09 blind_choice")
+}
+
+test "a confirmed rival is named, even if its own answer was due sooner" {
+  var later = entry_in(:france, "2027-08-01", progress: sent(:confirmed))
+  later.festival.notifies = day("2027-04-01")
+  later.festival.reply_by = day("2027-04-08")
+  expect choices_in(spain_and(later))
+    == ["2027-05-09 choice: A yes gives up France Shorts, which you’ve already confirmed."]
+}
+
+test "a sent entry has no dates once it's ruled out" {
+  var pack = pack_of([entry_in(:spain, "2027-06-01", progress: sent(:invited))])
+  expect of(season.of(pack, today())).map(item => "{item.day} {item.title}")
+    == ["2027-05-09 Answer Spain Shorts"]
+  pack.add_screening(cinema_night(:ireland, "2026-12-01"))
+  expect of(season.of(pack, today())) == []
+}
+
+test "a deadline's note gives the one that comes next, or says that there's none" {
+  var pack = pack_of([entry_in(:spain, "2027-06-01")])
+  pack.entries[1].festival.deadlines.push(Deadline {
+    tier: :regular,
+    day: day("2027-02-01"),
+    fee: 30,
+  })
+
+  expect of(season.of(pack, today()))[0].notes
+    == ["€19.99. After that it’s €30.00, until 1 Feb 2027."]
+  expect of(season.of(pack, day("2027-02-02")))[0].notes == ["€40.00. This is its last deadline."]
 }
 
 test "an idea of her own has to be settled by its day" {

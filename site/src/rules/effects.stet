@@ -21,6 +21,17 @@ pub fn Effects.is_costly(self) -> Bool {
 }
 
 pub fn between(before: Season, after: Season) -> Effects {
+  // No festival is newly ruled out without a warning.
+  claim every it in after.conflicts {
+    if it.earlier.is_fact
+        and not before.is_ruled_out(it.later.source)
+        and not before.conflicts.any(
+          known => known.earlier.is_fact and known.later.source == it.later.source
+        ) {
+      result.conflicts.has(it) and result.is_costly()
+    }
+  }
+
   // No premiere goes unmentioned at a festival that stays open to the film.
   claim every now in after.in_play() {
     every level: Premiere {

@@ -1,4 +1,4 @@
-import ./helpers { cinema_night, entry_in, pack_of, today }
+import ./helpers { cinema_night, entry_in, pack_of, sent, today }
 import ./words
 
 // What moving an Irish film's one screening costs at a French festival.
@@ -15,4 +15,31 @@ test cost_of_moving {
   :ireland, :japan => ["France Shorts drops to the European premiere."]
   :spain, :ireland => []
   :japan, :india   => []
+}
+
+test "a conflict is costly once either side is confirmed" {
+  whole = season.of(
+    pack_of([entry_in(:spain, "2027-06-01"), entry_in(:france, "2027-07-01", progress: :listed)]),
+    today(),
+  )
+  chosen = whole.effects_of(it => it.choose(2, true))
+  expect chosen.conflicts.size == 1 and not chosen.is_costly()
+  expect whole.effects_of(it => it.set_progress(2, sent(:confirmed))).is_costly()
+}
+
+test "a festival that's ruled out brings a warning only when she confirms it" {
+  pack = pack_of(
+    [
+      entry_in(:spain, "2027-06-01"),
+      entry_in(:japan, "2027-07-01", requires: :international, progress: :listed),
+    ],
+    screenings: [cinema_night(:ireland, "2026-12-01")],
+  )
+  whole = season.of(pack, today())
+  expect whole.effects_of(it => it.add_screening(cinema_night(:ireland, "2026-12-02"))).is_empty()
+  expect whole.effects_of(it => it.choose(2, true)).is_empty()
+  expect whole
+      .effects_of(it => it.set_progress(1, sent(:confirmed))).conflicts
+      .map(it => Text(words.conflict_verb(it)))
+    == ["breaks your agreement with"]
 }

@@ -1,4 +1,6 @@
-import ./helpers { cinema_night, day, entry_in, pack_of, sent, today }
+import ./film { Film }
+import ./helpers { cinema_night, day, entry_in, irish_film, pack_of, sent, today }
+import ./pack { Pack }
 
 test "nothing is overdue until the day after it's due" {
   waiting = pack_of([entry_in(:spain, "2027-06-01", progress: sent(:waiting))])
@@ -18,4 +20,35 @@ test "an idea whose day has passed is asked about" {
   expect of(season.of(pack, day("2027-01-10"))) == [
     "Did Cinema night go ahead on 9 Jan 2027? Confirm it or remove it before you send another entry.",
   ]
+}
+
+test "she's told to withdraw an entry that would break an agreement, and only for that reason" {
+  pack = pack_of([
+    entry_in(:spain, "2027-06-01", progress: sent(:waiting)),
+    entry_in(:france, "2027-07-01", requires: :continental),
+    entry_in(:japan, "2027-08-01", requires: :international, progress: sent(:confirmed)),
+  ])
+  expect of(season.of(pack, today())) == [
+    "Withdraw from Spain Shorts, or ask for an exception. Spain Shorts would break your agreement with Japan Shorts. Japan Shorts requires the international premiere, and counts earlier festival screenings outside Ireland.",
+  ]
+}
+
+test "she's told to withdraw an entry once the film is too long for it" {
+  var pack = pack_of([entry_in(:spain, "2027-06-01", progress: sent(:waiting))])
+  pack.film.seconds = 1
+  expect of(season.of(pack, today())) == [
+    "Withdraw from Spain Shorts, or ask for an exception. The limit is 15 min, and the film runs 15 min 1 s.",
+  ]
+}
+
+test "a film needs each of its title, its length and its completion date" {
+  for film in [
+    Film { ..irish_film(), title: " " },
+    Film { ..irish_film(), minutes: 0 },
+    Film { ..irish_film(), completed: none },
+  ] {
+    expect of(season.of(Pack { film }, today())) == [
+      "Give the film’s title, length and completion date, so that it can be checked against each festival’s limits.",
+    ]
+  }
 }
