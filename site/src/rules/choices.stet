@@ -58,7 +58,8 @@ pub fn at(event: Event, season: Season) -> Choice {
 
   // No invitation expires on her unannounced.
   claim every conflict in season.live_conflicts() {
-    if opponent(event, conflict) is some(other) and (other.is_fact or result.day <= last_chance(other, season.pack)) {
+    if opponent(event, conflict) is some(other)
+        and (other.is_fact or result.day <= last_chance(other, season.pack)) {
       any rival in result.rivals { rival.event == other }
     }
   }

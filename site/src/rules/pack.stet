@@ -130,6 +130,10 @@ pub fn Pack.add_entry(edit self, take entry: Entry) {
 pub fn Pack.put_festival(edit self, id: Int?, take festival: Festival) {
   claim every other, entry in old @entries { @entries.get(other)?.progress == some(entry.progress) }
 
+  claim if id is some(known) and old @entries.has(known) {
+    @entries.get(known) is some(it) and it.festival == festival
+  }
+
   if id is some(known) and @entries.has(known) {
     @entries[known].festival = festival
   } else {

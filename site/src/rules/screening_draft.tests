@@ -10,3 +10,17 @@ test "a screening that's changed to an online release isn't limited to its old v
   draft.kind = :online
   expect draft.screening(today())?.area == some(Area.worldwide)
 }
+
+test "a screening's form keeps its audience, and doesn't turn an idea into a fact" (
+  people: u16,
+  is_confirmed: Bool,
+) {
+  screening = Screening {
+    ..cinema_night(:france, "2027-05-01"),
+    kind: :private,
+    audience: Size(people),
+    is_confirmed,
+  }
+
+  expect ScreeningDraft.of(screening, :ireland).screening(today()) == screening
+}

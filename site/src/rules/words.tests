@@ -63,6 +63,31 @@ test "a confirmed festival reads as the premiere that's left for it" {
     ]
 }
 
+test "a showing on the opening day only may come first" {
+  pack = pack_of([entry_in(:spain, "2027-06-01")], screenings: [
+    cinema_night(:spain, "2027-05-31"), cinema_night(:spain, "2027-06-01"),
+  ])
+  expect sentences(pack).map(it => it.ends_with("may come first.")) == [false, true]
+}
+
+test "a confirmed festival says what it can't be combined with" {
+  pack = pack_of([
+    entry_in(:spain, "2027-06-01"),
+    entry_in(:france, "2027-07-01", progress: sent(:confirmed)),
+  ])
+  whole = season.of(pack, today())
+  expect reasons(whole, whole.outlooks[1]) == ["It can’t be combined with Spain Shorts."]
+  expect summary(whole) == "1 conflict can still be avoided."
+
+  // Spain's last deadline has gone by now.
+  later = season.of(pack, day("2027-02-21"))
+  expect later.outlooks.flat_map(it => reasons(later, it))
+    == ["Its last deadline has passed.", "It conflicts with nothing that’s still open to you."]
+  expect summary(later) == "None of your festivals are in conflict."
+  expect later.outlooks.map(it => quote(it.entry, pack.film, later.today))
+    == ["No deadline can be met", "€25.00 paid"]
+}
+
 test "dates and lists are no longer than they need to be" {
   expect dates(day("2027-06-01"), day("2027-06-01")) == "1 Jun 2027"
   expect dates(day("2027-06-01"), day("2027-06-05")) == "1–5 Jun 2027"

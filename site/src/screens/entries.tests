@@ -170,6 +170,7 @@ test "a screening day outside the festival, or a blank fee, is refused" {
 test "the fees add up, and leave out a festival that's ruled out" {
   tab = open_entries()
   expect tab.texts(css("#fees tbody td"))[4..8] == ["First Reel", "To send", "13 Mar 2027", "€0.00"]
+  expect tab.texts(css("#fees tbody td"))[20..24] == ["Premio Bora", "Ruled out", "–", "–"]
   expect tab.texts(css("#fees tbody td:last-child"))
     == ["€12.00", "€0.00", "€35.00", "€16.50", "€40.50", "–", "€10.00"]
 

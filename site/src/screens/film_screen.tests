@@ -69,6 +69,7 @@ test "each screening says which festivals count it" {
     "Degree show · Ireland · 30 Jan 2027",
     "Open online release · Worldwide · 7 Sep 2027",
   ]
+  expect tab.texts(css(".screening:has(.badge) h3")) == ["Release on my channel"]
   expect tab.texts(css(".counted")) == [
     "It doesn’t count at any of your festivals.",
     "It counts at Premio Bora.",

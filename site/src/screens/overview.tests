@@ -50,6 +50,8 @@ test "the chart lists the season in order, with the premiere for each festival" 
     "World premiere", "World premiere", "World premiere", "World premiere", "World premiere",
     "Ruled out", "World premiere",
   ]
+  expect tab.texts(css(".lane.own small"))
+    == ["Private screening", "Degree show", "Open online release, only an idea"]
 }
 
 test "the chart's bars are at their dates, and its arrows join the events in conflict" {
@@ -109,6 +111,9 @@ test "supposing a yes shows its cost, and saves nothing" {
     "International premiere",
   ]
   expect tab.texts(css(".outcome li strong")) == ["Harbour Light rules out Lanterne d’Or."]
+  expect tab.texts(css(".outcome li small")) == [
+    "Lanterne d’Or requires the world premiere, and counts earlier festival screenings anywhere in the world.",
+  ]
   expect tab.count(css(".outcome li")) == 5
   expect tab.is_visible("Copper Sky drops to the international premiere.")
   expect tab.stored_keys(:local) == []
@@ -171,6 +176,7 @@ test "the world premiere doesn't go to a confirmed festival where it has been sp
   expect tab.texts(css(".tally")) == ["goes to Lanterne d’Or"]
   expect tab.texts(css(".lane[data-verdict=confirmed] small"))
     == ["Confirmed · World premiere", "Confirmed · Asian premiere"]
+  expect tab.texts(css(".settled .verb")).count(it => it == "would break your agreement with") == 2
 }
 
 test "a yes doesn't cost a festival that has turned the film down" {
