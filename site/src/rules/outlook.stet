@@ -72,6 +72,8 @@ pub fn of(pack: Pack, id: Int, today: Date) -> Outlook {
 }
 
 pub fn Outlook.can_claim(self, premiere: Premiere) -> Bool {
+  claim result == @spent_by(premiere).is_empty()
+
   @occasion.can_claim(premiere, @events)
 }
 

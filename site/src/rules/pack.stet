@@ -57,6 +57,10 @@ pub fn Pack.claim_at(self, id: Int, today: Date) -> Premiere {
     if entry.has_status(:confirmed) { not occasion.loses(result, entry.event(other)) }
   }
 
+  claim every better: Premiere {
+    if Int(better) < Int(result) { not occasion.can_claim(better, @events(today)) }
+  }
+
   // The same again for the world premiere, straight from what she entered, with no helper between.
   spec here = @entries[id].festival
   claim every _, screening in @screenings {

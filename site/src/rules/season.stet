@@ -131,6 +131,10 @@ pub fn Season.verdict(self, outlook: Outlook) -> Verdict {
 
 // The festivals where the film will screen, or still may.
 pub fn Season.in_play(self) -> List<Outlook> {
+  claim every it in @outlooks {
+    result.has(it) == (it.entry.has_status(:confirmed) or it.entry.is_pending(@pack.film, @today))
+  }
+
   @outlooks.filter(it => it.entry.is_in_play(@pack.film, @today))
 }
 
