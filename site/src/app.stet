@@ -16,7 +16,7 @@ import ./state
 
 const config = site.Config { base: "./" }
 
-// Whichever button leads there, saved work is only replaced once she has agreed.
+// Whichever button leads there, the pack is only replaced after the check that asks her.
 claim before state.replace_pack(_) { pack_actions.may_replace returned true }
 
 view Page() {

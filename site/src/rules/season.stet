@@ -206,6 +206,10 @@ pub proof fn every_loss_is_listed(pack: Pack, yes: Int, other: Int, today: Date)
   claim of(pack, today).rivals(outlook.of(pack, yes, today)).has(pack.entries[other].event(other))
 
   conflicts.accepting_does_what_was_foretold(pack, yes, other, today)
+  prove every it in conflicts.find_all(pack, today) {
+    if it.later.source == :entry(other) { not it.earlier.is_fact }
+  }
+
   prove not of(pack, today).ruled_out.has(:entry(other))
   prove outlook.of(pack, yes, today).causes.any(it => it.later == pack.entries[other].event(other))
 }
