@@ -51,42 +51,74 @@ The brief leaves some things open, and they were settled like this.
   screening is a fact even before it takes place.
 - **An entry that's ruled out is still pending** until you withdraw it or untick it, since a festival
   can make an exception. It goes on putting other premieres at risk, but brings no choice.
+- **A choice falls on the day that its first side is due.** An unsent entry that would break the rule
+  of a confirmed festival has no fee and no dates, so its choices fall on its rivals' days.
 - **Nothing is settled by the passing of time.** An idea whose day has gone, or an overdue answer,
   stays a possibility, and the page asks you what happened.
 - **What you told a festival is recorded,** even if it was untrue or has become so. The page then
   says what to correct.
-- **Fees** are in euros, and a discounted fee is rounded down to the cent.
+- **Fees** are in euros, and a discounted fee is rounded down to the cent. Of two deadlines on one
+  day, the cheaper is quoted.
 
 ## What's proved, and what's only tested
 
-`stet prove` shows these for every pack. The claims are in site/src/rules.
+`stet prove` shows these for every pack. The claims are in site/src/rules, apart from the last.
 
-- The premiere that's worked out for a festival is one that no confirmed screening or confirmed entry
-  has used up there, and it's the best such one. No premiere that's picked for an entry's
-  declaration has been used up either, and no entry is prepared for a festival that a fact has ruled out. Putting
-  the declaration into words is only tested.
-- Only what's confirmed is a fact. Every pending entry and every idea is a possibility, and nothing
-  else is.
-- Every event that would use up a premiere required by a pending or confirmed festival is found as a
-  conflict. Each conflict holds two different events, the premiere that's required, and the part of
-  the definition that makes the earlier one count.
-- If a festival's premiere rule is met, saying yes to another breaks it just when that other one
-  conflicts with it.
-- The length limit and the oldest completion date are applied exactly. The deadline that's quoted is
-  the first that can still be met, and its fee has the right discount. No fee is due for a festival
-  that's ruled out or whose limits the film fails.
-- The choice that's worked out for a possibility includes every rival that's to be settled on that
-  day or later, apart from conflicts where one side is ruled out already. Which day each has to be
-  settled by is only tested.
+- **What counts.** A showing uses up a premiere just when it's on or before the festival's last
+  possible day, its kind or its audience counts there, and it's inside that premiere's territory.
+  Which continent each country is on is only tested, by a count and a few examples.
+- **Premieres (rule 1).** The premiere that's worked out for a festival is the best one that no
+  confirmed screening or confirmed entry has used up there. No premiere that's picked for a
+  declaration has been used up. What an entry that isn't over told its festival is flagged just when
+  a fact contradicts it. The label on the chart and on the card ends with the name of the festival's
+  premiere, whenever one is on offer or confirmed. The names themselves, and putting a declaration
+  into words, are only tested.
+- **Facts and possibilities (rule 2).** Only what's confirmed is a fact. Every pending entry and every
+  idea is a possibility, and nothing else is.
+- **Conflicts (rule 3).** Every event that would use up a premiere required by a pending or confirmed
+  festival is found as a conflict, and nothing else is. Each is in just one of the two lists, live or
+  moot. It holds two different events, the premiere that's required and the part of the definition
+  that makes the earlier one count, and its sentence mentions them all. The rest of that sentence is
+  only tested.
+- **What a yes costs.** If a festival's premiere rule is met, saying yes to another breaks it just
+  when the two conflict. Every pending or confirmed festival that a yes would newly rule out is listed
+  as given up. A festival that wasn't chosen, turned the film down or was withdrawn from never is.
+- **The world premiere "goes to"** just those confirmed festivals where it can still be claimed.
+- **Limits and fees.** The length limit and the oldest completion date are applied exactly. A fee is
+  due just for a chosen, unsent festival that the film can enter, that isn't ruled out, and that
+  wouldn't break a confirmed one's rule. Its day is the first deadline that can still be met, and its
+  amount is that deadline's fee with the right discount. The totals that are paid, due, and due at
+  worst are the sums of those fees. The price that's written on a card or an entry is only tested.
+- **Entries.** Once the film is described, an entry is prepared just for a festival that's neither
+  over nor ruled out, and that's either confirmed, or can take the film without breaking a confirmed
+  one's rule. What "described" takes is only tested.
+- **Choices.** The choice that's worked out for a possibility includes every rival that's confirmed,
+  or is to be settled on that day or later, apart from conflicts where one side is ruled out already.
+  It names nothing that isn't in conflict with it. Which day each has to be settled by, calling a
+  choice blind, and putting it on the agenda are only tested.
+- **Previews.** Between the seasons before and after a change, every pending or confirmed festival
+  that's newly ruled out is reported, and so is each that stays open but loses a premiere. Warnings
+  of a mere risk are only tested.
+- **Forms.** A screening's form gives the kind, day, place, audience and status that were typed, and
+  never refuses a confirmed one that has a date. A festival's gives the premiere rule that was typed,
+  and an entry's gives its status, fee and declaration. Adding a screening or a festival changes no
+  other.
+- **Replacing the pack.** No button replaces it without passing the check that asks first. That claim
+  is in site/src/app.stet, and rests on Stet's experimental model of a page. That the check does ask,
+  whenever there's saved work, is only tested.
 
-Those claims and the code share the definitions of "earlier" and of each premiere's territory. Further
-claims check the worst mistakes without them, and a test compares the premieres and the number of
-conflicts with a separate model, on generated packs.
+No claim says what a view draws, or that it passes a rule the right values, and none rules out a
+panic. The rest is only tested too: the other wording, the chart, the reminders, the calendar file,
+saving and Undo.
 
-The rest is only tested: the wording, the chart, the previews of a change, the totals, the reminders,
-putting the choices on the agenda and calling them blind, the calendar file, saving, Undo and
-everything that the screens draw. The page has been tried only in Chromium, and the calendar file
-hasn't been tried in a calendar app.
+- rules/model.tests is a separate, plain model of the rules. On generated packs, rules/against_model.tests
+  compares with it each conflict's events and rule, and each festival's premiere, verdict, cost and
+  declaration, as well as the choices and the previews. Those packs have audiences, crowd limits,
+  screening days, every status, and festivals that the film can't enter. The film is always Irish,
+  and every date but a deadline lies ahead, so overdue answers are tested by examples.
+- Page tests read the screens back, also once a premiere has been spent or a festival has said no.
+
+The page has been tried only in Chromium, and the calendar file hasn't been tried in a calendar app.
 
     stet prove --thorough && stet test --thorough --scripts
 
