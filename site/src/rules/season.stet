@@ -49,7 +49,15 @@ pub fn of(pack: Pack, today: Date) -> Season {
   }
 }
 
-pub fn Season.outlook(self, id: Int) -> read Outlook? { @outlooks.first_where(it => it.id == id) }
+pub fn Season.outlook(self, id: Int) -> read Outlook? {
+  claim if result is some(it) {
+    it.id == id and @outlooks.has(it)
+  } else {
+    @outlooks.all(other => other.id != id)
+  }
+
+  @outlooks.first_where(it => it.id == id)
+}
 
 pub fn Season.chosen(self) -> List<Outlook> { @outlooks.filter(it => it.entry.progress != :listed) }
 
