@@ -72,8 +72,13 @@ pub fn find_all(pack: Pack, today: Date) -> List<Conflict> {
 
 // The conflicts in which this festival is the one that would be ruled out.
 pub fn against(id: Int, entry: Entry, film: Film, events: [Event]) -> List<Conflict> {
-  claim every event in events { if between(event, id, entry, film) is some(it) { result.has(it) } }
-  claim every it in result { events.has(it.earlier) and between(it.earlier, id, entry, film) == some(it) }
+  claim every event in events {
+    if between(event, id, entry, film) is some(it) { result.has(it) }
+  }
+
+  claim every it in result {
+    events.has(it.earlier) and between(it.earlier, id, entry, film) == some(it)
+  }
 
   events.filter_map(event => between(event, id, entry, film))
 }
