@@ -141,3 +141,18 @@ test "removing a screening gives the premiere back, until it's undone" {
   tab.click("Undo")
   expect tab.texts(css(".tally")) == ["yours to claim at 6 of 7 festivals"]
 }
+
+test "an upload is warned of even before she has chosen any festival" {
+  tab = open_tab("/")
+  tab.click("Start with my film")
+  tab.type("Minutes", "12")
+  tab.click("Add a screening")
+  tab.type("Kind", "Open online release")
+  tab.type("Date", "2027-03-02")
+
+  // The film is too long for Ten Below anyway, and the last three don't count online releases.
+  expect tab.texts(css(".preview li")) == [
+    "Of the festivals that you haven’t chosen, this rules out Harbour Light, Lanterne d’Or, Long Night Shorts, Ironworks, Copper Sky and Premio Bora.",
+    "Of the festivals that you haven’t chosen, this costs a premiere at First Reel and Open Window.",
+  ]
+}
