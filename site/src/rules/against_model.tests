@@ -132,3 +132,15 @@ test "a preview names each festival where a change takes a premiere away" (
       == (not lost.is_empty() and not lost.has(at.requires))
   }
 }
+
+test "a preview is all clear only if no festival that she could still enter loses a premiere" (
+  added: Shown,
+  entered: List<Entered>,
+) {
+  (before, after) = (World.of([], entered, true), World.of([added], entered, true))
+  found = effects.between(seasons.of(before.pack(), today()), seasons.of(after.pack(), today()))
+  for index, _ in before.entered {
+    if before.verdict(index) is :over | :ruled_out | :ineligible { continue }
+    if after.left(index) != before.left(index) { expect not found.is_empty() }
+  }
+}

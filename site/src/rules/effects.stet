@@ -41,6 +41,20 @@ pub fn between(before: Season, after: Season) -> Effects {
     }
   }
 
+  // Nor is a change all clear just because she hasn't yet chosen the festival where it costs her.
+  claim every now in after.outlooks {
+    every level: Premiere {
+      if now.entry.progress == :listed
+          and now.obstacles.is_empty()
+          and before.outlook(now.id) is some(was)
+          and not was.is_ruled_out()
+          and was.can_claim(level)
+          and not now.can_claim(level) {
+        not result.is_empty()
+      }
+    }
+  }
+
   Effects {
     conflicts: after.live_conflicts().filter(conflict => is_news(conflict, before)),
     downgrades: downgrades(before, after),
