@@ -15,16 +15,19 @@ pub view EffectList(effects: Effects) {
         </div>
       </li>
     }
-    for drop in effects.downgrades {
+    for i, loss in effects.downgrades.map(words.downgrade) + words.forfeits(effects.forfeits)
+        key i {
       <li>
         <span class="warning"><Icon name={icons.circle_arrow_down}/></span>
-        <div>{words.downgrade(drop)}</div>
+        <div>{loss}</div>
       </li>
     }
     if effects.is_empty() {
       <li>
         <span class="success"><Icon name={icons.circle_check}/></span>
-        <div>"This rules nothing out, and takes away none of your claims."</div>
+        <div>
+          "This rules out none of your chosen festivals, and takes away none of your claims."
+        </div>
       </li>
     }
   </ul>

@@ -139,8 +139,11 @@ test "a preview is all clear only if no festival that she could still enter lose
 ) {
   (before, after) = (World.of([], entered, true), World.of([added], entered, true))
   found = effects.between(seasons.of(before.pack(), today()), seasons.of(after.pack(), today()))
-  for index, _ in before.entered {
-    if before.verdict(index) is :over | :ruled_out | :ineligible { continue }
-    if after.left(index) != before.left(index) { expect not found.is_empty() }
+  for index, at in before.entered {
+    is_open = before.verdict(index) is not (:over | :ruled_out | :ineligible)
+    loses = is_open and after.left(index) != before.left(index)
+    if loses { expect not found.is_empty() }
+    expect found.forfeits.filter(it => it.id == index + 1).map(it => it.is_ruled_out)
+      == if loses and at.stage == :listed { [after.verdict(index) == :ruled_out] } else { [] }
   }
 }

@@ -1,6 +1,7 @@
 // What a change to the pack would cost, so that she can see it before she makes it.
 import ./conflicts { Conflict }
 import ./countries { Country }
+import ./outlook { Outlook }
 import ./premiere { Premiere }
 import ./season { Season }
 
@@ -11,11 +12,16 @@ pub type Loss = drops_to(Premiere) | loses(Premiere)
 // A festival that stays open to the film, but with a premiere less to claim.
 pub data Downgrade { key id: Int, name: Text, host: Country, loss: Loss }
 
-pub data Effects { conflicts: List<Conflict>, downgrades: List<Downgrade> }
+// A festival that she could enter but hasn't chosen, where a premiere is lost.
+pub data Forfeit { key id: Int, name: Text, is_ruled_out: Bool }
 
-pub fn Effects.is_empty(self) -> Bool { @conflicts.is_empty() and @downgrades.is_empty() }
+pub data Effects { conflicts: List<Conflict>, downgrades: List<Downgrade>, forfeits: List<Forfeit> }
 
-// Whether something is lost for certain, and not just put at risk.
+pub fn Effects.is_empty(self) -> Bool {
+  @conflicts.is_empty() and @downgrades.is_empty() and @forfeits.is_empty()
+}
+
+// Whether the change brings a conflict in which one side is confirmed.
 pub fn Effects.is_costly(self) -> Bool {
   @conflicts.any(it => it.earlier.is_fact or it.later.is_fact)
 }
@@ -51,6 +57,7 @@ pub fn between(before: Season, after: Season) -> Effects {
           and was.can_claim(level)
           and not now.can_claim(level) {
         not result.is_empty()
+          and result.forfeits.any(it => it.id == now.id and it.is_ruled_out == now.is_ruled_out())
       }
     }
   }
@@ -58,6 +65,7 @@ pub fn between(before: Season, after: Season) -> Effects {
   Effects {
     conflicts: after.live_conflicts().filter(conflict => is_news(conflict, before)),
     downgrades: downgrades(before, after),
+    forfeits: forfeits(before, after),
   }
 }
 
@@ -76,7 +84,7 @@ fn downgrades(before: Season, after: Season) -> List<Downgrade> {
   after.in_play().filter_map(now => {
     was = try before.outlook(now.id)
     if now.is_ruled_out() { return none }
-    lost = try Premiere.all.first_where(level => was.can_claim(level) and not now.can_claim(level))
+    lost = try best_lost(was, now)
     Downgrade {
       id: now.id,
       name: now.entry.festival.name,
@@ -88,4 +96,17 @@ fn downgrades(before: Season, after: Season) -> List<Downgrade> {
       },
     }
   })
+}
+
+fn forfeits(before: Season, after: Season) -> List<Forfeit> {
+  after.outlooks.filter_map(now => {
+    if now.entry.progress != :listed or not now.obstacles.is_empty() { return none }
+    was = try before.outlook(now.id)
+    if was.is_ruled_out() or best_lost(was, now) is none { return none }
+    Forfeit { id: now.id, name: now.entry.festival.name, is_ruled_out: now.is_ruled_out() }
+  })
+}
+
+fn best_lost(was: Outlook, now: Outlook) -> Premiere? {
+  Premiere.all.first_where(level => was.can_claim(level) and not now.can_claim(level))
 }

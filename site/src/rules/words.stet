@@ -2,7 +2,7 @@
 import time { Date }
 import ./conflicts { Conflict }
 import ./countries { Country }
-import ./effects { Downgrade }
+import ./effects { Downgrade, Forfeit }
 import ./entry { Entry }
 import ./festival { Euros, Festival, Obstacle }
 import ./film { Film }
@@ -121,6 +121,17 @@ pub fn downgrade(drop: Downgrade) -> Text {
   }
 }
 
+pub fn forfeits(lost: [Forfeit]) -> List<Text> {
+  var sentences = List<Text>()
+  for (is_ruled_out, verb) in [(true, "rules out"), (false, "costs a premiere at")] {
+    festivals = lost.filter(it => it.is_ruled_out == is_ruled_out).map(it => it.name)
+    if festivals.is_empty() { continue }
+    sentences.push("Of the festivals that you haven’t chosen, this {verb} {list(festivals)}.")
+  }
+
+  sentences
+}
+
 pub fn obstacle(reason: Obstacle, festival: Festival, film: Film) -> Text {
   match reason {
     :too_long => "The limit is {festival.max_minutes} min, and the film runs {length(film)}."
@@ -208,7 +219,7 @@ pub fn reasons(season: Season, outlook: Outlook) -> List<Text> {
       outlook.obstacles.map(it => obstacle(it, outlook.entry.festival, season.pack.film))
     :contested => ["Saying yes would mean giving up {names(rivals)}."]
     :confirmed if not rivals.is_empty() => ["It can’t be combined with {names(rivals)}."]
-    :clear | :confirmed => ["It conflicts with nothing that’s still open to you."]
+    :clear | :confirmed => ["It conflicts with nothing that’s still in your plans."]
     :over => []
   }
 }

@@ -82,7 +82,7 @@ test "a confirmed festival says what it can't be combined with" {
   // Spain's last deadline has gone by now.
   later = season.of(pack, day("2027-02-21"))
   expect later.outlooks.flat_map(it => reasons(later, it))
-    == ["Its last deadline has passed.", "It conflicts with nothing that’s still open to you."]
+    == ["Its last deadline has passed.", "It conflicts with nothing that’s still in your plans."]
   expect summary(later) == "None of your festivals are in conflict."
   expect later.outlooks.map(it => quote(it.entry, pack.film, later.today))
     == ["No deadline can be met", "€25.00 paid"]

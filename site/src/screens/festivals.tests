@@ -32,7 +32,7 @@ test "a card says why a festival can't be entered, or what it would cost, before
   expect tab.texts(on_card("Open Window", ".verdict p"))
     == ["Saying yes would mean giving up Copper Sky."]
   expect tab.texts(on_card("Cortos del Faro", ".verdict p"))
-    == ["It conflicts with nothing that’s still open to you."]
+    == ["It conflicts with nothing that’s still in your plans."]
 }
 
 test "choosing a festival brings in its conflicts, and dropping one takes them away" {

@@ -94,8 +94,9 @@ test "an upload is warned of before it's saved, and Cancel leaves the premiere a
   tab.type("Can be watched in", "Japan")
   expect tab.count(css(".preview strong")) == 2
   tab.type("Kind", "Password link")
-  expect tab.is_visible("This rules nothing out, and takes away none of your claims.")
-    and tab.is_visible("Save")
+  expect tab.is_visible(
+    "This rules out none of your chosen festivals, and takes away none of your claims."
+  ) and tab.is_visible("Save")
   tab.click("Cancel")
   expect tab.count(css(".screening")) == 3 and tab.is_disabled("Undo")
 }

@@ -114,7 +114,9 @@ test "supposing a yes shows its cost, and saves nothing" {
   expect tab.texts(css(".outcome li small")) == [
     "Lanterne d’Or requires the world premiere, and counts earlier festival screenings anywhere in the world.",
   ]
-  expect tab.count(css(".outcome li")) == 5
+  expect tab.count(css(".outcome li")) == 6
+  expect tab.texts(css(".outcome li"))[5]
+    == "Of the festivals that you haven’t chosen, this costs a premiere at Open Window, Ironworks, Cortos del Faro and Harmattan Shorts."
   expect tab.is_visible("Copper Sky drops to the international premiere.")
   expect tab.stored_keys(:local) == []
 
