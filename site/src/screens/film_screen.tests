@@ -157,3 +157,16 @@ test "an upload is warned of even before she has chosen any festival" {
     "Of the festivals that you haven’t chosen, this costs a premiere at First Reel and Open Window.",
   ]
 }
+
+test "moving a release to a day that's no safer doesn't get the all-clear" {
+  tab = open_tab("/")
+  tab.click("Film")
+  tab.click("Edit Release on my channel")
+
+  // Copper Sky closes on 28 September.
+  tab.type("Date", "2027-09-28")
+  expect tab.has_text(css(".preview"), "Release on my channel would rule out Copper Sky.")
+  expect tab.count(css(".preview .success")) == 0
+  tab.type("Date", "2027-09-29")
+  expect tab.count(css(".preview li")) == 1 and tab.count(css(".preview .success")) == 1
+}
