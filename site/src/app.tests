@@ -87,3 +87,31 @@ test "no run of clicks and typing breaks the page" {
   tab.click(each(Section.all).label)
   tab.run_random_steps(40)
 }
+
+// The button that opens each form for a record of the example, and the screen that it's on.
+fn forms_for(name: Str) -> List<(Text, Text)> {
+  if name is "Graduation showcase" | "Release on my channel" { return [("Film", "Edit {name}")] }
+  label = if name is "Harbour Light" | "Lanterne d’Or" {
+    "Update the status"
+  } else {
+    "Mark as sent"
+  }
+
+  [("Festivals", "Edit {name}"), ("Entries", "{label}: {name}")]
+}
+
+test "each form names every conflict that its record is in, however old" {
+  set_time_limit(120s)
+  tab = open_tab("/")
+  pairs = tab.texts(css("#conflicts > ul .party strong")).chunks(2).map(it => (it[0], it[1]))
+  verbs = tab.texts(css("#conflicts > ul .verb"))
+  expect pairs.size == 5
+  for i, (earlier, later) in pairs {
+    for (screen, opener) in forms_for(earlier) + forms_for(later) {
+      tab.click(screen)
+      tab.click(opener)
+      expect tab.has_text(css("dialog"), "{earlier} {verbs[i]} {later}.")
+      tab.click("Cancel")
+    }
+  }
+}
