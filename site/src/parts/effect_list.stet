@@ -22,6 +22,12 @@ pub view EffectList(effects: Effects) {
         <div>{loss}</div>
       </li>
     }
+    for conflict in effects.remaining key (conflict.earlier.source, conflict.later.source) {
+      <li>
+        <span class="warning"><Icon name={icons.circle_alert}/></span>
+        <div>{words.conflict(conflict)}</div>
+      </li>
+    }
     if effects.is_empty() {
       <li>
         <span class="success"><Icon name={icons.circle_check}/></span>

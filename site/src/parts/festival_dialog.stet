@@ -2,7 +2,7 @@
 import widgets/dialog
 import ../rules/festival { Festival, Format }
 import ../rules/festival_draft { FestivalDraft }
-import ../rules/premiere { Kind, Premiere }
+import ../rules/premiere { Kind, Premiere, Source }
 import ../rules/words
 import ../state
 import ./country_options { CountryOptions }
@@ -14,7 +14,12 @@ pub view FestivalDialog(id: Int?, initial: FestivalDraft, on.close) {
   var has_tried = false
 
   live festival: Festival? = some(@draft.festival()) catch _ { none }
-  live effects = @festival.map(it => state.season.effects_of(pack => pack.put_festival(id, it)))
+  live effects = @festival.map(
+    it => state.season.effects_of(
+      id.map(known => Source.entry(known)),
+      pack => pack.put_festival(id, it),
+    )
+  )
 
   fn save() {
     @has_tried = true

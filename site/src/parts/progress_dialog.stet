@@ -27,8 +27,9 @@ view ProgressDialog(outlook: Outlook, on.close) {
 
   live festival = outlook.entry.festival
   live progress = @draft.progress(@festival)
-  live effects =
-    @progress.map(it => state.season.effects_of(pack => pack.set_progress(outlook.id, it)))
+  live effects = @progress.map(
+    it => state.season.effects_of(:entry(outlook.id), pack => pack.set_progress(outlook.id, it))
+  )
 
   fn save() {
     @has_tried = true

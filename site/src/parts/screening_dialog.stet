@@ -1,6 +1,6 @@
 // Adds or edits a screening, and shows what it would cost while the form is being filled in.
 import widgets/dialog
-import ../rules/premiere { Kind }
+import ../rules/premiere { Kind, Source }
 import ../rules/screening_draft { ScreeningDraft, is_remote }
 import ../state
 import ./country_options { CountryOptions }
@@ -12,7 +12,12 @@ pub view ScreeningDialog(id: Int?, initial: ScreeningDraft, on.close) {
   var has_tried = false
 
   live screening = @draft.screening(state.today)
-  live effects = @screening.map(it => state.season.effects_of(pack => pack.put_screening(id, it)))
+  live effects = @screening.map(
+    it => state.season.effects_of(
+      id.map(known => Source.screening(known)),
+      pack => pack.put_screening(id, it),
+    )
+  )
 
   fn save() {
     @has_tried = true

@@ -3,7 +3,7 @@ import time { Date }
 import ./entry { Entry }
 import ./film { Film }
 import ./pack { Pack }
-import ./premiere { Clause, Event, Occasion, Premiere }
+import ./premiere { Clause, Event, Occasion, Premiere, Source }
 
 // The two events, and the rule: `later` requires this premiere, and counts `earlier` by `clause`.
 pub data Conflict {
@@ -12,6 +12,10 @@ pub data Conflict {
   occasion: Occasion,
   requires: Premiere,
   clause: Clause,
+}
+
+pub fn Conflict.involves(self, source: Source) -> Bool {
+  @earlier.source == source or @later.source == source
 }
 
 pub fn between(earlier: Event, id: Int, entry: Entry, film: Film) -> Conflict? {

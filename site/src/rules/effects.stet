@@ -2,7 +2,7 @@
 import ./conflicts { Conflict }
 import ./countries { Country }
 import ./outlook { Outlook }
-import ./premiere { Premiere }
+import ./premiere { Premiere, Source }
 import ./season { Season }
 
 // An international premiere needn't include the continental one. So moving a screening home can
@@ -15,10 +15,19 @@ pub data Downgrade { key id: Int, name: Text, host: Country, loss: Loss }
 // A festival that she could enter but hasn't chosen, where a premiere is lost.
 pub data Forfeit { key id: Int, name: Text, is_ruled_out: Bool }
 
-pub data Effects { conflicts: List<Conflict>, downgrades: List<Downgrade>, forfeits: List<Forfeit> }
+pub data Effects {
+  // Those that the change brings, and the others that the changed record is in.
+  conflicts: List<Conflict>,
+  remaining: List<Conflict>,
+  downgrades: List<Downgrade>,
+  forfeits: List<Forfeit>,
+}
 
 pub fn Effects.is_empty(self) -> Bool {
-  @conflicts.is_empty() and @downgrades.is_empty() and @forfeits.is_empty()
+  @conflicts.is_empty()
+    and @remaining.is_empty()
+    and @downgrades.is_empty()
+    and @forfeits.is_empty()
 }
 
 // Whether the change brings a conflict in which one side is confirmed.
@@ -26,7 +35,15 @@ pub fn Effects.is_costly(self) -> Bool {
   @conflicts.any(it => it.earlier.is_fact or it.later.is_fact)
 }
 
-pub fn between(before: Season, after: Season) -> Effects {
+// `record` is the one whose form is open, if it's in the pack already.
+pub fn between(before: Season, after: Season, record: Source? = none) -> Effects {
+  // A record that's left in conflict never looks safe, however old the conflict is.
+  claim every it in after.live_conflicts() {
+    if record == some(it.earlier.source) or record == some(it.later.source) {
+      not result.is_empty() and result.conflicts.has(it) != result.remaining.has(it)
+    }
+  }
+
   // No festival is newly ruled out without a warning.
   claim every it in after.conflicts {
     if it.earlier.is_fact
@@ -62,8 +79,12 @@ pub fn between(before: Season, after: Season) -> Effects {
     }
   }
 
+  found = after.live_conflicts()
   Effects {
-    conflicts: after.live_conflicts().filter(conflict => is_news(conflict, before)),
+    conflicts: found.filter(it => is_news(it, before)),
+    remaining: found.filter(
+      it => record is some(source) and it.involves(source) and not is_news(it, before)
+    ),
     downgrades: downgrades(before, after),
     forfeits: forfeits(before, after),
   }

@@ -6,7 +6,7 @@ fn cost_of_moving(from: Country, to: Country) -> List<Text> {
   pack = pack_of([entry_in(:france, "2027-07-01", requires: :national)], screenings: [
     cinema_night(from, "2026-12-01"),
   ])
-  found = season.of(pack, today()).effects_of(it => it.screenings[1].area = :within(to))
+  found = season.of(pack, today()).effects_of(none, it => it.screenings[1].area = :within(to))
   found.downgrades.map(words.downgrade)
 }
 
@@ -22,9 +22,9 @@ test "a conflict is costly once either side is confirmed" {
     pack_of([entry_in(:spain, "2027-06-01"), entry_in(:france, "2027-07-01", progress: :listed)]),
     today(),
   )
-  chosen = whole.effects_of(it => it.choose(2, true))
+  chosen = whole.effects_of(none, it => it.choose(2, true))
   expect chosen.conflicts.size == 1 and not chosen.is_costly()
-  expect whole.effects_of(it => it.set_progress(2, sent(:confirmed))).is_costly()
+  expect whole.effects_of(none, it => it.set_progress(2, sent(:confirmed))).is_costly()
 }
 
 test "a festival that's ruled out brings a warning only when she confirms it" {
@@ -36,10 +36,12 @@ test "a festival that's ruled out brings a warning only when she confirms it" {
     screenings: [cinema_night(:ireland, "2026-12-01")],
   )
   whole = season.of(pack, today())
-  expect whole.effects_of(it => it.add_screening(cinema_night(:ireland, "2026-12-02"))).is_empty()
-  expect whole.effects_of(it => it.choose(2, true)).is_empty()
   expect whole
-      .effects_of(it => it.set_progress(1, sent(:confirmed))).conflicts
+    .effects_of(none, it => it.add_screening(cinema_night(:ireland, "2026-12-02")))
+    .is_empty()
+  expect whole.effects_of(none, it => it.choose(2, true)).is_empty()
+  expect whole
+      .effects_of(none, it => it.set_progress(1, sent(:confirmed))).conflicts
       .map(it => Text(words.conflict_verb(it)))
     == ["breaks your agreement with"]
 }
