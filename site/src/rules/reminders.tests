@@ -52,3 +52,15 @@ test "a film needs each of its title, its length and its completion date" {
     ]
   }
 }
+
+test "an untrue claim is flagged even if she also has to ask for an exception" {
+  var pack = pack_of(
+    [entry_in(:spain, "2027-06-01", requires: :national, progress: sent(:waiting))],
+    screenings: [cinema_night(:ireland, "2026-12-01")],
+  )
+  pack.film.seconds = 1
+  expect of(season.of(pack, today())) == [
+    "Withdraw from Spain Shorts, or ask for an exception. The limit is 15 min, and the film runs 15 min 1 s.",
+    "Spain Shorts was offered the world premiere, but it counts Cinema night as earlier. Tell them that you can claim the international premiere.",
+  ]
+}
