@@ -4,7 +4,8 @@ import ./conflicts { Conflict }
 import ./effects
 import ./fees
 import ./helpers { today }
-import ./model { Clash, Entered, Party, Shown, Stage, World, june }
+import ./model { Clash, Entered, Offset, Party, Shown, Stage, World, festival_name, june }
+import ./reminders
 import ./season as seasons
 import ./sheet
 
@@ -145,5 +146,19 @@ test "a preview is all clear only if no festival that she could still enter lose
     if loses { expect not found.is_empty() }
     expect found.forfeits.filter(it => it.id == index + 1).map(it => it.is_ruled_out)
       == if loses and at.stage == :listed { [after.verdict(index) == :ruled_out] } else { [] }
+  }
+}
+
+test "on any day, she's reminded of just the claims that the model finds untrue" (
+  own: List<Shown>,
+  entered: List<Entered>,
+  is_student_film: Bool,
+  now: Offset,
+) {
+  world = World.of(own, entered, is_student_film)
+  found = reminders.of(seasons.of(world.pack(), june(now)))
+  for index, at in world.entered {
+    expect found.any(it => it.starts_with("{festival_name(index)} was offered"))
+      == (at.stage is :waiting | :invited | :confirmed and not world.left(index).has(at.declared))
   }
 }

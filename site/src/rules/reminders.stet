@@ -4,6 +4,11 @@ import ./season { Season }
 import ./words
 
 pub fn of(season: Season) -> List<Text> {
+  // Whatever else is wrong with an entry, she's told to correct a claim that a fact contradicts.
+  claim every it in season.in_play() {
+    if it.false_declaration() is some(declared) { result.has(words.correction(it, declared)) }
+  }
+
   var found = List<Text>()
   if not season.pack.film.is_described() {
     found.push(
