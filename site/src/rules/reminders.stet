@@ -23,10 +23,17 @@ pub fn of(season: Season) -> List<Text> {
     )
   }
 
-  found + season.in_play().filter_map(outlook => about_entry(outlook, season))
+  for outlook in season.in_play() {
+    if about_entry(outlook, season) is some(advice) { found.push(advice) }
+    if outlook.false_declaration() is some(declared) {
+      found.push(words.correction(outlook, declared))
+    }
+  }
+
+  found
 }
 
-// The most pressing thing to do about an entry that has been sent.
+// The most pressing thing to do about an entry that has been sent, apart from correcting it.
 fn about_entry(outlook: Outlook, season: Season) -> Text? {
   submission = try outlook.entry.submission()
   festival = outlook.entry.festival
@@ -35,7 +42,6 @@ fn about_entry(outlook: Outlook, season: Season) -> Text? {
     return "Withdraw from {festival.name}, or ask for an exception. {words.reasons(season, outlook).join(" ")}"
   }
 
-  if outlook.false_declaration() is some(declared) { return words.correction(outlook, declared) }
   match submission.status {
     :waiting if festival.notifies < season.today => "{festival.name} was due to send its news on {words.date(festival.notifies)}. Update the entry once you’ve heard."
     :invited if festival.reply_by < season.today => "Your answer to {festival.name} was due on {words.date(festival.reply_by)}. If you said yes, mark it as confirmed."

@@ -211,6 +211,7 @@ test "a confirmation says which entries to withdraw, and which to correct" {
   confirm(tab, "Harbour Light")
   expect tab.texts(css(".reminders li")) == [
     "Withdraw from Lanterne d’Or, or ask for an exception. Harbour Light rules out Lanterne d’Or. Lanterne d’Or requires the world premiere, and counts earlier festival screenings anywhere in the world.",
+    "Lanterne d’Or was offered the world premiere, but it counts Harbour Light as earlier. Tell them that you can claim the international premiere.",
     "Copper Sky was offered the world premiere, but it counts Harbour Light as earlier. Tell them that you can claim the international premiere.",
   ]
 
@@ -218,7 +219,7 @@ test "a confirmation says which entries to withdraw, and which to correct" {
   tab.type("What you told them", "International premiere")
   tab.click("Save")
   tab.click("Season")
-  expect tab.count(css(".reminders li")) == 1
+  expect tab.count(css(".reminders li")) == 2 and not tab.has_text(css(".reminders"), "Copper Sky")
   expect tab.texts(css(".tally")) == ["goes to Harbour Light"]
   expect tab.texts(css(".summary"))
     == ["2 festivals are ruled out and 1 conflict can still be avoided."]
