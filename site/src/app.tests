@@ -71,6 +71,48 @@ test "a status can't be saved for a festival that another tab has just dropped" 
   expect first.count(css("dialog")) == 0 and first.count(css(".entry")) == 6
 }
 
+test "a screening's form that was left open doesn't overwrite what another tab has added" {
+  (first, second) = (open_tab("/"), open_tab("/"))
+  first.click("Film")
+  first.click("Edit Release on my channel")
+  second.click("Film")
+  second.click("Remove Release on my channel")
+  second.click("Add a screening")
+  second.type("Name", "Pub night")
+  second.type("Date", "2027-02-02")
+  second.click("Save anyway")
+  first.click("Save")
+  expect second.texts(css(".screening h3"))
+    == ["Cast and crew night", "Graduation showcase", "Pub night", "Release on my channel"]
+}
+
+test "a festival's form that was left open doesn't undo another tab's change to its rule" {
+  (first, second) = (open_tab("/"), open_tab("/"))
+  first.click("Festivals")
+  first.click("Edit Ironworks")
+  first.type("Name", "Ironworks North")
+  second.click("Festivals")
+  second.click("Edit Ironworks")
+  second.type("Requires", "World premiere")
+  second.click("Save")
+  first.click("Save")
+  expect second.texts(css("article[aria-label^='Ironworks'] dd:first-of-type"))
+    == ["World premiere", "National premiere"]
+}
+
+test "an entry's form that was left open doesn't take back another tab's confirmation" {
+  (first, second) = (open_tab("/"), open_tab("/"))
+  for tab in [first, second] {
+    tab.click("Entries")
+    tab.click("Update the status: Harbour Light")
+  }
+
+  second.type("Status", "Confirmed")
+  second.click("Save anyway")
+  first.click("Save")
+  expect second.texts(css(".progress"))[0] == "Confirmed"
+}
+
 test "every screen fits a phone" {
   tab = open_blank_tab()
   tab.resize(360, 740)
