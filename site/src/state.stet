@@ -10,7 +10,7 @@ import ./rules/entry { Progress }
 import ./rules/example
 import ./rules/festival { Festival }
 import ./rules/film { Film, Screening }
-import ./rules/pack { Pack }
+import ./rules/pack { Opened, Pack }
 import ./rules/season as seasons
 
 data Saved { pack: Pack, is_example: Bool = false }
@@ -33,14 +33,14 @@ pub live is_unreadable = @store.is_unreadable
 pub live can_undo = @history.can_undo()
 pub live can_redo = @history.can_redo()
 
-pub fn put_screening(id: Int?, screening: Screening) {
-  save(saved => saved.pack.put_screening(id, screening))
+pub fn put_screening(opened: Opened<Screening>?, screening: Screening) {
+  save(saved => saved.pack.put_screening(opened, screening))
 }
 
 pub fn remove_screening(id: Int) { save(saved => _ = saved.pack.screenings.swap_remove(id)) }
 
-pub fn put_festival(id: Int?, festival: Festival) {
-  save(saved => saved.pack.put_festival(id, festival))
+pub fn put_festival(opened: Opened<Festival>?, festival: Festival) {
+  save(saved => saved.pack.put_festival(opened, festival))
 }
 
 pub fn remove_festival(id: Int) { save(saved => _ = saved.pack.entries.swap_remove(id)) }

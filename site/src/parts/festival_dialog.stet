@@ -2,35 +2,36 @@
 import widgets/dialog
 import ../rules/festival { Festival, Format }
 import ../rules/festival_draft { FestivalDraft }
+import ../rules/pack { Opened }
 import ../rules/premiere { Kind, Premiere, Source }
 import ../rules/words
 import ../state
 import ./country_options { CountryOptions }
 import ./preview { DialogButtons, Preview }
 
-// `id` is none for a new festival.
-pub view FestivalDialog(id: Int?, initial: FestivalDraft, on.close) {
+// `opened` is none for a new festival.
+pub view FestivalDialog(opened: Opened<Festival>?, initial: FestivalDraft, on.close) {
   var draft = copy initial
   var has_tried = false
 
   live festival: Festival? = some(@draft.festival()) catch _ { none }
   live effects = @festival.map(
     it => state.season.effects_of(
-      id.map(known => Source.entry(known)),
-      pack => pack.put_festival(id, it),
+      opened.map(record => Source.entry(record.id)),
+      pack => pack.put_festival(opened, it),
     )
   )
 
   fn save() {
     @has_tried = true
-    state.put_festival(id, @festival else return)
+    state.put_festival(opened, @festival else return)
     on.close()
   }
 
   <dialog.AlertDialog aria-label="Festival" class="editor" on.close={on.close()}>
     <form class="fields" on.submit={save()}>
       <h2>
-        if id is none { "Add a festival" } else { "Edit {initial.name}" }
+        if opened is none { "Add a festival" } else { "Edit {initial.name}" }
       </h2>
       <Basics draft={edit @draft}/>
       <PremiereRule draft={edit @draft}/>

@@ -1,34 +1,36 @@
 // Adds or edits a screening, and shows what it would cost while the form is being filled in.
 import widgets/dialog
+import ../rules/film { Screening }
+import ../rules/pack { Opened }
 import ../rules/premiere { Kind, Source }
 import ../rules/screening_draft { ScreeningDraft, is_remote }
 import ../state
 import ./country_options { CountryOptions }
 import ./preview { DialogButtons, Preview }
 
-// `id` is none for a new screening.
-pub view ScreeningDialog(id: Int?, initial: ScreeningDraft, on.close) {
+// `opened` is none for a new screening.
+pub view ScreeningDialog(opened: Opened<Screening>?, initial: ScreeningDraft, on.close) {
   var draft = copy initial
   var has_tried = false
 
   live screening = @draft.screening(state.today)
   live effects = @screening.map(
     it => state.season.effects_of(
-      id.map(known => Source.screening(known)),
-      pack => pack.put_screening(id, it),
+      opened.map(record => Source.screening(record.id)),
+      pack => pack.put_screening(opened, it),
     )
   )
 
   fn save() {
     @has_tried = true
-    state.put_screening(id, @screening else return)
+    state.put_screening(opened, @screening else return)
     on.close()
   }
 
   <dialog.AlertDialog aria-label="Screening" class="editor" on.close={on.close()}>
     <form class="fields" on.submit={save()}>
       <h2>
-        if id is none { "Add a screening or release" } else { "Edit {initial.name}" }
+        if opened is none { "Add a screening or release" } else { "Edit {initial.name}" }
       </h2>
       <ScreeningFields draft={edit @draft}/>
       if @effects is some(effects) { <Preview effects={effects}/> }

@@ -2,13 +2,14 @@
 import icons { Icon }
 import widgets/toasts
 import ../rules/film { Screening }
+import ../rules/pack { Opened }
 import ../rules/screening_draft { ScreeningDraft }
 import ../rules/words
 import ../state
 import ./screening_dialog { ScreeningDialog }
 
 pub view ScreeningList() {
-  var editing: (Int?, ScreeningDraft)? = none
+  var editing: (Opened<Screening>?, ScreeningDraft)? = none
   live screenings =
     state.pack.screenings.map((id, it) => (id, copy it)).sorted_by(((_, it)) => it.day)
   live home = state.pack.film.home
@@ -23,7 +24,9 @@ pub view ScreeningList() {
       <ScreeningCard
         id={id}
         screening={screening}
-        on.open={@editing = (some(id), ScreeningDraft.of(screening, @home))}
+        on.open={
+          @editing = (some(Opened { id, was: screening }), ScreeningDraft.of(screening, @home))
+        }
       />
     }
     <div>
@@ -31,8 +34,8 @@ pub view ScreeningList() {
         <Icon name={icons.plus}/>"Add a screening"
       </button>
     </div>
-    if @editing is some((id, draft)) {
-      <ScreeningDialog id={id} initial={draft} on.close={@editing = none}/>
+    if @editing is some((opened, draft)) {
+      <ScreeningDialog opened={opened} initial={draft} on.close={@editing = none}/>
     }
   </section>
 }

@@ -112,15 +112,20 @@ pub fn Pack.add_screening(edit self, take screening: Screening) {
   @screenings[unused_id(@screenings.keys())] = screening
 }
 
-// Replaces the screening that has this id, or adds one if `id` is none.
-pub fn Pack.put_screening(edit self, id: Int?, take screening: Screening) {
-  claim every other, it in old @screenings {
-    if some(other) != id { @screenings.get(other) == it }
+// A record as it was when its form was opened. By the time that's saved, another tab may have
+// changed it, or given its id to a different one.
+pub data Opened<T> { id: Int, was: T }
+
+// Replaces the screening that was opened. If there's no such screening now, this one is added.
+pub fn Pack.put_screening(edit self, opened: Opened<Screening>?, take screening: Screening) {
+  // She never loses a screening that she wasn't looking at, or the one that she has just typed.
+  claim every id, it in old @screenings {
+    @screenings.get(id) == if opened == some(Opened { id, was: it }) { screening } else { it }
   }
 
-  claim if id is some(known) { @screenings.get(known) == screening }
+  claim @screenings.values().has(screening)
 
-  if id is some(known) { @screenings[known] = screening } else { @add_screening(screening) }
+  if opened is some(it) { @screenings[it.id] = screening } else { @add_screening(screening) }
 }
 
 pub fn Pack.add_entry(edit self, take entry: Entry) {
@@ -130,16 +135,25 @@ pub fn Pack.add_entry(edit self, take entry: Entry) {
   @entries[unused_id(@entries.keys())] = entry
 }
 
-// Changes the rules of the festival that has this id. A new festival is added as a chosen one.
-pub fn Pack.put_festival(edit self, id: Int?, take festival: Festival) {
+// Changes the rules of the festival that was opened. If there's no such festival now, this one is
+// added, and chosen.
+pub fn Pack.put_festival(edit self, opened: Opened<Festival>?, take festival: Festival) {
   claim every other, entry in old @entries { @entries.get(other)?.progress == some(entry.progress) }
 
-  claim if id is some(known) and old @entries.has(known) {
-    @entries.get(known) is some(it) and it.festival == festival
+  claim every id, entry in old @entries {
+    @entries.get(id) is some(it)
+      and it.festival
+        == if opened == some(Opened { id, was: entry.festival }) {
+          festival
+        } else {
+          entry.festival
+        }
   }
 
-  if id is some(known) and @entries.has(known) {
-    @entries[known].festival = festival
+  claim any _, entry in @entries { entry.festival == festival }
+
+  if opened is some(it) and @entries.has(it.id) {
+    @entries[it.id].festival = festival
   } else {
     @add_entry(Entry { festival, progress: :chosen })
   }

@@ -2,11 +2,13 @@
 import icons { Icon }
 import ../parts/festival_card { FestivalCard }
 import ../parts/festival_dialog { FestivalDialog }
+import ../rules/festival { Festival }
 import ../rules/festival_draft { FestivalDraft }
+import ../rules/pack { Opened }
 import ../state
 
 pub view Festivals() {
-  var editing: (Int?, FestivalDraft)? = none
+  var editing: (Opened<Festival>?, FestivalDraft)? = none
 
   <section>
     <header class="heading">
@@ -22,14 +24,15 @@ pub view Festivals() {
     </header>
     <div class="festival-grid">
       for outlook in state.season.outlooks {
+        was = outlook.entry.festival
         <FestivalCard
           outlook={outlook}
-          on.open={@editing = (some(outlook.id), FestivalDraft.of(outlook.entry.festival))}
+          on.open={@editing = (some(Opened { id: outlook.id, was }), FestivalDraft.of(was))}
         />
       }
     </div>
-    if @editing is some((id, draft)) {
-      <FestivalDialog id={id} initial={draft} on.close={@editing = none}/>
+    if @editing is some((opened, draft)) {
+      <FestivalDialog opened={opened} initial={draft} on.close={@editing = none}/>
     }
   </section>
 }
