@@ -17,7 +17,8 @@ pub view ProgressButton(outlook: Outlook) {
 
   <button aria-label="{label}: {name}" on.click={@is_open = true}>{label}</button>
   if @is_open {
-    <ProgressDialog outlook={outlook} on.close={@is_open = false}/>
+    // It starts over if another tab changes the entry, so that Save can't take that change back.
+    <ProgressDialog key={outlook.entry.progress} outlook={outlook} on.close={@is_open = false}/>
   }
 }
 

@@ -125,7 +125,11 @@ pub fn Pack.put_screening(edit self, opened: Opened<Screening>?, take screening:
 
   claim @screenings.values().has(screening)
 
-  if opened is some(it) { @screenings[it.id] = screening } else { @add_screening(screening) }
+  if opened is some(it) and @screenings.get(it.id) == it.was {
+    @screenings[it.id] = screening
+  } else {
+    @add_screening(screening)
+  }
 }
 
 pub fn Pack.add_entry(edit self, take entry: Entry) {
@@ -152,7 +156,7 @@ pub fn Pack.put_festival(edit self, opened: Opened<Festival>?, take festival: Fe
 
   claim any _, entry in @entries { entry.festival == festival }
 
-  if opened is some(it) and @entries.has(it.id) {
+  if opened is some(it) and @entries.get(it.id) is some(entry) and entry.festival == it.was {
     @entries[it.id].festival = festival
   } else {
     @add_entry(Entry { festival, progress: :chosen })
