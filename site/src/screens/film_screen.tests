@@ -51,6 +51,19 @@ test "Undo takes back a run of typing at once, and starting afresh too" {
   expect tab.value("Title") == "Low Tide"
 }
 
+test "undoing a change of length doesn't wipe the title and the logline" {
+  tab = open_tab("/")
+  tab.click("Start with my film")
+  tab.type("Title", "Low Tide")
+  tab.type("Logline", "The sea goes out, and stays out.")
+  tab.click("Festivals")
+  tab.click("Film")
+  tab.type("Minutes", "22")
+  tab.click("Undo")
+  expect ["Title", "Logline", "Minutes"].map(it => tab.value(it))
+    == ["Low Tide", "The sea goes out, and stays out.", "0"]
+}
+
 test "two tabs keep each other's changes, and Undo can't erase them" {
   (first, second) = (open_tab("/"), open_tab("/"))
   first.click("Film")
