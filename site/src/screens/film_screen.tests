@@ -64,6 +64,33 @@ test "undoing a change of length doesn't wipe the title and the logline" {
     == ["Low Tide", "The sea goes out, and stays out.", "0"]
 }
 
+test "each Undo takes back one field of the film, and leaves the others" {
+  edits: List<(Text, Text)> = [
+    ("Title", "Low Tide"),
+    ("Director", "Ana Reis"),
+    ("School", "Tagus"),
+    ("Logline", "The sea goes out."),
+    ("Minutes", "9"),
+    ("Seconds", "5"),
+    ("Completion date", "2027-02-01"),
+    ("Country of production", "Portugal"),
+  ]
+  tab = open_tab("/")
+  tab.click("Film")
+  var earlier = List<List<Text>>()
+  for (field, text) in if each(false, true) { edits.reversed() } else { copy edits } {
+    earlier.push(edits.map(it => tab.value(it.0)))
+    tab.type(field, text)
+  }
+
+  for values in reverse earlier {
+    tab.click("Undo")
+    expect edits.map(it => tab.value(it.0)) == values
+  }
+
+  expect tab.is_disabled("Undo")
+}
+
 test "two tabs keep each other's changes, and Undo can't erase them" {
   (first, second) = (open_tab("/"), open_tab("/"))
   first.click("Film")
