@@ -20,7 +20,7 @@ pub var today = local_today()
 
 var history = undo.History<Saved>.new(max_steps: 100)
 
-// A run of edits to the film's form is undone in one step, and not a key at a time.
+// A run of typing in one of the film's fields is undone in one step, and not a key at a time.
 var is_editing_film = false
 
 live store = storage.slot("entry-pack", example_on(@today), on.outside_change: forget_history())
@@ -56,6 +56,8 @@ pub fn change_film(make_change: pure fn(edit Film)) {
   @store.change(saved => make_change(edit saved.pack.film))
   @is_editing_film = true
 }
+
+pub fn leave_film_field() { @is_editing_film = false }
 
 pub fn replace_pack(other: Pack) { save(saved => saved = Saved { pack: other }) }
 

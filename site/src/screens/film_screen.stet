@@ -25,7 +25,7 @@ view FilmForm() {
       <h2>"Your film"</h2>
       <p>"It’s saved in this browser as you type, and is sent nowhere."</p>
     </hgroup>
-    <div class="card fields">
+    <div class="card fields" on.focusout={state.leave_film_field()}>
       <label>
         "Title"
         <input value={@film.title} on.input={state.change_film(it => it.title = copy value)}/>
