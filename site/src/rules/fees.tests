@@ -1,3 +1,4 @@
+import ./agenda
 import ./entry { Entry }
 import ./festival { Deadline }
 import ./helpers { day, entry_in, pack_of, sent, today }
@@ -30,6 +31,22 @@ test "a fee that falls later costs nothing extra" {
 test "of two deadlines on one day the cheaper is quoted, and the other isn't a later fee" {
   expect charge_for(with_fees(20, 40, "2027-01-20")) == :due(20, day("2027-01-20"), 20)
   expect charge_for(with_fees(40, 20, "2027-01-20")) == :due(20, day("2027-01-20"), 20)
+}
+
+// The regular deadline is on the same day as the late one, and is dearer.
+fn with_tie() -> Entry {
+  var entry = with_fees(10, 20, "2027-02-20")
+  entry.festival.deadlines.insert(1, Deadline { tier: :regular, day: day("2027-02-20"), fee: 30 })
+  entry
+}
+
+test "of two later deadlines on one day, only the cheaper is a fee that she may come to pay" {
+  expect charge_for(with_tie()) == :due(10, day("2027-01-20"), 20)
+}
+
+test "of two later deadlines on one day, the agenda gives the cheaper" {
+  expect agenda.of(season.of(pack_of([with_tie()]), today()))[0].notes
+    == ["€10.00. After that it’s €20.00, until 20 Feb 2027."]
 }
 
 test "a fee stays paid when the entry is over, and none is due for one that's only listed" {
