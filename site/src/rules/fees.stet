@@ -32,16 +32,20 @@ pub fn charge(season: Season, outlook: Outlook) -> Charge {
     deadline is some(it) and until == it.day and amount == terms.fee(it, season.pack.film)
   }
 
-  // However late she leaves it she pays no more than `at_most`, which some deadline does charge.
+  // However late she leaves it she's quoted no more than `at_most`, and on some day just that.
   claim if result is :due(amount, until, at_most) {
     amount <= at_most and every it in terms.deadlines {
-      if it.day > until { terms.fee(it, season.pack.film) <= at_most }
+      if it.day > until and terms.next_deadline(season.pack.film, it.day) is some(quoted) {
+        terms.fee(quoted, season.pack.film) <= at_most
+      }
     }
   }
 
   claim if result is :due(amount, until, at_most) and at_most != amount {
     any it in terms.deadlines {
-      it.day > until and terms.fee(it, season.pack.film) == at_most
+      it.day > until
+        and terms.next_deadline(season.pack.film, it.day) is some(quoted)
+        and terms.fee(quoted, season.pack.film) == at_most
     }
   }
 

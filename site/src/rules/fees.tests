@@ -1,7 +1,8 @@
 import ./agenda
 import ./entry { Entry }
 import ./festival { Deadline }
-import ./helpers { day, entry_in, pack_of, sent, today }
+import ./helpers { day, entry_in, pack_of, sent, shifted, today }
+import ./words
 
 fn charge_for(entry: Entry, date: Date = today()) -> Charge {
   whole = season.of(pack_of([entry]), date)
@@ -56,4 +57,30 @@ test "a fee stays paid when the entry is over, and none is due for one that's on
 
   expect totals(season.of(pack_of(entries), today()))
     == Totals { paid: 50, due: 19.99, due_at_most: 40 }
+}
+
+type DaysAhead = Int where 0 <= it <= 3
+
+test "what she's told of later fees is what she's quoted when their days come" (
+  drawn: List<(DaysAhead, u8)>,
+) {
+  var entry = entry_in(:france, "2027-07-01")
+  entry.festival.deadlines = drawn.map(((days, euros)) => {
+    Deadline { tier: :regular, day: shifted(today(), days), fee: Euros.units(Int(euros) * 100) }
+  })
+
+  :due(_, until, at_most) = charge_for(entry) else return
+  var quotes = List<Fee>()
+  for days in 0..=3 {
+    if charge_for(entry, date: shifted(today(), days)) is :due(fee, _, _) { quotes.push(fee) }
+  }
+
+  expect quotes.max() == some(at_most)
+  expect agenda.of(season.of(pack_of([entry]), today()))[0].notes[0].ends_with(
+    if charge_for(entry, date: shifted(until, 1)) is :due(fee, next, _) {
+      "After that it’s {words.money(fee)}, until {words.date(next)}."
+    } else {
+      "This is its last deadline."
+    }
+  )
 }
