@@ -69,7 +69,7 @@ fn for_festival(outlook: Outlook, season: Season) -> List<Item> {
 
 fn fee_note(outlook: Outlook, amount: Fee, until: Date, season: Season) -> Text {
   festival = outlook.entry.festival
-  later = festival.deadlines.filter(it => it.day > until).min_by(it => it.day)
+  later = festival.deadlines_after(until, season.pack.film).min_by(it => it.day)
     else return "{words.money(amount)}. This is its last deadline."
   "{words.money(amount)}. After that it’s {words.money(festival.fee(later, season.pack.film))}, until {words.date(later.day)}."
 }

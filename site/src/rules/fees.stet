@@ -57,7 +57,7 @@ pub fn charge(season: Season, outlook: Outlook) -> Charge {
 
   next = festival.next_deadline(film, season.today) else return :nothing
   amount = festival.fee(next, film)
-  later_fees = festival.deadlines.filter(it => it.day > next.day).map(it => festival.fee(it, film))
+  later_fees = festival.deadlines_after(next.day, film).map(it => festival.fee(it, film))
   :due(amount, next.day, max(amount, later_fees.max() else amount))
 }
 

@@ -67,6 +67,11 @@ pub fn Festival.next_deadline(self, film: Film, today: Date) -> Deadline? {
     .min_by(deadline => (deadline.day, deadline.fee))
 }
 
+// The deadlines that she'd be quoted if she let `day` pass.
+pub fn Festival.deadlines_after(self, day: Date, film: Film) -> List<Deadline> {
+  @deadlines.filter(it => it.day > day).filter_map(it => @next_deadline(film, it.day))
+}
+
 fn Deadline.is_open(self, film: Film, today: Date) -> Bool {
   claim result == not (@day < today or (film.completed is some(completed) and @day < completed))
 
