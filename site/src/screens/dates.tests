@@ -48,6 +48,23 @@ test "the calendar file has the dates that are shown" {
   expect lines.has(`SUMMARY:Answer Harbour Light\, if it invites you`)
 }
 
+test "two screenings with one name on one day are two events in the calendar file" {
+  tab = open_tab("/")
+  tab.click("Start with my film")
+  for country in ["Ireland", "France"] {
+    tab.click("Add a screening")
+    tab.type("Date", "2027-12-01")
+    tab.type("Country", country)
+    tab.click("Save")
+  }
+
+  tab.click("Dates")
+  tab.click("Download for my calendar")
+  [first, second] = tab.downloads()[0].text().lines().filter(line => line.starts_with("UID:"))
+    else panic("there should be two events")
+  expect first != second
+}
+
 test "an empty pack has no dates" {
   tab = open_tab("/")
   tab.click("Start with my film")
