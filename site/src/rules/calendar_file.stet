@@ -12,10 +12,11 @@ pub fn write(items: [Item], film_title: Str, today: Date) -> Text {
     "VERSION:2.0",
     "PRODID:-//Film Festival Entry Pack//EN",
   ]
-  for item in items {
+  for index, item in items {
+    namesakes = items[..index].count(it => it.day == item.day and it.title == item.title)
     lines.extend([
       "BEGIN:VEVENT",
-      "UID:{unique_id(item, film_title)}",
+      "UID:{unique_id(item, film_title, namesakes)}",
       "DTSTAMP:{digits(today)}T000000Z",
       "DTSTART;VALUE=DATE:{digits(item.day)}",
       "SUMMARY:{escaped(item.title)}",
@@ -28,9 +29,11 @@ pub fn write(items: [Item], film_title: Str, today: Date) -> Text {
   lines.map(line => folded(line)).join("")
 }
 
-// The same item gets the same id each time, so that importing again doesn't repeat it.
-fn unique_id(item: Item, film_title: Str) -> Text {
-  codec.hex(sha256.sha256("{film_title}\n{item.day}\n{item.title}"))[..32]
+// The same item gets the same id each time, so that importing again doesn't repeat it. A calendar
+// keeps one event for each id, so `namesakes` counts the earlier items with this day and title.
+fn unique_id(item: Item, film_title: Str, namesakes: Int) -> Text {
+  id = codec.hex(sha256.sha256("{film_title}\n{item.day}\n{item.title}"))[..32]
+  if namesakes == 0 { id } else { "{id}-{namesakes}" }
 }
 
 fn digits(day: Date) -> Text { "{day}".replace("-", "") }
