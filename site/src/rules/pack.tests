@@ -66,3 +66,10 @@ test "an entry that was never sent stops being a possibility at its last deadlin
     == ["Spain Shorts", "France Shorts"]
   expect pack.events(day("2027-02-21")).map(event => event.name) == ["France Shorts"]
 }
+
+test "a screening can be added to a backup that has the highest possible id" {
+  var pack = pack_of([])
+  pack.screenings[Int.max_value()] = cinema_night(:ireland, "2026-12-01")
+  pack.add_screening(cinema_night(:france, "2026-12-02"))
+  expect pack.screenings.size == 2
+}
