@@ -73,3 +73,7 @@ test "a screening can be added to a backup that has the highest possible id" {
   pack.add_screening(cinema_night(:france, "2026-12-02"))
   expect pack.screenings.size == 2
 }
+
+test "there's an unused id, whichever are taken" (ids: List<Int>) {
+  expect not ids.has(unused_id(ids))
+}
