@@ -181,5 +181,7 @@ pub fn Pack.set_progress(edit self, id: Int, progress: Progress) {
 fn unused_id(ids: [Int]) -> Int {
   claim not ids.has(result)
 
-  (ids.max() else 0) + 1
+  var id = ids.size + 1
+  while ids.has(id) { id += 1 }
+  id
 }
