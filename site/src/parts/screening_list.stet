@@ -47,6 +47,7 @@ view ScreeningCard(id: Int, screening: Screening, on.open) {
   }
 
   event = screening.event(id)
+  has_festivals = not state.season.in_play().is_empty()
   counted_by = state.season.counting(event).map(it => it.entry.festival.name)
 
   <article class="card screening">
@@ -54,8 +55,10 @@ view ScreeningCard(id: Int, screening: Screening, on.open) {
       <h3>{screening.name}</h3>
       if not screening.is_confirmed { <span class="badge warning">"Only an idea"</span> }
       <p class="details">{words.event_details(event)}</p>
-      <p class="counted" class.success={counted_by.is_empty()}>
-        if counted_by.is_empty() {
+      <p class="counted" class.success={has_festivals and counted_by.is_empty()}>
+        if not has_festivals {
+          "Choose festivals to see where it counts."
+        } else if counted_by.is_empty() {
           "It doesn’t count at any of your festivals."
         } else {
           "It counts at {words.list(counted_by)}."

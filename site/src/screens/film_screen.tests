@@ -196,6 +196,9 @@ test "an upload is warned of even before she has chosen any festival" {
     "Of the festivals that you haven’t chosen, this rules out Harbour Light, Lanterne d’Or, Long Night Shorts, Ironworks, Copper Sky and Premio Bora.",
     "Of the festivals that you haven’t chosen, this costs a premiere at First Reel and Open Window.",
   ]
+
+  tab.click("Save")
+  expect tab.texts(css(".counted:not(.success)")) == ["Choose festivals to see where it counts."]
 }
 
 test "moving a release to a day that's no safer doesn't get the all-clear" {
