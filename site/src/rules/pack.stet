@@ -97,6 +97,12 @@ pub fn Pack.accepting(self, id: Int) -> Pack {
     if other != id or entry.has_status(:confirmed) { result.entries.get(other) == entry }
   }
 
+  claim if @entries.has(id) {
+    result.entries.get(id) is some(entry)
+      and entry.progress is :sent(sent)
+      and sent.status == :confirmed
+  }
+
   var pack = copy self
   if edit pack.entries.get(id) is some(entry) and not entry.has_status(:confirmed) {
     entry.progress = :sent(Submission { status: :confirmed, paid: 0, declared: :no_premiere })
@@ -169,12 +175,21 @@ pub fn Pack.choose(edit self, id: Int, is_chosen: Bool) {
     if other != id or entry.progress is :sent(_) { @entries.get(other) == entry }
   }
 
+  claim if old @entries.get(id) is some(entry) and entry.progress is not :sent(_) {
+    @entries.get(id) == Entry { ..entry, progress: if is_chosen { :chosen } else { :listed } }
+  }
+
   if edit @entries.get(id) is some(entry) and entry.submission() is none {
     entry.progress = if is_chosen { :chosen } else { :listed }
   }
 }
 
 pub fn Pack.set_progress(edit self, id: Int, progress: Progress) {
+  claim @film == old @film and @screenings == old @screenings
+  claim every other, entry in old @entries {
+    @entries.get(other) == if other == id { Entry { ..entry, progress } } else { entry }
+  }
+
   if edit @entries.get(id) is some(entry) { entry.progress = progress }
 }
 
