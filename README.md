@@ -11,6 +11,25 @@ experimental. The twelve festivals that it comes with are invented, and so are t
     stet run --watch    # serves it at http://127.0.0.1:8080, and needs Node 22.15 or later
     stet release        # writes the site to site/dist, which works from any folder of a web server
 
+## Open questions for the owner
+
+The brief doesn't settle these, and each can hurt her as it's built.
+
+1. **Should the page ask about an entry that was never marked as sent?** When its last deadline
+   passes, it stops being a possibility and its conflicts go, with no reminder. If she did send it, a
+   yes elsewhere then looks free. It could stay a possibility until she says.
+2. **Should she be able to record an exception?** An entry that's ruled out has no dates, even once
+   it has invited her, and she's told to withdraw even after confirming it. She can only edit the
+   festival's rule. The other way round, a confirmed entry gets no warning if the film then grows past
+   its length limit.
+3. **Should a half-filled form be kept?** Escape or a reload drops it without asking, and a festival's
+   is long. The film's length is saved only when she leaves its field.
+4. **Should a save that can't be read be offered back to her?** The page says so, but her next change
+   replaces it without asking. The text is kept in the browser under "entry-pack.unread", which the
+   page never shows. A browser that's killed can also lose the last minute of saves.
+5. **Should a new calendar file move the dates of an old one?** An event's id comes from its day and
+   title, so importing again after a date has changed leaves the old event beside the new.
+
 ## Using it
 
 It opens on an example film. Try things on that, or press **Start with my film**.
@@ -24,8 +43,13 @@ It opens on an example film. Try things on that, or press **Start with my film**
 - **Entries** has the fees, and an entry for each festival to copy or print. Record there what you've
   sent, and what they answered.
 
-The forms for a screening, a festival and an entry show what a change would cost before you save it.
-They never refuse a fact, however costly. Undo lasts until the page is reloaded.
+The forms for a screening, a festival and an entry show which premieres a change would cost before
+you save it, and the conflicts that it leaves that record in. They never refuse a fact, however
+costly. A fact is also checked against the festivals that you haven't chosen, but an idea isn't. Undo
+takes back one save, or one field of the film, and lasts until the page is reloaded.
+
+If another tab changes a screening or a festival while its form is open here, saving keeps both. An
+entry's form starts over from what the other tab saved.
 
 ## The rules that it keeps
 
@@ -56,7 +80,7 @@ The brief leaves some things open, and they were settled like this.
 - **Nothing is settled by the passing of time.** An idea whose day has gone, or an overdue answer,
   stays a possibility, and the page asks you what happened.
 - **What you told a festival is recorded,** even if it was untrue or has become so. The page then
-  says what to correct.
+  says what to correct, whatever else is wrong with that entry.
 - **Fees** are in euros, and a discounted fee is rounded down to the cent. Of two deadlines on one
   day, the cheaper is quoted.
 
@@ -69,10 +93,11 @@ The brief leaves some things open, and they were settled like this.
   Which continent each country is on is only tested, by a count and a few examples.
 - **Premieres (rule 1).** The premiere that's worked out for a festival is the best one that no
   confirmed screening or confirmed entry has used up there. No premiere that's picked for a
-  declaration has been used up. What an entry that isn't over told its festival is flagged just when
-  a fact contradicts it. The label on the chart and on the card ends with the name of the festival's
-  premiere, whenever one is on offer or confirmed. The names themselves, and putting a declaration
-  into words, are only tested.
+  declaration has been used up. What an entry that isn't over told its festival is found untrue just
+  when a fact contradicts it, and its correction is then among the reminders. The label on the chart
+  and on the card ends with the name of the festival's premiere, whenever one is on offer or
+  confirmed. The names themselves, and putting a declaration or a correction into words, are only
+  tested.
 - **Facts and possibilities (rule 2).** Only what's confirmed is a fact. Every pending entry and every
   idea is a possibility, and nothing else is.
 - **Conflicts (rule 3).** Every event that would use up a premiere required by a pending or confirmed
@@ -87,8 +112,9 @@ The brief leaves some things open, and they were settled like this.
 - **Limits and fees.** The length limit and the oldest completion date are applied exactly. A fee is
   due just for a chosen, unsent festival that the film can enter, that isn't ruled out, and that
   wouldn't break a confirmed one's rule. Its day is the first deadline that can still be met, and its
-  amount is that deadline's fee with the right discount. The totals that are paid, due, and due at
-  worst are the sums of those fees. The price that's written on a card or an entry is only tested.
+  amount is that deadline's fee with the right discount. At worst it's the most that would be quoted
+  on a later day. The totals that are paid, due, and due at worst are the sums of those fees. The
+  price that's written on a card, an entry or the agenda is only tested.
 - **Entries.** Once the film is described, an entry is prepared just for a festival that's neither
   over nor ruled out, and that's either confirmed, or can take the film without breaking a confirmed
   one's rule. What "described" takes is only tested.
@@ -97,25 +123,28 @@ The brief leaves some things open, and they were settled like this.
   It names nothing that isn't in conflict with it. Which day each has to be settled by, calling a
   choice blind, and putting it on the agenda are only tested.
 - **Previews.** Between the seasons before and after a change, every pending or confirmed festival
-  that's newly ruled out is reported, and so is each that stays open but loses a premiere. Warnings
-  of a mere risk are only tested.
+  that's newly ruled out is reported, and so is each that stays open but loses a premiere. So is an
+  unchosen one that she could have entered, and every live conflict of the record that's being
+  edited. Other warnings of a mere risk are only tested, as is that a preview raises no false alarm.
 - **Forms.** A screening's form gives the kind, day, place, audience and status that were typed, and
   never refuses a confirmed one that has a date. A festival's gives the premiere rule that was typed,
-  and an entry's gives its status, fee and declaration. Adding a screening or a festival changes no
-  other.
+  and an entry's gives its status, fee and declaration. Saving a screening or a festival puts it in
+  the pack, and replaces no other than the one that was opened, if that's still as it was. Recording a
+  status changes just that entry. That its form starts over for another tab is only tested.
 - **Replacing the pack.** No button replaces it without passing the check that asks first. That claim
   is in site/src/app.stet, and rests on Stet's experimental model of a page. That the check does ask,
   whenever there's saved work, is only tested.
 
 No claim says what a view draws, or that it passes a rule the right values, and none rules out a
-panic. The rest is only tested too: the other wording, the chart, the reminders, the calendar file,
-saving and Undo.
+panic. The rest is only tested too: the other wording, the chart, the other reminders, the calendar
+file, saving and Undo.
 
 - rules/model.tests is a separate, plain model of the rules. On generated packs, rules/against_model.tests
   compares with it each conflict's events and rule, and each festival's premiere, verdict, cost and
   declaration, as well as the choices and the previews. Those packs have audiences, crowd limits,
   screening days, every status, and festivals that the film can't enter. The film is always Irish,
-  and every date but a deadline lies ahead, so overdue answers are tested by examples.
+  and on days when answers are overdue only the corrections are compared, so the other reminders are
+  tested by examples.
 - Page tests read the screens back, also once a premiere has been spent or a festival has said no.
 
 The page has been tried only in Chromium, and the calendar file hasn't been tried in a calendar app.

@@ -16,7 +16,7 @@ pub data Downgrade { key id: Int, name: Text, host: Country, loss: Loss }
 pub data Forfeit { key id: Int, name: Text, is_ruled_out: Bool }
 
 pub data Effects {
-  // Those that the change brings, and the others that the changed record is in.
+  // The conflicts that the change brings, and then the others that the changed record is in.
   conflicts: List<Conflict>,
   remaining: List<Conflict>,
   downgrades: List<Downgrade>,
