@@ -1,4 +1,5 @@
 // Compares the real rules with those in model.tests, on generated packs.
+import time { Date }
 import ./agenda
 import ./conflicts { Conflict }
 import ./effects
@@ -161,4 +162,19 @@ test "on any day, she's reminded of just the claims that the model finds untrue"
     expect found.any(it => it.starts_with("{festival_name(index)} was offered"))
       == (at.stage is :waiting | :invited | :confirmed and not world.left(index).has(at.declared))
   }
+}
+
+test "a pack has the same possibilities, conflicts and costs on every day" (
+  own: List<Shown>,
+  entered: List<Entered>,
+  is_student_film: Bool,
+  other_day: Date,
+) {
+  pack = World.of(own, entered, is_student_film).pack()
+  (was, now) = (seasons.of(pack, today()), seasons.of(pack, other_day))
+  expect now.in_play().map(it => it.id) == was.in_play().map(it => it.id)
+  expect now.live_conflicts() == was.live_conflicts()
+  expect now.moot_conflicts() == was.moot_conflicts()
+  expect now.contenders().map(it => (it.id, now.rivals(it)))
+    == was.contenders().map(it => (it.id, was.rivals(it)))
 }

@@ -222,3 +222,14 @@ pub proof fn every_loss_is_listed(pack: Pack, yes: Int, other: Int, today: Date)
   prove not of(pack, today).ruled_out.has(:entry(other))
   prove outlook.of(pack, yes, today).causes.any(it => it.later == pack.entries[other].event(other))
 }
+
+// The passing of time alone never removes a possibility or a conflict, or makes a yes look cheaper.
+pub proof fn time_removes_nothing(pack: Pack, id: Int, day: Date, later: Date) {
+  require pack.entries.has(id) and day <= later
+  spec was = outlook.of(pack, id, day)
+  spec now = outlook.of(pack, id, later)
+  claim every event in was.events { now.events.has(event) }
+  claim every it in of(pack, day).live_conflicts() { of(pack, later).live_conflicts().has(it) }
+  claim every it in of(pack, day).conflicts { of(pack, later).conflicts.has(it) }
+  claim every rival in of(pack, day).rivals(was) { of(pack, later).rivals(now).has(rival) }
+}
