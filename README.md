@@ -15,19 +15,16 @@ experimental. The twelve festivals that it comes with are invented, and so are t
 
 The brief doesn't settle these, and each can hurt her as it's built.
 
-1. **Should the page ask about an entry that was never marked as sent?** When its last deadline
-   passes, it stops being a possibility and its conflicts go, with no reminder. If she did send it, a
-   yes elsewhere then looks free. It could stay a possibility until she says.
-2. **Should she be able to record an exception?** An entry that's ruled out has no dates, even once
+1. **Should she be able to record an exception?** An entry that's ruled out has no dates, even once
    it has invited her, and she's told to withdraw even after confirming it. She can only edit the
    festival's rule. The other way round, a confirmed entry gets no warning if the film then grows past
    its length limit.
-3. **Should a half-filled form be kept?** Escape or a reload drops it without asking, and a festival's
+2. **Should a half-filled form be kept?** Escape or a reload drops it without asking, and a festival's
    is long. The film's length is saved only when she leaves its field.
-4. **Should a save that can't be read be offered back to her?** The page says so, but her next change
+3. **Should a save that can't be read be offered back to her?** The page says so, but her next change
    replaces it without asking. The text is kept in the browser under "entry-pack.unread", which the
    page never shows. A browser that's killed can also lose the last minute of saves.
-5. **Should a new calendar file move the dates of an old one?** An event's id comes from its day and
+4. **Should a new calendar file move the dates of an old one?** An event's id comes from its day and
    title, so importing again after a date has changed leaves the old event beside the new.
 
 ## Using it
@@ -57,6 +54,7 @@ entry's form starts over from what the other tab saved.
 2. Pending entries are possibilities, and confirmed screenings are facts. Only a fact takes a
    premiere away. A possibility puts it at risk.
 3. Every conflict names the two events and the rule involved.
+4. The passing of time alone never removes a possibility or a conflict.
 
 The brief leaves some things open, and they were settled like this.
 
@@ -71,8 +69,12 @@ The brief leaves some things open, and they were settled like this.
 - **An online release** reaches every country unless it's limited to one, and taking it down gives
   nothing back. An online festival is a worldwide online release.
 - **An invitation is still a possibility** until you confirm it. So is a festival that you've chosen
-  but not sent to, for as long as the film meets its limits and a deadline is open. A confirmed
-  screening is a fact even before it takes place.
+  but not marked as sent, if the film meets its limits and is completed by its last deadline. A
+  confirmed screening is a fact even before it takes place.
+- **Once a chosen festival's last deadline has passed,** a reminder and its card ask whether you sent
+  the film, even if you ticked it after that day or it's ruled out. Until you mark it as sent or untick
+  it, its conflicts, news, answer and choices stay as they were on its last open day. It has no fee
+  due, no deadline in Dates and no prepared entry.
 - **An entry that's ruled out is still pending** until you withdraw it or untick it, since a festival
   can make an exception. It goes on putting other premieres at risk, but brings no choice.
 - **A choice falls on the day that its first side is due.** An unsent entry that would break the rule

@@ -17,7 +17,7 @@ ol { margin: 0; padding: 0; list-style: none; }
   height: var(--row);
   border-top: 1px solid color-mix(in srgb, var(--border) 60%, transparent);
 }
-.lane[data-verdict="clear"], .lane[data-verdict="contested"], figcaption { --tone: var(--gold); --fill: var(--gold-bright); }
+.lane[data-verdict="clear"], .lane[data-verdict="contested"], .lane[data-verdict="unmarked"], figcaption { --tone: var(--gold); --fill: var(--gold-bright); }
 .lane[data-verdict="confirmed"] { --tone: var(--success); }
 .lane[data-verdict="ruled_out"], .lane[data-verdict="would_spoil"] { --tone: var(--destructive); }
 .lane[data-verdict="ruled_out"] strong { color: var(--muted-foreground); text-decoration: line-through; }

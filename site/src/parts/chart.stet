@@ -57,8 +57,7 @@ view FestivalRow(season: Season, outlook: Outlook, scale: Scale, children: view(
           style.left="{scale.at(deadline.day)}%"
         ></span>
       }
-      if outlook.entry.is_pending(season.pack.film, season.today)
-          and festival.reply_by >= season.today {
+      if outlook.entry.is_pending(season.pack.film) and festival.reply_by >= season.today {
         <span
           class="answer"
           data-tip="Invites on {words.date(festival.notifies)}, and needs your answer by {words.date(festival.reply_by)}"

@@ -24,6 +24,7 @@ dt, dd { margin: 0; }
 .verdict { padding: 0.6rem 0.8rem; border-radius: var(--radius); background: var(--wash); font-size: 0.9rem; }
 .verdict strong { color: var(--tone); font: 700 1.05rem var(--font-heading); }
 .verdict p { margin: 0.15rem 0 0; }
+.question { font-weight: 600; }
 
 footer { display: flex; gap: 0; align-items: center; min-height: 2rem; margin: 0; }
 footer > :first-child { margin-inline-end: auto; }

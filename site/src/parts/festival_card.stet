@@ -28,6 +28,9 @@ pub view FestivalCard(outlook: Outlook, on.open) {
     <div class="verdict">
       <strong>{words.headline(verdict, outlook)}</strong>
       for i, reason in words.reasons(state.season, outlook) key i { <p>{reason}</p> }
+      if words.unmarked_question(outlook.entry, state.pack.film, state.today) is some(question) {
+        <p class="question">{question}</p>
+      }
     </div>
     <footer>
       if outlook.entry.submission() is some(submission) {

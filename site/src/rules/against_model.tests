@@ -4,8 +4,8 @@ import ./agenda
 import ./conflicts { Conflict }
 import ./effects
 import ./fees
-import ./helpers { today }
-import ./model { Clash, Entered, Offset, Party, Shown, Stage, World, festival_name, june }
+import ./helpers { day, today }
+import ./model { Clash, Entered, Hitch, Offset, Party, Shown, Stage, World, festival_name, june }
 import ./reminders
 import ./season as seasons
 import ./sheet
@@ -177,4 +177,28 @@ test "a pack has the same possibilities, conflicts and costs on every day" (
   expect now.moot_conflicts() == was.moot_conflicts()
   expect now.contenders().map(it => (it.id, now.rivals(it)))
     == was.contenders().map(it => (it.id, was.rivals(it)))
+}
+
+test "she's asked about just the chosen festivals that are in play and past their last deadline" (
+  own: List<Shown>,
+  entered: List<Entered>,
+  is_student_film: Bool,
+  is_june: Bool,
+) {
+  world = World.of(own, entered, is_student_film)
+  found = reminders.of(seasons.of(world.pack(), if is_june { june(0) } else { today() }))
+  for index, at in world.entered {
+    is_past = is_june or at.hitch == some(Hitch.missed_deadline)
+    expect found.any(it => it.starts_with("Did you send the film to {festival_name(index)} "))
+      == (at.stage == :chosen and world.is_in_play(at) and is_past)
+  }
+}
+
+test "after the last deadlines, the agenda is as it was on that day, but for the deadlines" (
+  own: List<Shown>,
+  entered: List<Entered>,
+) {
+  pack = World.of(own, entered, true).pack()
+  expect agenda.of(seasons.of(pack, day("2027-02-21")))
+    == agenda.of(seasons.of(pack, day("2027-02-20"))).filter(it => it.topic != :deadline)
 }

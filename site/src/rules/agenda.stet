@@ -34,6 +34,9 @@ fn for_festival(outlook: Outlook, season: Season) -> List<Item> {
     return [Item { day, topic: :screening, title: "Screening at {festival.name}", notes: [note] }]
   }
 
+  verdict = season.verdict(outlook)
+  if verdict == :ruled_out or (entry.progress == :chosen and verdict == :would_spoil) { return [] }
+
   var items = List<Item>()
   if fees.charge(season, outlook) is :due(amount, until, _) {
     items.push(Item {
@@ -42,8 +45,6 @@ fn for_festival(outlook: Outlook, season: Season) -> List<Item> {
       title: "Send to {festival.name}",
       notes: [fee_note(outlook, amount, until, season)],
     })
-  } else if entry.progress == :chosen or outlook.is_ruled_out() {
-    return []
   }
 
   if not entry.has_status(:invited) {

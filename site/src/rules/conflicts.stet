@@ -1,5 +1,4 @@
 // Finds each event that uses up, or would use up, a premiere that a festival insists on.
-import time { Date }
 import ./entry { Entry }
 import ./film { Film }
 import ./pack { Pack }
@@ -45,11 +44,10 @@ spec fn Conflict.is_explained(self) -> Bool {
 }
 
 // Every conflict with a festival where the film will screen, or still may.
-pub fn find_all(pack: Pack, today: Date) -> List<Conflict> {
+pub fn find_all(pack: Pack) -> List<Conflict> {
   claim every id, entry in pack.entries {
-    every event in pack.events(today) {
-      if entry.is_in_play(pack.film, today)
-          and between(event, id, entry, pack.film) is some(conflict) {
+    every event in pack.events() {
+      if entry.is_in_play(pack.film) and between(event, id, entry, pack.film) is some(conflict) {
         result.has(conflict)
       }
     }
@@ -57,17 +55,17 @@ pub fn find_all(pack: Pack, today: Date) -> List<Conflict> {
 
   claim every conflict in result {
     conflict.is_explained()
-      and pack.events(today).has(conflict.earlier)
+      and pack.events().has(conflict.earlier)
       and conflict.later.source is :entry(id)
       and pack.entries.get(id) is some(entry)
-      and entry.is_in_play(pack.film, today)
+      and entry.is_in_play(pack.film)
       and between(conflict.earlier, id, entry, pack.film) == some(conflict)
   }
 
-  events = pack.events(today)
+  events = pack.events()
   var found = List<Conflict>()
   for id, entry in pack.entries {
-    if not entry.is_in_play(pack.film, today) { continue }
+    if not entry.is_in_play(pack.film) { continue }
     found.append(against(id, entry, pack.film, events))
   }
 
@@ -88,9 +86,9 @@ pub fn against(id: Int, entry: Entry, film: Film, events: [Event]) -> List<Confl
 }
 
 // The conflicts that a screening at this festival would cause, whether or not it's been chosen.
-pub fn caused_by(id: Int, entry: Entry, pack: Pack, today: Date) -> List<Conflict> {
+pub fn caused_by(id: Int, entry: Entry, pack: Pack) -> List<Conflict> {
   claim every other_id, other in pack.entries {
-    if other.is_in_play(pack.film, today)
+    if other.is_in_play(pack.film)
         and between(entry.event(id), other_id, other, pack.film) is some(conflict) {
       result.has(conflict)
     }
@@ -99,7 +97,7 @@ pub fn caused_by(id: Int, entry: Entry, pack: Pack, today: Date) -> List<Conflic
   claim every conflict in result {
     conflict.later.source is :entry(other_id)
       and pack.entries.get(other_id) is some(other)
-      and other.is_in_play(pack.film, today)
+      and other.is_in_play(pack.film)
       and between(entry.event(id), other_id, other, pack.film) == some(conflict)
   }
 
@@ -115,22 +113,33 @@ pub fn caused_by(id: Int, entry: Entry, pack: Pack, today: Date) -> List<Conflic
   event = entry.event(id)
   var found = List<Conflict>()
   for other_id, other in pack.entries {
-    if not other.is_in_play(pack.film, today) { continue }
+    if not other.is_in_play(pack.film) { continue }
     if between(event, other_id, other, pack.film) is some(conflict) { found.push(conflict) }
   }
 
   found
 }
 
-pub spec fn meets_premiere_rule(pack: Pack, id: Int, today: Date) -> Bool {
+pub spec fn meets_premiere_rule(pack: Pack, id: Int) -> Bool {
   pack.entries.get(id) is some(entry)
-    and entry.occasion(id, pack.film).can_claim(entry.festival.requires, pack.events(today))
+    and entry.occasion(id, pack.film).can_claim(entry.festival.requires, pack.events())
 }
 
 // No premiere is spent by surprise. Saying yes to one festival costs the film its place at another
 // just when the two were in conflict beforehand.
-pub proof fn accepting_does_what_was_foretold(pack: Pack, yes: Int, other: Int, today: Date) {
-  require yes != other and pack.entries.has(yes) and meets_premiere_rule(pack, other, today)
-  claim meets_premiere_rule(pack.accepting(yes), other, today)
+pub proof fn accepting_does_what_was_foretold(pack: Pack, yes: Int, other: Int) {
+  require yes != other and pack.entries.has(yes) and meets_premiere_rule(pack, other)
+  claim meets_premiere_rule(pack.accepting(yes), other)
     == (between(pack.entries[yes].event(yes), other, pack.entries[other], pack.film) is none)
+
+  // The yes is the only new fact.
+  prove every event in pack.accepting(yes).events() {
+    if event.is_fact and event.source != :entry(yes) { pack.events().has(event) }
+  }
+
+  prove every event in pack.accepting(yes).events() {
+    if event.source == :entry(yes) {
+      event == Event { ..pack.entries[yes].event(yes), is_fact: true }
+    }
+  }
 }

@@ -1,14 +1,14 @@
 import ./helpers { cinema_night, entry_in, pack_of, sent, today }
 
 fn pairs(pack: Pack) -> List<Text> {
-  find_all(pack, today()).map(it => "{it.earlier.name} > {it.later.name}")
+  find_all(pack).map(it => "{it.earlier.name} > {it.later.name}")
 }
 
 test "a conflict names both events and the rule" {
   pack = pack_of([entry_in(:france, "2027-07-01", requires: :continental)], screenings: [
     cinema_night(:ireland, "2026-12-01"),
   ])
-  [conflict] = find_all(pack, today()) else panic("there should be one")
+  [conflict] = find_all(pack) else panic("there should be one")
   expect (conflict.earlier.name, conflict.later.name) == ("Cinema night", "France Shorts")
   expect conflict.requires == :continental and conflict.clause == :counts_kind(:public)
 }
@@ -33,7 +33,7 @@ test "there's no conflict outside the territory, without a requirement, or once 
 
 test "accepting turns a possible conflict into a fact" {
   pack = pack_of([entry_in(:spain, "2027-06-01"), entry_in(:france, "2027-07-01")])
-  expect find_all(pack, today()).map(it => it.earlier.is_fact) == [false]
-  expect find_all(pack.accepting(1), today()).map(it => it.earlier.is_fact) == [true]
-  expect find_all(pack.accepting(2), today()).map(it => it.later.is_fact) == [true]
+  expect find_all(pack).map(it => it.earlier.is_fact) == [false]
+  expect find_all(pack.accepting(1)).map(it => it.earlier.is_fact) == [true]
+  expect find_all(pack.accepting(2)).map(it => it.later.is_fact) == [true]
 }

@@ -28,25 +28,33 @@ pub fn Entry.has_status(self, status: Status) -> Bool {
   @progress is :sent(submission) and submission.status == status
 }
 
-// Whether the film may still screen here, though that isn't settled. An entry that hasn't been
-// sent is pending for as long as it could be.
-pub fn Entry.is_pending(self, film: Film, today: Date) -> Bool {
+// Whether the film may still screen here, though that isn't settled. A chosen festival is pending
+// even after its last deadline, since she may have sent the film and forgotten to say so.
+pub fn Entry.is_pending(self, film: Film) -> Bool {
   claim if @has_status(:waiting) or @has_status(:invited) { result }
   claim if @progress == :listed or @has_status(:rejected) or @has_status(:withdrawn) { not result }
   claim if @has_status(:confirmed) { not result }
-  claim if @progress == :chosen { result == @festival.obstacles(film, today).is_empty() }
+  claim if @progress == :chosen { result == @festival.can_take(film) }
 
   match @progress {
     :listed => false
-    :chosen => @festival.obstacles(film, today).is_empty()
+    :chosen => @festival.can_take(film)
     :sent(submission) => submission.status is :waiting | :invited
   }
 }
 
-// Whether the film will screen here, or still may.
-pub fn Entry.is_in_play(self, film: Film, today: Date) -> Bool {
-  @has_status(:confirmed) or @is_pending(film, today)
+// Whether it's too late to send the film, and she has yet to say if she did.
+pub fn Entry.is_unmarked(self, film: Film, today: Date) -> Bool {
+  claim result
+    == (@progress == :chosen and @is_pending(film) and @festival.next_deadline(film, today) is none)
+
+  @progress == :chosen
+    and @festival.can_take(film)
+    and @festival.deadlines.all(it => it.day < today)
 }
+
+// Whether the film will screen here, or still may.
+pub fn Entry.is_in_play(self, film: Film) -> Bool { @has_status(:confirmed) or @is_pending(film) }
 
 // The first and last days on which the film might be shown. Until it has a confirmed slot during
 // the festival, that could be any day of it.

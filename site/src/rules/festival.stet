@@ -67,6 +67,15 @@ pub fn Festival.next_deadline(self, film: Film, today: Date) -> Deadline? {
     .min_by(deadline => (deadline.day, deadline.fee))
 }
 
+pub fn Festival.last_deadline(self) -> Date? {
+  claim (result is none) == @deadlines.is_empty()
+  claim if result is some(last) {
+    @deadlines.any(it => it.day == last) and @deadlines.all(it => it.day <= last)
+  }
+
+  @deadlines.max_by(it => it.day)?.day
+}
+
 // The deadlines that she'd be quoted if she let `day` pass.
 pub fn Festival.deadlines_after(self, day: Date, film: Film) -> List<Deadline> {
   @deadlines.filter(it => it.day > day).filter_map(it => @next_deadline(film, it.day))
@@ -105,6 +114,17 @@ pub fn Festival.objections(self, film: Film) -> List<Obstacle> {
   if film.completed is some(day) and day < (@completed_since else day) { found.push(:too_old) }
   if @format == :student and not film.is_student_film { found.push(:not_a_student_film) }
   found
+}
+
+// Whether the film meets its limits and is finished by its last deadline, whether or not that has
+// passed.
+pub fn Festival.can_take(self, film: Film) -> Bool {
+  claim result
+    == (@objections(film).is_empty()
+      and @last_deadline() is some(last)
+      and not (film.completed is some(completed) and completed > last))
+
+  @objections(film).is_empty() and @deadlines.any(it => it.is_open(film, it.day))
 }
 
 // Everything that stops the film from being sent now.

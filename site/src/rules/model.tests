@@ -22,7 +22,7 @@ pub table Land | country: Country {
 pub type Offset = Int where 0 <= it <= 6
 pub type Heads = Int where 0 <= it <= 2
 pub type Stage = listed | chosen | waiting | invited | confirmed | rejected | withdrawn
-pub type Hitch = too_long | too_old | missed_deadline
+pub type Hitch = too_long | too_old | finished_too_late | missed_deadline
 
 // A private screening has a case of its own, so that it's drawn often.
 pub type Setting = other(Kind) | private_for(Heads?)
@@ -99,6 +99,9 @@ fn Entered.entry(self, name: Str) -> Entry {
     some(:missed_deadline) => for edit it in made.festival.deadlines {
       it.day = shifted(today(), -1)
     }
+    some(:finished_too_late) => for edit it in made.festival.deadlines {
+      it.day = day("2026-10-31")
+    }
     none => {}
   }
 
@@ -168,7 +171,11 @@ pub fn Shown.spends(self, premiere: Premiere, at: Entered) -> Clause? {
 fn World.is_eligible(self, at: Entered) -> Bool {
   if at.format == :student and not @is_student_film { return false }
   hitch = at.hitch else return true
-  hitch == :missed_deadline and at.stage is not (:listed | :chosen)
+  match hitch {
+    :too_long | :too_old => false
+    :finished_too_late => at.stage is not (:listed | :chosen)
+    :missed_deadline => at.stage != :listed
+  }
 }
 
 pub fn World.is_in_play(self, at: Entered) -> Bool {
@@ -255,6 +262,7 @@ pub fn World.verdict(self, index: Int) -> Verdict {
   if at.stage == :confirmed { return :confirmed }
   if not @is_eligible(at) { return :ineligible }
   if @caused(index).any(it => it.later.is_fact) { return :would_spoil }
+  if at.stage == :chosen and at.hitch == some(Hitch.missed_deadline) { return :unmarked }
   if @given_up_for(index).is_empty() { :clear } else { :contested }
 }
 

@@ -9,6 +9,7 @@ import ./premiere { Event, Occasion, Premiere }
 pub type Verdict =
   | clear        // Nothing is in its way.
   | contested    // It conflicts with another possibility.
+  | unmarked     // It would be one of those, but its last deadline has passed. Did she send it?
   | would_spoil  // Screening here would break the rule of a festival that's confirmed.
   | ruled_out    // A fact has used up the premiere that it requires.
   | ineligible   // The film fails one of its other rules.
@@ -36,22 +37,22 @@ pub fn of(pack: Pack, id: Int, today: Date) -> Outlook {
   require pack.entries.has(id)
   claim result.id == id and result.entry == pack.entries[id]
   claim result.occasion == pack.entries[id].occasion(id, pack.film)
-    and result.events == pack.events(today)
-  claim if result.entry.progress is :sent(_) {
-    // A deadline can't be missed by a film that has been sent.
+    and result.events == pack.events()
+  claim if result.entry.progress is :sent(_) or result.entry.is_unmarked(pack.film, today) {
+    // A deadline can't be missed by a film that has been sent, or may have been.
     result.obstacles == result.entry.festival.objections(pack.film)
   } else {
     result.obstacles == result.entry.festival.obstacles(pack.film, today)
   }
 
-  claim result.suffers == conflicts.against(id, pack.entries[id], pack.film, pack.events(today))
-  claim result.causes == conflicts.caused_by(id, pack.entries[id], pack, today)
-  claim result.premiere == pack.claim_at(id, today)
+  claim result.suffers == conflicts.against(id, pack.entries[id], pack.film, pack.events())
+  claim result.causes == conflicts.caused_by(id, pack.entries[id], pack)
+  claim result.premiere == pack.claim_at(id)
   claim result.is_ruled_out()
-    == not result.occasion.can_claim(pack.entries[id].festival.requires, pack.events(today))
+    == not result.occasion.can_claim(pack.entries[id].festival.requires, pack.events())
 
   entry = pack.entries[id]
-  events = pack.events(today)
+  events = pack.events()
   occasion = entry.occasion(id, pack.film)
   festival = entry.festival
   Outlook {
@@ -59,15 +60,15 @@ pub fn of(pack: Pack, id: Int, today: Date) -> Outlook {
     entry,
     occasion,
     events,
-    premiere: pack.claim_at(id, today),
+    premiere: pack.claim_at(id),
     fallback: occasion.best_claim(events.map(event => Event { ..event, is_fact: true })),
-    obstacles: if entry.progress is :sent(_) {
+    obstacles: if entry.progress is :sent(_) or entry.is_unmarked(pack.film, today) {
       festival.objections(pack.film)
     } else {
       festival.obstacles(pack.film, today)
     },
     suffers: conflicts.against(id, entry, pack.film, events),
-    causes: conflicts.caused_by(id, entry, pack, today),
+    causes: conflicts.caused_by(id, entry, pack),
   }
 }
 

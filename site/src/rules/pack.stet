@@ -1,5 +1,4 @@
 // Everything that the filmmaker has entered, and the facts and possibilities that it amounts to.
-import time { Date }
 import ./entry { Entry, Progress, Submission }
 import ./festival { Festival }
 import ./film { Film, Screening }
@@ -12,12 +11,10 @@ pub data Pack {
 }
 
 // Every showing of the film that has happened, will happen or might.
-pub fn Pack.events(self, today: Date) -> List<Event> {
+pub fn Pack.events(self) -> List<Event> {
   claim every id, screening in @screenings { result.has(screening.event(id)) }
   claim every id, entry in @entries {
-    if entry.has_status(:confirmed) or entry.is_pending(@film, today) {
-      result.has(entry.event(id))
-    }
+    if entry.has_status(:confirmed) or entry.is_pending(@film) { result.has(entry.event(id)) }
   }
 
   // Nothing else is an event, and only what's confirmed is a fact.
@@ -28,25 +25,21 @@ pub fn Pack.events(self, today: Date) -> List<Event> {
         and event.is_fact == screening.is_confirmed
       :entry(id) => @entries.get(id) is some(entry)
         and event == entry.event(id)
-        and if event.is_fact {
-          entry.has_status(:confirmed)
-        } else {
-          entry.is_pending(@film, today)
-        }
+        and if event.is_fact { entry.has_status(:confirmed) } else { entry.is_pending(@film) }
     }
   }
 
   var events = List<Event>()
   for id, screening in @screenings { events.push(screening.event(id)) }
   for id, entry in @entries {
-    if entry.is_in_play(@film, today) { events.push(entry.event(id)) }
+    if entry.is_in_play(@film) { events.push(entry.event(id)) }
   }
 
   events
 }
 
 // The premiere that the film can honestly claim at the festival with this id.
-pub fn Pack.claim_at(self, id: Int, today: Date) -> Premiere {
+pub fn Pack.claim_at(self, id: Int) -> Premiere {
   require @entries.has(id)
   spec occasion = @entries[id].occasion(id, @film)
   claim every other, screening in @screenings {
@@ -58,7 +51,7 @@ pub fn Pack.claim_at(self, id: Int, today: Date) -> Premiere {
   }
 
   claim every better: Premiere {
-    if Int(better) < Int(result) { not occasion.can_claim(better, @events(today)) }
+    if Int(better) < Int(result) { not occasion.can_claim(better, @events()) }
   }
 
   // The same again for the world premiere, straight from what she entered, with no helper between.
@@ -87,7 +80,7 @@ pub fn Pack.claim_at(self, id: Int, today: Date) -> Premiere {
     result == :world
   }
 
-  @entries[id].occasion(id, @film).best_claim(@events(today))
+  @entries[id].occasion(id, @film).best_claim(@events())
 }
 
 // The pack as it would be if this festival invited the film, and she said yes.

@@ -4,7 +4,7 @@ import ./helpers { cinema_night, day, entry_in, pack_of, sent, today }
 fn claim_in_july_after(progress: Progress) -> Premiere {
   pack =
     pack_of([entry_in(:spain, "2027-06-01", progress: progress), entry_in(:france, "2027-07-01")])
-  pack.claim_at(2, today())
+  pack.claim_at(2)
 }
 
 test "an earlier festival costs a premiere only once it's confirmed" {
@@ -24,10 +24,10 @@ test "an earlier festival costs a premiere only once it's confirmed" {
 
 test "a confirmed screening is a fact even before it takes place, and an idea isn't" {
   entries = [entry_in(:france, "2027-07-01")]
-  expect pack_of(entries, screenings: [cinema_night(:ireland, "2027-05-01")]).claim_at(1, today())
+  expect pack_of(entries, screenings: [cinema_night(:ireland, "2027-05-01")]).claim_at(1)
     == :international
   idea = cinema_night(:ireland, "2027-05-01", is_confirmed: false)
-  expect pack_of(entries, screenings: [idea]).claim_at(1, today()) == :world
+  expect pack_of(entries, screenings: [idea]).claim_at(1) == :world
 }
 
 test "two festivals that overlap each count against the other, until their slots are known" {
@@ -35,11 +35,11 @@ test "two festivals that overlap each count against the other, until their slots
     entry_in(:spain, "2027-06-01", progress: sent(:confirmed)),
     entry_in(:france, "2027-06-03", progress: sent(:confirmed)),
   ])
-  expect (pack.claim_at(1, today()), pack.claim_at(2, today())) == (:national, :national)
+  expect (pack.claim_at(1), pack.claim_at(2)) == (:national, :national)
 
   pack.entries[1].progress = sent(:confirmed, slot: day("2027-06-05"))
   pack.entries[2].progress = sent(:confirmed, slot: day("2027-06-04"))
-  expect (pack.claim_at(1, today()), pack.claim_at(2, today())) == (:national, :world)
+  expect (pack.claim_at(1), pack.claim_at(2)) == (:national, :world)
 }
 
 test "a slot outside the festival's dates is ignored" {
@@ -52,19 +52,20 @@ test "an online festival is an online release everywhere" {
     entry_in(:japan, "2027-06-01", progress: sent(:confirmed)),
     entry_in(:france, "2027-07-01"),
   ])
-  expect pack.claim_at(2, today()) == :continental
+  expect pack.claim_at(2) == :continental
   pack.entries[1].festival.format = :online
-  expect pack.claim_at(2, today()) == :no_premiere
+  expect pack.claim_at(2) == :no_premiere
 }
 
-test "an entry that was never sent stops being a possibility at its last deadline" {
-  pack = pack_of([
+test "a chosen festival is a possibility only if the film is finished by its last deadline" {
+  var pack = pack_of([
     entry_in(:spain, "2027-06-01"),
     entry_in(:france, "2027-07-01", progress: sent(:waiting)),
   ])
-  expect pack.events(day("2027-02-20")).map(event => event.name)
-    == ["Spain Shorts", "France Shorts"]
-  expect pack.events(day("2027-02-21")).map(event => event.name) == ["France Shorts"]
+  pack.film.completed = day("2027-02-20")
+  expect pack.events().map(event => event.name) == ["Spain Shorts", "France Shorts"]
+  pack.film.completed = day("2027-02-21")
+  expect pack.events().map(event => event.name) == ["France Shorts"]
 }
 
 test "a screening can be added to a backup that has the highest possible id" {

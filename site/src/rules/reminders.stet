@@ -9,6 +9,13 @@ pub fn of(season: Season) -> List<Text> {
     if it.false_declaration() is some(declared) { result.has(words.correction(it, declared)) }
   }
 
+  // No entry is left in doubt without her being asked.
+  claim every it in season.in_play() {
+    if words.unmarked_question(it.entry, season.pack.film, season.today) is some(question) {
+      result.has(question)
+    }
+  }
+
   var found = List<Text>()
   if not season.pack.film.is_described() {
     found.push(
@@ -24,6 +31,10 @@ pub fn of(season: Season) -> List<Text> {
   }
 
   for outlook in season.in_play() {
+    if words.unmarked_question(outlook.entry, season.pack.film, season.today) is some(question) {
+      found.push(question)
+    }
+
     if about_entry(outlook, season) is some(advice) { found.push(advice) }
     if outlook.false_declaration() is some(declared) {
       found.push(words.correction(outlook, declared))

@@ -19,19 +19,19 @@ pub data Season {
 pub fn of(pack: Pack, today: Date) -> Season {
   claim result.pack == pack and result.today == today
   claim is_permutation(result.outlooks, pack.entries.keys().map(id => outlook.of(pack, id, today)))
-  claim is_permutation(result.conflicts, conflicts.find_all(pack, today))
+  claim is_permutation(result.conflicts, conflicts.find_all(pack))
   claim every it in result.outlooks {
     pack.entries.has(it.id)
-      and it.premiere == pack.claim_at(it.id, today)
+      and it.premiere == pack.claim_at(it.id)
       and it.occasion == pack.entries[it.id].occasion(it.id, pack.film)
-      and it.events == pack.events(today)
+      and it.events == pack.events()
   }
 
   claim every source in result.ruled_out {
-    any it in conflicts.find_all(pack, today) { it.earlier.is_fact and it.later.source == source }
+    any it in conflicts.find_all(pack) { it.earlier.is_fact and it.later.source == source }
   }
 
-  claim every it in conflicts.find_all(pack, today) {
+  claim every it in conflicts.find_all(pack) {
     if it.earlier.is_fact { result.ruled_out.has(it.later.source) }
   }
 
@@ -39,7 +39,7 @@ pub fn of(pack: Pack, today: Date) -> Season {
   for id, _ in pack.entries { outlooks.push(outlook.of(pack, id, today)) }
   outlooks.sort_by(it => it.entry.festival.opens)
 
-  found = conflicts.find_all(pack, today)
+  found = conflicts.find_all(pack)
   Season {
     pack,
     today,
@@ -111,7 +111,9 @@ pub fn Season.rivals(self, outlook: Outlook) -> List<Event> {
 }
 
 pub fn Season.verdict(self, outlook: Outlook) -> Verdict {
-  claim if result is :clear | :contested | :would_spoil | :confirmed { not outlook.is_ruled_out() }
+  claim if result is :clear | :contested | :unmarked | :would_spoil | :confirmed {
+    not outlook.is_ruled_out()
+  }
 
   claim if result is :clear | :contested { outlook.obstacles.is_empty() }
 
@@ -121,9 +123,13 @@ pub fn Season.verdict(self, outlook: Outlook) -> Verdict {
   claim (result == :confirmed)
     == (outlook.entry.has_status(:confirmed) and not outlook.is_ruled_out())
   claim if result == :ineligible { not outlook.obstacles.is_empty() }
-  claim if result is :clear | :contested | :would_spoil {
+  claim if result is :clear | :contested | :unmarked | :would_spoil {
     outlook.obstacles.is_empty()
       and (result == :would_spoil) == outlook.causes.any(it => it.later.is_fact)
+  }
+
+  claim if result is :clear | :contested | :unmarked {
+    (result == :unmarked) == outlook.entry.is_unmarked(@pack.film, @today)
   }
 
   claim if result is :clear | :contested { (result == :clear) == @rivals(outlook).is_empty() }
@@ -134,16 +140,17 @@ pub fn Season.verdict(self, outlook: Outlook) -> Verdict {
   if entry.has_status(:confirmed) { return :confirmed }
   if not outlook.obstacles.is_empty() { return :ineligible }
   if outlook.causes.any(it => it.later.is_fact) { return :would_spoil }
+  if entry.is_unmarked(@pack.film, @today) { return :unmarked }
   if @rivals(outlook).is_empty() { :clear } else { :contested }
 }
 
 // The festivals where the film will screen, or still may.
 pub fn Season.in_play(self) -> List<Outlook> {
   claim every it in @outlooks {
-    result.has(it) == (it.entry.has_status(:confirmed) or it.entry.is_pending(@pack.film, @today))
+    result.has(it) == (it.entry.has_status(:confirmed) or it.entry.is_pending(@pack.film))
   }
 
-  @outlooks.filter(it => it.entry.is_in_play(@pack.film, @today))
+  @outlooks.filter(it => it.entry.is_in_play(@pack.film))
 }
 
 // How many of the festivals in play can be offered the world premiere, and how many there are.
@@ -167,7 +174,7 @@ pub fn Season.world_premiere_hosts(self) -> List<Outlook> {
 
 // The pending festivals that no fact has ruled out.
 pub fn Season.contenders(self) -> List<Outlook> {
-  @outlooks.filter(it => it.entry.is_pending(@pack.film, @today) and not it.is_ruled_out())
+  @outlooks.filter(it => it.entry.is_pending(@pack.film) and not it.is_ruled_out())
 }
 
 // The season as it would be if she said yes to each of these festivals.
@@ -194,28 +201,28 @@ pub fn Season.effects_of(self, record: Source?, make_change: fn(edit Pack)) -> E
 pub proof fn rivals_are_hers_to_lose(pack: Pack, id: Int, today: Date) {
   require pack.entries.has(id)
   claim every rival in of(pack, today).rivals(outlook.of(pack, id, today)) {
-    rival.source != :entry(id) and pack.events(today).has(rival)
+    rival.source != :entry(id) and pack.events().has(rival)
   }
 
   prove every it in outlook.of(pack, id, today).suffers {
-    it.earlier.source != :entry(id) and pack.events(today).has(it.earlier)
+    it.earlier.source != :entry(id) and pack.events().has(it.earlier)
   }
 
   prove every it in outlook.of(pack, id, today).causes {
-    it.later.source != :entry(id) and pack.events(today).has(it.later)
+    it.later.source != :entry(id) and pack.events().has(it.later)
   }
 }
 
 // And the table leaves out no festival that's open to her now, and that the yes would rule out.
 pub proof fn every_loss_is_listed(pack: Pack, yes: Int, other: Int, today: Date) {
   require yes != other and pack.entries.has(yes) and pack.entries.has(other)
-  require pack.entries[other].is_in_play(pack.film, today)
-  require conflicts.meets_premiere_rule(pack, other, today)
-  require not conflicts.meets_premiere_rule(pack.accepting(yes), other, today)
+  require pack.entries[other].is_in_play(pack.film)
+  require conflicts.meets_premiere_rule(pack, other)
+  require not conflicts.meets_premiere_rule(pack.accepting(yes), other)
   claim of(pack, today).rivals(outlook.of(pack, yes, today)).has(pack.entries[other].event(other))
 
-  conflicts.accepting_does_what_was_foretold(pack, yes, other, today)
-  prove every it in conflicts.find_all(pack, today) {
+  conflicts.accepting_does_what_was_foretold(pack, yes, other)
+  prove every it in conflicts.find_all(pack) {
     if it.later.source == :entry(other) { not it.earlier.is_fact }
   }
 
@@ -226,10 +233,14 @@ pub proof fn every_loss_is_listed(pack: Pack, yes: Int, other: Int, today: Date)
 // The passing of time alone never removes a possibility or a conflict, or makes a yes look cheaper.
 pub proof fn time_removes_nothing(pack: Pack, id: Int, day: Date, later: Date) {
   require pack.entries.has(id) and day <= later
+
   spec was = outlook.of(pack, id, day)
   spec now = outlook.of(pack, id, later)
   claim every event in was.events { now.events.has(event) }
   claim every it in of(pack, day).live_conflicts() { of(pack, later).live_conflicts().has(it) }
   claim every it in of(pack, day).conflicts { of(pack, later).conflicts.has(it) }
   claim every rival in of(pack, day).rivals(was) { of(pack, later).rivals(now).has(rival) }
+
+  prove was.suffers == now.suffers and was.causes == now.causes
+  prove every source in of(pack, later).ruled_out { of(pack, day).ruled_out.has(source) }
 }

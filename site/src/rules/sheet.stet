@@ -12,7 +12,8 @@ pub data Sheet {
   history: List<Text>,
 }
 
-// There's no sheet for a festival that can't take the film, or for a film that isn't described yet.
+// There's no sheet for a festival that can't take the film or that it's too late to send to, or for
+// a film that isn't described yet.
 pub fn prepare(season: Season, outlook: Outlook) -> Sheet? {
   claim if result is some(sheet) {
     not outlook.is_ruled_out()
@@ -26,6 +27,7 @@ pub fn prepare(season: Season, outlook: Outlook) -> Sheet? {
       and not outlook.entry.has_status(:rejected)
       and not outlook.entry.has_status(:withdrawn)
       and not outlook.is_ruled_out()
+      and not outlook.entry.is_unmarked(season.pack.film, season.today)
       and (outlook.entry.has_status(:confirmed)
         or (outlook.obstacles.is_empty() and not outlook.causes.any(it => it.later.is_fact))))
 

@@ -187,6 +187,7 @@ pub fn standing(verdict: Verdict, outlook: Outlook) -> Text {
       claimed
     }
     :confirmed => "Confirmed · {claimed}"
+    :unmarked => "Not marked as sent"
     :would_spoil => "Must be turned down"
     :ruled_out => "Ruled out"
     :ineligible => "Not eligible"
@@ -217,9 +218,13 @@ pub fn reasons(season: Season, outlook: Outlook) -> List<Text> {
     :would_spoil => outlook.causes.filter(it => it.later.is_fact).map(conflict)
     :ineligible =>
       outlook.obstacles.map(it => obstacle(it, outlook.entry.festival, season.pack.film))
-    :contested => ["Saying yes would mean giving up {names(rivals)}."]
+    :contested | :unmarked if not rivals.is_empty() => [
+      "Saying yes would mean giving up {names(rivals)}.",
+    ]
     :confirmed if not rivals.is_empty() => ["It can’t be combined with {names(rivals)}."]
-    :clear | :confirmed => ["It conflicts with nothing that’s still in your plans."]
+    :clear | :contested | :unmarked | :confirmed => [
+      "It conflicts with nothing that’s still in your plans.",
+    ]
     :over => []
   }
 }
@@ -262,6 +267,15 @@ pub fn quote(entry: Entry, film: Film, today: Date) -> Text {
   }
 
   "{money(fee)} until {date(deadline.day)}{discount}"
+}
+
+// What she's asked about a chosen festival once its last deadline has passed.
+pub fn unmarked_question(entry: Entry, film: Film, today: Date) -> Text? {
+  claim (result is not none) == entry.is_unmarked(film, today)
+
+  if not entry.is_unmarked(film, today) { return none }
+  deadline = date(try entry.festival.last_deadline())
+  "Did you send the film to {entry.festival.name} by its last deadline, {deadline}? If you did, mark it as sent under Entries. If not, untick it under Festivals."
 }
 
 // What to do about having told a festival of a premiere that the facts don't bear out.

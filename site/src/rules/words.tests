@@ -82,10 +82,17 @@ test "a confirmed festival says what it can't be combined with" {
   // Spain's last deadline has gone by now.
   later = season.of(pack, day("2027-02-21"))
   expect later.outlooks.flat_map(it => reasons(later, it))
-    == ["Its last deadline has passed.", "It conflicts with nothing that’s still in your plans."]
-  expect summary(later) == "None of your festivals are in conflict."
+    == whole.outlooks.flat_map(it => reasons(whole, it))
+  expect summary(later) == "1 conflict can still be avoided."
   expect later.outlooks.map(it => quote(it.entry, pack.film, later.today))
     == ["No deadline can be met", "€25.00 paid"]
+
+  var unticked = copy pack
+  unticked.choose(1, false)
+  settled = season.of(unticked, later.today)
+  expect settled.outlooks.flat_map(it => reasons(settled, it))
+    == ["Its last deadline has passed.", "It conflicts with nothing that’s still in your plans."]
+  expect summary(settled) == "None of your festivals are in conflict."
 }
 
 test "dates and lists are no longer than they need to be" {
