@@ -9,6 +9,7 @@ import ./model { Clash, Entered, Hitch, Offset, Party, Shown, Stage, World, fest
 import ./reminders
 import ./season as seasons
 import ./sheet
+import ./words
 
 fn as_clashes(conflicts: [Conflict]) -> List<Clash> {
   in_order(conflicts.map(it => Clash {
@@ -201,4 +202,42 @@ test "after the last deadlines, the agenda is as it was on that day, but for the
   pack = World.of(own, entered, true).pack()
   expect agenda.of(seasons.of(pack, day("2027-02-21")))
     == agenda.of(seasons.of(pack, day("2027-02-20"))).filter(it => it.topic != :deadline)
+}
+
+test "nothing advises withdrawing from a confirmed screening that may have taken place" (
+  own: List<Shown>,
+  entered: List<Entered>,
+  is_student_film: Bool,
+  now: Offset,
+) {
+  world = World.of(own, entered, is_student_film)
+  season = seasons.of(world.pack(), june(now))
+  found = reminders.of(season)
+  on_agenda = agenda.of(season).flat_map(it => it.notes + [it.title])
+  for index, at in world.entered {
+    name = festival_name(index)
+    if not at.may_have_screened(now) {
+      expect found.any(it => it.starts_with("Withdraw from {name},"))
+        == (at.stage is :waiting | :invited | :confirmed
+          and world.verdict(index) is :ruled_out | :would_spoil | :ineligible)
+      continue
+    }
+
+    outlook = season.outlook(index + 1) else panic("every festival has an outlook")
+    on_card = words.reasons(season, outlook) + [words.headline(season.verdict(outlook), outlook)]
+    expect not on_card.any(
+      it => it.lower_ascii().contains("withdraw") or it.contains("turned down")
+    )
+    expect not (found + on_agenda).any(
+      it => it.lower_ascii().contains("withdraw from {name.lower_ascii()}")
+    )
+
+    // She's told to own up instead, to each fact that breaks its rule.
+    for clash in world.clashes().filter(it => it.earlier.is_fact and it.later.name == name) {
+      expect found.any(it => {
+        it.starts_with("Tell {name}")
+          and it.contains("{clash.earlier.name} breaks your agreement with {name}. {name} requires")
+      })
+    }
+  }
 }

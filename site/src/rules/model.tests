@@ -129,6 +129,10 @@ fn Entered.known_day(self) -> Offset? {
   if @stage == :confirmed and @opens <= slot <= @closes() { slot } else { none }
 }
 
+pub fn Entered.may_have_screened(self, now: Offset) -> Bool {
+  @stage == :confirmed and now >= (@known_day() else @opens)
+}
+
 fn Entered.shown(self) -> Shown {
   kind: Kind = match @format {
     :cinema => :festival

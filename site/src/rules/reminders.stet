@@ -46,6 +46,15 @@ pub fn of(season: Season) -> List<Text> {
 
 // The most pressing thing to do about an entry that has been sent, apart from correcting it.
 fn about_entry(outlook: Outlook, season: Season) -> Text? {
+  // A withdrawn entry is no fact, so to withdraw after a screening would erase one that was real.
+  claim if outlook.entry.has_status(:confirmed) and outlook.entry.window().0 <= season.today {
+    if outlook.is_ruled_out() {
+      result is some(advice) and advice.starts_with("Tell {outlook.entry.festival.name}")
+    } else {
+      result is none
+    }
+  }
+
   submission = try outlook.entry.submission()
   festival = outlook.entry.festival
   verdict = season.verdict(outlook)
