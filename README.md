@@ -55,6 +55,7 @@ entry's form starts over from what the other tab saved.
    premiere away. A possibility puts it at risk.
 3. Every conflict names the two events and the rule involved.
 4. The passing of time alone never removes a possibility or a conflict.
+5. The page never advises withdrawing from a confirmed screening that may have taken place.
 
 The brief leaves some things open, and they were settled like this.
 
@@ -77,6 +78,9 @@ The brief leaves some things open, and they were settled like this.
   due, no deadline in Dates and no prepared entry.
 - **An entry that's ruled out is still pending** until you withdraw it or untick it, since a festival
   can make an exception. It goes on putting other premieres at risk, but brings no choice.
+- **A confirmed entry that's ruled out** brings advice to withdraw or ask for an exception, but only
+  until the first day on which it might screen. From then on you're told to tell the festival, and
+  the reminder still names both events and the rule.
 - **A choice falls on the day that its first side is due.** An unsent entry that would break the rule
   of a confirmed festival has no fee and no dates, so its choices fall on its rivals' days.
 - **Nothing is settled by the passing of time.** An idea whose day has gone, or an overdue answer,

@@ -13,12 +13,29 @@ fn record(tab: BrowserTab, name: Str, status: Str, slot: Str? = none) {
   tab.click(css("dialog footer button:last-child"))
 }
 
-test "she isn't told to withdraw from a festival that has closed" {
+const broken_rule = "Harbour Light breaks your agreement with Lanterne d’Or. Lanterne d’Or requires the world premiere, and counts earlier festival screenings anywhere in the world."
+const correction = "Lanterne d’Or was offered the world premiere, but it counts Harbour Light as earlier. Tell them that you can claim the international premiere."
+
+test "she's told to withdraw only until the first day on which the film might screen" {
+  // Lanterne d’Or runs from 19 to 27 May.
+  (slot, eve, first_day) = if each(false, true) {
+    (some("2027-05-25"), "2027-05-24", "2027-05-25")
+  } else {
+    (none, "2027-05-18", "2027-05-19")
+  }
+
   var tab = keep_example()
   record(tab, "Harbour Light", "Confirmed")
-  record(tab, "Lanterne d’Or", "Confirmed")
-  tab = come_back(tab, "2027-05-18")
-  expect reminders_about(tab, "Withdraw from Lanterne d’Or").size == 1
-  tab = come_back(tab, "2027-05-28")
-  expect reminders_about(tab, "Withdraw from Lanterne d’Or") == []
+  record(tab, "Lanterne d’Or", "Confirmed", slot: slot)
+  tab = come_back(tab, eve)
+  expect reminders_about(tab, "Lanterne d’Or")
+    == ["Withdraw from Lanterne d’Or, or ask for an exception. {broken_rule}", correction]
+
+  for date in [first_day, "2027-05-28"] {
+    tab = come_back(tab, date)
+    expect reminders_about(tab, "Lanterne d’Or") == [
+      "Tell Lanterne d’Or about this conflict, since it may already have shown the film. {broken_rule}",
+      correction,
+    ]
+  }
 }

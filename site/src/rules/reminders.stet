@@ -49,7 +49,7 @@ fn about_entry(outlook: Outlook, season: Season) -> Text? {
   // A withdrawn entry is no fact, so to withdraw after a screening would erase one that was real.
   claim if outlook.entry.has_status(:confirmed) and outlook.entry.window().0 <= season.today {
     if outlook.is_ruled_out() {
-      result is some(advice) and advice.starts_with("Tell {outlook.entry.festival.name}")
+      result is some(text) and text.starts_with("Tell {outlook.entry.festival.name}")
     } else {
       result is none
     }
@@ -59,7 +59,13 @@ fn about_entry(outlook: Outlook, season: Season) -> Text? {
   festival = outlook.entry.festival
   verdict = season.verdict(outlook)
   if verdict is :ruled_out | :would_spoil | :ineligible {
-    return "Withdraw from {festival.name}, or ask for an exception. {words.reasons(season, outlook).join(" ")}"
+    advice = if submission.status == :confirmed and outlook.entry.window().0 <= season.today {
+      "Tell {festival.name} about this conflict, since it may already have shown the film."
+    } else {
+      "Withdraw from {festival.name}, or ask for an exception."
+    }
+
+    return "{advice} {words.reasons(season, outlook).join(" ")}"
   }
 
   match submission.status {
