@@ -11,22 +11,6 @@ experimental. The twelve festivals that it comes with are invented, and so are t
     stet run --watch    # serves it at http://127.0.0.1:8080, and needs Node 22.15 or later
     stet release        # writes the site to site/dist, which works from any folder of a web server
 
-## Open questions for the owner
-
-The brief doesn't settle these, and each can hurt her as it's built.
-
-1. **Should she be able to record an exception?** An entry that's ruled out has no dates, even once
-   it has invited her, and she's told to withdraw even after confirming it. She can only edit the
-   festival's rule. The other way round, a confirmed entry gets no warning if the film then grows past
-   its length limit.
-2. **Should a half-filled form be kept?** Escape or a reload drops it without asking, and a festival's
-   is long. The film's length is saved only when she leaves its field.
-3. **Should a save that can't be read be offered back to her?** The page says so, but her next change
-   replaces it without asking. The text is kept in the browser under "entry-pack.unread", which the
-   page never shows. A browser that's killed can also lose the last minute of saves.
-4. **Should a new calendar file move the dates of an old one?** An event's id comes from its day and
-   title, so importing again after a date has changed leaves the old event beside the new.
-
 ## Using it
 
 It opens on an example film. Try things on that, or press **Start with my film**.
@@ -56,6 +40,7 @@ entry's form starts over from what the other tab saved.
 3. Every conflict names the two events and the rule involved.
 4. The passing of time alone never removes a possibility or a conflict.
 5. The page never advises withdrawing from a confirmed screening that may have taken place.
+6. Two different items never share an id in a calendar file.
 
 The brief leaves some things open, and they were settled like this.
 
@@ -77,10 +62,14 @@ The brief leaves some things open, and they were settled like this.
   it, its conflicts, news, answer and choices stay as they were on its last open day. It has no fee
   due, no deadline in Dates and no prepared entry.
 - **An entry that's ruled out is still pending** until you withdraw it or untick it, since a festival
-  can make an exception. It goes on putting other premieres at risk, but brings no choice.
+  can make an exception. It goes on putting other premieres at risk, but brings no choice. If it has
+  invited you, Dates lists the answer on its day, and says what rules it out. There's no way to record
+  an exception, other than to edit the festival's rule.
 - **A confirmed entry that's ruled out** brings advice to withdraw or ask for an exception, but only
   until the first day on which it might screen. From then on you're told to tell the festival, and
   the reminder still names both events and the rule.
+- **A confirmed entry whose limits the film no longer meets** brings a reminder that names the limit,
+  until the last possible day of its screening has passed. It remains a fact throughout.
 - **A choice falls on the day that its first side is due.** An unsent entry that would break the rule
   of a confirmed festival has no fee and no dates, so its choices fall on its rivals' days.
 - **Nothing is settled by the passing of time.** An idea whose day has gone, or an overdue answer,
@@ -89,6 +78,20 @@ The brief leaves some things open, and they were settled like this.
   says what to correct, whatever else is wrong with that entry.
 - **Fees** are in euros, and a discounted fee is rounded down to the cent. Of two deadlines on one
   day, the cheaper is quoted.
+- **A save that can't be read** is offered as a download of its exact text. The offer stays, through
+  later changes and reloads, until you dismiss it, and dismissing asks first.
+- **Escape asks before it drops a form** for a screening, a festival or an entry that you've changed,
+  and saying no keeps all that you typed. An unchanged form closes at once, and so does Cancel.
+- **In the calendar file,** a festival's deadline, news, answer and screening each keep their event's
+  id when their day or wording changes, and so does each of your own screenings. So importing a later
+  file moves the event.
+
+## Its limits
+
+- A reload drops a half-filled form without asking. The film's length is saved only when you leave
+  its field, and a browser that's killed can lose the last minute of saves.
+- Renaming the film, a festival or a screening makes new calendar events, beside the old ones.
+- An item that has gone from Dates stays in your calendar until you delete it there.
 
 ## What's proved, and what's only tested
 
