@@ -39,3 +39,15 @@ test "she's told to withdraw only until the first day on which the film might sc
     ]
   }
 }
+
+test "an invitation that's ruled out is listed on its day, with the reason and as no choice" {
+  var tab = keep_example()
+  record(tab, "Harbour Light", "Confirmed")
+  record(tab, "Lanterne d’Or", "Invited, not answered yet")
+  tab = come_back(tab, "2027-04-01")
+  tab.click("Dates")
+  expect tab.texts(css(".item[data-topic=answer]", showing: "Lanterne d’Or")) == [
+    "9 Apr 2027 in 8 days Answer Lanterne d’Or Harbour Light rules out Lanterne d’Or. Lanterne d’Or requires the world premiere, and counts earlier festival screenings anywhere in the world.",
+  ]
+  expect tab.count(css(".item", showing: "Lanterne d’Or")) == 1
+}

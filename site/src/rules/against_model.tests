@@ -241,3 +241,27 @@ test "nothing advises withdrawing from a confirmed screening that may have taken
     }
   }
 }
+
+test "every invitation is on the agenda, and one that's ruled out says by what and is no choice" (
+  own: List<Shown>,
+  entered: List<Entered>,
+  is_student_film: Bool,
+) {
+  world = World.of(own, entered, is_student_film)
+  items = agenda.of(seasons.of(world.pack(), today()))
+  for index, at in world.entered {
+    if at.stage != :invited { continue }
+    party = Party { name: festival_name(index), is_fact: false }
+    [answer] =
+      items.filter(it => it.title == "Answer {party.name}") else panic("there should be one")
+    expect answer.day == june(world.last_chance(party))
+    if world.verdict(index) != :ruled_out { continue }
+
+    facts = world.clashes().filter(it => it.earlier.is_fact and it.later == party)
+    expect answer.notes.map(note => Text(note.cut('.').0)).sorted()
+      == facts.map(it => "{it.earlier.name} rules out {party.name}").sorted()
+    expect not items.any(
+      it => it.is_choice() and (it == answer or it.notes.any(note => note.contains(party.name)))
+    )
+  }
+}

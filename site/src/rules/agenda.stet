@@ -25,6 +25,13 @@ pub fn of(season: Season) -> List<Item> {
 }
 
 fn for_festival(outlook: Outlook, season: Season) -> List<Item> {
+  // An invitation that's ruled out has its day for answering, and no other item.
+  claim if outlook.entry.has_status(:invited) and outlook.is_ruled_out() {
+    result.size == 1
+      and result[0].topic == :answer
+      and result[0].day == outlook.entry.festival.reply_by
+  }
+
   (entry, festival) = (outlook.entry, outlook.entry.festival)
   (first, last) = entry.window()
   if entry.has_status(:confirmed) {
@@ -35,6 +42,12 @@ fn for_festival(outlook: Outlook, season: Season) -> List<Item> {
   }
 
   verdict = season.verdict(outlook)
+  if verdict == :ruled_out and entry.has_status(:invited) {
+    // It still needs an answer, though there's nothing to choose.
+    notes = words.reasons(season, outlook)
+    return [Item { day: festival.reply_by, topic: :answer, title: "Answer {festival.name}", notes }]
+  }
+
   if verdict == :ruled_out or (entry.progress == :chosen and verdict == :would_spoil) { return [] }
 
   var items = List<Item>()

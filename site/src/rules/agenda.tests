@@ -79,11 +79,14 @@ test "a confirmed rival is named, even if its own answer was due sooner" {
     == ["2027-05-09 choice: A yes gives up France Shorts, which you’ve already confirmed."]
 }
 
-test "a sent entry has no dates once it's ruled out" {
+test "a sent entry that's ruled out has no dates, but for the answer to an invitation" {
   var pack = pack_of([entry_in(:spain, "2027-06-01", progress: sent(:invited))])
   expect of(season.of(pack, today())).map(item => "{item.day} {item.title}")
     == ["2027-05-09 Answer Spain Shorts"]
   pack.add_screening(cinema_night(:ireland, "2026-12-01"))
+  expect of(season.of(pack, today())).map(item => "{item.day} {item.title}")
+    == ["2027-05-09 Answer Spain Shorts"]
+  pack.set_progress(1, sent(:waiting))
   expect of(season.of(pack, today())) == []
 }
 
