@@ -51,3 +51,28 @@ test "an invitation that's ruled out is listed on its day, with the reason and a
   ]
   expect tab.count(css(".item", showing: "Lanterne d’Or")) == 1
 }
+
+test "a confirmed festival's limit is named until it closes, and it stays a fact" {
+  seconds = each(0, 1)
+  var tab = keep_example()
+  record(tab, "Lanterne d’Or", "Confirmed")
+  tab.click("Film")
+  tab.type("Minutes", "15")
+  tab.type("Seconds", "{seconds}")
+  tab.press("enter")
+  for (date, is_to_come) in [("2027-04-01", true), ("2027-05-27", true), ("2027-05-28", false)] {
+    tab = come_back(tab, date)
+    expect reminders_about(tab, "limit")
+      == if is_to_come and seconds == 1 {
+        [
+          "Tell Lanterne d’Or that the film no longer meets its limits. The limit is 15 min, and the film runs 15 min 1 s.",
+        ]
+      } else {
+        []
+      }
+
+    expect tab.texts(css(".conflict :is(strong, .verb)"))
+      .chunks(3)
+      .any(it => it.join(" ") == "Lanterne d’Or rules out Long Night Shorts")
+  }
+}

@@ -265,3 +265,17 @@ test "every invitation is on the agenda, and one that's ruled out says by what a
     )
   }
 }
+
+test "she's warned of the limits of just the confirmed festivals that may still show the film" (
+  own: List<Shown>,
+  entered: List<Entered>,
+  is_student_film: Bool,
+  now: Offset,
+) {
+  world = World.of(own, entered, is_student_film)
+  found = reminders.of(seasons.of(world.pack(), june(now)))
+  for index, at in world.entered {
+    expect found.any(it => it.starts_with("Tell {festival_name(index)} that the film no longer"))
+      == (at.may_still_screen(now) and not world.is_eligible(at))
+  }
+}

@@ -133,6 +133,10 @@ pub fn Entered.may_have_screened(self, now: Offset) -> Bool {
   @stage == :confirmed and now >= (@known_day() else @opens)
 }
 
+pub fn Entered.may_still_screen(self, now: Offset) -> Bool {
+  @stage == :confirmed and now <= (@known_day() else @closes())
+}
+
 fn Entered.shown(self) -> Shown {
   kind: Kind = match @format {
     :cinema => :festival
@@ -172,7 +176,7 @@ pub fn Shown.spends(self, premiere: Premiere, at: Entered) -> Clause? {
   if @kind() == :private and not is_small { :crowd_over(limit) } else { none }
 }
 
-fn World.is_eligible(self, at: Entered) -> Bool {
+pub fn World.is_eligible(self, at: Entered) -> Bool {
   if at.format == :student and not @is_student_film { return false }
   hitch = at.hitch else return true
   match hitch {

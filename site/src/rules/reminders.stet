@@ -16,6 +16,13 @@ pub fn of(season: Season) -> List<Text> {
     }
   }
 
+  // Nor does a confirmation hide a limit that the film has since gone past.
+  claim every it in season.in_play() {
+    if words.limits_warning(it.entry, season.pack.film, season.today) is some(warning) {
+      result.has(warning)
+    }
+  }
+
   var found = List<Text>()
   if not season.pack.film.is_described() {
     found.push(
@@ -36,6 +43,10 @@ pub fn of(season: Season) -> List<Text> {
     }
 
     if about_entry(outlook, season) is some(advice) { found.push(advice) }
+    if words.limits_warning(outlook.entry, season.pack.film, season.today) is some(warning) {
+      found.push(warning)
+    }
+
     if outlook.false_declaration() is some(declared) {
       found.push(words.correction(outlook, declared))
     }

@@ -64,3 +64,20 @@ test "an untrue claim is flagged even if she also has to ask for an exception" {
     "Spain Shorts was offered the world premiere, but it counts Cinema night as earlier. Tell them that you can claim the international premiere.",
   ]
 }
+
+test "a confirmed entry's reminder names each limit that isn't met, until its screening has passed" {
+  var entry = entry_in(:spain, "2027-06-01", progress: sent(:confirmed, slot: day("2027-06-03")))
+  entry.festival.format = :student
+  var pack = pack_of([entry])
+  pack.film = Film {
+    ..irish_film(),
+    seconds: 1,
+    completed: day("2026-10-31"),
+    is_student_film: false,
+  }
+
+  expect of(season.of(pack, day("2027-06-03"))) == [
+    "Tell Spain Shorts that the film no longer meets its limits. The limit is 15 min, and the film runs 15 min 1 s. It only takes films completed since 1 Nov 2026. It only takes student films.",
+  ]
+  expect of(season.of(pack, day("2027-06-04"))) == []
+}

@@ -278,6 +278,26 @@ pub fn unmarked_question(entry: Entry, film: Film, today: Date) -> Text? {
   "Did you send the film to {entry.festival.name} by its last deadline, {deadline}? If you did, mark it as sent under Entries. If not, untick it under Festivals."
 }
 
+// What she's told while a confirmed screening is still to come, if the film is outside its limits.
+pub fn limits_warning(entry: Entry, film: Film, today: Date) -> Text? {
+  claim (result is not none)
+    == (entry.has_status(:confirmed)
+      and today <= entry.window().1
+      and not entry.festival.objections(film).is_empty())
+
+  festival = entry.festival
+  unmet = festival.objections(film)
+  if not entry.has_status(:confirmed) or entry.window().1 < today or unmet.is_empty() { return none }
+
+  sentences = unmet.map(it => if it == :too_old and festival.completed_since is some(first) {
+    "It only takes films completed since {date(first)}."
+  } else {
+    obstacle(it, festival, film)
+  })
+
+  "Tell {festival.name} that the film no longer meets its limits. {sentences.join(" ")}"
+}
+
 // What to do about having told a festival of a premiere that the facts don't bear out.
 pub fn correction(outlook: Outlook, declared: Premiere) -> Text {
   host = outlook.occasion.host
