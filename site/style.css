@@ -47,7 +47,7 @@ details[open] > summary { margin-bottom: 0.75rem; }
 .masthead [role="tab"] { height: auto; font-size: 1rem; }
 .tools { display: flex; margin-inline-start: auto; }
 
-.example {
+.example, .unread {
   display: flex;
   flex-wrap: wrap;
   gap: 0.4rem 0.5rem;
@@ -57,7 +57,8 @@ details[open] > summary { margin-bottom: 0.75rem; }
   border-radius: var(--radius);
   background: var(--gold-soft);
 }
-.example p { flex: 1 1 18rem; margin: 0; }
+.unread { background: var(--destructive-soft); }
+.example p, .unread p { flex: 1 1 18rem; margin: 0; }
 
 .two-up { display: grid; grid-template-columns: repeat(auto-fit, minmax(min(26rem, 100%), 1fr)); gap: 2rem; }
 .heading { display: flex; flex-wrap: wrap; gap: 0.75rem; align-items: end; }

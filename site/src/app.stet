@@ -6,6 +6,7 @@ import widgets/tabs
 import widgets/toasts
 import widgets/tooltips
 import ./parts/pack_actions
+import ./parts/unread_offers { UnreadOffers }
 import ./screens/dates { Dates }
 import ./screens/entries { Entries }
 import ./screens/festivals { Festivals }
@@ -13,11 +14,15 @@ import ./screens/film_screen { FilmScreen }
 import ./screens/overview { Overview }
 import ./sections { Section }
 import ./state
+import ./unread_saves
 
 const config = site.Config { base: "./" }
 
 // Whichever button leads there, the pack is only replaced after the check that asks her.
 claim before state.replace_pack(_) { pack_actions.may_replace returned true }
+
+// A save that couldn't be read is only erased once she has agreed.
+claim before unread_saves.dismiss(_) { dialog.confirm returned true }
 
 view Page() {
   <div class="app">
@@ -28,6 +33,7 @@ view Page() {
           "The pack that was saved here couldn’t be read, so this is the example. You can open a backup under Film."
         </p>
       }
+      <UnreadOffers/>
       if state.is_example { <ExampleNotice/> }
       <tabs.Panel id="sections" class="screen">
         match sections.current {

@@ -16,6 +16,8 @@ import ./rules/season as seasons
 data Saved { pack: Pack, is_example: Bool = false }
 Saved is Json
 
+pub const storage_key = "entry-pack"
+
 pub var today = local_today()
 
 var history = undo.History<Saved>.new(max_steps: 100)
@@ -23,7 +25,7 @@ var history = undo.History<Saved>.new(max_steps: 100)
 // A run of typing in one of the film's fields is undone in one step, and not a key at a time.
 var is_editing_film = false
 
-live store = storage.slot("entry-pack", example_on(@today), on.outside_change: forget_history())
+live store = storage.slot(storage_key, example_on(@today), on.outside_change: forget_history())
 
 pub live pack = @store.value.pack
 pub live season = seasons.of(@pack, @today)
