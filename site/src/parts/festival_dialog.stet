@@ -1,5 +1,4 @@
 // Adds a festival, or edits one's rules.
-import widgets/dialog
 import ../rules/festival { Festival, Format }
 import ../rules/festival_draft { FestivalDraft }
 import ../rules/pack { Opened }
@@ -7,6 +6,7 @@ import ../rules/premiere { Kind, Premiere, Source }
 import ../rules/words
 import ../state
 import ./country_options { CountryOptions }
+import ./editor { Editor }
 import ./preview { DialogButtons, Preview }
 
 // `opened` is none for a new festival.
@@ -28,22 +28,25 @@ pub view FestivalDialog(opened: Opened<Festival>?, initial: FestivalDraft, on.cl
     on.close()
   }
 
-  <dialog.AlertDialog aria-label="Festival" class="editor" on.close={on.close()}>
-    <form class="fields" on.submit={save()}>
-      <h2>
-        if opened is none { "Add a festival" } else { "Edit {initial.name}" }
-      </h2>
-      <Basics draft={edit @draft}/>
-      <PremiereRule draft={edit @draft}/>
-      <Calendar draft={edit @draft}/>
-      if @effects is some(effects) and not effects.is_empty() { <Preview effects={effects}/> }
-      <DialogButtons
-        effects={@effects}
-        problem={if @has_tried { @draft.problem() } else { none }}
-        on.cancel={on.close()}
-      />
-    </form>
-  </dialog.AlertDialog>
+  <Editor
+    label="Festival"
+    is_changed={@draft.differs_from(initial)}
+    on.save={save()}
+    on.close={on.close()}
+  >
+    <h2>
+      if opened is none { "Add a festival" } else { "Edit {initial.name}" }
+    </h2>
+    <Basics draft={edit @draft}/>
+    <PremiereRule draft={edit @draft}/>
+    <Calendar draft={edit @draft}/>
+    if @effects is some(effects) and not effects.is_empty() { <Preview effects={effects}/> }
+    <DialogButtons
+      effects={@effects}
+      problem={if @has_tried { @draft.problem() } else { none }}
+      on.cancel={on.close()}
+    />
+  </Editor>
 }
 
 view Basics(edit draft: FestivalDraft) {

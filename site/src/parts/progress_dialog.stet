@@ -1,12 +1,12 @@
 // Records that an entry was sent or answered. Confirming one is how a premiere gets spent, so this
 // shows the cost first.
-import widgets/dialog
 import ../rules/entry { Status }
 import ../rules/outlook { Outlook }
 import ../rules/premiere { Premiere }
 import ../rules/progress_draft { ProgressDraft }
 import ../rules/words
 import ../state
+import ./editor { Editor }
 import ./preview { DialogButtons, Preview }
 
 pub view ProgressButton(outlook: Outlook) {
@@ -23,7 +23,8 @@ pub view ProgressButton(outlook: Outlook) {
 }
 
 view ProgressDialog(outlook: Outlook, on.close) {
-  var draft = ProgressDraft.of(outlook, state.season)
+  var initial = ProgressDraft.of(outlook, state.season)
+  var draft = copy @initial
   var has_tried = false
 
   live festival = outlook.entry.festival
@@ -38,28 +39,26 @@ view ProgressDialog(outlook: Outlook, on.close) {
     on.close()
   }
 
-  <dialog.AlertDialog aria-label="Entry" class="editor" on.close={on.close()}>
-    <form class="fields" on.submit={save()}>
-      <h2>"Your entry for {@festival.name}"</h2>
-      <label>
-        "Status"
-        <select value={edit @draft.status}>
-          <option value="">"Not sent yet"</option>
-          for status in Status.all { <option value={status.name}>{status.label}</option> }
-        </select>
-      </label>
-      if @draft.status is not none { <SentFields outlook={outlook} draft={edit @draft}/> }
-      if @effects is some(effects)
-          and (@draft.status == some(Status.confirmed) or not effects.is_empty()) {
-        <Preview effects={effects}/>
-      }
-      <DialogButtons
-        effects={@effects}
-        problem={if @has_tried { @draft.problem(@festival) } else { none }}
-        on.cancel={on.close()}
-      />
-    </form>
-  </dialog.AlertDialog>
+  <Editor label="Entry" is_changed={@draft != @initial} on.save={save()} on.close={on.close()}>
+    <h2>"Your entry for {@festival.name}"</h2>
+    <label>
+      "Status"
+      <select value={edit @draft.status}>
+        <option value="">"Not sent yet"</option>
+        for status in Status.all { <option value={status.name}>{status.label}</option> }
+      </select>
+    </label>
+    if @draft.status is not none { <SentFields outlook={outlook} draft={edit @draft}/> }
+    if @effects is some(effects)
+        and (@draft.status == some(Status.confirmed) or not effects.is_empty()) {
+      <Preview effects={effects}/>
+    }
+    <DialogButtons
+      effects={@effects}
+      problem={if @has_tried { @draft.problem(@festival) } else { none }}
+      on.cancel={on.close()}
+    />
+  </Editor>
 }
 
 view SentFields(outlook: Outlook, edit draft: ProgressDraft) {

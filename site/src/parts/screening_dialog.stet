@@ -1,11 +1,11 @@
 // Adds or edits a screening, and shows what it would cost while the form is being filled in.
-import widgets/dialog
 import ../rules/film { Screening }
 import ../rules/pack { Opened }
 import ../rules/premiere { Kind, Source }
 import ../rules/screening_draft { ScreeningDraft, is_remote }
 import ../state
 import ./country_options { CountryOptions }
+import ./editor { Editor }
 import ./preview { DialogButtons, Preview }
 
 // `opened` is none for a new screening.
@@ -27,20 +27,18 @@ pub view ScreeningDialog(opened: Opened<Screening>?, initial: ScreeningDraft, on
     on.close()
   }
 
-  <dialog.AlertDialog aria-label="Screening" class="editor" on.close={on.close()}>
-    <form class="fields" on.submit={save()}>
-      <h2>
-        if opened is none { "Add a screening or release" } else { "Edit {initial.name}" }
-      </h2>
-      <ScreeningFields draft={edit @draft}/>
-      if @effects is some(effects) { <Preview effects={effects}/> }
-      <DialogButtons
-        effects={@effects}
-        problem={if @has_tried { @draft.problem(state.today) } else { none }}
-        on.cancel={on.close()}
-      />
-    </form>
-  </dialog.AlertDialog>
+  <Editor label="Screening" is_changed={@draft != initial} on.save={save()} on.close={on.close()}>
+    <h2>
+      if opened is none { "Add a screening or release" } else { "Edit {initial.name}" }
+    </h2>
+    <ScreeningFields draft={edit @draft}/>
+    if @effects is some(effects) { <Preview effects={effects}/> }
+    <DialogButtons
+      effects={@effects}
+      problem={if @has_tried { @draft.problem(state.today) } else { none }}
+      on.cancel={on.close()}
+    />
+  </Editor>
 }
 
 view ScreeningFields(edit draft: ScreeningDraft) {

@@ -60,6 +60,11 @@ pub fn FestivalDraft.set_counted(edit self, kind: Kind, is_counted: Bool) {
   @counted = Kind.all.filter(it => if it == kind { is_counted } else { @counted.has(it) })
 }
 
+// The order of `counted` doesn't show in the form, and a tick changes it.
+pub fn FestivalDraft.differs_from(self, other: FestivalDraft) -> Bool {
+  Set.of(@counted) != Set.of(other.counted) or self != FestivalDraft { ..other, counted: @counted }
+}
+
 // Fails with the first mistake, in the order of the form.
 pub fn FestivalDraft.festival(self) -> Festival {
   claim if succeeds {

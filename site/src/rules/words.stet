@@ -287,7 +287,9 @@ pub fn limits_warning(entry: Entry, film: Film, today: Date) -> Text? {
 
   festival = entry.festival
   unmet = festival.objections(film)
-  if not entry.has_status(:confirmed) or entry.window().1 < today or unmet.is_empty() { return none }
+  if not entry.has_status(:confirmed) or entry.window().1 < today or unmet.is_empty() {
+    return none
+  }
 
   sentences = unmet.map(it => if it == :too_old and festival.completed_since is some(first) {
     "It only takes films completed since {date(first)}."

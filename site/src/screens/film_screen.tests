@@ -169,6 +169,7 @@ test "a half-filled screening isn't saved, and nor is an idea whose day has pass
   tab.click("Save")
   expect tab.has_text(css("dialog [role=alert]"), "That day has passed.")
   tab.press("escape")
+  tab.click("Drop them")
   tab.click("Add a screening")
   expect tab.value("Date") == "" and tab.count(css(".screening")) == 3
 }
