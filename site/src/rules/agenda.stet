@@ -4,15 +4,22 @@ import ./choices { Choice, Rival }
 import ./fees
 import ./festival { Fee }
 import ./outlook { Outlook }
-import ./premiere { Event }
+import ./premiere { Event, Source }
 import ./season { Season }
 import ./words
 
 pub type Topic = deadline | news | answer | choice | blind_choice | screening
 
-pub data Item { day: Date, topic: Topic, title: Text, notes: List<Text> = [] }
+// `event` is the festival or the screening that it's about.
+pub data Item { event: Event, day: Date, topic: Topic, title: Text, notes: List<Text> = [] }
 
 pub fn Item.is_choice(self) -> Bool { @topic is :choice | :blind_choice }
+
+// What tells an item from every other, and stays the same when its day or its wording changes.
+pub fn Item.identity(self) -> (Source, Topic) {
+  if @event.source is :screening(_) { return (@event.source, :screening) }
+  (@event.source, if @is_choice() { :answer } else { @topic })
+}
 
 pub fn of(season: Season) -> List<Item> {
   var items = List<Item>()
@@ -33,19 +40,30 @@ fn for_festival(outlook: Outlook, season: Season) -> List<Item> {
   }
 
   (entry, festival) = (outlook.entry, outlook.entry.festival)
+  event = entry.event(outlook.id)
   (first, last) = entry.window()
   if entry.has_status(:confirmed) {
     // A festival that has opened stays on the agenda until it closes.
     day = if first < season.today <= last { season.today } else { first }
     note = "{words.place(festival)} · {words.dates(first, last)}"
-    return [Item { day, topic: :screening, title: "Screening at {festival.name}", notes: [note] }]
+    return [
+      Item { event, day, topic: :screening, title: "Screening at {festival.name}", notes: [note] },
+    ]
   }
 
   verdict = season.verdict(outlook)
   if verdict == :ruled_out and entry.has_status(:invited) {
     // It still needs an answer, though there's nothing to choose.
     notes = words.reasons(season, outlook)
-    return [Item { day: festival.reply_by, topic: :answer, title: "Answer {festival.name}", notes }]
+    return [
+      Item {
+        event,
+        day: festival.reply_by,
+        topic: :answer,
+        title: "Answer {festival.name}",
+        notes,
+      },
+    ]
   }
 
   if verdict == :ruled_out or (entry.progress == :chosen and verdict == :would_spoil) { return [] }
@@ -53,6 +71,7 @@ fn for_festival(outlook: Outlook, season: Season) -> List<Item> {
   var items = List<Item>()
   if fees.charge(season, outlook) is :due(amount, until, _) {
     items.push(Item {
+      event,
       day: until,
       topic: :deadline,
       title: "Send to {festival.name}",
@@ -61,10 +80,15 @@ fn for_festival(outlook: Outlook, season: Season) -> List<Item> {
   }
 
   if not entry.has_status(:invited) {
-    items.push(Item { day: festival.notifies, topic: :news, title: "Hear from {festival.name}" })
+    items.push(Item {
+      event,
+      day: festival.notifies,
+      topic: :news,
+      title: "Hear from {festival.name}",
+    })
   }
 
-  choice = choices.at(entry.event(outlook.id), season)
+  choice = choices.at(event, season)
   title = if entry.has_status(:invited) {
     "Answer {festival.name}"
   } else {
@@ -73,7 +97,7 @@ fn for_festival(outlook: Outlook, season: Season) -> List<Item> {
 
   items.push(
     if choice.rivals.is_empty() {
-      Item { day: choice.day, topic: :answer, title }
+      Item { event, day: choice.day, topic: :answer, title }
     } else {
       for_choice(choice, title)
     }
@@ -95,12 +119,13 @@ fn for_screening(event: Event, season: Season) -> Item {
   }
 
   title = if event.is_fact { event.name } else { "{event.name}, if it goes ahead" }
-  Item { day: event.day, topic: :screening, title, notes: [words.event_details(event)] }
+  Item { event, day: event.day, topic: :screening, title, notes: [words.event_details(event)] }
 }
 
 fn for_choice(choice: Choice, title: Str) -> Item {
   topic: Topic = if choice.is_blind() { :blind_choice } else { :choice }
   Item {
+    event: choice.event,
     day: choice.day,
     topic,
     title,

@@ -6,18 +6,23 @@ import ./agenda { Item }
 
 const max_line_bytes = 75
 
-pub fn write(items: [Item], film_title: Str, today: Date) -> Text {
+pub fn write(items: [Item], film_title: Str, now: Moment) -> Text {
+  // A calendar only moves an event for a higher SEQUENCE, or the same one and a later DTSTAMP.
+  sequence = now.ms() / 60_000
+  clock = time.time_of_day(now)
+  stamp = "{digits(time.date(now))}T{clock.hour.zero_pad(2)}{clock.minute.zero_pad(2)}{clock.second.zero_pad(2)}Z"
+
   var lines: List<Text> = [
     "BEGIN:VCALENDAR",
     "VERSION:2.0",
     "PRODID:-//Film Festival Entry Pack//EN",
   ]
-  for index, item in items {
-    namesakes = items[..index].count(it => it.day == item.day and it.title == item.title)
+  for item in items {
     lines.extend([
       "BEGIN:VEVENT",
-      "UID:{unique_id(item, film_title, namesakes)}",
-      "DTSTAMP:{digits(today)}T000000Z",
+      "UID:{unique_id(item, film_title)}",
+      "DTSTAMP:{stamp}",
+      "SEQUENCE:{sequence}",
       "DTSTART;VALUE=DATE:{digits(item.day)}",
       "SUMMARY:{escaped(item.title)}",
       "DESCRIPTION:{escaped(item.notes.join("\n"))}",
@@ -29,11 +34,17 @@ pub fn write(items: [Item], film_title: Str, today: Date) -> Text {
   lines.map(line => folded(line)).join("")
 }
 
-// The same item gets the same id each time, so that importing again doesn't repeat it. A calendar
-// keeps one event for each id, so `namesakes` counts the earlier items with this day and title.
-fn unique_id(item: Item, film_title: Str, namesakes: Int) -> Text {
-  id = codec.hex(sha256.sha256("{film_title}\n{item.day}\n{item.title}"))[..32]
-  if namesakes == 0 { id } else { "{id}-{namesakes}" }
+// A calendar keeps one event for each id. The names are part of it, since a record's number is used
+// again for another film, or once the record has been removed.
+fn unique_id(item: Item, film_title: Str) -> Text {
+  (source, topic) = item.identity()
+  record = match source {
+    :screening(id) => "own-{id}"
+    :entry(id) => "festival-{id}"
+  }
+
+  names = codec.hex(sha256.sha256("{film_title}\n{item.event.name}"))[..32]
+  "{names}-{topic.name}-{record}"
 }
 
 fn digits(day: Date) -> Text { "{day}".replace("-", "") }

@@ -15,7 +15,7 @@ pub view Dates() {
   live shown = @items.filter(item => item.is_choice() or not @only_choices)
 
   fn download() {
-    text = calendar_file.write(@shown, state.pack.film.title, state.today)
+    text = calendar_file.write(@shown, state.pack.film.title, Clock.now())
     Files.download(File([text], "festival-dates.ics"))
   }
 

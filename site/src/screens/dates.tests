@@ -1,4 +1,5 @@
 import test_tabs { BrowserTab, css, open_tab }
+import ../helpers { clock_on, come_back, keep_example }
 
 with test_tabs
 
@@ -63,6 +64,40 @@ test "two screenings with one name on one day are two events in the calendar fil
   [first, second] = tab.downloads()[0].text().lines().filter(line => line.starts_with("UID:"))
     else panic("there should be two events")
   expect first != second
+}
+
+// Downloads the calendar, and gives the id and the day of the event whose summary is this one.
+fn calendar_event(tab: BrowserTab, summary: Str) -> (Text, Text) {
+  tab.click("Dates")
+  tab.click("Download for my calendar")
+  file = tab.downloads().last() else panic("there should be a file")
+  text = file.text()
+  [event] = text.split_text("BEGIN:VEVENT")
+      .list()
+      .filter(it => it.contains("SUMMARY:{summary}\r\n"))
+    else panic("there should be one such event")
+  (
+    event.lines().filter_map(line => line.strip_prefix("UID:"))[0],
+    event.lines().filter_map(line => line.strip_prefix("DTSTART;VALUE=DATE:"))[0],
+  )
+}
+
+test "an answer that's moved and reworded is the same event in a later calendar file"
+    with Clock = clock_on("2027-01-09") {
+  var tab = keep_example()
+  (id, day) = calendar_event(tab, `Answer Copper Sky\, if it invites you`)
+  expect day == "20270624"
+
+  tab.click("Festivals")
+  tab.click("Edit Copper Sky")
+  tab.type("Answer by", "2027-06-26")
+  tab.click("Save")
+  tab.click("Entries")
+  tab.click("Mark as sent: Copper Sky")
+  tab.type("Status", "Invited, not answered yet")
+  tab.click("Save")
+  tab = come_back(tab, "2027-06-11")
+  expect calendar_event(tab, "Answer Copper Sky") == (id, "20270626")
 }
 
 test "an empty pack has no dates" {
