@@ -4,6 +4,7 @@ import ./choices { Choice, Rival }
 import ./fees
 import ./festival { Fee }
 import ./outlook { Outlook }
+import ./pack { Pack }
 import ./premiere { Event, Source }
 import ./season { Season }
 import ./words
@@ -22,16 +23,67 @@ pub fn Item.identity(self) -> (Source, Topic) {
 }
 
 pub fn of(season: Season) -> List<Item> {
+  // No two items have one identity, so long as no two festivals have one id.
+  claim every id: Int {
+    every topic: Topic {
+      result.count(it => it.identity() == (:entry(id), topic))
+        <= season.in_play().count(it => it.id == id)
+    }
+  }
+
+  claim every id: Int {
+    every topic: Topic {
+      result.count(it => it.identity() == (:screening(id), topic)) <= 1
+    }
+  }
+
   var items = List<Item>()
-  for outlook in season.in_play() { items.append(for_festival(outlook, season)) }
+  for at, outlook in season.in_play() {
+    invariant every it in items { it.event.source is :entry(_) }
+    invariant every id: Int {
+      every topic: Topic {
+        items.count(it => it.identity() == (:entry(id), topic))
+          <= season.in_play()[..at].count(it => it.id == id)
+      }
+    }
+
+    items.append(for_festival(outlook, season))
+  }
+
   for id, screening in season.pack.screenings {
+    invariant every other: Int {
+      every topic: Topic {
+        items.count(it => it.identity() == (:entry(other), topic))
+            <= season.in_play().count(it => it.id == other)
+          and items.count(it => it.identity() == (:screening(other), topic))
+            <= if _rest.has(other) { 0 } else { 1 }
+      }
+    }
+
     items.push(for_screening(screening.event(id), season))
   }
 
-  items.filter(item => item.day >= season.today).sorted_by(item => (item.day, Int(item.topic)))
+  ahead = items.filter(item => item.day >= season.today)
+  prove every id: Int {
+    every topic: Topic {
+      items.count(it => it.identity() == (:screening(id), topic)) <= 1
+    }
+  }
+
+  prove every id: Int {
+    every topic: Topic {
+      ahead.count(it => it.identity() == (:screening(id), topic))
+        <= items.count(it => it.identity() == (:screening(id), topic))
+    }
+  }
+
+  ahead.sorted_by(item => (item.day, Int(item.topic)))
 }
 
 fn for_festival(outlook: Outlook, season: Season) -> List<Item> {
+  claim every it in result { it.event.source == :entry(outlook.id) }
+  claim every topic: Topic { result.count(it => it.identity().1 == topic) <= 1 }
+
   // An invitation that's ruled out has its day for answering, and no other item.
   claim if outlook.entry.has_status(:invited) and outlook.is_ruled_out() {
     result.size == 1
@@ -113,6 +165,8 @@ fn fee_note(outlook: Outlook, amount: Fee, until: Date, season: Season) -> Text 
 }
 
 fn for_screening(event: Event, season: Season) -> Item {
+  claim result.event == event
+
   choice = choices.at(event, season)
   if not event.is_fact and not choice.rivals.is_empty() {
     return for_choice(choice, "Decide on {event.name}")
@@ -144,4 +198,16 @@ fn rival_note(rival: Rival, day: Date) -> Text {
   }
 
   "A yes gives up {rival.event.name}, {known}."
+}
+
+pub proof fn no_two_items_share_an_identity(pack: Pack, today: Date, id: Int, topic: Topic) {
+  claim if of(season.of(pack, today)) returns items {
+    items.count(it => it.identity() == (:entry(id), topic)) <= 1
+      and items.count(it => it.identity() == (:screening(id), topic)) <= 1
+  }
+
+  prove pack.entries.keys().count(it => it == id) <= 1
+  prove pack.entries.keys().map(it => outlook.of(pack, it, today)).count(it => it.id == id) <= 1
+  prove season.of(pack, today).outlooks.count(it => it.id == id) <= 1
+  prove season.of(pack, today).in_play().count(it => it.id == id) <= 1
 }

@@ -77,3 +77,10 @@ test "a folded line is short enough, and unfolds to what it was" (piece: Text) {
   expect folded(line).split_text("\r\n").list().all(part => part.size <= 75)
   expect folded(line).replace("\r\n ", "") == "{line}\r\n"
 }
+
+pub proof fn different_items_have_different_ids(a: Item, b: Item, film_title: Str) {
+  claim if unique_id(a, film_title) == unique_id(b, film_title) { a.identity() == b.identity() }
+  claim if a.identity() == b.identity() and a.event.name == b.event.name {
+    unique_id(a, film_title) == unique_id(b, film_title)
+  }
+}
