@@ -57,6 +57,7 @@ details[open] > summary { margin-bottom: 0.75rem; }
   border-radius: var(--radius);
   background: var(--gold-soft);
 }
+main > .alert { margin-bottom: -0.75rem; }
 .unread { background: var(--destructive-soft); }
 .example p, .unread p { flex: 1 1 18rem; margin: 0; }
 
