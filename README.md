@@ -79,7 +79,8 @@ The brief leaves some things open, and they were settled like this.
 - **Fees** are in euros, and a discounted fee is rounded down to the cent. Of two deadlines on one
   day, the cheaper is quoted.
 - **A save that can't be read** is offered as a download of its exact text. The offer stays, through
-  later changes and reloads, until you dismiss it, and dismissing asks first.
+  later changes and reloads, until you dismiss it, which asks first and then erases the text. If
+  there are several, each is offered.
 - **Escape asks before it drops a form** for a screening, a festival or an entry that you've changed,
   and saying no keeps all that you typed. An unchanged form closes at once, and so does Cancel.
 - **In the calendar file,** a festival's deadline, news, answer and screening each keep their event's
@@ -90,12 +91,14 @@ The brief leaves some things open, and they were settled like this.
 
 - A reload drops a half-filled form without asking. The film's length is saved only when you leave
   its field, and a browser that's killed can lose the last minute of saves.
-- Renaming the film, a festival or a screening makes new calendar events, beside the old ones.
-- An item that has gone from Dates stays in your calendar until you delete it there.
+- Renaming the film, a festival or a screening makes new calendar events, beside the old ones. So does
+  the first import after one from an earlier version of the page, whose ids came from the day and title.
+- An item that has gone from Dates stays in your calendar until you delete it there. If you remove a
+  record and add another with the same name, that may take over its events.
 
 ## What's proved, and what's only tested
 
-`stet prove` shows these for every pack. The claims are in site/src/rules, apart from the last.
+`stet prove` shows these for every pack. The claims are in site/src/rules, apart from the last two.
 
 - **What counts.** A showing uses up a premiere just when it's on or before the festival's last
   possible day, its kind or its audience counts there, and it's inside that premiere's territory.
@@ -105,10 +108,23 @@ The brief leaves some things open, and they were settled like this.
   declaration has been used up. What an entry that isn't over told its festival is found untrue just
   when a fact contradicts it, and its correction is then among the reminders. The label on the chart
   and on the card ends with the name of the festival's premiere, whenever one is on offer or
-  confirmed. The names themselves, and putting a declaration or a correction into words, are only
-  tested.
+  confirmed, unless its last deadline has passed unmarked. The names themselves, and putting a
+  declaration or a correction into words, are only tested.
 - **Facts and possibilities (rule 2).** Only what's confirmed is a fact. Every pending entry and every
-  idea is a possibility, and nothing else is.
+  idea is a possibility, and nothing else is. A chosen festival is pending just when the film meets
+  its limits and isn't completed after its last deadline.
+- **Time (rule 4).** A pack that's left alone has, on any later day, every possibility and conflict
+  that it had. A live conflict stays live, and a yes gives up all that it did. Once a pending festival's
+  last deadline has passed unmarked, the question about it is among the reminders. Its wording, and
+  that the agenda keeps the news, the answer and the choices, are only tested.
+- **Advice (rule 5).** From the first day on which a confirmed entry might screen, the advice that's
+  worked out for it begins with "Tell" and the festival's name if it's ruled out, and otherwise there's
+  none. That this is shown, and that no other reminder, card or date advises withdrawing, is only
+  tested. A warning about a confirmed entry's limits is worked out just when the film fails one and its
+  last possible day hasn't passed, and is then among the reminders. Naming the limit is only tested.
+- **Calendar ids (rule 6).** No two items on the agenda are given the same id. An id depends only on
+  the film's title, the record and its name, and whether the item is its deadline, news, answer or
+  screening. Telling those four apart, and writing the file, are only tested.
 - **Conflicts (rule 3).** Every event that would use up a premiere required by a pending or confirmed
   festival is found as a conflict, and nothing else is. Each is in just one of the two lists, live or
   moot. It holds two different events, the premiere that's required and the part of the definition
@@ -126,11 +142,13 @@ The brief leaves some things open, and they were settled like this.
   price that's written on a card, an entry or the agenda is only tested.
 - **Entries.** Once the film is described, an entry is prepared just for a festival that's neither
   over nor ruled out, and that's either confirmed, or can take the film without breaking a confirmed
-  one's rule. What "described" takes is only tested.
+  one's rule. One whose last deadline has passed unmarked gets none. What "described" takes is only
+  tested.
 - **Choices.** The choice that's worked out for a possibility includes every rival that's confirmed,
   or is to be settled on that day or later, apart from conflicts where one side is ruled out already.
   It names nothing that isn't in conflict with it. Which day each has to be settled by, calling a
-  choice blind, and putting it on the agenda are only tested.
+  choice blind, and putting it on the agenda are only tested. So is listing an invitation that's ruled
+  out, though the one item that's worked out for it is proved to be a plain answer, on its day.
 - **Previews.** Between the seasons before and after a change, every pending or confirmed festival
   that's newly ruled out is reported, and so is each that stays open but loses a premiere. So is an
   unchosen one that she could have entered, and every live conflict of the record that's being
@@ -143,18 +161,23 @@ The brief leaves some things open, and they were settled like this.
 - **Replacing the pack.** No button replaces it without passing the check that asks first. That claim
   is in site/src/app.stet, and rests on Stet's experimental model of a page. That the check does ask,
   whenever there's saved work, is only tested.
+- **Dismissing a save that can't be read.** No button does so without a yes to a question. That claim
+  is in the same place, and rests on the same model. Finding, keeping and downloading the text are only
+  tested.
 
 No claim says what a view draws, or that it passes a rule the right values, and none rules out a
-panic. The rest is only tested too: the other wording, the chart, the other reminders, the calendar
-file, saving and Undo.
+panic. The rest is only tested too: the other wording, the chart, the other reminders, Escape,
+saving and Undo.
 
-- rules/model.tests is a separate, plain model of the rules. On generated packs, rules/against_model.tests
-  compares with it each conflict's events and rule, and each festival's premiere, verdict, cost and
-  declaration, as well as the choices and the previews. Those packs have audiences, crowd limits,
-  screening days, every status, and festivals that the film can't enter. The film is always Irish,
-  and on days when answers are overdue only the corrections are compared, so the other reminders are
+- rules/model.tests is a separate, plain model of the rules. On generated packs,
+  rules/against_model.tests compares with it each conflict's events and rule, and each festival's
+  premiere, verdict, cost and declaration, as well as the choices and the previews. Those packs have
+  audiences, crowd limits, screening days, every status, and festivals that the film can't enter. The
+  film is always Irish. On later days it compares the corrections, the questions about unmarked
+  entries, the advice to withdraw and the warnings about limits. The reminders of what's overdue are
   tested by examples.
-- Page tests read the screens back, also once a premiere has been spent or a festival has said no.
+- Page tests read the screens back, also once a premiere has been spent or a festival has said no, and
+  on later days of the example's season.
 
 The page has been tried only in Chromium, and the calendar file hasn't been tried in a calendar app.
 
@@ -163,13 +186,15 @@ The page has been tried only in Chromium, and the calendar file hasn't been trie
 ## The code
 
 site/src/rules has the rules, with no vars or views. Start with premiere.stet, and go on to pack.stet,
-conflicts.stet and season.stet. state.stet keeps the pack, screens/ has a file for each tab, and
-parts/ has the views that they're made of.
+conflicts.stet and season.stet. state.stet keeps the pack, and unread_saves.stet any save that couldn't
+be read. screens/ has a file for each tab, and parts/ has the views that they're made of.
 
-It uses Stet's look, tabs, dialogs, toasts, tooltips, icons, file button, data tables and undo. Two
+It uses Stet's look, tabs, dialogs, toasts, tooltips, icons, file button, data tables and undo. Three
 parts that might have fitted were left out.
 
 - The combobox, for countries and for the kinds that a festival counts. A plain select is tied straight
   to a country and can't be left half typed, and checkboxes also show the kinds that aren't counted.
 - The data table, for the timeline. Its arrows cross from row to row, so the rows have to keep their
   height and their order.
+- The ready-made confirm dialog, for the question at Escape. A click on its "no" makes Stet clear any
+  field whose text isn't valid yet, so that question is a form in a plain dialog.
