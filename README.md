@@ -41,6 +41,10 @@ entry's form starts over from what the other tab saved.
 4. The passing of time alone never removes a possibility or a conflict.
 5. The page never advises withdrawing from a confirmed screening that may have taken place.
 6. Two different items never share an id in a calendar file.
+7. An exception never changes which premiere you can claim, at any festival.
+8. An exception excuses only the one event, at the one festival, that it was given for.
+9. A possibility that would break a promise that's still true is always in conflict with that
+   festival, unless it's been excused.
 
 The brief leaves some things open, and they were settled like this.
 
@@ -63,8 +67,28 @@ The brief leaves some things open, and they were settled like this.
   due, no deadline in Dates and no prepared entry.
 - **An entry that's ruled out is still pending** until you withdraw it or untick it, since a festival
   can make an exception. It goes on putting other premieres at risk, but brings no choice. If it has
-  invited you, Dates lists the answer on its day, and says what rules it out. There's no way to record
-  an exception, other than to edit the festival's rule.
+  invited you, Dates lists the answer on its day, and says what rules it out.
+- **What you told a confirmed festival is a promise.** A pending entry promises nothing, and nor does a
+  supposed yes. A possibility that would use up the promised premiere, by that festival's definition,
+  conflicts with it just as if it were required. If it breaks the requirement too, there's one conflict,
+  for the requirement.
+- **A fact that breaks only a promise** rules nothing out. A preview or a switch warns of it first, and
+  afterwards you're told to correct the claim. The promise binds nothing while it's untrue, even if the
+  festival overlooks that fact.
+- **An exception** is recorded from a conflict, live or not, and means that the festival whose rule it
+  is will overlook the other event. That pair then has no conflict, for a requirement or a promise. Two
+  festivals that overlap each need their own. Corrections are still due, and the entry declares only
+  what's left, and discloses an overlooked fact as counting. The festival's card lists its exceptions,
+  and takes them back.
+- **An exception is for the event as it stood.** It's dropped when the event is removed, or its kind,
+  place, audience or day is edited, which for a festival are its format, country and opening day. The
+  form's preview says so first. A new name or status keeps it, as does the day of a festival screening,
+  or a change to the rules of the festival that gave it. It never passes to another record.
+- **Each conflict has a letter** that asks for the exception. It offers the best premiere that the facts
+  would leave if the other event happened, and takes no account of other possibilities. Advice to ask
+  for an exception names each festival to ask.
+- **Conflicts are grouped** under the festival whose rule it is, with ruled-out festivals first and then
+  by opening day. With more than twelve live conflicts, the groups start folded.
 - **A confirmed entry that's ruled out** brings advice to withdraw or ask for an exception, but only
   until the first day on which it might screen. From then on you're told to tell the festival, and
   the reminder still names both events and the rule.
@@ -76,6 +100,7 @@ The brief leaves some things open, and they were settled like this.
   stays a possibility, and the page asks you what happened.
 - **What you told a festival is recorded,** even if it was untrue or has become so. The page then
   says what to correct, whatever else is wrong with that entry.
+- **A length that isn't whole minutes or seconds** isn't saved, and a message beside the field says so.
 - **Fees** are in euros, and a discounted fee is rounded down to the cent. Of two deadlines on one
   day, the cheaper is quoted.
 - **A save that can't be read** is offered as a download of its exact text. The offer stays, through
