@@ -15,7 +15,8 @@ fn as_clashes(conflicts: [Conflict]) -> List<Clash> {
   in_order(conflicts.map(it => Clash {
     earlier: Party { name: it.earlier.name, is_fact: it.earlier.is_fact },
     later: Party { name: it.later.name, is_fact: it.later.is_fact },
-    requires: it.requires,
+    premiere: it.premiere,
+    is_promised: it.is_promised,
     clause: it.clause,
   }))
 }

@@ -1,15 +1,18 @@
-// Finds each event that uses up, or would use up, a premiere that a festival insists on.
+// Finds each event that uses up, or would use up, a premiere that a festival insists on or was
+// promised.
 import ./entry { Entry }
 import ./film { Film }
 import ./pack { Pack }
 import ./premiere { Clause, Event, Occasion, Premiere, Source }
 
-// The two events, and the rule: `later` requires this premiere, and counts `earlier` by `clause`.
+// The two events, and the rule: `later` requires `premiere` or was promised it, and counts
+// `earlier` by `clause`.
 pub data Conflict {
   earlier: Event,
   later: Event,
   occasion: Occasion,
-  requires: Premiere,
+  premiere: Premiere,
+  is_promised: Bool,
   clause: Clause,
 }
 
@@ -17,29 +20,40 @@ pub fn Conflict.involves(self, source: Source) -> Bool {
   @earlier.source == source or @later.source == source
 }
 
-pub fn between(earlier: Event, id: Int, entry: Entry, film: Film) -> Conflict? {
+// `events` are all that the pack has, since any fact among them can make a promise untrue.
+pub fn between(earlier: Event, id: Int, entry: Entry, film: Film, events: [Event]) -> Conflict? {
   spec at_festival = entry.occasion(id, film)
-  claim (result is not none) == at_festival.loses(entry.festival.requires, earlier)
+  spec breaks_requirement = at_festival.loses(entry.festival.requires, earlier)
+  spec would_break_promise = not earlier.is_fact
+    and at_festival.loses(entry.promise(), earlier)
+    and at_festival.can_claim(entry.promise(), events)
+  claim (result is not none) == (breaks_requirement or would_break_promise)
   claim if result is some(conflict) {
     conflict.earlier == earlier
       and conflict.later == entry.event(id)
       and conflict.is_explained()
       and conflict.occasion == at_festival
-      and conflict.requires == entry.festival.requires
+      and conflict.is_promised == not breaks_requirement
+      and conflict.premiere
+        == if breaks_requirement { entry.festival.requires } else { entry.promise() }
   }
 
   occasion = entry.occasion(id, film)
-  requires = entry.festival.requires
-  if not occasion.loses(requires, earlier) { return none }
+  is_promised = not occasion.loses(entry.festival.requires, earlier)
+  premiere = if is_promised { entry.promise() } else { entry.festival.requires }
+  if not occasion.loses(premiere, earlier) { return none }
+
+  // A fact that breaks a promise calls for a correction, and until then the promise binds nothing.
+  if is_promised and (earlier.is_fact or not occasion.can_claim(premiere, events)) { return none }
   clause = try occasion.definition.clause_for(earlier.kind, earlier.audience)
-  Conflict { earlier, later: entry.event(id), occasion, requires, clause }
+  Conflict { earlier, later: entry.event(id), occasion, premiere, is_promised, clause }
 }
 
 // It's about two different events, and the rule that it names really is broken by the earlier.
 spec fn Conflict.is_explained(self) -> Bool {
   @earlier.source != @later.source
-    and @requires != :no_premiere
-    and @occasion.loses(@requires, @earlier)
+    and @premiere != :no_premiere
+    and @occasion.loses(@premiere, @earlier)
     and @occasion.definition.clause_for(@earlier.kind, @earlier.audience) == some(@clause)
 }
 
@@ -47,7 +61,8 @@ spec fn Conflict.is_explained(self) -> Bool {
 pub fn find_all(pack: Pack) -> List<Conflict> {
   claim every id, entry in pack.entries {
     every event in pack.events() {
-      if entry.is_in_play(pack.film) and between(event, id, entry, pack.film) is some(conflict) {
+      if entry.is_in_play(pack.film)
+          and between(event, id, entry, pack.film, pack.events()) is some(conflict) {
         result.has(conflict)
       }
     }
@@ -59,7 +74,7 @@ pub fn find_all(pack: Pack) -> List<Conflict> {
       and conflict.later.source is :entry(id)
       and pack.entries.get(id) is some(entry)
       and entry.is_in_play(pack.film)
-      and between(conflict.earlier, id, entry, pack.film) == some(conflict)
+      and between(conflict.earlier, id, entry, pack.film, pack.events()) == some(conflict)
   }
 
   events = pack.events()
@@ -75,21 +90,21 @@ pub fn find_all(pack: Pack) -> List<Conflict> {
 // The conflicts in which this festival is the one that would be ruled out.
 pub fn against(id: Int, entry: Entry, film: Film, events: [Event]) -> List<Conflict> {
   claim every event in events {
-    if between(event, id, entry, film) is some(it) { result.has(it) }
+    if between(event, id, entry, film, events) is some(it) { result.has(it) }
   }
 
   claim every it in result {
-    events.has(it.earlier) and between(it.earlier, id, entry, film) == some(it)
+    events.has(it.earlier) and between(it.earlier, id, entry, film, events) == some(it)
   }
 
-  events.filter_map(event => between(event, id, entry, film))
+  events.filter_map(event => between(event, id, entry, film, events))
 }
 
 // The conflicts that a screening at this festival would cause, whether or not it's been chosen.
 pub fn caused_by(id: Int, entry: Entry, pack: Pack) -> List<Conflict> {
   claim every other_id, other in pack.entries {
     if other.is_in_play(pack.film)
-        and between(entry.event(id), other_id, other, pack.film) is some(conflict) {
+        and between(entry.event(id), other_id, other, pack.film, pack.events()) is some(conflict) {
       result.has(conflict)
     }
   }
@@ -98,7 +113,7 @@ pub fn caused_by(id: Int, entry: Entry, pack: Pack) -> List<Conflict> {
     conflict.later.source is :entry(other_id)
       and pack.entries.get(other_id) is some(other)
       and other.is_in_play(pack.film)
-      and between(entry.event(id), other_id, other, pack.film) == some(conflict)
+      and between(entry.event(id), other_id, other, pack.film, pack.events()) == some(conflict)
   }
 
   // She can't lose a festival that she never chose, or one that's already over.
@@ -110,11 +125,11 @@ pub fn caused_by(id: Int, entry: Entry, pack: Pack) -> List<Conflict> {
     }
   }
 
-  event = entry.event(id)
+  (event, events) = (entry.event(id), pack.events())
   var found = List<Conflict>()
   for other_id, other in pack.entries {
     if not other.is_in_play(pack.film) { continue }
-    if between(event, other_id, other, pack.film) is some(conflict) { found.push(conflict) }
+    if between(event, other_id, other, pack.film, events) is some(conflict) { found.push(conflict) }
   }
 
   found
@@ -126,11 +141,14 @@ pub spec fn meets_premiere_rule(pack: Pack, id: Int) -> Bool {
 }
 
 // No premiere is spent by surprise. Saying yes to one festival costs the film its place at another
-// just when the two were in conflict beforehand.
+// just when the two were in conflict beforehand, over its requirement.
 pub proof fn accepting_does_what_was_foretold(pack: Pack, yes: Int, other: Int) {
   require yes != other and pack.entries.has(yes) and meets_premiere_rule(pack, other)
+
+  spec foretold =
+    between(pack.entries[yes].event(yes), other, pack.entries[other], pack.film, pack.events())
   claim meets_premiere_rule(pack.accepting(yes), other)
-    == (between(pack.entries[yes].event(yes), other, pack.entries[other], pack.film) is none)
+    == not (foretold is some(conflict) and not conflict.is_promised)
 
   // The yes is the only new fact.
   prove every event in pack.accepting(yes).events() {

@@ -10,7 +10,7 @@ test "a conflict names both events and the rule" {
   ])
   [conflict] = find_all(pack) else panic("there should be one")
   expect (conflict.earlier.name, conflict.later.name) == ("Cinema night", "France Shorts")
-  expect conflict.requires == :continental and conflict.clause == :counts_kind(:public)
+  expect conflict.premiere == :continental and conflict.clause == :counts_kind(:public)
 }
 
 test "the earlier festival rules out the later, and not the other way round" {
@@ -36,4 +36,22 @@ test "accepting turns a possible conflict into a fact" {
   expect find_all(pack).map(it => it.earlier.is_fact) == [false]
   expect find_all(pack.accepting(1)).map(it => it.earlier.is_fact) == [true]
   expect find_all(pack.accepting(2)).map(it => it.later.is_fact) == [true]
+}
+
+test "a promise conflicts with a possibility only once it's confirmed, and while it's true" {
+  japan = entry_in(:japan, "2027-07-01", requires: :national, progress: sent(:invited))
+  var pack = pack_of([entry_in(:spain, "2027-06-01", requires: :national), japan])
+  expect pairs(pack) == [] and pairs(pack.accepting(2)) == []
+
+  pack.set_progress(2, sent(:confirmed))
+  expect find_all(pack).map(it => (it.premiere, it.is_promised)) == [(:world, true)]
+  expect pairs(pack.accepting(1)) == []
+  pack.add_screening(cinema_night(:ireland, "2026-12-01"))
+  expect pairs(pack) == []
+}
+
+test "an event that breaks both the requirement and the promise conflicts with the requirement" {
+  japan = entry_in(:japan, "2027-07-01", requires: :national, progress: sent(:confirmed))
+  pack = pack_of([japan], screenings: [cinema_night(:japan, "2027-05-01", is_confirmed: false)])
+  expect find_all(pack).map(it => (it.premiere, it.is_promised)) == [(:national, false)]
 }

@@ -28,6 +28,21 @@ pub fn Entry.has_status(self, status: Status) -> Bool {
   @progress is :sent(submission) and submission.status == status
 }
 
+// What she told this festival, once it's confirmed. Until then she has promised nothing.
+pub fn Entry.promise(self) -> Premiere {
+  claim if @progress is :sent(sent) and sent.status == :confirmed {
+    result == sent.declared
+  } else {
+    result == :no_premiere
+  }
+
+  if @progress is :sent(submission) and submission.status == :confirmed {
+    submission.declared
+  } else {
+    :no_premiere
+  }
+}
+
 // Whether the film may still screen here, though that isn't settled. A chosen festival is pending
 // even after its last deadline, since she may have sent the film and forgotten to say so.
 pub fn Entry.is_pending(self, film: Film) -> Bool {

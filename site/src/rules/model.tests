@@ -208,15 +208,26 @@ pub fn World.left(self, index: Int, if_all_go_ahead: Bool = false) -> List<Premi
 }
 
 pub data Party { name: Text, is_fact: Bool }
-pub data Clash { earlier: Party, later: Party, requires: Premiere, clause: Clause }
+
+pub data Clash {
+  earlier: Party,
+  later: Party,
+  premiere: Premiere,
+  is_promised: Bool,
+  clause: Clause,
+}
 
 fn World.clash(self, name: Str, shown: Shown, index: Int) -> Clash? {
   at = @entered[index]
+  is_binding = at.stage == :confirmed and @left(index).has(at.declared)
+  is_promised = is_binding and not shown.is_confirmed and shown.spends(at.requires, at) is none
+  premiere = if is_promised { at.declared } else { at.requires }
   Clash {
     earlier: Party { name, is_fact: shown.is_confirmed },
     later: Party { name: festival_name(index), is_fact: at.stage == :confirmed },
-    requires: at.requires,
-    clause: try shown.spends(at.requires, at),
+    premiere,
+    is_promised,
+    clause: try shown.spends(premiere, at),
   }
 }
 

@@ -10,7 +10,7 @@ pub type Verdict =
   | clear        // Nothing is in its way.
   | contested    // It conflicts with another possibility.
   | unmarked     // It would be one of those, but its last deadline has passed. Did she send it?
-  | would_spoil  // Screening here would break the rule of a festival that's confirmed.
+  | would_spoil  // Screening here would break her agreement with a festival that's confirmed.
   | ruled_out    // A fact has used up the premiere that it requires.
   | ineligible   // The film fails one of its other rules.
   | confirmed

@@ -96,6 +96,11 @@ pub fn Pack.accepting(self, id: Int) -> Pack {
       and sent.status == :confirmed
   }
 
+  // A yes that's only supposed promises nothing.
+  claim if @entries.get(id) is some(entry) and not entry.has_status(:confirmed) {
+    result.entries[id].promise() == :no_premiere
+  }
+
   var pack = copy self
   if edit pack.entries.get(id) is some(entry) and not entry.has_status(:confirmed) {
     entry.progress = :sent(Submission { status: :confirmed, paid: 0, declared: :no_premiere })

@@ -96,13 +96,15 @@ pub fn conflict_verb(conflict: Conflict) -> Str {
 
 pub fn conflict_rule(conflict: Conflict) -> Text {
   claim result.starts_with(conflict.later.name)
-  claim result.contains(the_premiere(conflict.requires, conflict.occasion.host))
+  claim result.contains(the_premiere(conflict.premiere, conflict.occasion.host))
   claim result.contains(clause(conflict.clause))
-  claim result.contains(territory(conflict.requires, conflict.occasion))
+  claim result.contains(territory(conflict.premiere, conflict.occasion))
 
-  required = the_premiere(conflict.requires, conflict.occasion.host)
-  inside = territory(conflict.requires, conflict.occasion)
-  rule = "{conflict.later.name} requires {required}, and counts earlier {clause(conflict.clause)} {inside}."
+  verb = if conflict.is_promised { "was promised" } else { "requires" }
+  owed = the_premiere(conflict.premiere, conflict.occasion.host)
+  inside = territory(conflict.premiere, conflict.occasion)
+  rule =
+    "{conflict.later.name} {verb} {owed}, and counts earlier {clause(conflict.clause)} {inside}."
   if conflict.earlier.day < conflict.later.day { return rule }
   "{rule} The dates overlap, so {conflict.earlier.name} may come first."
 }
