@@ -28,8 +28,10 @@ test "she's told to withdraw only until the first day on which the film might sc
   record(tab, "Harbour Light", "Confirmed")
   record(tab, "Lanterne d’Or", "Confirmed", slot: slot)
   tab = come_back(tab, eve)
-  expect reminders_about(tab, "Lanterne d’Or")
-    == ["Withdraw from Lanterne d’Or, or ask for an exception. {broken_rule}", correction]
+  expect reminders_about(tab, "Lanterne d’Or") == [
+    "Withdraw from Lanterne d’Or, or ask Lanterne d’Or for an exception. {broken_rule}",
+    correction,
+  ]
 
   for date in [first_day, "2027-05-28"] {
     tab = come_back(tab, date)

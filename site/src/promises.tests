@@ -42,6 +42,9 @@ test "a promise costs what a requirement would, until she lowers it" {
     release,
   ]
   expect cost_of(tab, "Harbour Light") == ["Lanterne d’Or and Copper Sky"]
+  expect reminders_about(tab, "Withdraw from Harbour Light") == [
+    "Withdraw from Harbour Light, or ask Copper Sky for an exception. Harbour Light would break your agreement with Copper Sky. Copper Sky was promised the world premiere, and counts earlier festival screenings anywhere in the world.",
+  ]
   expect fees_due(tab) == "€10.00"
   expect tab.texts(css(".entry:not(.unprepared) h3")) == ["Copper Sky", "Paper Crane Week"]
 

@@ -73,7 +73,7 @@ fn about_entry(outlook: Outlook, season: Season) -> Text? {
     advice = if submission.status == :confirmed and outlook.entry.window().0 <= season.today {
       "Tell {festival.name} about this conflict, since it may already have shown the film."
     } else {
-      "Withdraw from {festival.name}, or ask for an exception."
+      "Withdraw from {festival.name}, or ask {whom_to_ask(outlook, season)} for an exception."
     }
 
     return "{advice} {words.reasons(season, outlook).join(" ")}"
@@ -84,4 +84,11 @@ fn about_entry(outlook: Outlook, season: Season) -> Text? {
     :invited if festival.reply_by < season.today => "Your answer to {festival.name} was due on {words.date(festival.reply_by)}. If you said yes, mark it as confirmed."
     else => none
   }
+}
+
+// Only the festival whose rule it is can make an exception.
+fn whom_to_ask(outlook: Outlook, season: Season) -> Text {
+  if season.verdict(outlook) != :would_spoil { return outlook.entry.festival.name }
+  spoiled = outlook.causes.map(it => it.later).filter(it => it.is_fact)
+  if spoiled.size == 1 { words.names(spoiled) } else { "each of {words.names(spoiled)}" }
 }

@@ -29,15 +29,26 @@ test "she's told to withdraw an entry that would break an agreement, and only fo
     entry_in(:japan, "2027-08-01", requires: :international, progress: sent(:confirmed)),
   ])
   expect of(season.of(pack, today())) == [
-    "Withdraw from Spain Shorts, or ask for an exception. Spain Shorts would break your agreement with Japan Shorts. Japan Shorts requires the international premiere, and counts earlier festival screenings outside Ireland.",
+    "Withdraw from Spain Shorts, or ask Japan Shorts for an exception. Spain Shorts would break your agreement with Japan Shorts. Japan Shorts requires the international premiere, and counts earlier festival screenings outside Ireland.",
   ]
+}
+
+test "an entry that would break two agreements needs an exception from each" {
+  pack = pack_of([
+    entry_in(:spain, "2027-06-01", progress: sent(:waiting)),
+    entry_in(:france, "2027-07-01", requires: :continental, progress: sent(:confirmed)),
+    entry_in(:japan, "2027-06-15", requires: :national, progress: sent(:confirmed)),
+    entry_in(:italy, "2027-06-10", requires: :continental),
+  ])
+  expect of(season.of(pack, today()))[0].cut('.').0
+    == "Withdraw from Spain Shorts, or ask each of France Shorts and Japan Shorts for an exception"
 }
 
 test "she's told to withdraw an entry once the film is too long for it" {
   var pack = pack_of([entry_in(:spain, "2027-06-01", progress: sent(:waiting))])
   pack.film.seconds = 1
   expect of(season.of(pack, today())) == [
-    "Withdraw from Spain Shorts, or ask for an exception. The limit is 15 min, and the film runs 15 min 1 s.",
+    "Withdraw from Spain Shorts, or ask Spain Shorts for an exception. The limit is 15 min, and the film runs 15 min 1 s.",
   ]
 }
 
@@ -60,7 +71,7 @@ test "an untrue claim is flagged even if she also has to ask for an exception" {
   )
   pack.film.seconds = 1
   expect of(season.of(pack, today())) == [
-    "Withdraw from Spain Shorts, or ask for an exception. The limit is 15 min, and the film runs 15 min 1 s.",
+    "Withdraw from Spain Shorts, or ask Spain Shorts for an exception. The limit is 15 min, and the film runs 15 min 1 s.",
     "Spain Shorts was offered the world premiere, but it counts Cinema night as earlier. Tell them that you can claim the international premiere.",
   ]
 }

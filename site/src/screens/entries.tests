@@ -210,7 +210,7 @@ test "a confirmation says which entries to withdraw, and which to correct" {
   expect tab.count(css(".reminders")) == 0
   confirm(tab, "Harbour Light")
   expect tab.texts(css(".reminders li")) == [
-    "Withdraw from Lanterne d’Or, or ask for an exception. Harbour Light rules out Lanterne d’Or. Lanterne d’Or requires the world premiere, and counts earlier festival screenings anywhere in the world.",
+    "Withdraw from Lanterne d’Or, or ask Lanterne d’Or for an exception. Harbour Light rules out Lanterne d’Or. Lanterne d’Or requires the world premiere, and counts earlier festival screenings anywhere in the world.",
     "Lanterne d’Or was offered the world premiere, but it counts Harbour Light as earlier. Tell them that you can claim the international premiere.",
     "Copper Sky was offered the world premiere, but it counts Harbour Light as earlier. Tell them that you can claim the international premiere.",
   ]
