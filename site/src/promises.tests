@@ -72,3 +72,25 @@ test "a promise that a fact has broken rules nothing out, and binds again once i
     release,
   ]
 }
+
+test "a switch and a form both warn before a fact breaks a promise" {
+  tab = keep_example()
+  record_entry(tab, "Copper Sky", "Confirmed", told: "World premiere")
+  tab.click("Season")
+  tab.click("Suppose yes to Harbour Light")
+  expect tab.texts(css(".outcome li strong")) == [
+    "Harbour Light rules out Lanterne d’Or.",
+    "Harbour Light breaks your promise to Copper Sky.",
+  ]
+
+  // Of her festivals, only Copper Sky and Premio Bora count a market.
+  tab.click("Film")
+  tab.click("Add a screening")
+  tab.type("Kind", "Industry market")
+  tab.type("Date", "2027-02-01")
+  expect tab.texts(css(".preview li")) == [
+    "Industry market breaks your promise to Copper Sky. Copper Sky was promised the world premiere, and counts earlier industry markets anywhere in the world.",
+    "Copper Sky drops to the international premiere.",
+  ]
+  expect tab.is_visible("Save anyway")
+}

@@ -137,6 +137,25 @@ test "a preview names each festival where a change takes a premiere away" (
   }
 }
 
+test "a preview warns of just the new facts that break a true promise and nothing more" (
+  added: Shown,
+  own: List<Shown>,
+  entered: List<Entered>,
+) {
+  before = World.of(own[..min(1, own.size)], entered, true)
+  after = World { ..before, own: before.own + [added] }
+  found = effects.between(seasons.of(before.pack(), today()), seasons.of(after.pack(), today()))
+  for index, at in before.entered {
+    is_broken = at.stage == :confirmed
+      and before.left(index).has(at.declared)
+      and not after.left(index).has(at.declared)
+      and added.spends(at.requires, at) is none
+    expect found.broken_promises.count(it => it.later.source == :entry(index + 1))
+      == if is_broken { 1 } else { 0 }
+    if is_broken { expect found.is_costly() }
+  }
+}
+
 test "a preview is all clear only if no festival that she could still enter loses a premiere" (
   added: Shown,
   entered: List<Entered>,

@@ -1,8 +1,9 @@
 // What a change to the pack would cost, so that she can see it before she makes it.
 import ./conflicts { Conflict }
 import ./countries { Country }
+import ./film { Film }
 import ./outlook { Outlook }
-import ./premiere { Premiere, Source }
+import ./premiere { Event, Premiere, Source }
 import ./season { Season }
 
 // An international premiere needn't include the continental one. So moving a screening home can
@@ -19,6 +20,9 @@ pub data Effects {
   // The conflicts that the change brings, and then the others that the changed record is in.
   conflicts: List<Conflict>,
   remaining: List<Conflict>,
+  // The conflicts over a promise that the change turns into facts. They're in no season, since they
+  // rule nothing out.
+  broken_promises: List<Conflict>,
   downgrades: List<Downgrade>,
   forfeits: List<Forfeit>,
 }
@@ -26,13 +30,14 @@ pub data Effects {
 pub fn Effects.is_empty(self) -> Bool {
   @conflicts.is_empty()
     and @remaining.is_empty()
+    and @broken_promises.is_empty()
     and @downgrades.is_empty()
     and @forfeits.is_empty()
 }
 
-// Whether the change brings a conflict in which one side is confirmed.
+// Whether the change breaks a promise, or brings a conflict in which one side is confirmed.
 pub fn Effects.is_costly(self) -> Bool {
-  @conflicts.any(it => it.earlier.is_fact or it.later.is_fact)
+  not @broken_promises.is_empty() or @conflicts.any(it => it.earlier.is_fact or it.later.is_fact)
 }
 
 // `record` is the one whose form is open, if it's in the pack already.
@@ -85,6 +90,7 @@ pub fn between(before: Season, after: Season, record: Source? = none) -> Effects
     remaining: found.filter(
       it => record is some(source) and it.involves(source) and not is_news(it, before)
     ),
+    broken_promises: after.outlooks.flat_map(now => broken_promises(before, now, after.pack.film)),
     downgrades: downgrades(before, after),
     forfeits: forfeits(before, after),
   }
@@ -98,6 +104,17 @@ fn is_news(conflict: Conflict, before: Season) -> Bool {
       and known.later.source == conflict.later.source
       and known.earlier.is_fact == conflict.earlier.is_fact
       and known.later.is_fact == conflict.later.is_fact
+  })
+}
+
+// Each fact that breaks a promise which was true before, and doesn't break the requirement too.
+fn broken_promises(before: Season, now: Outlook, film: Film) -> List<Conflict> {
+  promise = now.entry.promise()
+  was = before.outlook(now.id) else return []
+  if was.entry.promise() != promise or not was.can_claim(promise) { return [] }
+  now.spent_by(promise).filter_map(fact => {
+    foretold = try conflicts.between(Event { ..fact, is_fact: false }, now.id, now.entry, film, [])
+    if foretold.is_promised { Conflict { ..foretold, earlier: fact } } else { none }
   })
 }
 

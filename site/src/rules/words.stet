@@ -88,6 +88,7 @@ pub fn clause(counted: Clause) -> Text {
 pub fn conflict_verb(conflict: Conflict) -> Str {
   match (conflict.earlier.is_fact, conflict.later.is_fact) {
     (true, false) => "rules out"
+    (true, true) if conflict.is_promised => "breaks your promise to"
     (true, true) => "breaks your agreement with"
     (false, false) => "would rule out"
     (false, true) => "would break your agreement with"
