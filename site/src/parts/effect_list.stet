@@ -4,7 +4,8 @@ import ../rules/words
 
 pub view EffectList(effects: Effects) {
   <ul class="effects">
-    for conflict in effects.conflicts + effects.broken_promises key (conflict.earlier.source, conflict.later.source) {
+    for conflict in effects.conflicts + effects.broken_promises
+        key (conflict.earlier.source, conflict.later.source) {
       <li>
         <span class="danger"><Icon name={icons.circle_x}/></span>
         <div>

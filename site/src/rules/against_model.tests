@@ -54,7 +54,7 @@ test "each festival has the model's premiere, verdict and cost" (
     expect season.rivals(found).map(it => it.name).sorted() == world.given_up_for(index).sorted()
     expect season.world_premiere_hosts().has(found) == (is_confirmed and left.has(:world))
     expect season.contenders().has(found)
-      == (world.is_in_play(at) and not is_confirmed and left.has(at.requires))
+      == (world.is_in_play(at) and not is_confirmed and not world.is_ruled_out(index))
   }
 }
 
@@ -84,11 +84,14 @@ test "each entry is charged for, prepared and corrected as the model says" (
     expect names.filter(name => paper.declaration.contains("the {name} premiere"))
       == expected.map(it => names[Int(it)])
 
-    disclosed = paper.history.map(line => (Text(line.cut(':').0), line.contains("(counts under")))
-    var earlier = List<(Text, Bool)>()
+    disclosed = paper.history.map(
+      line => (Text(line.cut(':').0), line.contains("(counts under"), line.contains("exception"))
+    )
+    var earlier = List<(Text, Bool, Bool)>()
     for name, it in world.others(index) {
       if it.is_confirmed and it.may_precede(at) {
-        earlier.push((name, it.spends(:world, at) is not none))
+        counts = it.spends(:world, at) is not none
+        earlier.push((name, counts, counts and at.excuses(name)))
       }
     }
 
@@ -128,21 +131,47 @@ test "a preview names each festival where a change takes a premiere away" (
   if stage is some(next) and not entered.is_empty() { after.entered[0].stage = next }
   found = effects.between(seasons.of(before.pack(), today()), seasons.of(after.pack(), today()))
   for index, at in after.entered {
-    if not after.is_in_play(at) or not before.left(index).has(at.requires) { continue }
+    if not after.is_in_play(at) or before.is_ruled_out(index) { continue }
     lost = before.left(index).filter(it => not after.left(index).has(it))
     expect found.conflicts.any(it => it.earlier.is_fact and it.later.source == :entry(index + 1))
-      == lost.has(at.requires)
+      == after.is_ruled_out(index)
     expect found.downgrades.any(it => it.id == index + 1)
-      == (not lost.is_empty() and not lost.has(at.requires))
+      == (not lost.is_empty() and not after.is_ruled_out(index))
+  }
+}
+
+// A confirmed festival that promises more than it requires is seldom drawn, so this makes one.
+fn with_a_promise(own: [Shown], promised: Entered, entered: [Entered]) -> World {
+  first = Entered { ..promised, stage: :confirmed, requires: :national, opens: 4, slot: none }
+  World.of(own[..min(2, own.size)], [first] + entered[..min(3, entered.size)], true)
+}
+
+test "beside a promise, each conflict, verdict and cost is the model's" (
+  own: List<Shown>,
+  promised: Entered,
+  entered: List<Entered>,
+) {
+  world = with_a_promise(own, promised, entered)
+  season = seasons.of(world.pack(), today())
+  expect as_clashes(season.conflicts) == in_order(world.clashes())
+  for index, _ in world.entered {
+    found = season.outlook(index + 1) else panic("every festival has an outlook")
+    expect season.verdict(found) == world.verdict(index)
+    expect season.rivals(found).map(it => it.name).sorted() == world.given_up_for(index).sorted()
+  }
+
+  for it in season.conflicts {
+    if it.is_promised { expect season.live_conflicts().has(it) }
   }
 }
 
 test "a preview warns of just the new facts that break a true promise and nothing more" (
   added: Shown,
   own: List<Shown>,
+  promised: Entered,
   entered: List<Entered>,
 ) {
-  before = World.of(own[..min(1, own.size)], entered, true)
+  before = with_a_promise(own, promised, entered)
   after = World { ..before, own: before.own + [added] }
   found = effects.between(seasons.of(before.pack(), today()), seasons.of(after.pack(), today()))
   for index, at in before.entered {
@@ -150,6 +179,7 @@ test "a preview warns of just the new facts that break a true promise and nothin
       and before.left(index).has(at.declared)
       and not after.left(index).has(at.declared)
       and added.spends(at.requires, at) is none
+      and not at.excuses("Screening {before.own.size}")
     expect found.broken_promises.count(it => it.later.source == :entry(index + 1))
       == if is_broken { 1 } else { 0 }
     if is_broken { expect found.is_costly() }
@@ -164,7 +194,7 @@ test "a preview is all clear only if no festival that she could still enter lose
   found = effects.between(seasons.of(before.pack(), today()), seasons.of(after.pack(), today()))
   for index, at in before.entered {
     is_open = before.verdict(index) is not (:over | :ruled_out | :ineligible)
-    loses = is_open and after.left(index) != before.left(index)
+    loses = is_open and (after.left(index) != before.left(index) or after.is_ruled_out(index))
     if loses { expect not found.is_empty() }
     expect found.forfeits.filter(it => it.id == index + 1).map(it => it.is_ruled_out)
       == if loses and at.stage == :listed { [after.verdict(index) == :ruled_out] } else { [] }

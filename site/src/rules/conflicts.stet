@@ -27,7 +27,8 @@ pub fn between(earlier: Event, id: Int, entry: Entry, film: Film, events: [Event
   spec would_break_promise = not earlier.is_fact
     and at_festival.loses(entry.promise(), earlier)
     and at_festival.can_claim(entry.promise(), events)
-  claim (result is not none) == (breaks_requirement or would_break_promise)
+  claim (result is not none)
+    == ((breaks_requirement or would_break_promise) and not entry.overlooks.has(earlier.source))
   claim if result is some(conflict) {
     conflict.earlier == earlier
       and conflict.later == entry.event(id)
@@ -38,6 +39,7 @@ pub fn between(earlier: Event, id: Int, entry: Entry, film: Film, events: [Event
         == if breaks_requirement { entry.festival.requires } else { entry.promise() }
   }
 
+  if entry.overlooks.has(earlier.source) { return none }
   occasion = entry.occasion(id, film)
   is_promised = not occasion.loses(entry.festival.requires, earlier)
   premiere = if is_promised { entry.promise() } else { entry.festival.requires }
@@ -135,9 +137,13 @@ pub fn caused_by(id: Int, entry: Entry, pack: Pack) -> List<Conflict> {
   found
 }
 
+// Whether the festival overlooks every fact that uses up the premiere that it requires.
 pub spec fn meets_premiere_rule(pack: Pack, id: Int) -> Bool {
-  pack.entries.get(id) is some(entry)
-    and entry.occasion(id, pack.film).can_claim(entry.festival.requires, pack.events())
+  pack.entries.get(id) is some(entry) and every event in pack.events() {
+    if event.is_fact and entry.occasion(id, pack.film).loses(entry.festival.requires, event) {
+      entry.overlooks.has(event.source)
+    }
+  }
 }
 
 // No premiere is spent by surprise. Saying yes to one festival costs the film its place at another

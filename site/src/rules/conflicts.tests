@@ -1,4 +1,4 @@
-import ./helpers { cinema_night, entry_in, pack_of, sent, today }
+import ./helpers { cinema_night, entry_in, overlooking, pack_of, sent, today }
 
 fn pairs(pack: Pack) -> List<Text> {
   find_all(pack).map(it => "{it.earlier.name} > {it.later.name}")
@@ -54,4 +54,20 @@ test "an event that breaks both the requirement and the promise conflicts with t
   japan = entry_in(:japan, "2027-07-01", requires: :national, progress: sent(:confirmed))
   pack = pack_of([japan], screenings: [cinema_night(:japan, "2027-05-01", is_confirmed: false)])
   expect find_all(pack).map(it => (it.premiere, it.is_promised)) == [(:national, false)]
+}
+
+test "two festivals that overlap each need their own exception" {
+  pack = pack_of([entry_in(:france, "2027-06-05"), entry_in(:spain, "2027-06-01")])
+  one_way = overlooking(pack, 1, :entry(2))
+  expect pairs(one_way) == ["France Shorts > Spain Shorts"]
+  expect pairs(overlooking(one_way, 2, :entry(1))) == []
+}
+
+test "an exception covers a promise too, and not a festival with the same number" {
+  japan = entry_in(:japan, "2027-07-01", requires: :national, progress: sent(:confirmed))
+  pack = pack_of([entry_in(:spain, "2027-06-01", requires: :national), japan], screenings: [
+    cinema_night(:japan, "2027-05-01", is_confirmed: false),
+  ])
+  expect pairs(overlooking(pack, 2, :screening(1))) == ["Spain Shorts > Japan Shorts"]
+  expect pairs(overlooking(pack, 2, :entry(1))) == ["Cinema night > Japan Shorts"]
 }

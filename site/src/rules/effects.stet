@@ -76,8 +76,7 @@ pub fn between(before: Season, after: Season, record: Source? = none) -> Effects
           and now.obstacles.is_empty()
           and before.outlook(now.id) is some(was)
           and not was.is_ruled_out()
-          and was.can_claim(level)
-          and not now.can_claim(level) {
+          and (now.is_ruled_out() or (was.can_claim(level) and not now.can_claim(level))) {
         not result.is_empty()
           and result.forfeits.any(it => it.id == now.id and it.is_ruled_out == now.is_ruled_out())
       }
@@ -140,7 +139,12 @@ fn forfeits(before: Season, after: Season) -> List<Forfeit> {
   after.outlooks.filter_map(now => {
     if now.entry.progress != :listed or not now.obstacles.is_empty() { return none }
     was = try before.outlook(now.id)
-    if was.is_ruled_out() or best_lost(was, now) is none { return none }
+
+    // One that overlooked how its premiere was spent can be ruled out without losing another.
+    if was.is_ruled_out() or (best_lost(was, now) is none and not now.is_ruled_out()) {
+      return none
+    }
+
     Forfeit { id: now.id, name: now.entry.festival.name, is_ruled_out: now.is_ruled_out() }
   })
 }

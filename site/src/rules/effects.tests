@@ -1,4 +1,4 @@
-import ./helpers { cinema_night, entry_in, pack_of, sent, today }
+import ./helpers { cinema_night, entry_in, overlooking, pack_of, sent, today }
 import ./words
 
 // What moving an Irish film's one screening costs at a French festival.
@@ -44,4 +44,14 @@ test "a festival that's ruled out brings a warning only when she confirms it" {
       .effects_of(none, it => it.set_progress(1, sent(:confirmed))).conflicts
       .map(it => Text(words.conflict_verb(it)))
     == ["breaks your agreement with"]
+}
+
+test "an unchosen festival that overlooks one screening is still ruled out by the next" {
+  pack = pack_of([entry_in(:spain, "2027-06-01", progress: :listed)], screenings: [
+    cinema_night(:ireland, "2026-12-01"),
+  ])
+  found = season.of(overlooking(pack, 1, :screening(1)), today())
+    .effects_of(none, it => it.add_screening(cinema_night(:ireland, "2026-12-02")))
+  expect words.forfeits(found.forfeits)
+    == ["Of the festivals that you haven’t chosen, this rules out Spain Shorts."]
 }

@@ -2,7 +2,7 @@
 import time { Date }
 import ./festival { Fee, Festival }
 import ./film { Film }
-import ./premiere { Event, Occasion, Premiere }
+import ./premiere { Event, Occasion, Premiere, Source }
 
 pub table Status | label: Str {
   waiting        | "Sent, waiting to hear"
@@ -18,7 +18,8 @@ pub data Submission { status: Status, paid: Fee, declared: Premiere, slot: Date?
 
 pub type Progress = listed | chosen | sent(Submission)
 
-pub data Entry { festival: Festival, progress: Progress = :listed }
+// `overlooks` has the events that the festival has made an exception for.
+pub data Entry { festival: Festival, progress: Progress = :listed, overlooks: Set<Source> = Set() }
 
 pub fn Entry.submission(self) -> Submission? {
   if @progress is :sent(submission) { submission } else { none }

@@ -4,7 +4,7 @@ import ./entry { Entry, Progress, Status, Submission }
 import ./festival { Deadline, Festival }
 import ./film { Film, Screening }
 import ./pack { Pack }
-import ./premiere { Definition, Premiere }
+import ./premiere { Definition, Premiere, Source }
 
 pub fn day(text: Str) -> Date { Date.parse(text) else panic("{text} isn't a date") }
 
@@ -65,5 +65,11 @@ pub fn pack_of(entries: [Entry], screenings: [Screening] = []) -> Pack {
   var pack = Pack { film: irish_film() }
   for entry in entries { pack.add_entry(entry) }
   for screening in screenings { pack.add_screening(screening) }
+  pack
+}
+
+// The pack once the festival with this id has made an exception for `source`.
+pub fn overlooking(take pack: Pack, id: Int, source: Source) -> Pack {
+  pack.overlook(pack.entries[id].event(id), pack.event(source) else panic("it's in the pack"))
   pack
 }

@@ -9,7 +9,7 @@ import ./film { Screening }
 import ./helpers { day, entry_in, pack_of, shifted, today }
 import ./outlook { Verdict }
 import ./pack { Pack }
-import ./premiere { Area, Clause, Definition, Kind, Premiere }
+import ./premiere { Area, Clause, Definition, Kind, Premiere, Source }
 
 pub table Land | country: Country {
   home         | :ireland
@@ -29,6 +29,10 @@ pub type Setting = other(Kind) | private_for(Heads?)
 
 pub data Shown { land: Land?, setting: Setting, on_day: Offset, is_confirmed: Bool }
 
+// A screening or a festival, by its index.
+pub type Index = Int where 0 <= it <= 3
+pub type Record = own(Index) | festival(Index)
+
 pub data Entered {
   land: Land,
   format: Format,
@@ -43,6 +47,7 @@ pub data Entered {
   ignores: List<Kind>,
   ignores_private: Bool,
   crowd_limit: Heads?,
+  overlooks: List<Record>,
 }
 
 pub data World { own: List<Shown>, entered: List<Entered>, is_student_film: Bool }
@@ -63,7 +68,22 @@ pub fn World.pack(self) -> Pack {
   pack.film.is_student_film = @is_student_film
   for index, it in @own { pack.add_screening(it.screening(screening_name(index))) }
   for index, it in @entered { pack.add_entry(it.entry(festival_name(index))) }
+  for index, at in @entered {
+    for record in at.overlooks {
+      if pack.event(record.source()) is some(other) {
+        pack.overlook(pack.entries[index + 1].event(index + 1), other)
+      }
+    }
+  }
+
   pack
+}
+
+pub fn Record.source(self) -> Source {
+  match self {
+    :own(index) => :screening(index + 1)
+    :festival(index) => :entry(index + 1)
+  }
 }
 
 fn Shown.screening(self, name: Str) -> Screening {
@@ -116,6 +136,15 @@ fn Shown.kind(self) -> Kind {
 fn Entered.counts(self, kind: Kind) -> Bool {
   not @ignores.has(kind) and not (kind == :private and @ignores_private)
 }
+
+pub fn Record.name(self) -> Text {
+  match self {
+    :own(index) => screening_name(index)
+    :festival(index) => festival_name(index)
+  }
+}
+
+pub fn Entered.excuses(self, name: Str) -> Bool { @overlooks.any(it => it.name() == name) }
 
 fn Entered.closes(self) -> Int {
   @opens + if @is_long { 2 } else { 0 }
@@ -219,6 +248,7 @@ pub data Clash {
 
 fn World.clash(self, name: Str, shown: Shown, index: Int) -> Clash? {
   at = @entered[index]
+  if at.excuses(name) { return none }
   is_binding = at.stage == :confirmed and @left(index).has(at.declared)
   is_promised = is_binding and not shown.is_confirmed and shown.spends(at.requires, at) is none
   premiere = if is_promised { at.declared } else { at.requires }
@@ -238,6 +268,10 @@ fn World.suffered(self, index: Int) -> List<Clash> {
   }
 
   found
+}
+
+pub fn World.is_ruled_out(self, index: Int) -> Bool {
+  @suffered(index).any(it => it.earlier.is_fact)
 }
 
 fn World.caused(self, index: Int) -> List<Clash> {
@@ -277,7 +311,7 @@ pub fn World.given_up_for(self, index: Int) -> List<Text> {
 pub fn World.verdict(self, index: Int) -> Verdict {
   at = @entered[index]
   if at.stage is :rejected | :withdrawn { return :over }
-  if not @left(index).has(at.requires) { return :ruled_out }
+  if @is_ruled_out(index) { return :ruled_out }
   if at.stage == :confirmed { return :confirmed }
   if not @is_eligible(at) { return :ineligible }
   if @caused(index).any(it => it.later.is_fact) { return :would_spoil }

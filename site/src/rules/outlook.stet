@@ -11,7 +11,7 @@ pub type Verdict =
   | contested    // It conflicts with another possibility.
   | unmarked     // It would be one of those, but its last deadline has passed. Did she send it?
   | would_spoil  // Screening here would break her agreement with a festival that's confirmed.
-  | ruled_out    // A fact has used up the premiere that it requires.
+  | ruled_out    // A fact that it doesn't overlook has used up the premiere that it requires.
   | ineligible   // The film fails one of its other rules.
   | confirmed
   | over  // It turned the film down, or was turned down.
@@ -48,8 +48,7 @@ pub fn of(pack: Pack, id: Int, today: Date) -> Outlook {
   claim result.suffers == conflicts.against(id, pack.entries[id], pack.film, pack.events())
   claim result.causes == conflicts.caused_by(id, pack.entries[id], pack)
   claim result.premiere == pack.claim_at(id)
-  claim result.is_ruled_out()
-    == not result.occasion.can_claim(pack.entries[id].festival.requires, pack.events())
+  claim result.is_ruled_out() == not conflicts.meets_premiere_rule(pack, id)
 
   entry = pack.entries[id]
   events = pack.events()

@@ -2,7 +2,7 @@
 import ./entry { Entry, Progress, Submission }
 import ./festival { Festival }
 import ./film { Film, Screening }
-import ./premiere { Event, Premiere }
+import ./premiere { Event, Premiere, Source }
 
 pub data Pack {
   film: Film,
@@ -36,6 +36,14 @@ pub fn Pack.events(self) -> List<Event> {
   }
 
   events
+}
+
+// A record's event, whether or not it's in play.
+pub fn Pack.event(self, source: Source) -> Event? {
+  match source {
+    :screening(id) => (try @screenings.get(id)).event(id)
+    :entry(id) => (try @entries.get(id)).event(id)
+  }
 }
 
 // The premiere that the film can honestly claim at the festival with this id.
@@ -189,6 +197,46 @@ pub fn Pack.set_progress(edit self, id: Int, progress: Progress) {
   }
 
   if edit @entries.get(id) is some(entry) { entry.progress = progress }
+}
+
+// Records that `festival` will overlook `other`. Both are as she saw them, so if another tab has
+// changed either since, nothing is recorded.
+pub fn Pack.overlook(edit self, festival: Event, other: Event) {
+  spec is_current = old @event(festival.source) == festival and old @event(other.source) == other
+  claim @is_the_same_but_for_exceptions(old self)
+  claim every id, entry in old @entries {
+    every source: Source {
+      @entries[id].overlooks.has(source)
+        == (entry.overlooks.has(source)
+          or (is_current and festival.source == :entry(id) and other.source == source))
+    }
+  }
+
+  if @event(festival.source) != festival or @event(other.source) != other { return }
+  if festival.source is :entry(id) { @entries[id].overlooks.add(other.source) }
+}
+
+pub fn Pack.take_back(edit self, id: Int, overlooked: Source) {
+  claim @is_the_same_but_for_exceptions(old self)
+  claim every other, entry in old @entries {
+    every source: Source {
+      @entries[other].overlooks.has(source)
+        == (entry.overlooks.has(source) and not (other == id and source == overlooked))
+    }
+  }
+
+  if edit @entries.get(id) is some(entry) { entry.overlooks.swap_remove(overlooked) }
+}
+
+pub spec fn Pack.is_the_same_but_for_exceptions(self, other: Pack) -> Bool {
+  @film == other.film
+    and @screenings == other.screenings
+    and (every id, _ in other.entries { @entries.has(id) })
+    and every id, entry in @entries {
+      other.entries.get(id) is some(it)
+        and it.festival == entry.festival
+        and it.progress == entry.progress
+    }
 }
 
 fn unused_id(ids: [Int]) -> Int {

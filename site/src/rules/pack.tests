@@ -78,3 +78,12 @@ test "a screening can be added to a backup that has the highest possible id" {
 test "there's an unused id, whichever are taken" (ids: List<Int>) {
   expect not ids.has(unused_id(ids))
 }
+
+test "no exception is recorded for an event that another tab has changed since she saw it" {
+  var pack =
+    pack_of([entry_in(:spain, "2027-06-01")], screenings: [cinema_night(:ireland, "2026-12-01")])
+  (festival, night) = (pack.entries[1].event(1), pack.screenings[1].event(1))
+  pack.screenings[1].area = :within(:spain)
+  pack.overlook(festival, night)
+  expect pack.entries[1].overlooks.is_empty()
+}

@@ -12,7 +12,7 @@ pub data Season {
   // Every festival, chosen or not, in order of its opening day.
   outlooks: List<Outlook>,
   conflicts: List<Conflict>,
-  // The festivals in play whose premiere a fact has used up.
+  // The festivals in play whose required premiere a fact has used up, with no exception.
   ruled_out: Set<Source>,
 }
 

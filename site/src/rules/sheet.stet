@@ -91,8 +91,15 @@ fn disclosed(outlook: Outlook) -> List<Event> {
 }
 
 fn history_line(event: Event, outlook: Outlook) -> Text {
-  verdict = if outlook.occasion.counts(event) { "counts" } else { "doesn’t count" }
-  "{event.name}: {words.event_details(event)} ({verdict} under your rules)"
+  verdict = if not outlook.occasion.counts(event) {
+    "doesn’t count under your rules"
+  } else if outlook.entry.overlooks.has(event.source) {
+    "counts under your rules, but you have made an exception for it"
+  } else {
+    "counts under your rules"
+  }
+
+  "{event.name}: {words.event_details(event)} ({verdict})"
 }
 
 // The sheet as plain text, to paste into a festival's own form.

@@ -184,10 +184,12 @@ pub fn standing(verdict: Verdict, outlook: Outlook) -> Text {
 
   claimed = premiere(outlook.premiere, outlook.occasion.host)
   match verdict {
-    :clear | :contested => if outlook.premiere == :no_premiere {
+    :clear | :contested => if outlook.premiere != :no_premiere {
+      claimed
+    } else if outlook.entry.festival.requires == :no_premiere {
       "No premiere needed"
     } else {
-      claimed
+      "No premiere, by exception"
     }
     :confirmed => "Confirmed · {claimed}"
     :unmarked => "Not marked as sent"
