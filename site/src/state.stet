@@ -39,13 +39,13 @@ pub fn put_screening(opened: Opened<Screening>?, screening: Screening) {
   save(saved => saved.pack.put_screening(opened, screening))
 }
 
-pub fn remove_screening(id: Int) { save(saved => _ = saved.pack.screenings.swap_remove(id)) }
+pub fn remove_screening(id: Int) { save(saved => saved.pack.remove_screening(id)) }
 
 pub fn put_festival(opened: Opened<Festival>?, festival: Festival) {
   save(saved => saved.pack.put_festival(opened, festival))
 }
 
-pub fn remove_festival(id: Int) { save(saved => _ = saved.pack.entries.swap_remove(id)) }
+pub fn remove_festival(id: Int) { save(saved => saved.pack.remove_entry(id)) }
 
 pub fn choose(id: Int, is_chosen: Bool) { save(saved => saved.pack.choose(id, is_chosen)) }
 

@@ -4,6 +4,12 @@ import ../rules/words
 
 pub view EffectList(effects: Effects) {
   <ul class="effects">
+    for i, lapse in effects.lapses key i {
+      <li>
+        <span class="warning"><Icon name={icons.circle_alert}/></span>
+        <div>{words.lapse(lapse)}</div>
+      </li>
+    }
     for conflict in effects.conflicts + effects.broken_promises
         key (conflict.earlier.source, conflict.later.source) {
       <li>

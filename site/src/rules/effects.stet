@@ -16,6 +16,9 @@ pub data Downgrade { key id: Int, name: Text, host: Country, loss: Loss }
 // A festival that she could enter but hasn't chosen, where a premiere is lost.
 pub data Forfeit { key id: Int, name: Text, is_ruled_out: Bool }
 
+// An exception that a change drops, by the names of the festival and of what it overlooked.
+pub data Lapse { festival: Text, overlooked: Text }
+
 pub data Effects {
   // The conflicts that the change brings, and then the others that the changed record is in.
   conflicts: List<Conflict>,
@@ -25,6 +28,7 @@ pub data Effects {
   broken_promises: List<Conflict>,
   downgrades: List<Downgrade>,
   forfeits: List<Forfeit>,
+  lapses: List<Lapse>,
 }
 
 pub fn Effects.is_empty(self) -> Bool {
@@ -33,6 +37,7 @@ pub fn Effects.is_empty(self) -> Bool {
     and @broken_promises.is_empty()
     and @downgrades.is_empty()
     and @forfeits.is_empty()
+    and @lapses.is_empty()
 }
 
 // Whether the change breaks a promise, or brings a conflict in which one side is confirmed.
@@ -92,6 +97,7 @@ pub fn between(before: Season, after: Season, record: Source? = none) -> Effects
     broken_promises: after.outlooks.flat_map(now => broken_promises(before, now, after.pack.film)),
     downgrades: downgrades(before, after),
     forfeits: forfeits(before, after),
+    lapses: after.outlooks.flat_map(now => lapses(before, now)),
   }
 }
 
@@ -147,6 +153,14 @@ fn forfeits(before: Season, after: Season) -> List<Forfeit> {
 
     Forfeit { id: now.id, name: now.entry.festival.name, is_ruled_out: now.is_ruled_out() }
   })
+}
+
+fn lapses(before: Season, now: Outlook) -> List<Lapse> {
+  was = before.pack.entries.get(now.id) else return []
+  before.pack
+    .overlooked_by(was)
+    .filter(event => not now.entry.overlooks.has(event.source))
+    .map(event => Lapse { festival: now.entry.festival.name, overlooked: event.name })
 }
 
 fn best_lost(was: Outlook, now: Outlook) -> Premiere? {

@@ -121,7 +121,15 @@ pub fn Pack.add_screening(edit self, take screening: Screening) {
   claim @screenings.size == old @screenings.size + 1 and @screenings.values().has(screening)
   claim every id, other in old @screenings { @screenings.get(id) == other }
 
-  @screenings[unused_id(@screenings.keys())] = screening
+  // A backup that was edited by hand may have an exception for a record that isn't there.
+  id = unused_id(@screenings.keys())
+  @drop_exceptions_for(:screening(id))
+  @screenings[id] = screening
+}
+
+pub fn Pack.remove_screening(edit self, id: Int) {
+  @drop_exceptions_for(:screening(id))
+  _ = @screenings.swap_remove(id)
 }
 
 // A record as it was when its form was opened. By the time that's saved, another tab may have
@@ -138,6 +146,7 @@ pub fn Pack.put_screening(edit self, opened: Opened<Screening>?, take screening:
   claim @screenings.values().has(screening)
 
   if opened is some(it) and @screenings.get(it.id) == it.was {
+    if screening.terms() != it.was.terms() { @drop_exceptions_for(:screening(it.id)) }
     @screenings[it.id] = screening
   } else {
     @add_screening(screening)
@@ -146,9 +155,18 @@ pub fn Pack.put_screening(edit self, opened: Opened<Screening>?, take screening:
 
 pub fn Pack.add_entry(edit self, take entry: Entry) {
   claim @entries.size == old @entries.size + 1 and @entries.values().has(entry)
-  claim every id, other in old @entries { @entries.get(id) == other }
+  claim every id, other in old @entries {
+    @entries.get(id) is some(it) and it.festival == other.festival and it.progress == other.progress
+  }
 
-  @entries[unused_id(@entries.keys())] = entry
+  id = unused_id(@entries.keys())
+  @drop_exceptions_for(:entry(id))
+  @entries[id] = entry
+}
+
+pub fn Pack.remove_entry(edit self, id: Int) {
+  @drop_exceptions_for(:entry(id))
+  _ = @entries.swap_remove(id)
 }
 
 // Changes the rules of the festival that was opened. If there's no such festival now, this one is
@@ -169,6 +187,7 @@ pub fn Pack.put_festival(edit self, opened: Opened<Festival>?, take festival: Fe
   claim any _, entry in @entries { entry.festival == festival }
 
   if opened is some(it) and @entries.get(it.id) is some(entry) and entry.festival == it.was {
+    if festival.terms() != it.was.terms() { @drop_exceptions_for(:entry(it.id)) }
     @entries[it.id].festival = festival
   } else {
     @add_entry(Entry { festival, progress: :chosen })
@@ -226,6 +245,15 @@ pub fn Pack.take_back(edit self, id: Int, overlooked: Source) {
   }
 
   if edit @entries.get(id) is some(entry) { entry.overlooks.swap_remove(overlooked) }
+}
+
+fn Pack.drop_exceptions_for(edit self, source: Source) {
+  for id in @entries.keys() { @take_back(id, source) }
+}
+
+// The events that this festival overlooks, in order of date.
+pub fn Pack.overlooked_by(self, entry: Entry) -> List<Event> {
+  entry.overlooks.filter_map(source => @event(source)).sorted_by(event => event.day)
 }
 
 pub spec fn Pack.is_the_same_but_for_exceptions(self, other: Pack) -> Bool {

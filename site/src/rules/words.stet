@@ -2,7 +2,7 @@
 import time { Date }
 import ./conflicts { Conflict }
 import ./countries { Country }
-import ./effects { Downgrade, Forfeit }
+import ./effects { Downgrade, Forfeit, Lapse }
 import ./entry { Entry }
 import ./festival { Euros, Festival, Obstacle }
 import ./film { Film }
@@ -133,6 +133,10 @@ pub fn forfeits(lost: [Forfeit]) -> List<Text> {
   }
 
   sentences
+}
+
+pub fn lapse(dropped: Lapse) -> Text {
+  "The exception that {dropped.festival} made for {dropped.overlooked} will be dropped, since it was for that event as it stood."
 }
 
 pub fn obstacle(reason: Obstacle, festival: Festival, film: Film) -> Text {
