@@ -36,6 +36,11 @@ pub fn record_entry(tab: BrowserTab, name: Str, status: Str, told: Str? = none) 
   save_form(tab)
 }
 
+pub fn record_exception(tab: BrowserTab, festival: Str, other: Str) {
+  tab.click("Season")
+  tab.click("Record an exception: {festival} will overlook {other}")
+}
+
 // Each live conflict with this festival's rule, as the other event and what the rule starts with.
 pub fn conflicts_with(tab: BrowserTab, name: Str) -> List<Text> {
   tab.click("Season")

@@ -11,6 +11,7 @@ import ./rules/example
 import ./rules/festival { Festival }
 import ./rules/film { Film, Screening }
 import ./rules/pack { Opened, Pack }
+import ./rules/premiere { Event, Source }
 import ./rules/season as seasons
 
 data Saved { pack: Pack, is_example: Bool = false }
@@ -52,6 +53,14 @@ pub fn choose(id: Int, is_chosen: Bool) { save(saved => saved.pack.choose(id, is
 pub fn set_progress(id: Int, progress: Progress) {
   save(saved => saved.pack.set_progress(id, progress))
 }
+
+// Returns false if another tab has changed either event, so that nothing was recorded.
+pub fn overlook(festival: Event, other: Event) -> Bool {
+  save(saved => saved.pack.overlook(festival, other))
+  festival.source is :entry(id) and (@pack.entries.get(id)?.overlooks.has(other.source) else false)
+}
+
+pub fn take_back(id: Int, overlooked: Source) { save(saved => saved.pack.take_back(id, overlooked)) }
 
 pub fn change_film(make_change: pure fn(edit Film)) {
   if not @is_editing_film { @history.record(@store.value) }

@@ -48,6 +48,8 @@
   text-transform: uppercase;
 }
 
+.remedies { display: flex; flex-wrap: wrap; grid-column: 1 / -1; gap: 0.5rem; }
+
 @media (max-width: 640px) {
   .conflict { grid-template-columns: 1fr; }
   .verb { justify-self: start; padding-right: 0.75rem; }

@@ -1,6 +1,9 @@
+import icons { Icon }
+import widgets/toasts
 import ../rules/conflicts { Conflict }
 import ../rules/premiere { Event }
 import ../rules/words
+import ../state
 
 pub view ConflictList(conflicts: [Conflict]) {
   <ul class="conflicts">
@@ -10,9 +13,29 @@ pub view ConflictList(conflicts: [Conflict]) {
         <span class="verb">{words.conflict_verb(conflict)}</span>
         <Party event={conflict.later}/>
         <p class="rule"><b>"The rule"</b> " " {words.conflict_rule(conflict)}</p>
+        <Remedies conflict={conflict}/>
       </li>
     }
   </ul>
+}
+
+view Remedies(conflict: Conflict) {
+  live agreement = "{conflict.later.name} will overlook {conflict.earlier.name}"
+
+  fn record() {
+    message = "{@agreement}. You can take that back on its card, under Festivals."
+    if state.overlook(conflict.later, conflict.earlier) {
+      toasts.show(message, kind: :success)
+    } else {
+      toasts.show("Another tab has changed this conflict, so nothing was recorded.", kind: :error)
+    }
+  }
+
+  <div class="remedies screen-only">
+    <button class="small" aria-label="Record an exception: {@agreement}" on.click={record()}>
+      <Icon name={icons.handshake}/>"Record an exception"
+    </button>
+  </div>
 }
 
 view Party(event: Event) {

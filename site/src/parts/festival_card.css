@@ -21,6 +21,11 @@ header p { margin: 0.1rem 0 0; color: var(--muted-foreground); font-size: 0.9rem
 dt { color: var(--muted-foreground); font-size: inherit; font-weight: 400; }
 dt, dd { margin: 0; }
 
+.exceptions { margin-top: 0.6rem; padding-top: 0.6rem; border-top: 1px solid var(--border); font-size: 0.9rem; }
+.exceptions ul { display: grid; gap: 0.3rem; margin: 0.3rem 0 0; padding: 0; list-style: none; }
+.exceptions li { display: grid; grid-template-columns: minmax(0, 1fr) auto; gap: 0.5rem; align-items: center; }
+.exceptions small { display: block; color: var(--muted-foreground); }
+
 .verdict { padding: 0.6rem 0.8rem; border-radius: var(--radius); background: var(--wash); font-size: 0.9rem; }
 .verdict strong { color: var(--tone); font: 700 1.05rem var(--font-heading); }
 .verdict p { margin: 0.15rem 0 0; }

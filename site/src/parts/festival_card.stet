@@ -24,7 +24,10 @@ pub view FestivalCard(outlook: Outlook, on.open) {
       <h3>{festival.name}</h3>
       <p>"{words.place(festival)} · {words.dates(festival.opens, festival.closes)}"</p>
     </header>
-    <Terms entry={outlook.entry}/>
+    <div class="rules" tabindex="-1">
+      <Terms entry={outlook.entry}/>
+      <Exceptions outlook={outlook}/>
+    </div>
     <div class="verdict">
       <strong>{words.headline(verdict, outlook)}</strong>
       for i, reason in words.reasons(state.season, outlook) key i { <p>{reason}</p> }
@@ -77,4 +80,28 @@ view Terms(entry: Entry) {
     <dt>"Takes"</dt><dd>{words.limits(festival)}</dd>
     <dt>"Fee"</dt><dd>{words.quote(entry, state.pack.film, state.today)}</dd>
   </dl>
+}
+
+view Exceptions(outlook: Outlook) {
+  name = outlook.entry.festival.name
+  overlooked = state.pack.overlooked_by(outlook.entry)
+  if overlooked.is_empty() { return }
+
+  <div class="exceptions">
+    <p class="eyebrow muted">"Its exceptions"</p>
+    <ul>
+      for event in overlooked {
+        <li>
+          <div><b>{event.name}</b><small>{words.event_details(event)}</small></div>
+          <button
+            class="small ghost"
+            aria-label="Take back {name}’s exception for {event.name}"
+            on.click={state.take_back(outlook.id, event.source)}
+          >
+            "Take back"
+          </button>
+        </li>
+      }
+    </ul>
+  </div>
 }

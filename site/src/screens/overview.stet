@@ -45,7 +45,7 @@ view Conflicts(season: Season) {
   live_ones = season.live_conflicts()
   moot = season.moot_conflicts()
 
-  <section id="conflicts">
+  <section id="conflicts" tabindex="-1">
     <hgroup>
       <h2>"Conflicts"</h2>
       <p>"Confirmed screenings are facts. Pending entries and ideas are only possible."</p>
