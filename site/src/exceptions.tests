@@ -151,3 +151,30 @@ test "two tabs keep each other's exceptions, and an open form doesn't erase one"
   record_exception(first, "Lanterne d’Or", "Harbour Light")
   expect exceptions_of(second, "Lanterne d’Or") == ["Harbour Light", "First Reel"]
 }
+
+test "a conflict's letter asks the festival whose rule it is, and copying it changes nothing" {
+  tab = keep_example()
+  saved = tab.stored(:local, "entry-pack")
+  tab.click("Write a letter to Lanterne d’Or about Harbour Light")
+  tab.click("Copy the letter")
+  expect tab.copied() == """
+    Dear Lanterne d’Or,
+
+    I am writing to ask for an exception for my film “The Salt Year”.
+
+    It concerns Harbour Light (Festival screening · Ireland · 13 Apr 2027 to 18 Apr 2027). It isn’t confirmed.
+
+    The rule is this: Lanterne d’Or requires the world premiere, and counts earlier festival screenings anywhere in the world.
+
+    If it goes ahead, the best that I could offer you is the international premiere. Would you be willing to overlook Harbour Light?
+
+    Yours sincerely,
+    Niamh Okafor
+    """
+  tab.click("Close")
+
+  tab.click("Write a letter to Copper Sky about {release}")
+  expect tab.has_text(css(".letter"), "If it goes ahead, no premiere would be left to offer you.")
+  tab.click("Copy the letter")
+  expect saved is not none and tab.stored(:local, "entry-pack") == saved
+}

@@ -4,6 +4,7 @@ import ../rules/conflicts { Conflict }
 import ../rules/premiere { Event }
 import ../rules/words
 import ../state
+import ./letter_dialog { LetterDialog }
 
 pub view ConflictList(conflicts: [Conflict]) {
   <ul class="conflicts">
@@ -20,6 +21,8 @@ pub view ConflictList(conflicts: [Conflict]) {
 }
 
 view Remedies(conflict: Conflict) {
+  var is_writing = false
+
   live agreement = "{conflict.later.name} will overlook {conflict.earlier.name}"
 
   fn record() {
@@ -32,10 +35,18 @@ view Remedies(conflict: Conflict) {
   }
 
   <div class="remedies screen-only">
+    <button
+      class="small"
+      aria-label="Write a letter to {conflict.later.name} about {conflict.earlier.name}"
+      on.click={@is_writing = true}
+    >
+      <Icon name={icons.mail}/>"Write a letter"
+    </button>
     <button class="small" aria-label="Record an exception: {@agreement}" on.click={record()}>
       <Icon name={icons.handshake}/>"Record an exception"
     </button>
   </div>
+  if @is_writing { <LetterDialog conflict={conflict} on.close={@is_writing = false}/> }
 }
 
 view Party(event: Event) {

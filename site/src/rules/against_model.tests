@@ -5,6 +5,7 @@ import ./conflicts { Conflict }
 import ./effects
 import ./fees
 import ./helpers { day, today }
+import ./letter
 import ./model { Clash, Entered, Hitch, Offset, Party, Shown, Stage, World, festival_name, june }
 import ./reminders
 import ./season as seasons
@@ -137,6 +138,29 @@ test "a preview names each festival where a change takes a premiere away" (
       == after.is_ruled_out(index)
     expect found.downgrades.any(it => it.id == index + 1)
       == (not lost.is_empty() and not after.is_ruled_out(index))
+  }
+}
+
+test "each letter offers the best premiere that the facts and its one event leave" (
+  own: List<Shown>,
+  entered: List<Entered>,
+) {
+  world = World.of(own, entered, true)
+  pack = world.pack()
+  for conflict in seasons.of(pack, today()).conflicts {
+    :entry(id) = conflict.later.source else panic("the later event is a festival")
+    at = world.entered[id - 1]
+    other = world.others(id - 1)[conflict.earlier.name]
+    best = world.left(id - 1).filter(level => other.spends(level, at) is none)[0]
+    continent = if at.land is :home | :near { "European" } else { "Asian" }
+    offers: List<Text> = ["world", "international", continent, "national"]
+    expect letter.write(conflict, pack).contains(
+      if offers.get(Int(best)) is some(name) {
+        "offer you is the {name} premiere."
+      } else {
+        "no premiere would be left"
+      }
+    )
   }
 }
 
