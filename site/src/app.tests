@@ -145,8 +145,8 @@ fn forms_for(name: Str) -> List<(Text, Text)> {
 test "each form names every conflict that its record is in, however old" {
   set_time_limit(120s)
   tab = open_tab("/")
-  pairs = tab.texts(css("#conflicts > ul .party strong")).chunks(2).map(it => (it[0], it[1]))
-  verbs = tab.texts(css("#conflicts > ul .verb"))
+  pairs = tab.texts(css("#conflicts > .groups .party strong")).chunks(2).map(it => (it[0], it[1]))
+  verbs = tab.texts(css("#conflicts > .groups .verb"))
   expect pairs.size == 5
   for i, (earlier, later) in pairs {
     for (screen, opener) in forms_for(earlier) + forms_for(later) {

@@ -60,7 +60,9 @@ pub fn overlook(festival: Event, other: Event) -> Bool {
   festival.source is :entry(id) and (@pack.entries.get(id)?.overlooks.has(other.source) else false)
 }
 
-pub fn take_back(id: Int, overlooked: Source) { save(saved => saved.pack.take_back(id, overlooked)) }
+pub fn take_back(id: Int, overlooked: Source) {
+  save(saved => saved.pack.take_back(id, overlooked))
+}
 
 pub fn change_film(make_change: pure fn(edit Film)) {
   if not @is_editing_film { @history.record(@store.value) }

@@ -1,3 +1,8 @@
+.groups { display: grid; grid-template-columns: minmax(0, 1fr); gap: 0.85rem; }
+.groups:empty { display: none; }
+summary b { font: 600 1.15rem var(--font-heading); }
+.count { margin-inline: 0.35rem; color: var(--muted-foreground); font-weight: 400; }
+
 .conflicts { display: grid; gap: 0.75rem; margin: 0; padding: 0; list-style: none; }
 
 .conflict {

@@ -2,11 +2,32 @@ import icons { Icon }
 import widgets/toasts
 import ../rules/conflicts { Conflict }
 import ../rules/premiere { Event }
+import ../rules/season { Group }
 import ../rules/words
 import ../state
 import ./letter_dialog { LetterDialog }
 
-pub view ConflictList(conflicts: [Conflict]) {
+pub view ConflictGroups(groups: [Group], starts_open: Bool) {
+  <div class="groups">
+    for group in groups { <ConflictGroup group={group} starts_open={starts_open}/> }
+  </div>
+}
+
+view ConflictGroup(group: Group, starts_open: Bool) {
+  // A group stays as she left it when an exception changes the count.
+  var is_open = starts_open
+
+  <details class="group" open={@is_open}>
+    <summary on.click.prevent={@is_open = not @is_open}>
+      <b>{group.festival}</b>
+      " " <span class="count">{group.conflicts.size.with_noun("conflict", "conflicts")}</span>
+      if group.is_ruled_out { " " <span class="badge danger">"Ruled out"</span> }
+    </summary>
+    if @is_open { <ConflictList conflicts={group.conflicts}/> }
+  </details>
+}
+
+view ConflictList(conflicts: [Conflict]) {
   <ul class="conflicts">
     for conflict in conflicts key (conflict.earlier.source, conflict.later.source) {
       <li class="conflict" class.settled={conflict.earlier.is_fact or conflict.later.is_fact}>
@@ -46,7 +67,9 @@ view Remedies(conflict: Conflict) {
       <Icon name={icons.handshake}/>"Record an exception"
     </button>
   </div>
-  if @is_writing { <LetterDialog conflict={conflict} on.close={@is_writing = false}/> }
+  if @is_writing {
+    <LetterDialog conflict={conflict} on.close={@is_writing = false}/>
+  }
 }
 
 view Party(event: Event) {

@@ -85,6 +85,7 @@ view Terms(entry: Entry) {
 view Exceptions(outlook: Outlook) {
   name = outlook.entry.festival.name
   overlooked = state.pack.overlooked_by(outlook.entry)
+
   if overlooked.is_empty() { return }
 
   <div class="exceptions">

@@ -157,8 +157,7 @@ fn forfeits(before: Season, after: Season) -> List<Forfeit> {
 
 fn lapses(before: Season, now: Outlook) -> List<Lapse> {
   was = before.pack.entries.get(now.id) else return []
-  before.pack
-    .overlooked_by(was)
+  before.pack.overlooked_by(was)
     .filter(event => not now.entry.overlooks.has(event.source))
     .map(event => Lapse { festival: now.entry.festival.name, overlooked: event.name })
 }

@@ -89,6 +89,33 @@ pub fn Season.moot_conflicts(self) -> List<Conflict> {
   @conflicts.filter(it => @is_moot(it))
 }
 
+// The conflicts over one festival's rule.
+pub data Group { key id: Int, festival: Text, is_ruled_out: Bool, conflicts: List<Conflict> }
+
+// Ruled-out festivals come first, and then they're in order of opening day.
+pub fn Season.grouped(self, found: [Conflict]) -> List<Group> {
+  claim every group in result {
+    not group.conflicts.is_empty()
+      and group.conflicts == found.filter(it => it.later.source == :entry(group.id))
+  }
+
+  claim every conflict in found {
+    if @outlooks.any(it => conflict.later.source == :entry(it.id)) {
+      result.any(group => group.conflicts.has(conflict))
+    }
+  }
+
+  @outlooks
+    .map(outlook => Group {
+      id: outlook.id,
+      festival: outlook.entry.festival.name,
+      is_ruled_out: outlook.is_ruled_out(),
+      conflicts: found.filter(it => it.later.source == :entry(outlook.id)),
+    })
+    .filter(group => not group.conflicts.is_empty())
+    .sorted_by(group => not group.is_ruled_out)
+}
+
 // What she gives up by screening at this festival, in order of date: the later festivals that it
 // rules out, and the earlier possibilities that she'd have to turn down.
 pub fn Season.rivals(self, outlook: Outlook) -> List<Event> {

@@ -1,5 +1,5 @@
 import ./entry { Progress }
-import ./helpers { cinema_night, entry_in, pack_of, sent, today }
+import ./helpers { cinema_night, day, entry_in, pack_of, sent, today }
 import ./premiere { Premiere }
 
 fn verdicts(pack: Pack) -> List<Verdict> {
@@ -60,4 +60,19 @@ test "a declaration is false once a fact contradicts it" {
   pack.entries[3].progress = sent(:waiting)
   expect outlook.of(pack, 3, today()).false_declaration() is none
   expect outlook.of(pack.accepting(1), 3, today()).false_declaration() == some(Premiere.world)
+}
+
+test "groups go by a festival's opening day, and not by the day of its screening" {
+  whole = of(
+    pack_of(
+      [
+        entry_in(:spain, "2027-06-02", requires: :continental),
+        entry_in(:japan, "2027-06-01", progress: sent(:confirmed, slot: day("2027-06-05"))),
+      ],
+      screenings: [cinema_night(:ireland, "2027-05-01", is_confirmed: false)],
+    ),
+    today(),
+  )
+  expect whole.grouped(whole.live_conflicts()).map(it => (copy it.festival, it.conflicts.size))
+    == [("Japan Shorts", 2), ("Spain Shorts", 1)]
 }

@@ -1,5 +1,5 @@
 // The first screen, which shows the whole season and its conflicts.
-import ../parts/conflict_list { ConflictList }
+import ../parts/conflict_list { ConflictGroups }
 import ../parts/reminder_list { ReminderList }
 import ../parts/ticket { Ticket }
 import ../parts/trade_offs { TradeOffs }
@@ -7,6 +7,8 @@ import ../parts/what_if { WhatIf }
 import ../rules/season { Season }
 import ../sections
 import ../state
+
+const most_conflicts_unfolded = 12
 
 pub view Overview() {
   <Ticket season={state.season}/>
@@ -44,6 +46,7 @@ view Timeline() {
 view Conflicts(season: Season) {
   live_ones = season.live_conflicts()
   moot = season.moot_conflicts()
+  starts_open = live_ones.size <= most_conflicts_unfolded
 
   <section id="conflicts" tabindex="-1">
     <hgroup>
@@ -55,11 +58,11 @@ view Conflicts(season: Season) {
         "No screening, past or possible, rules out a festival that you’ve chosen."
       </p>
     }
-    <ConflictList conflicts={live_ones}/>
+    <ConflictGroups groups={season.grouped(live_ones)} starts_open={starts_open}/>
     if not moot.is_empty() {
       <details>
         <summary>"{moot.size} more with a festival that’s already ruled out"</summary>
-        <ConflictList conflicts={moot}/>
+        <ConflictGroups groups={season.grouped(moot)} starts_open={starts_open}/>
       </details>
     }
   </section>

@@ -14,7 +14,9 @@ test "a first visit shows the example film and what's left of its world premiere
 
 test "each conflict shows its two events and its rule" {
   tab = open_tab("/")
-  expect tab.texts(css("#conflicts > ul .party strong")).chunks(2).map(pair => pair.join(" > "))
+  expect tab.texts(css("#conflicts > .groups .party strong"))
+      .chunks(2)
+      .map(pair => pair.join(" > "))
     == [
       "Graduation showcase > Premio Bora",
       "Harbour Light > Lanterne d’Or",
@@ -205,16 +207,70 @@ test "one public screening spends the world premiere everywhere, and no conflict
   tab.click("Season")
   expect tab.texts(css(".spent .tally")) == ["spent at all your festivals"]
   tab.click("9 more with a festival that’s already ruled out")
-  expect tab.texts(css("#conflicts details .party strong")).chunks(2).map(pair => pair.join(" > "))
+  expect tab.texts(css("#conflicts > details .party strong"))
+      .chunks(2)
+      .map(pair => pair.join(" > "))
     == [
       "Harbour Light > Lanterne d’Or",
-      "Harbour Light > Premio Bora",
       "First Reel > Lanterne d’Or",
+      "Harbour Light > Premio Bora",
       "First Reel > Premio Bora",
-      "Lanterne d’Or > Long Night Shorts",
       "Lanterne d’Or > Premio Bora",
       "Long Night Shorts > Premio Bora",
       "Release on my channel > Premio Bora",
       "Copper Sky > Premio Bora",
+      "Lanterne d’Or > Long Night Shorts",
     ]
+}
+
+fn groups(tab: BrowserTab) -> List<Text> { tab.texts(css("#conflicts > .groups summary")) }
+
+test "conflicts are grouped by whose rule it is, with ruled-out festivals first" {
+  tab = open_tab("/")
+  expect groups(tab) == [
+    "Premio Bora 1 conflict Ruled out",
+    "Lanterne d’Or 2 conflicts",
+    "Long Night Shorts 1 conflict",
+    "Copper Sky 1 conflict",
+  ]
+  expect tab.texts(css(".conflict")).size == 5
+
+  tab.click("Record an exception: Premio Bora will overlook Graduation showcase")
+  expect groups(tab) == [
+    "Lanterne d’Or 2 conflicts",
+    "Long Night Shorts 1 conflict",
+    "Copper Sky 1 conflict",
+    "Premio Bora 6 conflicts",
+  ]
+  expect tab.texts(css(".conflict")).size == 10
+}
+
+test "groups start folded with thirteen live conflicts, and stay as she leaves them" {
+  tab = open_tab("/")
+  tab.click("Record an exception: Premio Bora will overlook Graduation showcase")
+  tab.click("Festivals")
+  tab.click("Enter Open Window")
+  tab.click("Season")
+  expect tab.texts(css(".conflict")).size == 12
+
+  tab.click("Festivals")
+  tab.click("Enter Ironworks")
+  tab.click("Season")
+  tab.click(css(".group summary", showing: "Premio Bora"))
+  tab.click("Record an exception: Premio Bora will overlook Ironworks")
+  expect tab.texts(css(".conflict")).size == 7
+  tab.click("Film")
+  tab.click("Season")
+  expect groups(tab) == [
+    "Lanterne d’Or 2 conflicts",
+    "Long Night Shorts 1 conflict",
+    "Ironworks 1 conflict",
+    "Copper Sky 2 conflicts",
+    "Premio Bora 7 conflicts",
+  ]
+  expect tab.texts(css(".conflict")).size == 0
+
+  tab.click(css(".group summary", showing: "Lanterne d’Or"))
+  tab.click("Record an exception: Lanterne d’Or will overlook First Reel")
+  expect tab.texts(css(".conflict strong")) == ["Harbour Light", "Lanterne d’Or"]
 }
