@@ -66,9 +66,9 @@ action copy_sheet(sheet: Sheet) {
 view Contents(sheet: Sheet) {
   <dl>
     for (label, value) in sheet.particulars key label { <dt>{label}</dt><dd>{value}</dd> }
-    <dt>"Shown before"</dt>
+    <dt>"Earlier screenings"</dt>
     <dd class="history">
-      if sheet.history.is_empty() { <p>"Never"</p> }
+      if sheet.history.is_empty() { <p>"None"</p> }
       for i, line in sheet.history key i { <p>{line}</p> }
     </dd>
   </dl>

@@ -237,3 +237,11 @@ test "the day of her screening is kept, and goes on the agenda" {
   tab.click("Dates")
   expect tab.texts(css("[data-topic=screening] time"))[0] == "5 Jun 2027"
 }
+
+test "a confirmed screening that's still to come is listed, but not as one that has been shown" {
+  tab = open_entries()
+  confirm(tab, "Harbour Light")
+  expect tab.texts(on_sheet("Copper Sky", "dt")).last() == "Earlier screenings"
+  expect tab.texts(on_sheet("Copper Sky", ".history p"))[2].starts_with("Harbour Light:")
+  expect not tab.texts(on_sheet("Copper Sky", ".paper"))[0].lower_ascii().contains("shown")
+}
