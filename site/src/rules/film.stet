@@ -3,8 +3,11 @@ import time { Date }
 import ./countries { Country }
 import ./premiere { Area, Event, Kind }
 
-pub type Minutes = Int where 0 <= it <= 999, "Give a whole number of minutes, up to 999."
-pub type Seconds = Int where 0 <= it <= 59, "Give a number of seconds from 0 to 59."
+pub const most_minutes = 999
+pub const most_seconds = 59
+
+pub type Minutes = Int where 0 <= it <= most_minutes, "Give a whole number of minutes, up to 999."
+pub type Seconds = Int where 0 <= it <= most_seconds, "Give a number of seconds from 0 to 59."
 
 pub data Film {
   title: Text = "",

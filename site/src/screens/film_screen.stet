@@ -1,7 +1,9 @@
 // The form for the film itself, which saves as she types.
 import ../parts/country_options { CountryOptions }
+import ../parts/length_field { LengthField }
 import ../parts/pack_actions { PackActions }
 import ../parts/screening_list { ScreeningList }
+import ../rules/film { most_minutes, most_seconds }
 import ../sections
 import ../state
 
@@ -53,22 +55,20 @@ view FilmForm() {
       <fieldset>
         <legend>"Length, with the credits"</legend>
         <div class="pair">
-          <label>
-            "Minutes"
-            <input
-              inputmode="numeric"
-              value={@film.minutes}
-              on.change={state.change_film(it => it.minutes = value)}
-            />
-          </label>
-          <label>
-            "Seconds"
-            <input
-              inputmode="numeric"
-              value={@film.seconds}
-              on.change={state.change_film(it => it.seconds = value)}
-            />
-          </label>
+          <LengthField
+            label="Minutes"
+            unit="minutes"
+            number={@film.minutes}
+            most={most_minutes}
+            on.set={state.change_film(it => it.minutes = value)}
+          />
+          <LengthField
+            label="Seconds"
+            unit="seconds"
+            number={@film.seconds}
+            most={most_seconds}
+            on.set={state.change_film(it => it.seconds = value)}
+          />
         </div>
       </fieldset>
       <div class="pair">

@@ -28,6 +28,33 @@ test "a length that makes no sense isn't saved" {
   expect tab.has_text(css(".credits"), "14 min 32 s")
 }
 
+test "a length that isn't whole is turned down beside its field, until she mends it" {
+  mistake = each("16:20", "15.5", "")
+  (field, unit, most, length) =
+    each(("Minutes", "minutes", 999, "16 min 32 s"), ("Seconds", "seconds", 59, "14 min 16 s"))
+  (tab, other) = (open_tab("/"), open_tab("/"))
+  tab.click("Film")
+  tab.type(field, mistake)
+  tab.focus("Title")
+  message = "Give whole {unit}, from 0 to {most}. The length wasn’t changed."
+  expect tab.texts(css("#{unit}-problem")) == [message] and tab.value(field) == mistake
+  expect other.has_text(css(".credits"), "14 min 32 s") and tab.is_disabled("Undo")
+
+  tab.type(field, "16")
+  tab.focus("Title")
+  expect not tab.is_visible(message) and other.has_text(css(".credits"), length)
+}
+
+test "a mistake in the length gives way to Undo" {
+  tab = open_tab("/")
+  tab.click("Film")
+  tab.type("Minutes", "16")
+  tab.press("enter")
+  tab.type("Minutes", "16:20")
+  tab.click("Undo")
+  expect tab.value("Minutes") == "14" and not tab.screen().contains("wasn’t changed")
+}
+
 test "a longer cut is no longer eligible where it's over the limit" {
   tab = open_tab("/")
   tab.click("Film")
