@@ -95,7 +95,7 @@ view Exceptions(outlook: Outlook) {
         <li>
           <div><b>{event.name}</b><small>{words.event_details(event)}</small></div>
           <button
-            class="small ghost"
+            class="small"
             aria-label="Take back {name}’s exception for {event.name}"
             on.click={state.take_back(outlook.id, event.source)}
           >
