@@ -167,3 +167,49 @@ pub proof fn accepting_does_what_was_foretold(pack: Pack, yes: Int, other: Int) 
     }
   }
 }
+
+// An exception excuses only the one event, at the one festival, that it was given for. Here `after`
+// is `before` with that exception, as Pack.overlook leaves it.
+pub proof fn an_exception_excuses_one_pair(
+  before: Pack,
+  after: Pack,
+  by: Int,
+  excused: Source,
+  it: Conflict,
+) {
+  require after.is_the_same_but_for_exceptions(before)
+  require every id, entry in before.entries {
+    every source: Source {
+      after.entries[id].overlooks.has(source)
+        == (entry.overlooks.has(source) or (id == by and source == excused))
+    }
+  }
+
+  claim find_all(after).has(it)
+    == (find_all(before).has(it)
+      and not (it.later.source == :entry(by) and it.earlier.source == excused))
+
+  pack.exceptions_change_no_event(after, before)
+  if it.later.source is :entry(id) and before.entries.has(id) {
+    spec (was, now) = (before.entries[id], after.entries[id])
+    pack.exceptions_change_no_claim(after, before, id)
+    prove now.occasion(id, after.film) == was.occasion(id, before.film)
+    prove now.event(id) == was.event(id) and now.promise() == was.promise()
+    prove now.is_in_play(after.film) == was.is_in_play(before.film)
+    prove after.events().has(it.earlier) == before.events().has(it.earlier)
+    prove find_all(after).has(it)
+      == (now.is_in_play(after.film)
+        and after.events().has(it.earlier)
+        and between(it.earlier, id, now, after.film, after.events()) == some(it))
+    prove find_all(before).has(it)
+      == (was.is_in_play(before.film)
+        and before.events().has(it.earlier)
+        and between(it.earlier, id, was, before.film, before.events()) == some(it))
+    prove between(it.earlier, id, now, after.film, after.events())
+      == if id == by and it.earlier.source == excused {
+        none
+      } else {
+        between(it.earlier, id, was, before.film, before.events())
+      }
+  }
+}

@@ -88,16 +88,49 @@ pub fn between(before: Season, after: Season, record: Source? = none) -> Effects
     }
   }
 
+  // No promise is broken without a warning, unless that festival overlooks the fact.
+  claim every now in after.outlooks {
+    every fact in now.spent_by(now.entry.promise()) {
+      if is_newly_broken_by(fact, before, now, after.pack.film) {
+        result.is_costly()
+          and result.broken_promises.any(
+            it => it.earlier == fact and it.later.source == :entry(now.id)
+          )
+      }
+    }
+  }
+
+  // Nor is an exception dropped without one.
+  claim every now in after.outlooks {
+    if before.pack.entries.get(now.id) is some(was) {
+      every event in before.pack.overlooked_by(was) {
+        now.entry.overlooks.has(event.source)
+          or result.lapses.has(Lapse { festival: now.entry.festival.name, overlooked: event.name })
+      }
+    }
+  }
+
   found = after.live_conflicts()
+  var broken = List<Conflict>(), dropped = List<Lapse>()
+  for at, now in after.outlooks {
+    invariant every done in after.outlooks[..at] {
+      (every it in broken_promises(before, done, after.pack.film) { broken.has(it) })
+        and every it in lapses(before, done) { dropped.has(it) }
+    }
+
+    broken.append(broken_promises(before, now, after.pack.film))
+    dropped.append(lapses(before, now))
+  }
+
   Effects {
     conflicts: found.filter(it => is_news(it, before)),
     remaining: found.filter(
       it => record is some(source) and it.involves(source) and not is_news(it, before)
     ),
-    broken_promises: after.outlooks.flat_map(now => broken_promises(before, now, after.pack.film)),
+    broken_promises: broken,
     downgrades: downgrades(before, after),
     forfeits: forfeits(before, after),
-    lapses: after.outlooks.flat_map(now => lapses(before, now)),
+    lapses: dropped,
   }
 }
 
@@ -112,8 +145,24 @@ fn is_news(conflict: Conflict, before: Season) -> Bool {
   })
 }
 
+spec fn is_newly_broken_by(fact: Event, before: Season, now: Outlook, film: Film) -> Bool {
+  occasion = now.entry.occasion(now.id, film)
+  before.outlook(now.id) is some(was)
+    and was.entry.promise() == now.entry.promise()
+    and was.can_claim(was.entry.promise())
+    and occasion.loses(now.entry.promise(), fact)
+    and not occasion.loses(now.entry.festival.requires, fact)
+    and not now.entry.overlooks.has(fact.source)
+}
+
 // Each fact that breaks a promise which was true before, and doesn't break the requirement too.
 fn broken_promises(before: Season, now: Outlook, film: Film) -> List<Conflict> {
+  claim every fact in now.spent_by(now.entry.promise()) {
+    if is_newly_broken_by(fact, before, now, film) {
+      result.any(it => it.earlier == fact and it.later.source == :entry(now.id))
+    }
+  }
+
   promise = now.entry.promise()
   was = before.outlook(now.id) else return []
   if was.entry.promise() != promise or not was.can_claim(promise) { return [] }
@@ -156,6 +205,13 @@ fn forfeits(before: Season, after: Season) -> List<Forfeit> {
 }
 
 fn lapses(before: Season, now: Outlook) -> List<Lapse> {
+  claim if before.pack.entries.get(now.id) is some(entry) {
+    every event in before.pack.overlooked_by(entry) {
+      now.entry.overlooks.has(event.source)
+        or result.has(Lapse { festival: now.entry.festival.name, overlooked: event.name })
+    }
+  }
+
   was = before.pack.entries.get(now.id) else return []
   before.pack.overlooked_by(was)
     .filter(event => not now.entry.overlooks.has(event.source))

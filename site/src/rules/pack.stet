@@ -104,9 +104,9 @@ pub fn Pack.accepting(self, id: Int) -> Pack {
       and sent.status == :confirmed
   }
 
-  // A yes that's only supposed promises nothing.
+  // A yes that's only supposed promises nothing, and keeps the festival's exceptions.
   claim if @entries.get(id) is some(entry) and not entry.has_status(:confirmed) {
-    result.entries[id].promise() == :no_premiere
+    result.entries[id].promise() == :no_premiere and result.entries[id].overlooks == entry.overlooks
   }
 
   var pack = copy self
@@ -120,6 +120,7 @@ pub fn Pack.accepting(self, id: Int) -> Pack {
 pub fn Pack.add_screening(edit self, take screening: Screening) {
   claim @screenings.size == old @screenings.size + 1 and @screenings.values().has(screening)
   claim every id, other in old @screenings { @screenings.get(id) == other }
+  claim @has_the_lasting_exceptions_of(old self)
 
   // A backup that was edited by hand may have an exception for a record that isn't there.
   id = unused_id(@screenings.keys())
@@ -128,6 +129,9 @@ pub fn Pack.add_screening(edit self, take screening: Screening) {
 }
 
 pub fn Pack.remove_screening(edit self, id: Int) {
+  claim not @screenings.has(id)
+  claim @has_the_lasting_exceptions_of(old self)
+
   @drop_exceptions_for(:screening(id))
   _ = @screenings.swap_remove(id)
 }
@@ -144,6 +148,7 @@ pub fn Pack.put_screening(edit self, opened: Opened<Screening>?, take screening:
   }
 
   claim @screenings.values().has(screening)
+  claim @has_the_lasting_exceptions_of(old self)
 
   if opened is some(it) and @screenings.get(it.id) == it.was {
     if screening.terms() != it.was.terms() { @drop_exceptions_for(:screening(it.id)) }
@@ -159,12 +164,17 @@ pub fn Pack.add_entry(edit self, take entry: Entry) {
     @entries.get(id) is some(it) and it.festival == other.festival and it.progress == other.progress
   }
 
+  claim @has_the_lasting_exceptions_of(old self)
+
   id = unused_id(@entries.keys())
   @drop_exceptions_for(:entry(id))
   @entries[id] = entry
 }
 
 pub fn Pack.remove_entry(edit self, id: Int) {
+  claim not @entries.has(id)
+  claim @has_the_lasting_exceptions_of(old self)
+
   @drop_exceptions_for(:entry(id))
   _ = @entries.swap_remove(id)
 }
@@ -185,6 +195,7 @@ pub fn Pack.put_festival(edit self, opened: Opened<Festival>?, take festival: Fe
   }
 
   claim any _, entry in @entries { entry.festival == festival }
+  claim @has_the_lasting_exceptions_of(old self)
 
   if opened is some(it) and @entries.get(it.id) is some(entry) and entry.festival == it.was {
     if festival.terms() != it.was.terms() { @drop_exceptions_for(:entry(it.id)) }
@@ -247,12 +258,60 @@ pub fn Pack.take_back(edit self, id: Int, overlooked: Source) {
   if edit @entries.get(id) is some(entry) { entry.overlooks.swap_remove(overlooked) }
 }
 
-fn Pack.drop_exceptions_for(edit self, source: Source) {
-  for id in @entries.keys() { @take_back(id, source) }
+fn Pack.drop_exceptions_for(edit self, dropped: Source) {
+  claim @is_the_same_but_for_exceptions(old self) and @entries.size == old @entries.size
+  claim every id, entry in old @entries {
+    every source: Source {
+      @entries[id].overlooks.has(source) == (entry.overlooks.has(source) and source != dropped)
+    }
+  }
+
+  for _, edit entry in @entries { entry.overlooks.swap_remove(dropped) }
+}
+
+// Whether each festival has kept just those of its exceptions whose events stand as they stood. So
+// a record that's new has none.
+spec fn Pack.has_the_lasting_exceptions_of(self, before: Pack) -> Bool {
+  every id, entry in before.entries {
+    every source: Source {
+      if @entries.get(id) is some(now) and (@has(source) or before.has(source)) {
+        now.overlooks.has(source) == (entry.overlooks.has(source) and @stands_as_in(before, source))
+      }
+    }
+  }
+}
+
+spec fn Pack.has(self, source: Source) -> Bool {
+  match source {
+    :screening(id) => @screenings.has(id)
+    :entry(id) => @entries.has(id)
+  }
+}
+
+spec fn Pack.stands_as_in(self, before: Pack, source: Source) -> Bool {
+  match source {
+    :screening(id) => @screenings.get(id) is some(now)
+      and before.screenings.get(id) is some(was)
+      and now.kind == was.kind
+      and now.area == was.area
+      and now.audience == was.audience
+      and now.day == was.day
+    :entry(id) => @entries.get(id) is some(now)
+      and before.entries.get(id) is some(was)
+      and now.festival.format == was.festival.format
+      and now.festival.country == was.festival.country
+      and now.festival.opens == was.festival.opens
+  }
 }
 
 // The events that this festival overlooks, in order of date.
 pub fn Pack.overlooked_by(self, entry: Entry) -> List<Event> {
+  claim every source in entry.overlooks {
+    if @event(source) is some(event) { result.has(event) }
+  }
+
+  claim every event in result { entry.overlooks.has(event.source) }
+
   entry.overlooks.filter_map(source => @event(source)).sorted_by(event => event.day)
 }
 
@@ -265,6 +324,34 @@ pub spec fn Pack.is_the_same_but_for_exceptions(self, other: Pack) -> Bool {
         and it.festival == entry.festival
         and it.progress == entry.progress
     }
+}
+
+// An exception never changes which premiere she can claim, at any festival.
+pub proof fn exceptions_change_no_claim(pack: Pack, other: Pack, id: Int) {
+  require pack.is_the_same_but_for_exceptions(other) and pack.entries.has(id)
+  claim pack.claim_at(id) == other.claim_at(id)
+  claim every level: Premiere {
+    pack.entries[id].occasion(id, pack.film).can_claim(level, pack.events())
+      == other.entries[id].occasion(id, other.film).can_claim(level, other.events())
+  }
+
+  exceptions_change_no_event(pack, other)
+  prove pack.entries[id].occasion(id, pack.film) == other.entries[id].occasion(id, other.film)
+  prove every level: Premiere {
+    pack.entries[id].occasion(id, pack.film).can_claim(level, pack.events())
+      == pack.entries[id].occasion(id, pack.film).can_claim(level, other.events())
+  }
+}
+
+pub proof fn exceptions_change_no_event(pack: Pack, other: Pack) {
+  require pack.is_the_same_but_for_exceptions(other)
+  claim every event in pack.events() { other.events().has(event) }
+  claim every event in other.events() { pack.events().has(event) }
+
+  prove every id, entry in pack.entries {
+    entry.event(id) == other.entries[id].event(id)
+      and entry.is_in_play(pack.film) == other.entries[id].is_in_play(other.film)
+  }
 }
 
 fn unused_id(ids: [Int]) -> Int {

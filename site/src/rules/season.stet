@@ -257,6 +257,33 @@ pub proof fn every_loss_is_listed(pack: Pack, yes: Int, other: Int, today: Date)
   prove outlook.of(pack, yes, today).causes.any(it => it.later == pack.entries[other].event(other))
 }
 
+// A possibility that would break a promise that's still true is always in conflict with that
+// festival, unless it's been excused.
+pub proof fn a_true_promise_is_guarded(pack: Pack, id: Int, event: Event, today: Date) {
+  require pack.entries.has(id) and pack.events().has(event) and not event.is_fact
+
+  spec entry = pack.entries[id]
+  spec occasion = entry.occasion(id, pack.film)
+  claim if entry.progress is :sent(sent)
+      and sent.status == :confirmed
+      and occasion.can_claim(sent.declared, pack.events())
+      and occasion.loses(sent.declared, event)
+      and not entry.overlooks.has(event.source)
+      and conflicts.find_all(pack) returns _
+      and of(pack, today) returns whole {
+    whole.live_conflicts().any(it => it.earlier == event and it.later == entry.event(id))
+  }
+
+  if conflicts.between(event, id, entry, pack.film, pack.events()) is some(found)
+      and entry.has_status(:confirmed)
+      and conflicts.find_all(pack) returns _
+      and of(pack, today) returns _ {
+    prove conflicts.find_all(pack).has(found)
+    prove of(pack, today).conflicts.has(found)
+    prove of(pack, today).live_conflicts().has(found)
+  }
+}
+
 // The passing of time alone never removes a possibility or a conflict, or makes a yes look cheaper.
 pub proof fn time_removes_nothing(pack: Pack, id: Int, day: Date, later: Date) {
   require pack.entries.has(id) and day <= later
