@@ -193,7 +193,6 @@ pub proof fn an_exception_excuses_one_pair(
   if it.later.source is :entry(id) and before.entries.has(id) {
     spec (was, now) = (before.entries[id], after.entries[id])
     pack.exceptions_change_no_claim(after, before, id)
-    prove now.occasion(id, after.film) == was.occasion(id, before.film)
     prove now.event(id) == was.event(id) and now.promise() == was.promise()
     prove now.is_in_play(after.film) == was.is_in_play(before.film)
     prove after.events().has(it.earlier) == before.events().has(it.earlier)
@@ -205,11 +204,5 @@ pub proof fn an_exception_excuses_one_pair(
       == (was.is_in_play(before.film)
         and before.events().has(it.earlier)
         and between(it.earlier, id, was, before.film, before.events()) == some(it))
-    prove between(it.earlier, id, now, after.film, after.events())
-      == if id == by and it.earlier.source == excused {
-        none
-      } else {
-        between(it.earlier, id, was, before.film, before.events())
-      }
   }
 }

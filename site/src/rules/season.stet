@@ -280,7 +280,6 @@ pub proof fn a_true_promise_is_guarded(pack: Pack, id: Int, event: Event, today:
       and of(pack, today) returns _ {
     prove conflicts.find_all(pack).has(found)
     prove of(pack, today).conflicts.has(found)
-    prove of(pack, today).live_conflicts().has(found)
   }
 }
 
