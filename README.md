@@ -16,10 +16,12 @@ experimental. The twelve festivals that it comes with are invented, and so are t
 It opens on an example film. Try things on that, or press **Start with my film**.
 
 - **Season** draws the screenings and festivals on a timeline, with an arrow for each conflict. Turn
-  on a festival's switch to see what saying yes to it would cost.
+  on a festival's switch to see what saying yes to it would cost. Each conflict below has a letter that
+  asks for an exception, and a button to record one.
 - **Film** takes the length, the completion date, and each screening or online release, whether it's
   confirmed or only an idea. Backups are here too.
-- **Festivals** shows each one's rules and how the film stands there. You can edit them or add more.
+- **Festivals** shows each one's rules and how the film stands there. You can edit them or add more,
+  and take back an exception.
 - **Dates** lists the deadlines and the choices, and marks a choice that's due before a rival's news.
 - **Entries** has the fees, and an entry for each festival to copy or print. Record there what you've
   sent, and what they answered.
@@ -86,9 +88,11 @@ The brief leaves some things open, and they were settled like this.
   or a change to the rules of the festival that gave it. It never passes to another record.
 - **Each conflict has a letter** that asks for the exception. It offers the best premiere that the facts
   would leave if the other event happened, and takes no account of other possibilities. Advice to ask
-  for an exception names each festival to ask.
+  for an exception names the festival whose rule is in the way, or each of them if an entry would break
+  several agreements.
 - **Conflicts are grouped** under the festival whose rule it is, with ruled-out festivals first and then
-  by opening day. With more than twelve live conflicts, the groups start folded.
+  by opening day. With more than twelve live conflicts, the groups start folded. They then stay as you
+  leave them until you go to another screen. Conflicts that leave nothing to decide are grouped apart.
 - **A confirmed entry that's ruled out** brings advice to withdraw or ask for an exception, but only
   until the first day on which it might screen. From then on you're told to tell the festival, and
   the reminder still names both events and the rule.
@@ -114,6 +118,8 @@ The brief leaves some things open, and they were settled like this.
 
 ## Its limits
 
+- An exception is recorded only from a conflict on Season, so a festival has to be ticked first. One to
+  a limit, such as the length, is recorded by editing that festival's rules.
 - A reload drops a half-filled form without asking. The film's length is saved only when you leave
   its field, and a browser that's killed can lose the last minute of saves.
 - Renaming the film, a festival or a screening makes new calendar events, beside the old ones. So does
@@ -151,24 +157,37 @@ The brief leaves some things open, and they were settled like this.
   the film's title, the record and its name, and whether the item is its deadline, news, answer or
   screening. Telling those four apart, and writing the file, are only tested.
 - **Conflicts (rule 3).** Every event that would use up a premiere required by a pending or confirmed
-  festival is found as a conflict, and nothing else is. Each is in just one of the two lists, live or
-  moot. It holds two different events, the premiere that's required and the part of the definition
-  that makes the earlier one count, and its sentence mentions them all. The rest of that sentence is
-  only tested.
-- **What a yes costs.** If a festival's premiere rule is met, saying yes to another breaks it just
-  when the two conflict. Every pending or confirmed festival that a yes would newly rule out is listed
-  as given up. A festival that wasn't chosen, turned the film down or was withdrawn from never is.
+  festival is found as a conflict, and so is every possibility that would use up a promise that's still
+  true, unless that festival overlooks it. Nothing else is. Each is in just one of the two lists, live
+  or moot. It holds two different events, the premiere and the part of the definition that makes the
+  earlier one count, and its sentence mentions them all. The rest of that sentence is only tested, such
+  as whether it says "requires" or "was promised". A festival's group has just the conflicts over its
+  rule, and none is left out. The order of the groups, and folding them, are only tested.
+- **Promises (rule 9).** Only a confirmed entry promises, and it promises what it was told. A supposed
+  yes promises nothing. A possibility that would break a true promise is in a live conflict with that
+  festival unless it's excused, and that's marked as a promise's just when the requirement is unbroken.
+- **Exceptions (rules 7 and 8).** Recording one, or taking it back, changes that exception and nothing
+  else in the pack. Two packs that differ only in their exceptions can claim the same premieres at every
+  festival. One more exception removes the conflict of that event with that festival's rule, and adds
+  or removes no other. Saving or removing a screening or a festival keeps just those exceptions whose
+  event stands as it stood, and a new record gets none. Recording a status keeps them all.
+- **Letters.** The premiere that's worked out for a letter is the best that the facts and that one event
+  leave. Its wording, and whom the advice says to ask, are only tested.
+- **What a yes costs.** If a festival's requirement is met or excused, saying yes to another rules it
+  out just when the two conflict over that requirement. Every pending or confirmed festival that a yes
+  would newly rule out is listed as given up. A festival that wasn't chosen, turned the film down or
+  was withdrawn from never is.
 - **The world premiere "goes to"** just those confirmed festivals where it can still be claimed.
 - **Limits and fees.** The length limit and the oldest completion date are applied exactly. A fee is
   due just for a chosen, unsent festival that the film can enter, that isn't ruled out, and that
-  wouldn't break a confirmed one's rule. Its day is the first deadline that can still be met, and its
-  amount is that deadline's fee with the right discount. At worst it's the most that would be quoted
-  on a later day. The totals that are paid, due, and due at worst are the sums of those fees. The
-  price that's written on a card, an entry or the agenda is only tested.
-- **Entries.** Once the film is described, an entry is prepared just for a festival that's neither
-  over nor ruled out, and that's either confirmed, or can take the film without breaking a confirmed
-  one's rule. One whose last deadline has passed unmarked gets none. What "described" takes is only
-  tested.
+  wouldn't break a confirmed one's rule or promise. Its day is the first deadline that can still be
+  met, and its amount is that deadline's fee with the right discount. At worst it's the most that would
+  be quoted on a later day. The totals that are paid, due, and due at worst are the sums of those fees.
+  The price that's written on a card, an entry or the agenda is only tested.
+- **Entries.** Once the film is described, an entry is prepared just for a festival that's neither over
+  nor ruled out, and that's either confirmed, or can take the film without breaking a confirmed one's
+  rule or promise. One whose last deadline has passed unmarked gets none. What "described" takes is
+  only tested.
 - **Choices.** The choice that's worked out for a possibility includes every rival that's confirmed,
   or is to be settled on that day or later, apart from conflicts where one side is ruled out already.
   It names nothing that isn't in conflict with it. Which day each has to be settled by, calling a
@@ -176,8 +195,10 @@ The brief leaves some things open, and they were settled like this.
   out, though the one item that's worked out for it is proved to be a plain answer, on its day.
 - **Previews.** Between the seasons before and after a change, every pending or confirmed festival
   that's newly ruled out is reported, and so is each that stays open but loses a premiere. So is an
-  unchosen one that she could have entered, and every live conflict of the record that's being
-  edited. Other warnings of a mere risk are only tested, as is that a preview raises no false alarm.
+  unchosen one that she could have entered, and every live conflict of the record that's being edited.
+  So is each exception that's dropped, and each fact that breaks a true promise but not the
+  requirement, unless it's overlooked. Other warnings of a mere risk are only tested, as is that a
+  preview raises no false alarm.
 - **Forms.** A screening's form gives the kind, day, place, audience and status that were typed, and
   never refuses a confirmed one that has a date. A festival's gives the premiere rule that was typed,
   and an entry's gives its status, fee and declaration. Saving a screening or a festival puts it in
@@ -192,15 +213,15 @@ The brief leaves some things open, and they were settled like this.
 
 No claim says what a view draws, or that it passes a rule the right values, and none rules out a
 panic. The rest is only tested too: the other wording, the chart, the other reminders, Escape,
-saving and Undo.
+the length's fields, saving and Undo.
 
 - rules/model.tests is a separate, plain model of the rules. On generated packs,
   rules/against_model.tests compares with it each conflict's events and rule, and each festival's
-  premiere, verdict, cost and declaration, as well as the choices and the previews. Those packs have
-  audiences, crowd limits, screening days, every status, and festivals that the film can't enter. The
-  film is always Irish. On later days it compares the corrections, the questions about unmarked
-  entries, the advice to withdraw and the warnings about limits. The reminders of what's overdue are
-  tested by examples.
+  premiere, verdict, cost and declaration, as well as the choices, the previews and what each letter
+  offers. Those packs have promises, exceptions, audiences, crowd limits, screening days, every status,
+  and festivals that the film can't enter. The film is always Irish. On later days it compares the
+  corrections, the questions about unmarked entries, the advice to withdraw and the warnings about
+  limits. The reminders of what's overdue are tested by examples.
 - Page tests read the screens back, also once a premiere has been spent or a festival has said no, and
   on later days of the example's season.
 
