@@ -163,7 +163,7 @@ The brief leaves some things open, and they were settled like this.
   earlier one count, and its sentence mentions them all. The rest of that sentence is only tested, such
   as whether it says "requires" or "was promised". A festival's group has just the conflicts over its
   rule, and none is left out. The order of the groups, and folding them, are only tested.
-- **Promises (rule 9).** Only a confirmed entry promises, and it promises what it was told. A supposed
+- **Promises (rule 9).** Only a confirmed entry promises, and its promise is what you told it. A supposed
   yes promises nothing. A possibility that would break a true promise is in a live conflict with that
   festival unless it's excused, and that's marked as a promise's just when the requirement is unbroken.
 - **Exceptions (rules 7 and 8).** Recording one, or taking it back, changes that exception and nothing

@@ -166,6 +166,9 @@ fn broken_promises(before: Season, now: Outlook, film: Film) -> List<Conflict> {
   promise = now.entry.promise()
   was = before.outlook(now.id) else return []
   if was.entry.promise() != promise or not was.can_claim(promise) { return [] }
+
+  // Each is the conflict that it would have been as a possibility, with no fact against the
+  // promise.
   now.spent_by(promise).filter_map(fact => {
     foretold = try conflicts.between(Event { ..fact, is_fact: false }, now.id, now.entry, film, [])
     if foretold.is_promised { Conflict { ..foretold, earlier: fact } } else { none }
