@@ -21,7 +21,7 @@ It opens on an example film. Try things on that, or press **Start with my film**
 - **Film** takes the length, the completion date, and each screening or online release, whether it's
   confirmed or only an idea. Backups are here too.
 - **Festivals** shows each one's rules and how the film stands there. You can edit them or add more,
-  and take back an exception.
+  and take back an exception. Once a festival's last deadline has passed, you can enter its next edition.
 - **Dates** lists the deadlines and the choices, and marks a choice that's due before a rival's news.
 - **Entries** has the fees, and an entry for each festival to copy or print. Record there what you've
   sent, and what they answered.
@@ -47,6 +47,9 @@ entry's form starts over from what the other tab saved.
 8. An exception excuses only the one event, at the one festival, that it was given for.
 9. A possibility that would break a promise that's still true is always in conflict with that
    festival, unless it's been excused.
+10. No festival moves on to its next edition unless you press its button.
+11. Moving a festival on never changes the total paid.
+12. It leaves every other festival's dates, rules and status as they were.
 
 The brief leaves some things open, and they were settled like this.
 
@@ -104,6 +107,18 @@ The brief leaves some things open, and they were settled like this.
   stays a possibility, and the page asks you what happened.
 - **What you told a festival is recorded,** even if it was untrue or has become so. The page then
   says what to correct, whatever else is wrong with that entry.
+- **The next edition** can be entered from the day after a festival's last deadline. All its dates move
+  on by the fewest whole years that bring that deadline to today or later, and 29 February becomes the
+  28th in a year that has none. It's then ticked and not sent yet, and a message says that the dates are
+  a guess.
+- **A confirmed festival doesn't move on,** even after it has closed, since that would erase a fact and a
+  promise (rules 1, 2 and 9). Its card says to add the next edition as a festival of its own.
+- **A pending entry moves on only once you say that it's over,** or that you never sent it (rule 2). The
+  button asks, and a no changes nothing.
+- **Moving on changes the opening day,** so the exceptions that others made for that festival are
+  dropped. It keeps those that it gave, as with any change to its rules. The message says both.
+- **What you paid for an earlier edition** has its own row in the fee table, under the name and year that
+  the edition had. It stays there, and in the total paid, even if you untick or remove the festival.
 - **A length that isn't whole minutes or seconds** isn't saved, and a message beside the field says so.
 - **Fees** are in euros, and a discounted fee is rounded down to the cent. Of two deadlines on one
   day, the cheaper is quoted.
@@ -120,6 +135,7 @@ The brief leaves some things open, and they were settled like this.
 
 - An exception is recorded only from a conflict on Season, so a festival has to be ticked first. One to
   a limit, such as the length, is recorded by editing that festival's rules.
+- The fee for an earlier edition can't be edited, so correct it before you move the festival on.
 - A reload drops a half-filled form without asking. The film's length is saved only when you leave
   its field, and a browser that's killed can lose the last minute of saves.
 - Renaming the film, a festival or a screening makes new calendar events, beside the old ones. So does
