@@ -4,7 +4,8 @@ import ./agenda
 import ./conflicts { Conflict }
 import ./effects
 import ./fees
-import ./helpers { day, today }
+import ./festival { Deadline, Festival }
+import ./helpers { day, festival_in, shifted, today }
 import ./letter
 import ./model { Clash, Entered, Hitch, Offset, Party, Shown, Stage, World, festival_name, june }
 import ./reminders
@@ -352,4 +353,38 @@ test "she's warned of the limits of just the confirmed festivals that may still 
     expect found.any(it => it.starts_with("Tell {festival_name(index)} that the film no longer"))
       == (at.may_still_screen(now) and not world.is_eligible(at))
   }
+}
+
+type YearsOn = Int where 0 <= it <= 5
+
+// A day around the end of February, from 2027 on.
+data NearLeapDay { years: YearsOn, days: Offset }
+
+fn NearLeapDay.date(self) -> Date { shifted(day("{2027 + @years}-02-25"), @days) }
+
+fn dates_of(festival: Festival) -> List<Date> {
+  festival.deadlines.map(it => it.day)
+    + [festival.notifies, festival.reply_by, festival.opens, festival.closes]
+    + [festival.completed_since].filter_map(it => it)
+}
+
+test "a next edition has the model's dates, in whatever order its deadlines are" (
+  early: NearLeapDay,
+  late: NearLeapDay,
+  news: NearLeapDay,
+  opens: NearLeapDay,
+  oldest: NearLeapDay?,
+  now: NearLeapDay,
+) {
+  festival = Festival {
+    ..festival_in(:france, "{opens.date()}"),
+    deadlines: [early, late].map(it => Deadline { tier: :regular, day: it.date(), fee: 5 }),
+    notifies: news.date(),
+    reply_by: shifted(news.date(), 1),
+    completed_since: oldest.map(it => it.date()),
+  }
+
+  last = if early.date() < late.date() { late.date() } else { early.date() }
+  expect festival.next_edition(now.date()).map(dates_of)
+    == model.next_edition_dates(dates_of(festival), last, now.date())
 }

@@ -79,6 +79,35 @@ pub fn Festival.last_deadline(self) -> Date? {
   @deadlines.max_by(it => it.day)?.day
 }
 
+// The festival with its dates moved on by the fewest whole years that leave it a deadline today or
+// later. There's none until its last deadline has passed, or if the calendar ends first.
+pub fn Festival.next_edition(self, today: Date) -> Festival? {
+  last = try @last_deadline()
+  if today <= last { return none }
+  years = today.year - last.year
+  @moved_on(if today <= try years_after(last, years) { years } else { years + 1 })
+}
+
+fn Festival.moved_on(self, years: Int) -> Festival? {
+  var deadlines = List<Deadline>()
+  for it in @deadlines {
+    deadlines.push(Deadline { ..it, day: try years_after(it.day, years) })
+  }
+
+  Festival {
+    ..self,
+    deadlines,
+    notifies: try years_after(@notifies, years),
+    reply_by: try years_after(@reply_by, years),
+    opens: try years_after(@opens, years),
+    closes: try years_after(@closes, years),
+    completed_since: if @completed_since is some(day) { try years_after(day, years) } else { none },
+  }
+}
+
+// 29 February becomes the 28th in a year that has none.
+fn years_after(day: Date, years: Int) -> Date? { day.plus_months(years * 12) }
+
 // The deadlines that she'd be quoted if she let `day` pass.
 pub fn Festival.deadlines_after(self, day: Date, film: Film) -> List<Deadline> {
   @deadlines.filter(it => it.day > day).filter_map(it => @next_deadline(film, it.day))

@@ -40,3 +40,38 @@ test "only a student film gets the discount" {
   graduate = Film { ..irish_film(), is_student_film: false }
   expect festival.fee(festival.deadlines[0], graduate) == 19.99
 }
+
+test "there's a next edition from the day after the last deadline, with only its dates changed" {
+  expect french().next_edition(day("2027-02-20")) is none
+  expect french().next_edition(day("2027-02-21")) == Festival {
+    ..french(),
+    deadlines: [
+      Deadline { tier: :early, day: day("2028-01-20"), fee: 19.99 },
+      Deadline { tier: :late, day: day("2028-02-20"), fee: 40 },
+    ],
+    notifies: day("2028-05-02"),
+    reply_by: day("2028-05-09"),
+    opens: day("2028-06-01"),
+    closes: day("2028-06-05"),
+    completed_since: day("2027-11-01"),
+  }
+}
+
+fn leap_deadline_on(date: Str) -> Text {
+  var festival = festival_in(:france, "2028-06-01")
+  festival.deadlines[1].day = day("2028-02-29")
+  "{festival.next_edition(day(date))?.deadlines[1].day else panic("it has passed")}"
+}
+
+test "a deadline on 29 February moves to the 28th only in a year that has no 29th" {
+  expect leap_deadline_on("2028-03-01") == "2029-02-28"
+  expect leap_deadline_on("2029-02-28") == "2029-02-28"
+  expect leap_deadline_on("2029-03-01") == "2030-02-28"
+  expect leap_deadline_on("2031-03-01") == "2032-02-29"
+  expect leap_deadline_on("2032-02-29") == "2032-02-29"
+}
+
+test "a festival with no deadline, or at the end of the calendar, has no next edition" {
+  expect Festival { ..french(), deadlines: [] }.next_edition(day("2027-02-21")) is none
+  expect Festival { ..french(), closes: day("9999-06-01") }.next_edition(day("2027-02-21")) is none
+}

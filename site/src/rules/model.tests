@@ -337,3 +337,16 @@ pub fn World.has_dates(self, party: Party) -> Bool {
 fn World.index_of(self, party: Party) -> Int? {
   (try party.name.strip_prefix("Festival ")).to_int()
 }
+
+// A festival's dates in its next edition, found by trying one year after another.
+pub fn next_edition_dates(dates: [Date], last_deadline: Date, now: Date) -> List<Date>? {
+  if last_deadline >= now { return none }
+  var years = 1
+  while same_day(last_deadline, years) < now { years += 1 }
+  dates.map(it => same_day(it, years))
+}
+
+fn same_day(date: Date, years_on: Int) -> Date {
+  year = date.year + years_on
+  Date.of(year, date.month, date.day) else day("{year}-02-28")
+}
