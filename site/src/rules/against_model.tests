@@ -5,7 +5,7 @@ import ./conflicts { Conflict }
 import ./effects
 import ./fees
 import ./festival { Deadline, Festival }
-import ./helpers { day, festival_in, shifted, today }
+import ./helpers { day, festival_in, moved_on, shifted, today }
 import ./letter
 import ./model { Clash, Entered, Hitch, Offset, Party, Shown, Stage, World, festival_name, june }
 import ./reminders
@@ -387,4 +387,29 @@ test "a next edition has the model's dates, in whatever order its deadlines are"
   last = if early.date() < late.date() { late.date() } else { early.date() }
   expect festival.next_edition(now.date()).map(dates_of)
     == model.next_edition_dates(dates_of(festival), last, now.date())
+}
+
+test "moving any festival on leaves the total paid, every fact and the other festivals alone" (
+  own: List<Shown>,
+  entered: List<Entered>,
+) {
+  world = World.of(own, entered, true)
+  was = world.pack()
+  for index, at in world.entered {
+    now = moved_on(was, index + 1, "2027-06-03")
+    if at.stage == :confirmed {
+      expect now == was
+      continue
+    }
+
+    expect now.entries[index + 1].progress == :chosen
+    expect now.entries[index + 1].festival.opens == shifted(day("2028-06-01"), at.opens)
+    expect fees.totals(seasons.of(now, june(2))).paid == fees.totals(seasons.of(was, june(2))).paid
+    expect now.events().filter(it => it.is_fact) == was.events().filter(it => it.is_fact)
+    for id, entry in was.entries {
+      if id == index + 1 { continue }
+      expect now.entries[id].festival == entry.festival
+        and now.entries[id].progress == entry.progress
+    }
+  }
 }

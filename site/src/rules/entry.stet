@@ -72,6 +72,12 @@ pub fn Entry.is_unmarked(self, film: Film, today: Date) -> Bool {
 // Whether the film will screen here, or still may.
 pub fn Entry.is_in_play(self, film: Film) -> Bool { @has_status(:confirmed) or @is_pending(film) }
 
+// The edition that this entry can move on to. A confirmed one never moves on, since its screening
+// is a fact, and what she told the festival is a promise.
+pub fn Entry.next_edition(self, today: Date) -> Festival? {
+  if @has_status(:confirmed) { none } else { @festival.next_edition(today) }
+}
+
 // The first and last days on which the film might be shown. Until it has a confirmed slot during
 // the festival, that could be any day of it.
 pub fn Entry.window(self) -> (Date, Date) {

@@ -2,7 +2,7 @@
 import ./conflicts
 import ./festival { Festival }
 import ./film { Screening }
-import ./helpers { cinema_night, day, entry_in, overlooking, pack_of, sent, today }
+import ./helpers { cinema_night, day, entry_in, moved_on, overlooking, pack_of, sent, today }
 import ./pack { Opened, Pack }
 import ./premiere { Source }
 import ./season
@@ -94,6 +94,13 @@ test "no status or screening day drops one, and nor does a change to the festiva
   france = excused().entries[1].festival
   expect dropped_by_festival(1, Festival { ..france, country: :italy, opens: day("2027-07-02") })
     == []
+}
+
+test "a next edition loses the exceptions that were made for it, and keeps those that it gave" {
+  expect dropped_by(pack => pack = moved_on(pack, 2, "2027-02-21"))
+    == ["France Shorts: Spain Shorts"]
+  expect dropped_by(pack => pack = moved_on(pack, 1, "2027-02-21")) == []
+  expect dropped_by(pack => pack = moved_on(pack, 2, "2027-02-20")) == []
 }
 
 test "a record that takes a removed one's number doesn't get its exceptions" {

@@ -66,6 +66,7 @@ pub data Totals { paid: Euros = 0, due: Euros = 0, due_at_most: Euros = 0 }
 pub fn totals(season: Season) -> Totals {
   claim result.paid.units
     == season.outlooks.sum(it => if it.entry.progress is :sent(sent) { sent.paid.units } else { 0 })
+      + season.pack.earlier_fees.sum(it => it.paid.units)
   claim result.due.units == season.outlooks.sum(it => if charge(season, it) is :due(amount, _, _) {
     amount.units
   } else {
@@ -91,5 +92,6 @@ pub fn totals(season: Season) -> Totals {
     }
   }
 
+  for it in season.pack.earlier_fees { sums.paid += it.paid }
   sums
 }

@@ -1,7 +1,7 @@
 import ./agenda
 import ./entry { Entry }
 import ./festival { Deadline }
-import ./helpers { day, entry_in, pack_of, sent, shifted, today }
+import ./helpers { day, entry_in, moved_on, pack_of, sent, shifted, today }
 import ./words
 
 fn charge_for(entry: Entry, date: Date = today()) -> Charge {
@@ -83,4 +83,20 @@ test "what she's told of later fees is what she's quoted when their days come" (
       "This is its last deadline."
     }
   )
+}
+
+test "each earlier edition's fee stays paid, even once the festival has been removed" {
+  var pack = pack_of([entry_in(:france, "2027-07-01", progress: sent(:rejected))])
+  pack.entries[1].festival.completed_since = none
+  pack = moved_on(pack, 1, "2027-03-01")
+  expect totals(season.of(pack, day("2027-03-01")))
+    == Totals { paid: 25, due: 19.99, due_at_most: 40 }
+
+  // She misses 2028, and withdraws from 2029.
+  pack = moved_on(pack, 1, "2028-03-01")
+  pack.set_progress(1, sent(:withdrawn))
+  pack = moved_on(pack, 1, "2029-03-01")
+  pack.remove_entry(1)
+  expect pack.earlier_fees.map(it => (it.year, it.paid)) == [(2027, 25), (2029, 25)]
+  expect totals(season.of(pack, day("2029-03-01"))) == Totals { paid: 50 }
 }

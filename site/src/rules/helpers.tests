@@ -3,7 +3,7 @@ import ./countries { Country }
 import ./entry { Entry, Progress, Status, Submission }
 import ./festival { Deadline, Festival }
 import ./film { Film, Screening }
-import ./pack { Pack }
+import ./pack { Opened, Pack }
 import ./premiere { Definition, Premiere, Source }
 
 pub fn day(text: Str) -> Date { Date.parse(text) else panic("{text} isn't a date") }
@@ -71,5 +71,11 @@ pub fn pack_of(entries: [Entry], screenings: [Screening] = []) -> Pack {
 // The pack once the festival with this id has made an exception for `source`.
 pub fn overlooking(take pack: Pack, id: Int, source: Source) -> Pack {
   pack.overlook(pack.entries[id].event(id), pack.event(source) else panic("it's in the pack"))
+  pack
+}
+
+// The pack once she has tried, on that date, to enter this festival's next edition.
+pub fn moved_on(take pack: Pack, id: Int, date: Str) -> Pack {
+  pack.enter_next_edition(Opened { id, was: pack.entries[id] }, day(date))
   pack
 }

@@ -1,13 +1,19 @@
 // Everything that the filmmaker has entered, and the facts and possibilities that it amounts to.
+import time { Date }
 import ./entry { Entry, Progress, Submission }
-import ./festival { Festival }
+import ./festival { Fee, Festival }
 import ./film { Film, Screening }
 import ./premiere { Event, Premiere, Source }
+
+// What she paid for an edition of a festival that has since moved on. It isn't kept in that
+// festival's entry, since it's still paid if she removes that.
+pub data EarlierFee { festival: Text, year: Int, paid: Fee }
 
 pub data Pack {
   film: Film,
   screenings: Map<Int, Screening> = Map(),
   entries: Map<Int, Entry> = Map(),
+  earlier_fees: List<EarlierFee> = [],
 }
 
 // Every showing of the film that has happened, will happen or might.
@@ -229,6 +235,25 @@ pub fn Pack.set_progress(edit self, id: Int, progress: Progress) {
   if edit @entries.get(id) is some(entry) { entry.progress = progress }
 }
 
+// Moves a festival on to its next edition, which is chosen and not sent yet. If it has none, or
+// another tab has changed the entry since she saw it, nothing happens.
+pub fn Pack.enter_next_edition(edit self, seen: Opened<Entry>, today: Date) {
+  (id, was) = (seen.id, seen.was)
+  if @entries.get(id) != was { return }
+  next = was.next_edition(today) else return
+  if was.submission() is some(sent) {
+    @earlier_fees.push(EarlierFee {
+      festival: was.festival.name,
+      year: was.festival.opens.year,
+      paid: sent.paid,
+    })
+  }
+
+  @drop_exceptions_for(:entry(id))
+  @entries[id].festival = next
+  @entries[id].progress = :chosen
+}
+
 // Records that `festival` will overlook `other`. Both are as she saw them, so if another tab has
 // changed either since, nothing is recorded.
 pub fn Pack.overlook(edit self, festival: Event, other: Event) {
@@ -318,6 +343,7 @@ pub fn Pack.overlooked_by(self, entry: Entry) -> List<Event> {
 pub spec fn Pack.is_the_same_but_for_exceptions(self, other: Pack) -> Bool {
   @film == other.film
     and @screenings == other.screenings
+    and @earlier_fees == other.earlier_fees
     and (every id, _ in other.entries { @entries.has(id) })
     and every id, entry in @entries {
       other.entries.get(id) is some(it)

@@ -1,5 +1,5 @@
 import ./entry { Progress }
-import ./helpers { cinema_night, day, entry_in, pack_of, sent, today }
+import ./helpers { cinema_night, day, entry_in, moved_on, pack_of, sent, today }
 
 fn claim_in_july_after(progress: Progress) -> Premiere {
   pack =
@@ -86,4 +86,26 @@ test "no exception is recorded for an event that another tab has changed since s
   pack.screenings[1].area = :within(:spain)
   pack.overlook(festival, night)
   expect pack.entries[1].overlooks.is_empty()
+}
+
+test "a confirmed festival never moves on, so the premiere that it spent stays spent" {
+  pack = pack_of([
+    entry_in(:spain, "2027-06-01", progress: sent(:confirmed)),
+    entry_in(:france, "2027-07-01"),
+  ])
+  for date in ["2027-02-21", "2027-06-03", "2029-01-01"] { expect moved_on(pack, 1, date) == pack }
+}
+
+test "an entry that another tab has changed since she saw it doesn't move on" {
+  saved = pack_of([entry_in(:spain, "2027-06-01", progress: sent(:waiting))])
+  seen = Opened { id: 1, was: saved.entries[1] }
+  for changed in [
+    pack_of([entry_in(:spain, "2027-06-01", progress: sent(:invited))]),
+    moved_on(saved, 1, "2027-03-01"),
+    pack_of([]),
+  ] {
+    var pack = copy changed
+    pack.enter_next_edition(seen, day("2027-03-01"))
+    expect pack == changed
+  }
 }
