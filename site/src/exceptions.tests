@@ -2,18 +2,13 @@
 import test_tabs { BrowserTab, css, open_tab }
 import ./helpers {
   clock_on, conflicts_with, cost_of, fees_due, keep_example, record_entry, record_exception,
-  reminders_about, save_form,
+  reminders_about, save_form, texts_for,
 }
 
 with test_tabs
 with Clock = clock_on("2027-01-09")
 
 const release = "Release on my channel"
-
-fn texts_for(tab: BrowserTab, screen: Str, name: Str, selector: Str) -> List<Text> {
-  tab.click(screen)
-  tab.texts(css("article[aria-label='{name}'] {selector}"))
-}
 
 fn verdict_of(tab: BrowserTab, name: Str) -> Text {
   texts_for(tab, "Festivals", name, ".verdict strong")[0]

@@ -56,6 +56,12 @@ pub fn cost_of(tab: BrowserTab, name: Str) -> List<Text> {
   tab.texts(css("#trade-offs tbody td")).chunks(4).filter(row => row[0] == name).map(row => row[3])
 }
 
+// What matches `selector` in a festival's card or entry.
+pub fn texts_for(tab: BrowserTab, screen: Str, name: Str, selector: Str) -> List<Text> {
+  tab.click(screen)
+  tab.texts(css("article[aria-label='{name}'] {selector}"))
+}
+
 pub fn fees_due(tab: BrowserTab) -> Text {
   tab.click("Entries")
   tab.texts(css("#fees dd"))[1]

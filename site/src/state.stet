@@ -6,7 +6,7 @@ import storage
 import time { Date }
 import extra/undo
 import ./rules/catalogue
-import ./rules/entry { Progress }
+import ./rules/entry { Entry, Progress }
 import ./rules/example
 import ./rules/festival { Festival }
 import ./rules/film { Film, Screening }
@@ -52,6 +52,13 @@ pub fn choose(id: Int, is_chosen: Bool) { save(saved => saved.pack.choose(id, is
 
 pub fn set_progress(id: Int, progress: Progress) {
   save(saved => saved.pack.set_progress(id, progress))
+}
+
+// Returns false if another tab has changed the entry, so that it wasn't moved on.
+pub fn enter_next_edition(seen: Opened<Entry>) -> Bool {
+  (before, day) = (copy @pack, @today)
+  save(saved => saved.pack.enter_next_edition(seen, day))
+  @pack != before
 }
 
 // Returns false if another tab has changed either event, so that nothing was recorded.

@@ -26,7 +26,8 @@ dt, dd { margin: 0; }
 .exceptions li { display: grid; grid-template-columns: minmax(0, 1fr) auto; gap: 0.5rem; align-items: center; }
 .exceptions small { display: block; color: var(--muted-foreground); }
 
-.verdict { padding: 0.6rem 0.8rem; border-radius: var(--radius); background: var(--wash); font-size: 0.9rem; }
+.standing { display: flex; flex-direction: column; gap: 0.5rem; }
+.verdict { flex: 1; padding: 0.6rem 0.8rem; border-radius: var(--radius); background: var(--wash); font-size: 0.9rem; }
 .verdict strong { color: var(--tone); font: 700 1.05rem var(--font-heading); }
 .verdict p { margin: 0.15rem 0 0; }
 .question { font-weight: 600; }

@@ -4,6 +4,7 @@ import ../rules/entry { Entry }
 import ../rules/outlook { Outlook }
 import ../rules/words
 import ../state
+import ./next_edition { NextEdition }
 
 pub view FestivalCard(outlook: Outlook, on.open) {
   fn remove() {
@@ -19,6 +20,7 @@ pub view FestivalCard(outlook: Outlook, on.open) {
     aria-label={festival.name}
     class.chosen={outlook.entry.progress != :listed}
     data-verdict={verdict.name}
+    tabindex="-1"
   >
     <header>
       <h3>{festival.name}</h3>
@@ -28,12 +30,15 @@ pub view FestivalCard(outlook: Outlook, on.open) {
       <Terms entry={outlook.entry}/>
       <Exceptions outlook={outlook}/>
     </div>
-    <div class="verdict">
-      <strong>{words.headline(verdict, outlook)}</strong>
-      for i, reason in words.reasons(state.season, outlook) key i { <p>{reason}</p> }
-      if words.unmarked_question(outlook.entry, state.pack.film, state.today) is some(question) {
-        <p class="question">{question}</p>
-      }
+    <div class="standing">
+      <div class="verdict">
+        <strong>{words.headline(verdict, outlook)}</strong>
+        for i, reason in words.reasons(state.season, outlook) key i { <p>{reason}</p> }
+        if words.unmarked_question(outlook.entry, state.pack.film, state.today) is some(question) {
+          <p class="question">{question}</p>
+        }
+      </div>
+      <NextEdition id={outlook.id} entry={outlook.entry}/>
     </div>
     <footer>
       if outlook.entry.submission() is some(submission) {

@@ -7,6 +7,7 @@ import ./entry { Entry }
 import ./festival { Euros, Festival, Obstacle }
 import ./film { Film }
 import ./outlook { Outlook, Verdict }
+import ./pack { Pack }
 import ./premiere { Area, Clause, Definition, Event, Kind, Occasion, Premiere }
 import ./season { Season }
 
@@ -137,6 +138,20 @@ pub fn forfeits(lost: [Forfeit]) -> List<Text> {
 
 pub fn lapse(dropped: Lapse) -> Text {
   "The exception that {dropped.festival} made for {dropped.overlooked} will be dropped, since it was for that event as it stood."
+}
+
+// What she's told once the festival with this id has moved on to its next edition.
+pub fn moved_on(id: Int, before: Pack, after: Pack) -> Text {
+  entry = after.entries[id]
+  var message = "{entry.festival.name} now opens on {date(entry.festival.opens)}. Its dates are a guess, so check them with the festival."
+  kept = after.overlooked_by(entry)
+  if not kept.is_empty() { message.add(" Check too that it will still overlook {names(kept)}.") }
+  givers = before.entries.values().filter(it => it.overlooks.has(:entry(id)))
+  if not givers.is_empty() {
+    message.add(" It’s no longer overlooked by {list(givers.map(it => it.festival.name))}.")
+  }
+
+  message
 }
 
 pub fn obstacle(reason: Obstacle, festival: Festival, film: Film) -> Text {

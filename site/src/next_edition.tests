@@ -1,0 +1,205 @@
+// She tries a festival again next year.
+import test_tabs { BrowserTab, css, open_tab, wait }
+import ./helpers {
+  clock_on, come_back, conflicts_with, cost_of, keep_example, record_entry, record_exception,
+  save_form, texts_for,
+}
+
+with test_tabs
+with Clock = clock_on("2027-01-09")
+
+fn can_move_on(tab: BrowserTab, name: Str) -> Bool {
+  texts_for(tab, "Festivals", name, "button").has("Enter the next edition")
+}
+
+fn move_on(tab: BrowserTab, name: Str) {
+  tab.click("Festivals")
+  tab.click("Enter the next edition of {name}")
+}
+
+fn run_of(tab: BrowserTab, name: Str) -> Text {
+  texts_for(tab, "Festivals", name, "header p")[0].cut_text(" · ").1 else panic("it has dates")
+}
+
+fn dates_for(tab: BrowserTab, name: Str) -> List<Text> {
+  tab.click("Dates")
+  tab.texts(css(".item :is(time, .what)"))
+    .chunks(2)
+    .filter(it => it[1].contains(name))
+    .map(it => it.join(": "))
+}
+
+fn paid_and_due(tab: BrowserTab) -> List<Text> {
+  tab.click("Entries")
+  tab.texts(css("#fees dd"))[..2]
+}
+
+fn without_first_reel() -> BrowserTab {
+  tab = keep_example()
+  tab.click("Festivals")
+  tab.click("Enter First Reel")
+  tab
+}
+
+test "the button comes on the day after the last deadline, and nothing moves on by itself" {
+  var tab = without_first_reel()
+  saved = tab.stored(:local, "entry-pack")
+  tab = come_back(tab, "2027-02-11")
+  expect not can_move_on(tab, "First Reel") and not can_move_on(tab, "Copper Sky")
+  tab = come_back(tab, "2027-02-12")
+  expect can_move_on(tab, "First Reel") and not can_move_on(tab, "Copper Sky")
+  expect run_of(tab, "First Reel") == "1–4 May 2027"
+  expect saved is not none and tab.stored(:local, "entry-pack") == saved
+}
+
+test "the card stands for the new edition, until one Undo takes it all back" {
+  tab = come_back(without_first_reel(), "2027-02-12")
+  saved = tab.stored(:local, "entry-pack")
+  move_on(tab, "First Reel")
+  expect tab.is_visible(
+    "First Reel now opens on 1 May 2028. Its dates are a guess, so check them with the festival."
+  )
+  expect tab.is_checked("Enter First Reel") and run_of(tab, "First Reel") == "1–4 May 2028"
+  expect texts_for(tab, "Festivals", "First Reel", "dd")[2]
+    == "Student films of up to 30 min, completed since 30 Oct 2026"
+  expect not can_move_on(tab, "First Reel") and tab.count(css(".festival")) == 12
+  expect dates_for(tab, "First Reel") == [
+    "21 Jan 2028: Send to First Reel €0.00. After that it’s €10.00, until 11 Feb 2028.",
+    "22 Mar 2028: Hear from First Reel",
+    "5 Apr 2028: Answer First Reel, if it invites you",
+  ]
+  expect cost_of(tab, "First Reel") == ["Nothing"]
+  expect not tab.texts(css("#conflicts .party strong")).has("First Reel")
+  expect texts_for(tab, "Entries", "First Reel", ".declaration").size == 1
+
+  tab.click("Undo")
+  expect run_of(tab, "First Reel") == "1–4 May 2027" and not tab.is_checked("Enter First Reel")
+  expect tab.stored(:local, "entry-pack") == saved
+}
+
+test "a film that's too old for the next edition has no conflict, entry or fee there" {
+  tab = come_back(keep_example(), "2027-03-31")
+  record_entry(tab, "Lanterne d’Or", "Not selected")
+  expect paid_and_due(tab) == ["€47.00", "€50.50"]
+  move_on(tab, "Lanterne d’Or")
+  expect run_of(tab, "Lanterne d’Or") == "19–27 May 2028"
+  expect texts_for(tab, "Festivals", "Lanterne d’Or", "dd")[2].ends_with("since 17 Nov 2026")
+  expect texts_for(tab, "Festivals", "Lanterne d’Or", ".verdict > *")
+    == ["Not eligible", "The film was completed too long ago for it."]
+  tab.click("Season")
+  expect not tab.texts(css("#conflicts .party strong")).has("Lanterne d’Or")
+  expect texts_for(tab, "Entries", "Lanterne d’Or", ".declaration") == []
+  expect paid_and_due(tab) == ["€47.00", "€50.50"]
+}
+
+fn deadlines_of(tab: BrowserTab, name: Str) -> List<Text> {
+  tab.click("Edit {name}")
+  days = ["Early", "Regular", "Late"].map(tier => tab.value("{tier} deadline"))
+  tab.click("Cancel")
+  days.filter(it => not it.is_empty())
+}
+
+test "one press moves it by as few years as leave a deadline today or later" {
+  var tab = come_back(without_first_reel(), "2028-02-11")
+  move_on(tab, "First Reel")
+  expect run_of(tab, "First Reel") == "1–4 May 2028" and not can_move_on(tab, "First Reel")
+  expect deadlines_of(tab, "First Reel") == ["2028-01-21", "2028-02-11"]
+  tab.click("Undo")
+
+  tab = come_back(tab, "2028-03-01")
+  move_on(tab, "First Reel")
+  expect run_of(tab, "First Reel") == "1–4 May 2029"
+  expect deadlines_of(tab, "First Reel") == ["2029-01-21", "2029-02-11"]
+}
+
+test "a festival of her own moves from 29 February to the 28th, and gains no age limit" {
+  var tab = keep_example()
+  tab.click("Festivals")
+  tab.click("Add a festival")
+  tab.type("Name", "Leap")
+  tab.type("Regular deadline", "2028-02-29")
+  tab.type("Regular fee, in euros", "5")
+  tab.type("Invitations", "2028-03-10")
+  tab.type("Answer by", "2028-03-20")
+  tab.type("Opens", "2028-04-01")
+  tab.type("Closes", "2028-04-03")
+  save_form(tab)
+  tab.click("Enter Leap")
+
+  tab = come_back(tab, "2028-03-01")
+  move_on(tab, "Leap")
+  expect run_of(tab, "Leap") == "1–3 Apr 2029"
+  expect texts_for(tab, "Festivals", "Leap", "dd")[2] == "Films of up to 30 min"
+  expect dates_for(tab, "Leap") == [
+    "28 Feb 2029: Send to Leap €5.00. This is its last deadline.",
+    "10 Mar 2029: Hear from Leap",
+    "20 Mar 2029: Answer Leap, if it invites you",
+  ]
+}
+
+test "a confirmed festival has no button, even after it has closed, and its card says why" {
+  var tab = come_back(keep_example(), "2027-03-09")
+  record_entry(tab, "Harbour Light", "Confirmed")
+  for date in ["2027-03-10", "2028-03-10"] {
+    tab = come_back(tab, date)
+    expect not can_move_on(tab, "Harbour Light")
+    expect texts_for(tab, "Festivals", "Harbour Light", ".standing > small") == [
+      "This edition is confirmed, so it stays on record. To enter the next, add it as a new festival.",
+    ]
+  }
+}
+
+test "a pending entry stays a possibility unless she says that it's over" {
+  tab = come_back(keep_example(), "2027-02-12")
+  for (name, question, yes) in [
+    ("Harbour Light", "Is your entry for Harbour Light 2027 over?", "Yes, it’s over"),
+    ("First Reel", "Did you miss First Reel 2027?", "Yes, I didn’t send it"),
+  ] {
+    conflict = "{name}: requires the world premiere"
+    move_on(tab, name)
+    expect tab.is_visible(question)
+    tab.click("Cancel")
+    expect conflicts_with(tab, "Lanterne d’Or").has(conflict)
+
+    move_on(tab, name)
+    tab.click(yes)
+    expect run_of(tab, name).ends_with("2028") and tab.is_checked("Enter {name}")
+    expect not conflicts_with(tab, "Lanterne d’Or").has(conflict)
+    expect paid_and_due(tab)[0] == "€47.00"
+  }
+}
+
+test "her yes doesn't erase what another tab confirmed while she was being asked" {
+  (first, second) = (come_back(keep_example(), "2027-03-09"), open_tab("/"))
+  move_on(first, "Harbour Light")
+  record_entry(second, "Harbour Light", "Confirmed")
+  first.click("Yes, it’s over")
+  expect first.is_visible("Another tab has changed Harbour Light, so check it again.")
+  expect run_of(second, "Harbour Light") == "13–18 Apr 2027"
+  expect texts_for(second, "Festivals", "Harbour Light", ".badge") == ["Confirmed"]
+}
+
+test "a double click doesn't move on the festival that takes the card's place" {
+  tab = come_back(keep_example(), "2027-07-19")
+  tab.click("Festivals")
+  tab.double_click("Enter the next edition of Ten Below")
+  wait(1s)
+  expect tab.texts(css(".festival header p")).count(it => it.ends_with("2028")) == 1
+  expect tab.count(css("dialog")) == 0
+}
+
+test "the message says which exceptions are dropped, and which are kept" {
+  var tab = keep_example()
+  record_exception(tab, "Lanterne d’Or", "Harbour Light")
+  record_exception(tab, "Long Night Shorts", "Lanterne d’Or")
+  tab = come_back(tab, "2027-03-31")
+  record_entry(tab, "Lanterne d’Or", "Not selected")
+  move_on(tab, "Lanterne d’Or")
+  expect tab.is_visible(
+    "Lanterne d’Or now opens on 19 May 2028. Its dates are a guess, so check them with the festival. Check too that it will still overlook Harbour Light. It’s no longer overlooked by Long Night Shorts."
+  )
+  expect texts_for(tab, "Festivals", "Lanterne d’Or", ".exceptions b") == ["Harbour Light"]
+  expect texts_for(tab, "Festivals", "Long Night Shorts", ".exceptions b") == []
+  tab.click("Undo")
+  expect texts_for(tab, "Festivals", "Long Night Shorts", ".exceptions b") == ["Lanterne d’Or"]
+}
