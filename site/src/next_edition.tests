@@ -1,8 +1,8 @@
 // She tries a festival again next year.
 import test_tabs { BrowserTab, css, open_tab, wait }
 import ./helpers {
-  clock_on, come_back, conflicts_with, cost_of, keep_example, record_entry, record_exception,
-  save_form, texts_for,
+  clock_on, come_back, conflicts_with, cost_of, keep_example, open_entry, record_entry,
+  record_exception, save_form, texts_for,
 }
 
 with test_tabs
@@ -75,6 +75,83 @@ test "the card stands for the new edition, until one Undo takes it all back" {
   tab.click("Undo")
   expect run_of(tab, "First Reel") == "1–4 May 2027" and not tab.is_checked("Enter First Reel")
   expect tab.stored(:local, "entry-pack") == saved
+}
+
+fn fee_rows(tab: BrowserTab, name: Str) -> List<Text> {
+  tab.click("Entries")
+  tab.texts(css("#fees tbody td"))
+    .chunks(4)
+    .filter(it => it[0] == name)
+    .map(it => it[1..].join(" | "))
+}
+
+const earlier_row = "Paid, earlier edition (2027) | – | €12.00"
+
+fn after_harbour_light_said_no() -> BrowserTab {
+  tab = come_back(keep_example(), "2027-03-09")
+  record_entry(tab, "Harbour Light", "Not selected")
+  expect paid_and_due(tab) == ["€47.00", "€74.50"]
+  move_on(tab, "Harbour Light")
+  tab
+}
+
+fn expect_harbour_light_2028(tab: BrowserTab) {
+  expect run_of(tab, "Harbour Light") == "13–18 Apr 2028"
+  expect paid_and_due(tab) == ["€47.00", "€86.50"]
+  expect fee_rows(tab, "Harbour Light") == ["To send | 12 Jan 2028 | €12.00", earlier_row]
+  expect tab.texts(css("[aria-label='Harbour Light'] .progress")) == ["Not sent yet"]
+  expect conflicts_with(tab, "Harbour Light")
+    == ["Release on my channel: requires the national premiere"]
+  expect tab.texts(css("#conflicts .party strong")).count(it => it == "Harbour Light") == 1
+}
+
+test "an earlier edition's fee has its own row, through a reload and a backup" {
+  set_time_limit(120s)
+  tab = after_harbour_light_said_no()
+  expect_harbour_light_2028(tab)
+  tab.reload()
+  expect_harbour_light_2028(tab)
+
+  tab.click("Film")
+  tab.click("Download a backup")
+  phone = open_tab("/", browser: "phone")
+  phone.click("Film")
+  phone.add_file("pack.json", "application/json", tab.downloads()[0].body)
+  phone.type(css("input[type=file]"), "pack.json")
+  expect_harbour_light_2028(phone)
+}
+
+test "that fee stays paid whatever becomes of the new edition" {
+  tab = after_harbour_light_said_no()
+  open_entry(tab, "Harbour Light")
+  expect tab.value("Fee paid, in euros") == "12.00"
+  save_form(tab)
+  expect paid_and_due(tab) == ["€59.00", "€74.50"]
+  expect fee_rows(tab, "Harbour Light") == ["Paid | – | €12.00", earlier_row]
+
+  record_entry(tab, "Harbour Light", "Not sent yet")
+  for button in ["Enter Harbour Light", "Remove Harbour Light"] {
+    tab.click("Festivals")
+    tab.click(button)
+    expect paid_and_due(tab) == ["€47.00", "€74.50"]
+    expect fee_rows(tab, "Harbour Light") == [earlier_row]
+  }
+}
+
+test "Undo takes the earlier edition's row away, and gives the entry its fee back" {
+  tab = after_harbour_light_said_no()
+  tab.click("Undo")
+  expect fee_rows(tab, "Harbour Light") == ["Paid | – | €12.00"]
+  expect texts_for(tab, "Festivals", "Harbour Light", ".badge") == ["Not selected"]
+}
+
+test "earlier editions' fees are shown even when no festival is chosen" {
+  tab = after_harbour_light_said_no()
+  record_entry(tab, "Lanterne d’Or", "Not selected")
+  move_on(tab, "Lanterne d’Or")
+  for name in tab.texts(css(".festival.chosen h3")) { tab.click("Enter {name}") }
+  expect paid_and_due(tab) == ["€47.00", "€0.00"]
+  expect tab.texts(css("#fees tbody td:last-child")) == ["€12.00", "€35.00"]
 }
 
 test "a film that's too old for the next edition has no conflict, entry or fee there" {

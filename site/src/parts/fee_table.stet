@@ -4,10 +4,20 @@ import extra/data_table
 import ../rules/fees
 import ../rules/festival { Euros }
 import ../rules/outlook { Outlook }
+import ../rules/pack { EarlierFee }
 import ../rules/season { Season }
 import ../rules/words
 
-data FeeRow { id: Int, festival: Text, status: Text, send_by: Date? = none, fee: Euros? = none }
+// An earlier edition has no entry to link to, and its `id` is its place among the earlier fees.
+data FeeRow {
+  id: Int,
+  is_earlier: Bool = false,
+  festival: Text,
+  status: Text,
+  send_by: Date? = none,
+  fee: Euros? = none,
+}
+
 FeeRow is fields.Fields
 
 const columns: List<data_table.Column> = [
@@ -26,9 +36,20 @@ fn fee_row(season: Season, outlook: Outlook) -> FeeRow {
   }
 }
 
+fn earlier_rows(paid_for: [EarlierFee]) -> List<FeeRow> {
+  List.filled_by(paid_for.size, id => FeeRow {
+    id,
+    is_earlier: true,
+    festival: paid_for[id].festival,
+    status: "Paid, earlier edition ({paid_for[id].year})",
+    fee: paid_for[id].paid,
+  })
+}
+
 pub view FeeTable(season: Season) {
   live rows = season.chosen().map(outlook => fee_row(season, outlook))
-  live table = data_table.table(@rows, row => "{row.id}", columns, is_paged: false)
+    + earlier_rows(season.pack.earlier_fees)
+  live table = data_table.table(@rows, row => "{row.id} {row.is_earlier}", columns, is_paged: false)
 
   totals = fees.totals(season)
 
@@ -43,6 +64,7 @@ pub view FeeTable(season: Season) {
   <data_table.Table table={@table} label="Fees">
     view cell(row, field) {
       match field {
+        "festival" if row.is_earlier => "{row.festival}"
         "festival" => <button class="link" on.click={Window.scroll_to("entry-{row.id}")}>
           {row.festival}
         </button>

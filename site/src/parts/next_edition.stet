@@ -31,7 +31,10 @@ action enter(seen: Opened<Entry>) {
   if state.enter_next_edition(seen) {
     toasts.show(words.moved_on(seen.id, before, state.pack), duration: 15s)
   } else {
-    toasts.show("Another tab has changed {seen.was.festival.name}, so check it again.", kind: :error)
+    toasts.show(
+      "Another tab has changed {seen.was.festival.name}, so check it again.",
+      kind: :error,
+    )
   }
 }
 

@@ -145,7 +145,10 @@ pub fn moved_on(id: Int, before: Pack, after: Pack) -> Text {
   entry = after.entries[id]
   var message = "{entry.festival.name} now opens on {date(entry.festival.opens)}. Its dates are a guess, so check them with the festival."
   kept = after.overlooked_by(entry)
-  if not kept.is_empty() { message.add(" Check too that it will still overlook {names(kept)}.") }
+  if not kept.is_empty() {
+    message.add(" Check too that it will still overlook {names(kept)}.")
+  }
+
   givers = before.entries.values().filter(it => it.overlooks.has(:entry(id)))
   if not givers.is_empty() {
     message.add(" It’s no longer overlooked by {list(givers.map(it => it.festival.name))}.")

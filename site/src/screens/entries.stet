@@ -10,7 +10,7 @@ pub view Entries() {
   chosen = state.season.chosen()
 
   <ReminderList/>
-  if not chosen.is_empty() {
+  if not chosen.is_empty() or not state.pack.earlier_fees.is_empty() {
     <section id="fees" class="screen-only">
       <h2>"Fees"</h2>
       <FeeTable season={state.season}/>
