@@ -256,6 +256,15 @@ test "her yes doesn't erase what another tab confirmed while she was being asked
   expect texts_for(second, "Festivals", "Harbour Light", ".badge") == ["Confirmed"]
 }
 
+test "a status that was typed for one edition isn't saved for the next, which another tab entered" {
+  (first, second) = (come_back(keep_example(), "2027-02-12"), open_tab("/"))
+  open_entry(first, "First Reel")
+  first.type("Status", "Confirmed")
+  move_on(second, "First Reel")
+  second.click("Yes, I didn’t send it")
+  expect first.value("Status") == "waiting"
+}
+
 test "a double click doesn't move on the festival that takes the card's place" {
   tab = come_back(keep_example(), "2027-07-19")
   tab.click("Festivals")

@@ -17,8 +17,9 @@ pub view ProgressButton(outlook: Outlook) {
 
   <button aria-label="{label}: {name}" on.click={@is_open = true}>{label}</button>
   if @is_open {
-    // It starts over if another tab changes the entry, so that Save can't take that change back.
-    <ProgressDialog key={outlook.entry.progress} outlook={outlook} on.close={@is_open = false}/>
+    // It starts over if another tab changes the entry, so that Save can't take that change back,
+    // or record one edition's status for the next.
+    <ProgressDialog key={(outlook.entry.progress, outlook.entry.festival.opens.year)} outlook={outlook} on.close={@is_open = false}/>
   }
 }
 
