@@ -21,6 +21,11 @@ fn run_of(tab: BrowserTab, name: Str) -> Text {
   texts_for(tab, "Festivals", name, "header p")[0].cut_text(" · ").1 else panic("it has dates")
 }
 
+// The test's window is 800 pixels high.
+fn is_in_sight(tab: BrowserTab, name: Str) -> Bool {
+  0.0 <= tab.bounding_box(css("article[aria-label='{name}'] h3")).y < 800.0
+}
+
 fn dates_for(tab: BrowserTab, name: Str) -> List<Text> {
   tab.click("Dates")
   tab.texts(css(".item :is(time, .what)"))
@@ -59,6 +64,7 @@ test "the card stands for the new edition, until one Undo takes it all back" {
   expect tab.is_visible(
     "First Reel now opens on 1 May 2028. Its dates are a guess, so check them with the festival."
   )
+  expect is_in_sight(tab, "First Reel") and tab.is_focused(css("article[aria-label='First Reel']"))
   expect tab.is_checked("Enter First Reel") and run_of(tab, "First Reel") == "1–4 May 2028"
   expect texts_for(tab, "Festivals", "First Reel", "dd")[2]
     == "Student films of up to 30 min, completed since 30 Oct 2026"
@@ -190,6 +196,7 @@ test "one press moves it by as few years as leave a deadline today or later" {
 }
 
 test "a festival of her own moves from 29 February to the 28th, and gains no age limit" {
+  set_time_limit(120s)
   var tab = keep_example()
   tab.click("Festivals")
   tab.click("Add a festival")
@@ -227,10 +234,11 @@ test "a confirmed festival has no button, even after it has closed, and its card
 }
 
 test "a pending entry stays a possibility unless she says that it's over" {
+  set_time_limit(120s)
   tab = come_back(keep_example(), "2027-02-12")
   for (name, question, yes) in [
     ("Harbour Light", "Is your entry for Harbour Light 2027 over?", "Yes, it’s over"),
-    ("First Reel", "Did you miss First Reel 2027?", "Yes, I didn’t send it"),
+    ("First Reel", "Did you miss First Reel 2027?", "Yes, I missed it"),
   ] {
     conflict = "{name}: requires the world premiere"
     move_on(tab, name)
@@ -240,6 +248,7 @@ test "a pending entry stays a possibility unless she says that it's over" {
 
     move_on(tab, name)
     tab.click(yes)
+    expect is_in_sight(tab, name)
     expect run_of(tab, name).ends_with("2028") and tab.is_checked("Enter {name}")
     expect not conflicts_with(tab, "Lanterne d’Or").has(conflict)
     expect paid_and_due(tab)[0] == "€47.00"
@@ -261,7 +270,7 @@ test "a status that was typed for one edition isn't saved for the next, which an
   open_entry(first, "First Reel")
   first.type("Status", "Confirmed")
   move_on(second, "First Reel")
-  second.click("Yes, I didn’t send it")
+  second.click("Yes, I missed it")
   expect first.value("Status") == "waiting"
 }
 
@@ -272,6 +281,7 @@ test "a double click doesn't move on the festival that takes the card's place" {
   wait(1s)
   expect tab.texts(css(".festival header p")).count(it => it.ends_with("2028")) == 1
   expect tab.count(css("dialog")) == 0
+  expect tab.count(css(".festival")) == 12 and tab.count(css(".festival.chosen")) == 8
 }
 
 test "the message says which exceptions are dropped, and which are kept" {

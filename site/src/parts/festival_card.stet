@@ -16,6 +16,7 @@ pub view FestivalCard(outlook: Outlook, on.open) {
   verdict = state.season.verdict(outlook)
 
   <article
+    id="festival-{outlook.id}"
     class="card festival"
     aria-label={festival.name}
     class.chosen={outlook.entry.progress != :listed}

@@ -30,6 +30,9 @@ action enter(seen: Opened<Entry>) {
   before = copy state.pack
   if state.enter_next_edition(seen) {
     toasts.show(words.moved_on(seen.id, before, state.pack), duration: 15s)
+
+    // The cards are in order of date, so this one has just moved down the page.
+    Window.scroll_to("festival-{seen.id}")
   } else {
     toasts.show(
       "Another tab has changed {seen.was.festival.name}, so check it again.",
@@ -52,7 +55,7 @@ pub fn may_move_on(entry: Entry) -> Bool {
     await dialog.confirm(
       "Did you miss {edition}?",
       detail: "It’s ticked, but not marked as sent. If you did send the film, it may still screen there, so mark it as sent under Entries instead.",
-      accept: "Yes, I didn’t send it",
+      accept: "Yes, I missed it",
     )
   }
 }
