@@ -5,6 +5,7 @@ import widgets/dialog
 import widgets/tabs
 import widgets/toasts
 import widgets/tooltips
+import ./parts/next_edition
 import ./parts/pack_actions
 import ./parts/unread_offers { UnreadOffers }
 import ./screens/dates { Dates }
@@ -23,6 +24,9 @@ claim before state.replace_pack(_) { pack_actions.may_replace returned true }
 
 // A save that couldn't be read is only erased once she has agreed.
 claim before unread_saves.dismiss(_) { dialog.confirm returned true }
+
+// No festival moves on without the check that asks her about a pending entry.
+claim before state.enter_next_edition(seen) { next_edition.may_move_on(seen.was) returned true }
 
 view Page() {
   <div class="app">

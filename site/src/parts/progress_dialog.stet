@@ -19,7 +19,11 @@ pub view ProgressButton(outlook: Outlook) {
   if @is_open {
     // It starts over if another tab changes the entry, so that Save can't take that change back,
     // or record one edition's status for the next.
-    <ProgressDialog key={(outlook.entry.progress, outlook.entry.festival.opens.year)} outlook={outlook} on.close={@is_open = false}/>
+    <ProgressDialog
+      key={(outlook.entry.progress, outlook.entry.festival.opens.year)}
+      outlook={outlook}
+      on.close={@is_open = false}
+    />
   }
 }
 

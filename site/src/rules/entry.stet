@@ -75,6 +75,8 @@ pub fn Entry.is_in_play(self, film: Film) -> Bool { @has_status(:confirmed) or @
 // The edition that this entry can move on to. A confirmed one never moves on, since its screening
 // is a fact, and what she told the festival is a promise.
 pub fn Entry.next_edition(self, today: Date) -> Festival? {
+  claim if result is some(next) { next.opens != @festival.opens }
+
   if @has_status(:confirmed) { none } else { @festival.next_edition(today) }
 }
 

@@ -2,6 +2,7 @@
 import time { Date }
 import ./festival { Euros, Fee }
 import ./outlook { Outlook }
+import ./pack { Pack }
 import ./season { Season }
 
 // A fee that's due is `amount` until that day, and may rise to `at_most` after it.
@@ -94,4 +95,23 @@ pub fn totals(season: Season) -> Totals {
 
   for it in season.pack.earlier_fees { sums.paid += it.paid }
   sums
+}
+
+// The total that she's shown is the pack's, which moving a festival on never changes.
+pub proof fn the_total_paid_is_the_packs(pack: Pack, today: Date) {
+  claim totals(season.of(pack, today)).paid.units == pack.total_paid()
+
+  prove season.of(pack, today).outlooks
+      .sum(it => if it.entry.progress is :sent(sent) { sent.paid.units } else { 0 })
+    == pack.entries.keys()
+      .map(id => outlook.of(pack, id, today))
+      .sum(it => if it.entry.progress is :sent(sent) { sent.paid.units } else { 0 })
+  prove pack.entries.keys()
+      .map(id => outlook.of(pack, id, today))
+      .sum(it => if it.entry.progress is :sent(sent) { sent.paid.units } else { 0 })
+    == pack.entries.keys()
+      .sum(id => if pack.entries[id].progress is :sent(sent) { sent.paid.units } else { 0 })
+  prove pack.entries.keys()
+      .sum(id => if pack.entries[id].progress is :sent(sent) { sent.paid.units } else { 0 })
+    == pack.entries.values().sum(it => if it.progress is :sent(sent) { sent.paid.units } else { 0 })
 }

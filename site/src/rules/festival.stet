@@ -82,6 +82,21 @@ pub fn Festival.last_deadline(self) -> Date? {
 // The festival with its dates moved on by the fewest whole years that leave it a deadline today or
 // later. There's none until its last deadline has passed, or if the calendar ends first.
 pub fn Festival.next_edition(self, today: Date) -> Festival? {
+  claim if @deadlines.any(it => today <= it.day) { result is none }
+  claim if @last_deadline() is some(last) and last < today {
+    result is not none or @overruns_calendar(today.year - last.year + 1)
+  }
+
+  claim if result is some(next) {
+    years = next.opens.year - @opens.year
+    years >= 1
+      and next.is_moved_on_from(self, years)
+      and next.deadlines.any(it => today <= it.day)
+      and every it in @deadlines {
+        if years_after(it.day, years - 1) is some(sooner) { sooner < today }
+      }
+  }
+
   last = try @last_deadline()
   if today <= last { return none }
   years = today.year - last.year
@@ -89,6 +104,9 @@ pub fn Festival.next_edition(self, today: Date) -> Festival? {
 }
 
 fn Festival.moved_on(self, years: Int) -> Festival? {
+  claim if result is some(next) { next.is_moved_on_from(self, years) }
+  claim if years >= 0 { result is not none or @overruns_calendar(years) }
+
   var deadlines = List<Deadline>()
   for it in @deadlines {
     deadlines.push(Deadline { ..it, day: try years_after(it.day, years) })
@@ -106,7 +124,48 @@ fn Festival.moved_on(self, years: Int) -> Festival? {
 }
 
 // 29 February becomes the 28th in a year that has none.
-fn years_after(day: Date, years: Int) -> Date? { day.plus_months(years * 12) }
+fn years_after(day: Date, years: Int) -> Date? {
+  claim (result is not none) == (0 <= day.year + years <= 9999)
+  claim if result is some(moved) { is_years_after(moved, day, years) }
+
+  day.plus_months(years * 12)
+}
+
+spec fn is_years_after(moved: Date, day: Date, years: Int) -> Bool {
+  is_leap = moved.year % 4 == 0 and (moved.year % 100 != 0 or moved.year % 400 == 0)
+  moved.year == day.year + years
+    and moved.month == day.month
+    and moved.day == if day.month == 2 and day.day == 29 and not is_leap { 28 } else { day.day }
+}
+
+// Every date is that many years later, and nothing else is different.
+spec fn Festival.is_moved_on_from(self, was: Festival, years: Int) -> Bool {
+  (@name, @city, @country, @format) == (was.name, was.city, was.country, was.format)
+    and (@student_discount, @max_minutes) == (was.student_discount, was.max_minutes)
+    and @requires == was.requires
+    and @definition == was.definition
+    and @deadlines.size == was.deadlines.size
+    and (every at in 0..@deadlines.size {
+      @deadlines[at].tier == was.deadlines[at].tier
+        and @deadlines[at].fee == was.deadlines[at].fee
+        and is_years_after(@deadlines[at].day, was.deadlines[at].day, years)
+    })
+    and is_years_after(@notifies, was.notifies, years)
+    and is_years_after(@reply_by, was.reply_by, years)
+    and is_years_after(@opens, was.opens, years)
+    and is_years_after(@closes, was.closes, years)
+    and if was.completed_since is some(day) {
+      @completed_since is some(moved) and is_years_after(moved, day, years)
+    } else {
+      @completed_since is none
+    }
+}
+
+spec fn Festival.overruns_calendar(self, years: Int) -> Bool {
+  @deadlines.any(it => it.day.year + years > 9999)
+    or max(max(@notifies.year, @reply_by.year), @closes.year) + years > 9999
+    or (@completed_since is some(day) and day.year + years > 9999)
+}
 
 // The deadlines that she'd be quoted if she let `day` pass.
 pub fn Festival.deadlines_after(self, day: Date, film: Film) -> List<Deadline> {

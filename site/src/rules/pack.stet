@@ -238,20 +238,79 @@ pub fn Pack.set_progress(edit self, id: Int, progress: Progress) {
 // Moves a festival on to its next edition, which is chosen and not sent yet. If it has none, or
 // another tab has changed the entry since she saw it, nothing happens.
 pub fn Pack.enter_next_edition(edit self, seen: Opened<Entry>, today: Date) {
-  (id, was) = (seen.id, seen.was)
-  if @entries.get(id) != was { return }
-  next = was.next_edition(today) else return
-  if was.submission() is some(sent) {
+  claim if old @entries.get(seen.id) == seen.was
+      and not seen.was.has_status(:confirmed)
+      and seen.was.festival.next_edition(today) is some(next) {
+    @entries.get(seen.id) is some(it) and it.festival == next and it.progress == :chosen
+  } else {
+    identical(self, old self)
+  }
+
+  claim @total_paid() == old @total_paid()
+  claim @has_the_lasting_exceptions_of(old self)
+  claim @film == old @film and @screenings == old @screenings
+  claim @entries.size == old @entries.size
+  claim every other, entry in old @entries {
+    if other != seen.id {
+      @entries.get(other) is some(it)
+        and it.festival == entry.festival
+        and it.progress == entry.progress
+    }
+  }
+
+  // No fact or promise is erased, so no premiere that was spent can be claimed again.
+  claim every event in old @events() {
+    if event.is_fact { @events().has(event) }
+  }
+
+  claim every other, entry in old @entries { @entries[other].promise() == entry.promise() }
+
+  if @entries.get(seen.id) != seen.was { return }
+  next = seen.was.next_edition(today) else return
+  @replace_edition(seen.id, next)
+  @drop_exceptions_for(:entry(seen.id))
+  prove every source: Source {
+    if @has(source) or (old self).has(source) {
+      @stands_as_in(old self, source) == (source != :entry(seen.id))
+    }
+  }
+
+  prove every other, entry in old @entries {
+    if entry.has_status(:confirmed) {
+      @entries[other].has_status(:confirmed) and @entries[other].event(other) == entry.event(other)
+    }
+  }
+}
+
+fn Pack.replace_edition(edit self, id: Int, take next: Festival) {
+  require @entries.has(id)
+  claim @total_paid() == old @total_paid()
+  claim @film == old @film and @screenings == old @screenings
+  claim @entries.keys() == old @entries.keys()
+  claim every other, entry in old @entries {
+    @entries.get(other) is some(it)
+      and identical(it.overlooks, entry.overlooks)
+      and it.festival == (if other == id { next } else { entry.festival })
+      and it.progress == if other == id { :chosen } else { entry.progress }
+  }
+
+  edit entry = @entries[id]
+  if entry.submission() is some(sent) {
     @earlier_fees.push(EarlierFee {
-      festival: was.festival.name,
-      year: was.festival.opens.year,
+      festival: entry.festival.name,
+      year: entry.festival.opens.year,
       paid: sent.paid,
     })
   }
 
-  @drop_exceptions_for(:entry(id))
-  @entries[id].festival = next
-  @entries[id].progress = :chosen
+  entry.festival = next
+  entry.progress = :chosen
+}
+
+// In cents, for every edition of every festival.
+pub spec fn Pack.total_paid(self) -> Int {
+  @entries.values().sum(it => if it.progress is :sent(sent) { sent.paid.units } else { 0 })
+    + @earlier_fees.sum(it => it.paid.units)
 }
 
 // Records that `festival` will overlook `other`. Both are as she saw them, so if another tab has
@@ -285,6 +344,7 @@ pub fn Pack.take_back(edit self, id: Int, overlooked: Source) {
 
 fn Pack.drop_exceptions_for(edit self, dropped: Source) {
   claim @is_the_same_but_for_exceptions(old self) and @entries.size == old @entries.size
+  claim @total_paid() == old @total_paid()
   claim every id, entry in old @entries {
     every source: Source {
       @entries[id].overlooks.has(source) == (entry.overlooks.has(source) and source != dropped)
