@@ -101,11 +101,6 @@ pub fn totals(season: Season) -> Totals {
 pub proof fn the_total_paid_is_the_packs(pack: Pack, today: Date) {
   claim totals(season.of(pack, today)).paid.units == pack.total_paid()
 
-  prove season.of(pack, today).outlooks
-      .sum(it => if it.entry.progress is :sent(sent) { sent.paid.units } else { 0 })
-    == pack.entries.keys()
-      .map(id => outlook.of(pack, id, today))
-      .sum(it => if it.entry.progress is :sent(sent) { sent.paid.units } else { 0 })
   prove pack.entries.keys()
       .map(id => outlook.of(pack, id, today))
       .sum(it => if it.entry.progress is :sent(sent) { sent.paid.units } else { 0 })
