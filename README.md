@@ -141,11 +141,12 @@ The brief leaves some things open, and they were settled like this.
 - Renaming the film, a festival or a screening makes new calendar events, beside the old ones. So does
   the first import after one from an earlier version of the page, whose ids came from the day and title.
 - An item that has gone from Dates stays in your calendar until you delete it there. If you remove a
-  record and add another with the same name, that may take over its events.
+  record and add another with the same name, that may take over its events. A festival's next edition
+  takes over those of the one before.
 
 ## What's proved, and what's only tested
 
-`stet prove` shows these for every pack. The claims are in site/src/rules, apart from the last two.
+`stet prove` shows these for every pack. The claims are in site/src/rules, apart from the last three.
 
 - **What counts.** A showing uses up a premiere just when it's on or before the festival's last
   possible day, its kind or its audience counts there, and it's inside that premiere's territory.
@@ -198,8 +199,16 @@ The brief leaves some things open, and they were settled like this.
   due just for a chosen, unsent festival that the film can enter, that isn't ruled out, and that
   wouldn't break a confirmed one's rule or promise. Its day is the first deadline that can still be
   met, and its amount is that deadline's fee with the right discount. At worst it's the most that would
-  be quoted on a later day. The totals that are paid, due, and due at worst are the sums of those fees.
-  The price that's written on a card, an entry or the agenda is only tested.
+  be quoted on a later day. The totals that are paid, due, and due at worst are the sums of those fees,
+  and the total paid includes the earlier editions'. The price that's written on a card, an entry, the
+  fee table or the agenda is only tested.
+- **Next editions (rules 11 and 12).** A festival has a next edition just when its last deadline has
+  passed, short of the year 9999. Every date in it is later by the fewest whole years that bring that
+  deadline to today or later, and nothing else differs. Moving on makes it that edition, ticked and not
+  sent, unless it's confirmed or another tab has changed it, and then nothing changes. The total paid is
+  the same afterwards, as are every other festival's dates, rules and status, and no fact or promise is
+  lost. It drops the exceptions that were made for that festival, and no others. The message, and the
+  name and year on an earlier fee, are only tested.
 - **Entries.** Once the film is described, an entry is prepared just for a festival that's neither over
   nor ruled out, and that's either confirmed, or can take the film without breaking a confirmed one's
   rule or promise. One whose last deadline has passed unmarked gets none. What "described" takes is
@@ -226,6 +235,9 @@ The brief leaves some things open, and they were settled like this.
 - **Dismissing a save that can't be read.** No button does so without a yes to a question. That claim
   is in the same place, and rests on the same model. Finding, keeping and downloading the text are only
   tested.
+- **Moving a festival on (rule 10).** No button does so without passing the check for a pending entry.
+  That claim is in the same place too, and rests on the same model. That the check does ask, and that
+  nothing moves on until you press its button, are only tested.
 
 No claim says what a view draws, or that it passes a rule the right values, and none rules out a
 panic. The rest is only tested too: the other wording, the chart, the other reminders, Escape,
@@ -237,7 +249,8 @@ the length's fields, saving and Undo.
   offers. Those packs have promises, exceptions, audiences, crowd limits, screening days, every status,
   and festivals that the film can't enter. The film is always Irish. On later days it compares the
   corrections, the questions about unmarked entries, the advice to withdraw and the warnings about
-  limits. The reminders of what's overdue are tested by examples.
+  limits. The reminders of what's overdue are tested by examples. It also compares the dates of a next
+  edition, around the end of February in leap years and others.
 - Page tests read the screens back, also once a premiere has been spent or a festival has said no, and
   on later days of the example's season.
 
