@@ -146,102 +146,120 @@ The brief leaves some things open, and they were settled like this.
 
 ## What's proved, and what's only tested
 
-`stet prove` shows these for every pack. The claims are in site/src/rules, apart from the last three.
+`stet prove` shows the rules below for every pack. Three gaps apply to all of them.
+
+- The proofs are about the answers that the page works out. That a screen asks the right question, and
+  shows the answer, is only tested.
+- Wording is only tested, except where a rule below says otherwise.
+- No proof rules out a crash.
+
+A festival is *in play* if it's pending or confirmed. A conflict is *live* unless it's between two
+possibilities, one of which is ruled out already.
+
+**Premieres and conflicts**
 
 - **What counts.** A showing uses up a premiere just when it's on or before the festival's last
   possible day, its kind or its audience counts there, and it's inside that premiere's territory.
   Which continent each country is on is only tested, by a count and a few examples.
-- **Premieres (rule 1).** The premiere that's worked out for a festival is the best one that no
-  confirmed screening or confirmed entry has used up there. No premiere that's picked for a
-  declaration has been used up. What an entry that isn't over told its festival is found untrue just
-  when a fact contradicts it, and its correction is then among the reminders. The label on the chart
-  and on the card ends with the name of the festival's premiere, whenever one is on offer or
-  confirmed, unless its last deadline has passed unmarked. The names themselves, and putting a
-  declaration or a correction into words, are only tested.
+- **Premieres (rule 1).** A festival's premiere is the best one that no fact has used up there, and none
+  that's picked for a declaration has been used up. Where the chart or a card offers a premiere, or says
+  "Confirmed", it names that one. The world premiere "goes to" just the confirmed festivals where you
+  can still claim it.
+- **Corrections.** If an entry is waiting, invited or confirmed, what you told the festival is found
+  untrue just when a fact contradicts it. A reminder then corrects it. This is about the saved entry, and
+  doesn't cover the warning inside its form.
 - **Facts and possibilities (rule 2).** Only what's confirmed is a fact. Every pending entry and every
-  idea is a possibility, and nothing else is. A chosen festival is pending just when the film meets
-  its limits and isn't completed after its last deadline.
-- **Time (rule 4).** A pack that's left alone has, on any later day, every possibility and conflict
-  that it had. A live conflict stays live, and a yes gives up all that it did. Once a pending festival's
-  last deadline has passed unmarked, the question about it is among the reminders. Its wording, and
-  that the agenda keeps the news, the answer and the choices, are only tested.
-- **Advice (rule 5).** From the first day on which a confirmed entry might screen, the advice that's
-  worked out for it begins with "Tell" and the festival's name if it's ruled out, and otherwise there's
-  none. That this is shown, and that no other reminder, card or date advises withdrawing, is only
-  tested. A warning about a confirmed entry's limits is worked out just when the film fails one and its
-  last possible day hasn't passed, and is then among the reminders. Naming the limit is only tested.
-- **Calendar ids (rule 6).** No two items on the agenda are given the same id. An id depends only on
-  the film's title, the record and its name, and whether the item is its deadline, news, answer or
-  screening. Telling those four apart, and writing the file, are only tested.
-- **Conflicts (rule 3).** Every event that would use up a premiere required by a pending or confirmed
-  festival is found as a conflict, and so is every possibility that would use up a promise that's still
-  true, unless that festival overlooks it. Nothing else is. Each is in just one of the two lists, live
-  or moot. It holds two different events, the premiere and the part of the definition that makes the
-  earlier one count, and its sentence mentions them all. The rest of that sentence is only tested, such
-  as whether it says "requires" or "was promised". A festival's group has just the conflicts over its
-  rule, and none is left out. The order of the groups, and folding them, are only tested.
+  idea is a possibility, and nothing else is. A festival that's ticked but not sent is pending just when
+  the film meets its limits and isn't completed after its last deadline.
+- **Conflicts (rule 3).** A festival in play has a conflict with each event that would use up the premiere
+  that it requires, and with each possibility that would break a promise to it that's still true. It has
+  none with an event that it overlooks, and no others. Each conflict's sentence names both events, the
+  premiere, and why the earlier event counts. Each is grouped under the festival whose rule it is, and
+  none is left out. The order of the groups, and folding them, are only tested.
+- **What a yes costs.** If a festival isn't ruled out yet, a yes to another rules it out just when the two
+  conflict over the premiere that it requires. Every festival in play that a yes would newly rule out is
+  listed as given up, and no festival that's out of play is. This leaves out your promise, so confirming
+  can cost more: you may also have to turn down earlier festivals to keep it.
 - **Promises (rule 9).** Only a confirmed entry promises, and its promise is what you told it. A supposed
   yes promises nothing. A possibility that would break a true promise is in a live conflict with that
-  festival unless it's excused, and that's marked as a promise's just when the requirement is unbroken.
-- **Exceptions (rules 7 and 8).** Recording one, or taking it back, changes that exception and nothing
-  else in the pack. Two packs that differ only in their exceptions can claim the same premieres at every
-  festival. One more exception removes the conflict of that event with that festival's rule, and adds
-  or removes no other. Saving or removing a screening or a festival keeps just those exceptions whose
-  event stands as it stood, and a new record gets none. Recording a status keeps them all.
-- **Letters.** The premiere that's worked out for a letter is the best that the facts and that one event
-  leave. Its wording, and whom the advice says to ask, are only tested.
-- **What a yes costs.** If a festival's requirement is met or excused, saying yes to another rules it
-  out just when the two conflict over that requirement. Every pending or confirmed festival that a yes
-  would newly rule out is listed as given up. A festival that wasn't chosen, turned the film down or
-  was withdrawn from never is.
-- **The world premiere "goes to"** just those confirmed festivals where it can still be claimed.
-- **Limits and fees.** The length limit and the oldest completion date are applied exactly. A fee is
-  due just for a chosen, unsent festival that the film can enter, that isn't ruled out, and that
-  wouldn't break a confirmed one's rule or promise. Its day is the first deadline that can still be
-  met, and its amount is that deadline's fee with the right discount. At worst it's the most that would
-  be quoted on a later day. The totals that are paid, due, and due at worst are the sums of those fees,
-  and the total paid includes the earlier editions'. The price that's written on a card, an entry, the
-  fee table or the agenda is only tested.
-- **Next editions (rules 11 and 12).** A festival has a next edition just when its last deadline has
-  passed, short of the year 9999. Every date in it is later by the fewest whole years that bring that
-  deadline to today or later, and nothing else differs. Moving on makes it that edition, ticked and not
-  sent, unless it's confirmed or another tab has changed it, and then nothing changes. The total paid is
-  the same afterwards, as are every other festival's dates, rules and status, and no fact or promise is
-  lost. It drops the exceptions that were made for that festival, and no others. The message, and the
-  name and year on an earlier fee, are only tested.
-- **Entries.** Once the film is described, an entry is prepared just for a festival that's neither over
-  nor ruled out, and that's either confirmed, or can take the film without breaking a confirmed one's
-  rule or promise. One whose last deadline has passed unmarked gets none. What "described" takes is
-  only tested.
-- **Choices.** The choice that's worked out for a possibility includes every rival that's confirmed,
-  or is to be settled on that day or later, apart from conflicts where one side is ruled out already.
-  It names nothing that isn't in conflict with it. Which day each has to be settled by, calling a
-  choice blind, and putting it on the agenda are only tested. So is listing an invitation that's ruled
-  out, though the one item that's worked out for it is proved to be a plain answer, on its day.
-- **Previews.** Between the seasons before and after a change, every pending or confirmed festival
-  that's newly ruled out is reported, and so is each that stays open but loses a premiere. So is an
-  unchosen one that she could have entered, and every live conflict of the record that's being edited.
-  So is each exception that's dropped, and each fact that breaks a true promise but not the
-  requirement, unless it's overlooked. Other warnings of a mere risk are only tested, as is that a
-  preview raises no false alarm.
-- **Forms.** A screening's form gives the kind, day, place, audience and status that were typed, and
-  never refuses a confirmed one that has a date. A festival's gives the premiere rule that was typed,
-  and an entry's gives its status, fee and declaration. Saving a screening or a festival puts it in
-  the pack, and replaces no other than the one that was opened, if that's still as it was. Recording a
-  status changes just that entry. That its form starts over for another tab is only tested.
-- **Replacing the pack.** No button replaces it without passing the check that asks first. That claim
-  is in site/src/app.stet, and rests on Stet's experimental model of a page. That the check does ask,
-  whenever there's saved work, is only tested.
-- **Dismissing a save that can't be read.** No button does so without a yes to a question. That claim
-  is in the same place, and rests on the same model. Finding, keeping and downloading the text are only
-  tested.
-- **Moving a festival on (rule 10).** No button does so without passing the check for a pending entry.
-  That claim is in the same place too, and rests on the same model. That the check does ask, and that
-  nothing moves on until you press its button, are only tested.
+  festival, unless it's excused.
+- **Exceptions (rules 7 and 8).** Recording one, or taking it back, changes nothing else in the pack, and
+  no premiere that you can claim. Recording one removes the conflict between that event and that
+  festival's rule, and adds or removes no other. Saving or removing a screening or a festival drops just
+  the exceptions whose event no longer stands as it stood, and none passes to a new record. Recording a
+  status keeps them all.
+- **Letters.** A letter offers the best premiere that the facts and that one event leave. Whom you're
+  advised to ask is only tested.
 
-No claim says what a view draws, or that it passes a rule the right values, and none rules out a
-panic. The rest is only tested too: the other wording, the chart, the other reminders, Escape,
-the length's fields, saving and Undo.
+**Dates and fees**
+
+- **Time (rule 4).** A pack that's left alone keeps every possibility and conflict. A live conflict stays
+  live, and a yes gives up all that it did. Once a pending festival's last deadline has passed and you
+  haven't marked it as sent, a reminder asks about it. That Dates keeps its news, its answer and its
+  choices is only tested.
+- **Advice (rule 5).** From the first day on which a confirmed entry might screen, the advice about its
+  being ruled out begins with "Tell" and the festival's name. That nothing on the page then advises
+  withdrawing is only tested. If the film fails a confirmed festival's limits, a reminder warns you until
+  its last possible day there has passed.
+- **Choices.** A possibility's choice names every rival in a live conflict with it that's confirmed, or
+  that has to be settled on the same day or later. It names nothing that isn't in conflict with it. An
+  invitation that's ruled out brings a plain answer on its day, and no choice. Finding the day of a
+  choice, marking one that's due before a rival's news, and listing these in Dates are only tested.
+- **Calendar ids (rule 6).** No two items in Dates get the same id. An id depends only on the film's
+  title, the record and its name, and whether the item is its deadline, news, answer or screening.
+  Telling those four apart, and writing the file, are only tested.
+- **Limits and fees.** The length limit and the oldest completion date are applied exactly. A fee is
+  due just for a ticked, unsent festival that the film can enter, that isn't ruled out, and that
+  wouldn't break a confirmed one's rule or promise. It's the fee for the first deadline that can still
+  be met, with the right discount. The cost of leaving it late comes from the most that you'd be quoted
+  on a later day. The totals add up, and the total paid includes earlier editions. The price that's
+  written for each festival, on any screen, is only tested.
+- **Next editions (rules 11 and 12).** A festival has a next edition just when its last deadline has
+  passed, short of the year 9999. Every date moves on by the fewest whole years that bring that deadline
+  to today or later, and nothing else differs. Moving on makes it that edition, ticked and not sent. If
+  it's confirmed, or another tab has changed it, nothing happens. The total paid stays the same, and so
+  do every other festival's dates, rules and status. No fact or promise is lost. The exceptions that
+  were made for that festival are dropped, and no others.
+
+**Entries and forms**
+
+- **Entries.** Once the film is described, an entry is prepared for each confirmed festival that isn't
+  ruled out. A pending one gets an entry too, unless it's ruled out, can't take the film, would break a
+  confirmed one's rule or promise, or is unsent after its last deadline. One that's over gets none.
+  What "described" takes is only tested.
+- **Previews.** A preview reports:
+  - each festival in play that the change newly rules out, or that loses a premiere without being ruled
+    out, and likewise each unticked one that you could have entered;
+  - each live conflict of the record that you're editing, if that record was saved before;
+  - each exception that's dropped;
+  - each fact that breaks only a promise, if that promise was already made and true, and the festival
+    doesn't overlook the fact.
+
+  It isn't proved to report what you lose at a festival that's ruled out already, so an all clear says
+  nothing about those. Which premiere it names, other warnings of a mere risk, and that it raises no
+  false alarm are only tested.
+- **Forms.** A screening's form gives the kind, day, place, audience and status that you typed, and never
+  refuses a confirmed one that has a date. An entry's gives its status, fee and declaration. A festival's
+  gives its premiere rule, but its deadlines, fees and limits are only tested. Saving a screening or a
+  festival puts it in the pack, and replaces only the one that you opened, if that's still as it was.
+  Recording a status changes just that entry. Filling the form from a saved screening or festival, and
+  starting an entry's form over for another tab, are only tested.
+
+**Asking first**
+
+These three claims are in site/src/app.stet, and rest on Stet's experimental model of a page. All the
+others are in site/src/rules.
+
+- **Replacing the pack.** A backup or a new film replaces it only after the check for saved work. That
+  the check then asks you is only tested.
+- **Dismissing a save that can't be read.** No button does so without a yes to a question. Finding,
+  keeping and downloading the text are only tested.
+- **Moving a festival on.** No button does so without the check for a pending entry. That the check then
+  asks you is only tested, and so is rule 10, that nothing moves on until you press its button.
+
+**The tests**
+
+The chart, the other reminders, Escape, the length's fields, saving and Undo are only tested too.
 
 - rules/model.tests is a separate, plain model of the rules. On generated packs,
   rules/against_model.tests compares with it each conflict's events and rule, and each festival's
