@@ -93,3 +93,91 @@ Each of these was seen, looks deliberate, and could hurt her.
 8. **Three limits that README.md names are as it says.** An earlier edition's fee has no way to be
    corrected. A length that's typed just before a reload is lost. Renaming the film changes every id in
    the calendar file, so a second import would double every event.
+
+## 9 January 2027, second review, at c82a176
+
+Four more bugs. The code is the same as in the review above, whose findings aren't repeated here.
+
+### What was tried
+
+All of it was in Chromium, on the site that `stet release` builds, served from a subfolder. Apart from
+what's listed below, nothing went wrong.
+
+- Entries left unanswered until their festivals had closed, and entries with two things against them.
+- Typing over a saved date, clearing one, and days that don't exist. Audiences, fees and limits such as
+  "80-120", "€20" and "25%", which the forms refuse.
+- Coming back to the page with Back, or waking a frozen tab, after another tab had saved, and then
+  Undo. Storage that's blocked altogether.
+- A last deadline in time zones from UTC−11 to UTC+14, and Arabic, Persian and Thai locales.
+- A backup without exceptions or earlier fees, as older ones are, and with a byte order mark.
+- Sorting both tables, and printing in dark mode.
+- Typing in the forms with 200 ticked festivals, which took about 0.1 s a key, and scrolling the tables.
+
+### Bugs, worst first
+
+Each starts from the example, first opened on 9 January 2027. All but the last press Keep this pack.
+
+**1. An overdue answer isn't asked about once the entry is in trouble. She's told to withdraw instead,
+even after the festival has closed.**
+
+- *Input.* Untick First Reel and Long Night Shorts. On 9 March, mark Harbour Light as invited, and never
+  record the answer. On 31 March, confirm Lanterne d’Or. Come back on 20 April, two days after Harbour
+  Light has closed.
+- *Right answer.* The page still asks whether she said yes to Harbour Light, since the film may have
+  screened there. README.md says that an overdue answer "stays a possibility, and the page asks you what
+  happened".
+- *What it did.* It asked until Lanterne was confirmed, and after that no screen did. The only reminder
+  was "Withdraw from Harbour Light, or ask Lanterne d’Or for an exception". Marking it as withdrawn
+  brought no warning, and Lanterne's world premiere was then "Safe", and declared with no caveat. If the
+  film did screen in Cork, that's a false claim. An invitation that's ruled out isn't asked about either:
+  mark Premio Bora as invited, and come back on 1 September.
+
+**2. Correcting the completion date can save a date that she never gave, and put it on every entry.**
+
+- *Input.* Under Film, click the month of the completion date, 10/31/2026, in a browser that puts the
+  month first. Type 03 15 27, and go on to Festivals.
+- *Right answer.* Either the date is 15 March 2027, or it stays as it was and the page says why, as it
+  does for a length that it refuses.
+- *What it did.* It saved 15 March **2026**, and the entries gave that date. The field had a red border
+  while she typed, but there was no message, then or later. Paper Crane Week, Cortos del Faro and
+  Harmattan Shorts became "Not eligible", as the film was now too old, and Paper Crane lost its fee and
+  its entry. First Reel was still to be sent by 21 January, before the film would be finished. A day that
+  doesn't exist does the same: 11 31 2026 saved 3 November, and 02 29 2027 saved 2 February 2026.
+
+**3. A confirmed festival's card says that it conflicts with nothing, while an open invitation would
+break the promise to it.**
+
+- *Input.* Remove Release on my channel, and untick First Reel and Long Night Shorts. Add a confirmed
+  public screening in Ireland on 5 January 2027, which rules out Lanterne d’Or. Confirm Copper Sky, with
+  the international premiere, and mark Lanterne as invited.
+- *Right answer.* Copper Sky's card names Lanterne. By README.md, an entry that's ruled out "goes on
+  putting other premieres at risk", and rule 9 puts it in conflict with Copper Sky.
+- *What it did.* The card said "It conflicts with nothing that’s still in your plans". Yet Season listed
+  a live conflict, "Lanterne d’Or would break your agreement with Copper Sky". The reminder said to "ask
+  Lanterne d’Or for an exception", and neither it nor "Answer Lanterne d’Or" in Dates mentioned Copper
+  Sky, whose exception she'd need as well.
+
+**4. On a first visit, a form that's open over midnight adds a copy in place of the edit.**
+
+- *Input.* At 23:59, with nothing saved yet and no other tab, edit Lanterne d’Or and change its city to
+  Paris. Save at 00:01.
+- *Right answer.* One Lanterne d’Or, in Paris, and still sent.
+- *What it did.* It left two. The sent one was still in Lyon, and now opened a day later, on 20 May. The
+  one in Paris was ticked and not sent.
+
+### For the owner to decide
+
+Each of these was seen, looks deliberate, and could hurt her.
+
+1. **Marking an entry late can hide a correction.** On 9 January, Copper Sky's entry declares the world
+   premiere. Say she sends it, doesn't mark it, and confirms Harbour Light in March. When she marks it on
+   24 April, "What you told them" is filled in with the international premiere. Unless she changes that,
+   she's never told to correct what she sent. Should a late form make her choose?
+2. **A new film drops the festivals that she added.** The question says that "the film, its screenings
+   and its entries" will be replaced, and doesn't mention festivals. Those that she typed in go too.
+3. **A film can be finished after its own screening.** Confirm Harbour Light, on 13–18 April, and move
+   the completion date to 1 June. Nothing warns her, and its entry is still prepared.
+4. **Dates may not give the last deadline.** For a festival with three, it lists the first and mentions
+   the second. The third appears only once the first has passed.
+5. **Undo keeps 100 steps,** though README.md says that it lasts until a reload. A screening that was
+   removed before 101 ticks and unticks couldn't be brought back.
