@@ -270,6 +270,22 @@ test "she's asked about just the chosen festivals that are in play and past thei
   }
 }
 
+test "she's asked about just the news and the answers that are overdue, whatever else is wrong" (
+  own: List<Shown>,
+  entered: List<Entered>,
+  is_student_film: Bool,
+  now: Offset,
+) {
+  world = World.of(own, entered, is_student_film)
+  found = reminders.of(seasons.of(world.pack(), june(now)))
+  for index, at in world.entered {
+    expect found.any(it => it.starts_with("{festival_name(index)} was due to send its news"))
+      == (at.stage == :waiting and at.is_overdue(now))
+    expect found.any(it => it.starts_with("Your answer to {festival_name(index)} was due"))
+      == (at.stage == :invited and at.is_overdue(now))
+  }
+}
+
 test "after the last deadlines, the agenda is as it was on that day, but for the deadlines" (
   own: List<Shown>,
   entered: List<Entered>,
@@ -279,7 +295,7 @@ test "after the last deadlines, the agenda is as it was on that day, but for the
     == agenda.of(seasons.of(pack, day("2027-02-20"))).filter(it => it.topic != :deadline)
 }
 
-test "nothing advises withdrawing from a confirmed screening that may have taken place" (
+test "nothing advises withdrawing from a screening that may have taken place" (
   own: List<Shown>,
   entered: List<Entered>,
   is_student_film: Bool,
@@ -307,8 +323,15 @@ test "nothing advises withdrawing from a confirmed screening that may have taken
       it => it.lower_ascii().contains("withdraw from {name.lower_ascii()}")
     )
 
-    // She's told to own up instead, to each fact that breaks its rule.
+    // Each fact that breaks its rule is still named, and if it's confirmed she's told to own up.
     for clash in world.clashes().filter(it => it.earlier.is_fact and it.later.name == name) {
+      if at.stage != :confirmed {
+        expect found.any(
+          it => it.contains("{clash.earlier.name} rules out {name}. {name} requires")
+        )
+        continue
+      }
+
       expect found.any(it => {
         it.starts_with("Tell {name}")
           and it.contains("{clash.earlier.name} breaks your agreement with {name}. {name} requires")

@@ -158,8 +158,12 @@ fn Entered.known_day(self) -> Offset? {
   if @stage == :confirmed and @opens <= slot <= @closes() { slot } else { none }
 }
 
+pub fn Entered.is_overdue(self, now: Offset) -> Bool {
+  (@stage == :waiting and now >= @answer_by()) or (@stage == :invited and now > @answer_by())
+}
+
 pub fn Entered.may_have_screened(self, now: Offset) -> Bool {
-  @stage == :confirmed and now >= (@known_day() else @opens)
+  (@stage == :confirmed or @is_overdue(now)) and now >= (@known_day() else @opens)
 }
 
 pub fn Entered.may_still_screen(self, now: Offset) -> Bool {

@@ -16,6 +16,19 @@ pub fn of(season: Season) -> List<Text> {
     }
   }
 
+  // An overdue answer, or overdue news, is asked about until she records what happened.
+  claim every it in season.in_play() {
+    if it.entry.has_status(:invited) and it.entry.festival.reply_by < season.today {
+      result.any(text => text.starts_with("Your answer to {it.entry.festival.name} was due"))
+    }
+  }
+
+  claim every it in season.in_play() {
+    if it.entry.has_status(:waiting) and it.entry.festival.notifies < season.today {
+      result.any(text => text.starts_with("{it.entry.festival.name} was due to send its news"))
+    }
+  }
+
   // Nor does a confirmation hide a limit that the film has since gone past.
   claim every it in season.in_play() {
     if words.limits_warning(it.entry, season.pack.film, season.today) is some(warning) {
