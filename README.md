@@ -41,7 +41,8 @@ entry's form starts over from what the other tab saved.
    premiere away. A possibility puts it at risk.
 3. Every conflict names the two events and the rule involved.
 4. The passing of time alone never removes a possibility or a conflict.
-5. The page never advises withdrawing from a confirmed screening that may have taken place.
+5. The page never advises withdrawing from a screening that may have taken place, whether it's
+   confirmed, or is an overdue entry whose festival has opened.
 6. Two different items never share an id in a calendar file.
 7. An exception never changes which premiere you can claim, at any festival.
 8. An exception excuses only the one event, at the one festival, that it was given for.
@@ -50,6 +51,7 @@ entry's form starts over from what the other tab saved.
 10. No festival moves on to its next edition unless you press its button.
 11. Moving a festival on never changes the total paid.
 12. It leaves every other festival's dates, rules and status as they were.
+13. An overdue answer is asked about until you record what happened.
 
 The brief leaves some things open, and they were settled like this.
 
@@ -105,6 +107,10 @@ The brief leaves some things open, and they were settled like this.
   of a confirmed festival has no fee and no dates, so its choices fall on its rivals' days.
 - **Nothing is settled by the passing of time.** An idea whose day has gone, or an overdue answer,
   stays a possibility, and the page asks you what happened.
+- **An overdue answer, or overdue news,** is asked about whatever else is wrong with the entry. Once its
+  festival has opened too, the advice to withdraw gives way to a reminder that the film may have been
+  shown, with the same reasons, and "Must be turned down" becomes "May have screened". Its conflicts and
+  corrections stay.
 - **What you told a festival is recorded,** even if it was untrue or has become so. The page then
   says what to correct, whatever else is wrong with that entry.
 - **The next edition** can be entered from the day after a festival's last deadline. All its dates move
@@ -198,9 +204,12 @@ possibilities, one of which is ruled out already.
   haven't marked it as sent, a reminder asks about it. That Dates keeps its news, its answer and its
   choices is only tested.
 - **Advice (rule 5).** From the first day on which a confirmed entry might screen, the advice about its
-  being ruled out begins with "Tell" and the festival's name. That nothing on the page then advises
-  withdrawing is only tested. If the film fails a confirmed festival's limits, a reminder warns you until
-  its last possible day there has passed.
+  being ruled out begins with "Tell" and the festival's name. Once an overdue entry's festival has
+  opened, any advice about what's in its way begins by saying that it may have shown the film. That
+  nothing on the page then advises withdrawing is only tested. If the film fails a confirmed festival's
+  limits, a reminder warns you until its last possible day there has passed.
+- **What's overdue (rule 13).** From the day after an invitation's answer was due, or a waiting entry's
+  news, a reminder names the festival and says that it was due.
 - **Choices.** A possibility's choice names every rival in a live conflict with it that's confirmed, or
   that has to be settled on the same day or later. It names nothing that isn't in conflict with it. An
   invitation that's ruled out brings a plain answer on its day, and no choice. Finding the day of a
@@ -266,9 +275,9 @@ The chart, the other reminders, Escape, the length's fields, saving and Undo are
   premiere, verdict, cost and declaration, as well as the choices, the previews and what each letter
   offers. Those packs have promises, exceptions, audiences, crowd limits, screening days, every status,
   and festivals that the film can't enter. The film is always Irish. On later days it compares the
-  corrections, the questions about unmarked entries, the advice to withdraw and the warnings about
-  limits. The reminders of what's overdue are tested by examples. It also compares the dates of a next
-  edition, around the end of February in leap years and others.
+  corrections, the questions about unmarked and overdue entries, the advice to withdraw and the warnings
+  about limits. It also compares the dates of a next edition, around the end of February in leap years
+  and others.
 - Page tests read the screens back, also once a premiere has been spent or a festival has said no, and
   on later days of the example's season.
 

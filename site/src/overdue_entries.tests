@@ -44,7 +44,8 @@ test "an overdue answer that would break an agreement is asked about until she r
     ]
   }
 
-  expect screens_that_advise_withdrawing(tab, "Harbour Light") == ["Festivals", "Entries", "Season"]
+  expect screens_that_advise_withdrawing(tab, "Harbour Light")
+    == ["Festivals", "Dates", "Entries", "Season"]
 
   // Harbour Light runs from 13 to 18 April.
   for date in ["2027-04-13", "2027-04-20"] {

@@ -69,6 +69,18 @@ pub fn Entry.is_unmarked(self, film: Film, today: Date) -> Bool {
     and @festival.deadlines.all(it => it.day < today)
 }
 
+// Whether the day for its news, or for her answer, has passed with nothing recorded.
+pub fn Entry.is_overdue(self, today: Date) -> Bool {
+  (@has_status(:waiting) and @festival.notifies < today)
+    or (@has_status(:invited) and @festival.reply_by < today)
+}
+
+// Whether the film may have been shown here by now. She may have said yes to an entry that's
+// overdue, and forgotten to record it.
+pub fn Entry.may_have_screened(self, today: Date) -> Bool {
+  (@has_status(:confirmed) or @is_overdue(today)) and @window().0 <= today
+}
+
 // Whether the film will screen here, or still may.
 pub fn Entry.is_in_play(self, film: Film) -> Bool { @has_status(:confirmed) or @is_pending(film) }
 

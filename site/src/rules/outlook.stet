@@ -25,6 +25,7 @@ pub type Outlook {
   pub readonly premiere: Premiere,
   pub readonly fallback: Premiere,
   pub readonly obstacles: List<Obstacle>,
+  pub readonly may_have_screened: Bool,
   // The conflicts in which it's the later event, and those in which it's the earlier.
   pub readonly suffers: List<Conflict>,
   pub readonly causes: List<Conflict>,
@@ -45,6 +46,7 @@ pub fn of(pack: Pack, id: Int, today: Date) -> Outlook {
     result.obstacles == result.entry.festival.obstacles(pack.film, today)
   }
 
+  claim result.may_have_screened == result.entry.may_have_screened(today)
   claim result.suffers == conflicts.against(id, pack.entries[id], pack.film, pack.events())
   claim result.causes == conflicts.caused_by(id, pack.entries[id], pack)
   claim result.premiere == pack.claim_at(id)
@@ -66,6 +68,7 @@ pub fn of(pack: Pack, id: Int, today: Date) -> Outlook {
     } else {
       festival.obstacles(pack.film, today)
     },
+    may_have_screened: entry.may_have_screened(today),
     suffers: conflicts.against(id, entry, pack.film, events),
     causes: conflicts.caused_by(id, entry, pack),
   }

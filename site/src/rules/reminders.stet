@@ -18,18 +18,10 @@ pub fn of(season: Season) -> List<Text> {
 
   // An overdue answer, or overdue news, is asked about until she records what happened.
   claim every it in season.in_play() {
-    if it.entry.has_status(:invited) and it.entry.festival.reply_by < season.today {
-      result.any(text => text.starts_with("Your answer to {it.entry.festival.name} was due"))
-    }
+    if words.overdue_question(it.entry, season.today) is some(question) { result.has(question) }
   }
 
-  claim every it in season.in_play() {
-    if it.entry.has_status(:waiting) and it.entry.festival.notifies < season.today {
-      result.any(text => text.starts_with("{it.entry.festival.name} was due to send its news"))
-    }
-  }
-
-  // Nor does a confirmation hide a limit that the film has since gone past.
+  // A confirmation doesn't hide a limit that the film has since gone past.
   claim every it in season.in_play() {
     if words.limits_warning(it.entry, season.pack.film, season.today) is some(warning) {
       result.has(warning)
@@ -55,6 +47,10 @@ pub fn of(season: Season) -> List<Text> {
       found.push(question)
     }
 
+    if words.overdue_question(outlook.entry, season.today) is some(question) {
+      found.push(question)
+    }
+
     if about_entry(outlook, season) is some(advice) { found.push(advice) }
     if words.limits_warning(outlook.entry, season.pack.film, season.today) is some(warning) {
       found.push(warning)
@@ -68,7 +64,7 @@ pub fn of(season: Season) -> List<Text> {
   found
 }
 
-// The most pressing thing to do about an entry that has been sent, apart from correcting it.
+// What to do about an entry that has been sent, if something stands in its way.
 fn about_entry(outlook: Outlook, season: Season) -> Text? {
   // A withdrawn entry is no fact, so to withdraw after a screening would erase one that was real.
   claim if outlook.entry.has_status(:confirmed) and outlook.entry.window().0 <= season.today {
@@ -79,24 +75,25 @@ fn about_entry(outlook: Outlook, season: Season) -> Text? {
     }
   }
 
+  // So would withdrawing an entry that's overdue, once its festival has opened.
+  claim if outlook.entry.is_overdue(season.today)
+      and outlook.entry.festival.opens <= season.today
+      and result is some(text) {
+    text.starts_with("{outlook.entry.festival.name} may already have shown the film.")
+  }
+
   submission = try outlook.entry.submission()
-  festival = outlook.entry.festival
-  verdict = season.verdict(outlook)
-  if verdict is :ruled_out | :would_spoil | :ineligible {
-    advice = if submission.status == :confirmed and outlook.entry.window().0 <= season.today {
-      "Tell {festival.name} about this conflict, since it may already have shown the film."
-    } else {
-      "Withdraw from {festival.name}, or ask {whom_to_ask(outlook, season)} for an exception."
-    }
-
-    return "{advice} {words.reasons(season, outlook).join(" ")}"
+  if season.verdict(outlook) is not (:ruled_out | :would_spoil | :ineligible) { return none }
+  name = outlook.entry.festival.name
+  advice = if not outlook.entry.may_have_screened(season.today) {
+    "Withdraw from {name}, or ask {whom_to_ask(outlook, season)} for an exception."
+  } else if submission.status == :confirmed {
+    "Tell {name} about this conflict, since it may already have shown the film."
+  } else {
+    "{name} may already have shown the film."
   }
 
-  match submission.status {
-    :waiting if festival.notifies < season.today => "{festival.name} was due to send its news on {words.date(festival.notifies)}. Update the entry once you’ve heard."
-    :invited if festival.reply_by < season.today => "Your answer to {festival.name} was due on {words.date(festival.reply_by)}. If you said yes, mark it as confirmed."
-    else => none
-  }
+  "{advice} {words.reasons(season, outlook).join(" ")}"
 }
 
 // Only the festival whose rule it is can make an exception.

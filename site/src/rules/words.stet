@@ -215,6 +215,7 @@ pub fn standing(verdict: Verdict, outlook: Outlook) -> Text {
     }
     :confirmed => "Confirmed · {claimed}"
     :unmarked => "Not marked as sent"
+    :would_spoil if outlook.may_have_screened => "May have screened"
     :would_spoil => "Must be turned down"
     :ruled_out => "Ruled out"
     :ineligible => "Not eligible"
@@ -303,6 +304,25 @@ pub fn unmarked_question(entry: Entry, film: Film, today: Date) -> Text? {
   if not entry.is_unmarked(film, today) { return none }
   deadline = date(try entry.festival.last_deadline())
   "Did you send the film to {entry.festival.name} by its last deadline, {deadline}? If you did, mark it as sent under Entries. If not, untick it under Festivals."
+}
+
+// What she's asked about an entry once its news, or her answer, is overdue.
+pub fn overdue_question(entry: Entry, today: Date) -> Text? {
+  claim if entry.has_status(:invited) and entry.festival.reply_by < today {
+    result is some(text) and text.starts_with("Your answer to {entry.festival.name} was due")
+  } else if entry.has_status(:waiting) and entry.festival.notifies < today {
+    result is some(text) and text.starts_with("{entry.festival.name} was due to send its news")
+  } else {
+    result is none
+  }
+
+  if not entry.is_overdue(today) { return none }
+  festival = entry.festival
+  if entry.has_status(:invited) {
+    "Your answer to {festival.name} was due on {date(festival.reply_by)}. If you said yes, mark it as confirmed."
+  } else {
+    "{festival.name} was due to send its news on {date(festival.notifies)}. Update the entry once you’ve heard."
+  }
 }
 
 // What she's told while a confirmed screening is still to come, if the film is outside its limits.
