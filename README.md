@@ -126,6 +126,9 @@ The brief leaves some things open, and they were settled like this.
 - **What you paid for an earlier edition** has its own row in the fee table, under the name and year that
   the edition had. It stays there, and in the total paid, even if you untick or remove the festival.
 - **A length that isn't whole minutes or seconds** isn't saved, and a message beside the field says so.
+- **A completion date that you type** is saved when you press Enter, or leave the field or the page. One
+  that's unfinished, doesn't exist or hasn't a four-digit year leaves the date as it was before you began,
+  and a message says why. Erasing all of it clears the date.
 - **Fees** are in euros, and a discounted fee is rounded down to the cent. Of two deadlines on one
   day, the cheaper is quoted.
 - **A save that can't be read** is offered as a download of its exact text. The offer stays, through
@@ -268,7 +271,8 @@ others are in site/src/rules.
 
 **The tests**
 
-The chart, the other reminders, Escape, the length's fields, saving and Undo are only tested too.
+The chart, the other reminders, Escape, the fields for the length and the completion date, saving and
+Undo are only tested too.
 
 - rules/model.tests is a separate, plain model of the rules. On generated packs,
   rules/against_model.tests compares with it each conflict's events and rule, and each festival's

@@ -1,4 +1,5 @@
 // The form for the film itself, which saves as she types.
+import ../parts/completion_field { CompletionField }
 import ../parts/country_options { CountryOptions }
 import ../parts/length_field { LengthField }
 import ../parts/pack_actions { PackActions }
@@ -72,14 +73,10 @@ view FilmForm() {
         </div>
       </fieldset>
       <div class="pair">
-        <label>
-          "Completion date"
-          <input
-            type="date"
-            value={@film.completed}
-            on.change={state.change_film(it => it.completed = value)}
-          />
-        </label>
+        <CompletionField
+          day={@film.completed}
+          on.set={state.change_film(it => it.completed = value)}
+        />
         <label>
           "Country of production"
           <select value={@film.home} on.change={state.change_film(it => it.home = value)}>
