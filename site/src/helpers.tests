@@ -36,6 +36,16 @@ pub fn record_entry(tab: BrowserTab, name: Str, status: Str, told: Str? = none) 
   save_form(tab)
 }
 
+// Fills in the form for a confirmed screening, and leaves it open.
+pub fn fill_in_screening(tab: BrowserTab, name: Str, kind: Str, country: Str, date: Str) {
+  tab.click("Film")
+  tab.click("Add a screening")
+  tab.type("Name", name)
+  tab.type("Kind", kind)
+  tab.type("Country", country)
+  tab.type("Date", date)
+}
+
 pub fn record_exception(tab: BrowserTab, festival: Str, other: Str) {
   tab.click("Season")
   tab.click("Record an exception: {festival} will overlook {other}")

@@ -1,8 +1,8 @@
 // She tries a festival again next year.
 import test_tabs { BrowserTab, css, open_tab, wait }
 import ./helpers {
-  clock_on, come_back, conflicts_with, cost_of, keep_example, open_entry, record_entry,
-  record_exception, save_form, texts_for,
+  clock_on, come_back, conflicts_with, cost_of, fill_in_screening, keep_example, open_entry,
+  record_entry, record_exception, save_form, texts_for,
 }
 
 with test_tabs
@@ -298,4 +298,29 @@ test "the message says which exceptions are dropped, and which are kept" {
   expect texts_for(tab, "Festivals", "Long Night Shorts", ".exceptions b") == []
   tab.click("Undo")
   expect texts_for(tab, "Festivals", "Long Night Shorts", ".exceptions b") == ["Lanterne d’Or"]
+}
+
+test "last year's exception isn't asserted to the next edition, and Undo brings it back" {
+  set_time_limit(120s)
+  var tab = keep_example()
+  fill_in_screening(tab, "Town cinema", "Public screening", "Ireland", "2027-01-05")
+  save_form(tab)
+  record_exception(tab, "Harbour Light", "Town cinema")
+  record_exception(tab, "Lanterne d’Or", "Town cinema")
+  tab = come_back(tab, "2027-03-09")
+  record_entry(tab, "Harbour Light", "Not selected")
+  move_on(tab, "Harbour Light")
+  expect texts_for(tab, "Festivals", "Harbour Light", ".exceptions b") == []
+  expect tab.is_visible(
+    "Harbour Light now opens on 13 Apr 2028. Its dates are a guess, so check them with the festival. Its exception for Town cinema is dropped."
+  )
+  expect texts_for(tab, "Festivals", "Lanterne d’Or", ".exceptions b") == ["Town cinema"]
+  expect conflicts_with(tab, "Harbour Light") == ["Town cinema: requires the national premiere"]
+  expect texts_for(tab, "Entries", "Harbour Light", ".why-not strong")
+    == ["Ruled out, so no entry is prepared."]
+  expect paid_and_due(tab) == ["€47.00", "€74.50"]
+
+  tab.click("Undo")
+  expect run_of(tab, "Harbour Light") == "13–18 Apr 2027"
+  expect texts_for(tab, "Festivals", "Harbour Light", ".exceptions b") == ["Town cinema"]
 }
