@@ -412,7 +412,7 @@ test "a next edition has the model's dates, in whatever order its deadlines are"
     == model.next_edition_dates(dates_of(festival), last, now.date())
 }
 
-test "moving any festival on leaves the total paid, every fact and the other festivals alone" (
+test "moving any festival on drops its exceptions, and leaves what's paid, facts and others alone" (
   own: List<Shown>,
   entered: List<Entered>,
 ) {
@@ -429,8 +429,11 @@ test "moving any festival on leaves the total paid, every fact and the other fes
     expect now.entries[index + 1].festival.opens == shifted(day("2028-06-01"), at.opens)
     expect fees.totals(seasons.of(now, june(2))).paid == fees.totals(seasons.of(was, june(2))).paid
     expect now.events().filter(it => it.is_fact) == was.events().filter(it => it.is_fact)
+    expect now.entries[index + 1].overlooks.is_empty()
     for id, entry in was.entries {
       if id == index + 1 { continue }
+      expect now.overlooked_by(now.entries[id])
+        == was.overlooked_by(entry).filter(it => it.source != :entry(index + 1))
       expect now.entries[id].festival == entry.festival
         and now.entries[id].progress == entry.progress
     }

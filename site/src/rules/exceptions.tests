@@ -96,10 +96,11 @@ test "no status or screening day drops one, and nor does a change to the festiva
     == []
 }
 
-test "a next edition loses the exceptions that were made for it, and keeps those that it gave" {
+test "a next edition loses the exceptions that were made for it, and those that it gave" {
   expect dropped_by(pack => pack = moved_on(pack, 2, "2027-02-21"))
     == ["France Shorts: Spain Shorts"]
-  expect dropped_by(pack => pack = moved_on(pack, 1, "2027-02-21")) == []
+  expect dropped_by(pack => pack = moved_on(pack, 1, "2027-02-21"))
+    == ["France Shorts: Cinema night", "France Shorts: Spain Shorts"]
   expect dropped_by(pack => pack = moved_on(pack, 2, "2027-02-20")) == []
 }
 

@@ -238,16 +238,26 @@ pub fn Pack.set_progress(edit self, id: Int, progress: Progress) {
 // Moves a festival on to its next edition, which is chosen and not sent yet. If it has none, or
 // another tab has changed the entry since she saw it, nothing happens.
 pub fn Pack.enter_next_edition(edit self, seen: Opened<Entry>, today: Date) {
-  claim if old @entries.get(seen.id) == seen.was
-      and not seen.was.has_status(:confirmed)
-      and seen.was.festival.next_edition(today) is some(next) {
-    @entries.get(seen.id) is some(it) and it.festival == next and it.progress == :chosen
+  spec edition = seen.was.festival.next_edition(today)
+  spec moves_on = old @entries.get(seen.id) == seen.was
+    and not seen.was.has_status(:confirmed)
+    and edition is not none
+  claim if moves_on {
+    @entries.get(seen.id) is some(it) and some(it.festival) == edition and it.progress == :chosen
   } else {
     identical(self, old self)
   }
 
+  // No exception passes to the next edition, whether it gave it or got it, and no other is dropped.
+  claim every id, entry in old @entries {
+    every source: Source {
+      @entries[id].overlooks.has(source)
+        == (entry.overlooks.has(source)
+          and not (moves_on and (id == seen.id or source == :entry(seen.id))))
+    }
+  }
+
   claim @total_paid() == old @total_paid()
-  claim @has_the_lasting_exceptions_of(old self)
   claim @film == old @film and @screenings == old @screenings
   claim @entries.size == old @entries.size
   claim every other, entry in old @entries {
