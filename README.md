@@ -52,6 +52,7 @@ entry's form starts over from what the other tab saved.
 11. Moving a festival on never changes the total paid.
 12. It leaves every other festival's dates, rules and status as they were.
 13. An overdue answer is asked about until you record what happened.
+14. No exception passes from one edition of a festival to the next.
 
 The brief leaves some things open, and they were settled like this.
 
@@ -121,8 +122,8 @@ The brief leaves some things open, and they were settled like this.
   promise (rules 1, 2 and 9). Its card says to add the next edition as a festival of its own.
 - **A pending entry moves on only once you say that it's over,** or that you never sent it (rule 2). The
   button asks, and a no changes nothing.
-- **Moving on changes the opening day,** so the exceptions that others made for that festival are
-  dropped. It keeps those that it gave, as with any change to its rules. The message says both.
+- **An exception is for one edition.** Moving on drops those that the festival gave, and those that
+  others made for it, and the message names them. Editing its rules, even its dates, isn't moving on.
 - **What you paid for an earlier edition** has its own row in the fee table, under the name and year that
   the edition had. It stays there, and in the total paid, even if you untick or remove the festival.
 - **A length that isn't whole minutes or seconds** isn't saved, and a message beside the field says so.
@@ -226,12 +227,12 @@ possibilities, one of which is ruled out already.
   be met, with the right discount. The cost of leaving it late comes from the most that you'd be quoted
   on a later day. The totals add up, and the total paid includes earlier editions. The price that's
   written for each festival, on any screen, is only tested.
-- **Next editions (rules 11 and 12).** A festival has a next edition just when its last deadline has
+- **Next editions (rules 11, 12 and 14).** A festival has a next edition just when its last deadline has
   passed, short of the year 9999. Every date moves on by the fewest whole years that bring that deadline
   to today or later, and nothing else differs. Moving on makes it that edition, ticked and not sent. If
   it's confirmed, or another tab has changed it, nothing happens. The total paid stays the same, and so
   do every other festival's dates, rules and status. No fact or promise is lost. The exceptions that
-  were made for that festival are dropped, and no others.
+  it gave, or that were made for it, are dropped, and no others.
 
 **Entries and forms**
 

@@ -284,17 +284,18 @@ test "a double click doesn't move on the festival that takes the card's place" {
   expect tab.count(css(".festival")) == 12 and tab.count(css(".festival.chosen")) == 8
 }
 
-test "the message says which exceptions are dropped, and which are kept" {
+test "the message says which exceptions are dropped, both those that it gave and those that it got" {
   var tab = keep_example()
   record_exception(tab, "Lanterne d’Or", "Harbour Light")
+  record_exception(tab, "Lanterne d’Or", "First Reel")
   record_exception(tab, "Long Night Shorts", "Lanterne d’Or")
   tab = come_back(tab, "2027-03-31")
   record_entry(tab, "Lanterne d’Or", "Not selected")
   move_on(tab, "Lanterne d’Or")
   expect tab.is_visible(
-    "Lanterne d’Or now opens on 19 May 2028. Its dates are a guess, so check them with the festival. Check too that it will still overlook Harbour Light. It’s no longer overlooked by Long Night Shorts."
+    "Lanterne d’Or now opens on 19 May 2028. Its dates are a guess, so check them with the festival. Its exceptions for Harbour Light and First Reel are dropped. It’s no longer overlooked by Long Night Shorts."
   )
-  expect texts_for(tab, "Festivals", "Lanterne d’Or", ".exceptions b") == ["Harbour Light"]
+  expect texts_for(tab, "Festivals", "Lanterne d’Or", ".exceptions b") == []
   expect texts_for(tab, "Festivals", "Long Night Shorts", ".exceptions b") == []
   tab.click("Undo")
   expect texts_for(tab, "Festivals", "Long Night Shorts", ".exceptions b") == ["Lanterne d’Or"]

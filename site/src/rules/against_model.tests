@@ -432,8 +432,11 @@ test "moving any festival on drops its exceptions, and leaves what's paid, facts
     expect now.entries[index + 1].overlooks.is_empty()
     for id, entry in was.entries {
       if id == index + 1 { continue }
-      expect now.overlooked_by(now.entries[id])
-        == was.overlooked_by(entry).filter(it => it.source != :entry(index + 1))
+      expect now.overlooked_by(now.entries[id]).map(it => it.name).sorted()
+        == was.overlooked_by(entry)
+          .map(it => it.name)
+          .filter(it => it != festival_name(index))
+          .sorted()
       expect now.entries[id].festival == entry.festival
         and now.entries[id].progress == entry.progress
     }

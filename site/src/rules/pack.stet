@@ -279,12 +279,6 @@ pub fn Pack.enter_next_edition(edit self, seen: Opened<Entry>, today: Date) {
   next = seen.was.next_edition(today) else return
   @replace_edition(seen.id, next)
   @drop_exceptions_for(:entry(seen.id))
-  prove every source: Source {
-    if @has(source) or (old self).has(source) {
-      @stands_as_in(old self, source) == (source != :entry(seen.id))
-    }
-  }
-
   prove every other, entry in old @entries {
     if entry.has_status(:confirmed) {
       @entries[other].has_status(:confirmed) and @entries[other].event(other) == entry.event(other)
@@ -299,9 +293,10 @@ fn Pack.replace_edition(edit self, id: Int, take next: Festival) {
   claim @entries.keys() == old @entries.keys()
   claim every other, entry in old @entries {
     @entries.get(other) is some(it)
-      and identical(it.overlooks, entry.overlooks)
-      and it.festival == (if other == id { next } else { entry.festival })
-      and it.progress == if other == id { :chosen } else { entry.progress }
+      and identical(
+        it,
+        if other == id { Entry { festival: next, progress: :chosen } } else { entry },
+      )
   }
 
   edit entry = @entries[id]
@@ -313,8 +308,7 @@ fn Pack.replace_edition(edit self, id: Int, take next: Festival) {
     })
   }
 
-  entry.festival = next
-  entry.progress = :chosen
+  entry = Entry { festival: next, progress: :chosen }
 }
 
 // In cents, for every edition of every festival.

@@ -142,12 +142,11 @@ pub fn lapse(dropped: Lapse) -> Text {
 
 // What she's told once the festival with this id has moved on to its next edition.
 pub fn moved_on(id: Int, before: Pack, after: Pack) -> Text {
-  entry = after.entries[id]
-  var message = "{entry.festival.name} now opens on {date(entry.festival.opens)}. Its dates are a guess, so check them with the festival."
-  kept = after.overlooked_by(entry)
-  if not kept.is_empty() {
-    message.add(" Check too that it will still overlook {names(kept)}.")
-  }
+  festival = after.entries[id].festival
+  var message = "{festival.name} now opens on {date(festival.opens)}. Its dates are a guess, so check them with the festival."
+  given = before.overlooked_by(before.entries[id])
+  if given.size == 1 { message.add(" Its exception for {names(given)} is dropped.") }
+  if given.size > 1 { message.add(" Its exceptions for {names(given)} are dropped.") }
 
   givers = before.entries.values().filter(it => it.overlooks.has(:entry(id)))
   if not givers.is_empty() {
