@@ -38,3 +38,45 @@ test "the warning goes by the day that's in the form, and not the one that's sav
   tab.type(slot, "2027-05-26")
   expect warnings(tab) == [correction]
 }
+
+// Each status, with a day for her screening. A day outside the festival can't be saved.
+const fillings: List<(Text, Text)> = [
+  ("Not sent yet", ""),
+  ("Sent, waiting to hear", ""),
+  ("Invited, not answered yet", ""),
+  ("Confirmed", ""),
+  ("Confirmed", "2027-05-24"),
+  ("Confirmed", "2027-05-25"),
+  ("Confirmed", "2027-05-28"),
+  ("Not selected", ""),
+  ("Withdrawn or declined", ""),
+]
+
+fn fill_in(tab: BrowserTab, filling: (Text, Text), told: Str) {
+  (status, day) = filling
+  open_entry(tab, "Lanterne d’Or")
+  tab.type("What you told them", told)
+  tab.type("Status", status)
+  if status == "Confirmed" { tab.type(slot, day) }
+}
+
+test "whatever is saved and however the form is filled in, it warns of just what saving brings" {
+  set_time_limit(5m)
+  (saved, told) = (each(fillings[1], fillings[4]), each("World premiere", "International premiere"))
+  tab = with_a_screening_during_lanterne()
+  for filling in fillings {
+    fill_in(tab, saved, told)
+    save_form(tab)
+    fill_in(tab, filling, told)
+    warned = warnings(tab)
+    save_form(tab)
+    if tab.count(css("dialog")) > 0 {
+      expect warned == []
+      tab.click("Cancel")
+    } else {
+      expect warned == reminders_about(tab, "Lanterne d’Or was offered")
+    }
+
+    if filling.0 == "Not sent yet" { tab.click("Undo") }
+  }
+}
