@@ -113,7 +113,9 @@ The brief leaves some things open, and they were settled like this.
   shown, with the same reasons, and "Must be turned down" becomes "May have screened". Its conflicts and
   corrections stay.
 - **What you told a festival is recorded,** even if it was untrue or has become so. The page then
-  says what to correct, whatever else is wrong with that entry.
+  says what to correct, whatever else is wrong with that entry. The entry's form warns of a correction
+  just when saving it, as it's filled in, would bring one. So there's no warning for an entry that's
+  over, or while the fee is blank or the day is outside the festival.
 - **The next edition** can be entered from the day after a festival's last deadline. All its dates move
   on by the fewest whole years that bring that deadline to today or later, and 29 February becomes the
   28th in a year that has none. It's then ticked and not sent yet, and a message says that the dates are
@@ -176,8 +178,8 @@ possibilities, one of which is ruled out already.
   "Confirmed", it names that one. The world premiere "goes to" just the confirmed festivals where you
   can still claim it.
 - **Corrections.** If an entry is waiting, invited or confirmed, what you told the festival is found
-  untrue just when a fact contradicts it. A reminder then corrects it. This is about the saved entry, and
-  doesn't cover the warning inside its form.
+  untrue just when a fact contradicts it. A reminder then corrects it. An entry's form has a warning just
+  when it can be saved, and a fact contradicts it by the status, premiere and day that are filled in.
 - **Facts and possibilities (rule 2).** Only what's confirmed is a fact. Every pending entry and every
   idea is a possibility, and nothing else is. A festival that's ticked but not sent is pending just when
   the film meets its limits and isn't completed after its last deadline.

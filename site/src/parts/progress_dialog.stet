@@ -78,8 +78,8 @@ view SentFields(outlook: Outlook, edit draft: ProgressDraft) {
       </select>
     </label>
   </div>
-  if not outlook.occasion.can_claim(@draft.declared, outlook.events) {
-    <p class="alert warning">{words.correction(outlook, @draft.declared)}</p>
+  if @draft.correction(outlook.id, state.pack, state.today) is some(warning) {
+    <p class="alert warning">{warning}</p>
   }
   if @draft.status == some(Status.confirmed) {
     <label>

@@ -228,6 +228,7 @@ pub fn Pack.choose(edit self, id: Int, is_chosen: Bool) {
 
 pub fn Pack.set_progress(edit self, id: Int, progress: Progress) {
   claim @film == old @film and @screenings == old @screenings
+  claim @entries.keys() == old @entries.keys()
   claim every other, entry in old @entries {
     @entries.get(other) == if other == id { Entry { ..entry, progress } } else { entry }
   }

@@ -1,8 +1,9 @@
 // What's in the form that records how an entry is going.
 import time { Date }
-import ./entry { Progress, Status, Submission }
+import ./entry { Entry, Progress, Status, Submission }
 import ./festival { Fee, Festival }
 import ./outlook { Outlook }
+import ./pack { Pack }
 import ./premiere { Premiere }
 import ./season { Season }
 import ./words
@@ -75,4 +76,26 @@ pub fn ProgressDraft.progress(self, festival: Festival) -> Progress? {
     declared: @declared,
     slot: if status == :confirmed { @slot } else { none },
   })
+}
+
+// The correction that would be due if this were saved for the festival with that id.
+pub fn ProgressDraft.correction(self, id: Int, pack: Pack, today: Date) -> Text? {
+  // It goes by the status, the premiere and the day that are in the form.
+  claim (result is not none)
+    == (pack.entries.get(id) is some(entry)
+      and @progress(entry.festival) is some(progress)
+      and @status is some(:waiting | :invited | :confirmed)
+      and any event in pack.events() {
+        event.is_fact
+          and Entry { ..entry, progress }.occasion(id, pack.film).loses(@declared, event)
+      })
+
+  var saved = copy pack
+  saved.set_progress(id, try @progress((try pack.entries.get(id)).festival))
+
+  // Saving changes no event but this festival's own.
+  prove every event in saved.events() { event.source == :entry(id) or pack.events().has(event) }
+  prove every event in pack.events() { event.source == :entry(id) or saved.events().has(event) }
+  after = outlook.of(saved, id, today)
+  words.correction(after, try after.false_declaration())
 }

@@ -146,7 +146,9 @@ pub fn moved_on(id: Int, before: Pack, after: Pack) -> Text {
   var message = "{festival.name} now opens on {date(festival.opens)}. Its dates are a guess, so check them with the festival."
   given = before.overlooked_by(before.entries[id])
   if given.size == 1 { message.add(" Its exception for {names(given)} is dropped.") }
-  if given.size > 1 { message.add(" Its exceptions for {names(given)} are dropped.") }
+  if given.size > 1 {
+    message.add(" Its exceptions for {names(given)} are dropped.")
+  }
 
   givers = before.entries.values().filter(it => it.overlooks.has(:entry(id)))
   if not givers.is_empty() {
