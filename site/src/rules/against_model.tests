@@ -133,8 +133,13 @@ test "a preview names each festival where a change takes a premiere away" (
   if stage is some(next) and not entered.is_empty() { after.entered[0].stage = next }
   found = effects.between(seasons.of(before.pack(), today()), seasons.of(after.pack(), today()))
   for index, at in after.entered {
-    if not after.is_in_play(at) or before.is_ruled_out(index) { continue }
+    if not after.is_in_play(at) { continue }
     lost = before.left(index).filter(it => not after.left(index).has(it))
+    if before.is_ruled_out(index) {
+      expect found.downgrades.any(it => it.id == index + 1) == not lost.is_empty()
+      continue
+    }
+
     expect found.conflicts.any(it => it.earlier.is_fact and it.later.source == :entry(index + 1))
       == after.is_ruled_out(index)
     expect found.downgrades.any(it => it.id == index + 1)
@@ -224,6 +229,39 @@ test "a preview is all clear only if no festival that she could still enter lose
     expect found.forfeits.filter(it => it.id == index + 1).map(it => it.is_ruled_out)
       == if loses and at.stage == :listed { [after.verdict(index) == :ruled_out] } else { [] }
   }
+}
+
+test "a new record's preview has its live conflicts, and is all clear just if it costs nothing" (
+  own: List<Shown>,
+  entered: List<Entered>,
+  screening: Shown,
+  festival: Entered?,
+) {
+  before = World.of(own[..min(2, own.size)], entered[..min(4, entered.size)], true)
+  (name, after) = if festival is some(added) {
+    chosen = Entered { ..added, stage: :chosen }
+    (festival_name(before.entered.size), World { ..before, entered: before.entered + [chosen] })
+  } else {
+    ("Screening {before.own.size}", World { ..before, own: before.own + [screening] })
+  }
+
+  found = effects.between(seasons.of(before.pack(), today()), seasons.of(after.pack(), today()))
+  its_own = after.clashes()
+    .filter(it => not after.is_moot(it) and (it.earlier.name == name or it.later.name == name))
+  expect as_clashes(found.conflicts + found.remaining) == in_order(its_own)
+
+  var is_free = its_own.is_empty()
+  for index, at in before.entered {
+    loses_premiere = after.left(index) != before.left(index)
+    if before.is_in_play(at) and loses_premiere { is_free = false }
+    if at.stage == :listed
+        and before.verdict(index) is not (:ruled_out | :ineligible)
+        and (loses_premiere or after.is_ruled_out(index)) {
+      is_free = false
+    }
+  }
+
+  expect found.is_empty() == is_free
 }
 
 test "on any day, she's reminded of just the claims that the model finds untrue" (

@@ -1,8 +1,10 @@
 // What a change to the pack would cost, so that she can see it before she makes it.
+import time { Date }
 import ./conflicts { Conflict }
 import ./countries { Country }
 import ./film { Film }
 import ./outlook { Outlook }
+import ./pack { Pack }
 import ./premiere { Event, Premiere, Source }
 import ./season { Season }
 
@@ -54,6 +56,13 @@ pub fn between(before: Season, after: Season, record: Source? = none) -> Effects
     }
   }
 
+  // Nor does one that's new.
+  claim every it in after.live_conflicts() {
+    if before.pack.event(it.earlier.source) is none or before.pack.event(it.later.source) is none {
+      not result.is_empty() and result.conflicts.has(it) != result.remaining.has(it)
+    }
+  }
+
   // No festival is newly ruled out without a warning.
   claim every it in after.conflicts {
     if it.earlier.is_fact
@@ -65,11 +74,12 @@ pub fn between(before: Season, after: Season, record: Source? = none) -> Effects
     }
   }
 
-  // No premiere goes unmentioned at a festival that stays open to the film.
+  // No premiere goes unmentioned at a festival in play, unless the change is what rules it out.
   claim every now in after.in_play() {
     every level: Premiere {
       if before.outlook(now.id) is some(was) and was.can_claim(level) and not now.can_claim(level) {
-        now.is_ruled_out() or result.downgrades.any(it => it.id == now.id)
+        (now.is_ruled_out() and not was.is_ruled_out())
+          or result.downgrades.any(it => it.id == now.id)
       }
     }
   }
@@ -132,6 +142,22 @@ pub fn between(before: Season, after: Season, record: Source? = none) -> Effects
     forfeits: forfeits(before, after),
     lapses: dropped,
   }
+}
+
+// No change gets the all clear if it takes a premiere from a pending or confirmed festival.
+pub proof fn no_loss_is_all_clear(
+  before: Pack,
+  after: Pack,
+  record: Source?,
+  id: Int,
+  level: Premiere,
+  today: Date,
+) {
+  require before.entries.has(id) and after.entries.has(id)
+  require after.entries[id].is_in_play(after.film)
+  require before.entries[id].occasion(id, before.film).can_claim(level, before.events())
+  require not after.entries[id].occasion(id, after.film).can_claim(level, after.events())
+  claim not between(season.of(before, today), season.of(after, today), record: record).is_empty()
 }
 
 // A festival that's already ruled out can't be lost again, unless it has been confirmed.
