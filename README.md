@@ -53,6 +53,8 @@ entry's form starts over from what the other tab saved.
 12. It leaves every other festival's dates, rules and status as they were.
 13. An overdue answer is asked about until you record what happened.
 14. No exception passes from one edition of a festival to the next.
+15. A form never gives the all clear to a change that takes a premiere from a pending or confirmed
+    festival.
 
 The brief leaves some things open, and they were settled like this.
 
@@ -75,7 +77,8 @@ The brief leaves some things open, and they were settled like this.
   due, no deadline in Dates and no prepared entry.
 - **An entry that's ruled out is still pending** until you withdraw it or untick it, since a festival
   can make an exception. It goes on putting other premieres at risk, but brings no choice. If it has
-  invited you, Dates lists the answer on its day, and says what rules it out.
+  invited you, Dates lists the answer on its day, and says what rules it out. A preview or a switch
+  says which premieres a change would cost there, as it does at a confirmed festival that's ruled out.
 - **What you told a confirmed festival is a promise.** A pending entry promises nothing, and nor does a
   supposed yes. A possibility that would use up the promised premiere, by that festival's definition,
   conflicts with it just as if it were required. If it breaks the requirement too, there's one conflict,
@@ -242,17 +245,18 @@ possibilities, one of which is ruled out already.
   ruled out. A pending one gets an entry too, unless it's ruled out, can't take the film, would break a
   confirmed one's rule or promise, or is unsent after its last deadline. One that's over gets none.
   What "described" takes is only tested.
-- **Previews.** A preview reports:
-  - each festival in play that the change newly rules out, or that loses a premiere without being ruled
-    out, and likewise each unticked one that you could have entered;
-  - each live conflict of the record that you're editing, if that record was saved before;
+- **Previews (rule 15).** A change that takes a premiere from a festival that it leaves in play never
+  gets the all clear. A preview reports:
+  - each festival in play that the change newly rules out, and each other that loses a premiere, even if
+    it's ruled out already;
+  - each unticked one that you could have entered, if it's ruled out or loses a premiere;
+  - each live conflict of the record that you're editing or adding;
   - each exception that's dropped;
   - each fact that breaks only a promise, if that promise was already made and true, and the festival
     doesn't overlook the fact.
 
-  It isn't proved to report what you lose at a festival that's ruled out already, so an all clear says
-  nothing about those. Which premiere it names, other warnings of a mere risk, and that it raises no
-  false alarm are only tested.
+  Which premiere it names, other warnings of a mere risk, and that it raises no false alarm are only
+  tested.
 - **Forms.** A screening's form gives the kind, day, place, audience and status that you typed, and never
   refuses a confirmed one that has a date. An entry's gives its status, fee and declaration. A festival's
   gives its premiere rule, but its deadlines, fees and limits are only tested. Saving a screening or a

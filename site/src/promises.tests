@@ -91,6 +91,7 @@ test "a switch and a form both warn before a fact breaks a promise" {
   expect tab.texts(css(".preview li")) == [
     "Industry market breaks your promise to Copper Sky. Copper Sky was promised the world premiere, and counts earlier industry markets anywhere in the world.",
     "Copper Sky drops to the international premiere.",
+    "Industry market rules out Premio Bora. Premio Bora requires the world premiere, and counts earlier industry markets anywhere in the world.",
   ]
   expect tab.is_visible("Save anyway")
 }

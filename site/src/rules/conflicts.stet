@@ -16,10 +16,6 @@ pub data Conflict {
   clause: Clause,
 }
 
-pub fn Conflict.involves(self, source: Source) -> Bool {
-  @earlier.source == source or @later.source == source
-}
-
 // `events` are all that the pack has, since any fact among them can make a promise untrue.
 pub fn between(earlier: Event, id: Int, entry: Entry, film: Film, events: [Event]) -> Conflict? {
   spec at_festival = entry.occasion(id, film)

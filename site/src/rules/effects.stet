@@ -1,10 +1,8 @@
 // What a change to the pack would cost, so that she can see it before she makes it.
-import time { Date }
 import ./conflicts { Conflict }
 import ./countries { Country }
 import ./film { Film }
 import ./outlook { Outlook }
-import ./pack { Pack }
 import ./premiere { Event, Premiere, Source }
 import ./season { Season }
 
@@ -12,8 +10,8 @@ import ./season { Season }
 // lose that, even though the best premiere gets better.
 pub type Loss = drops_to(Premiere) | loses(Premiere)
 
-// A festival that stays open to the film, but with a premiere less to claim.
-pub data Downgrade { key id: Int, name: Text, host: Country, loss: Loss }
+// A festival in play that has a premiere less to claim. If it's ruled out, it was before too.
+pub data Downgrade { key id: Int, name: Text, host: Country, loss: Loss, is_ruled_out: Bool }
 
 // A festival that she could enter but hasn't chosen, where a premiere is lost.
 pub data Forfeit { key id: Int, name: Text, is_ruled_out: Bool }
@@ -74,12 +72,17 @@ pub fn between(before: Season, after: Season, record: Source? = none) -> Effects
     }
   }
 
-  // No premiere goes unmentioned at a festival in play, unless the change is what rules it out.
+  // No change is all clear if it takes a premiere from a festival in play. That's a downgrade,
+  // unless she's told that the change rules the festival out.
   claim every now in after.in_play() {
     every level: Premiere {
       if before.outlook(now.id) is some(was) and was.can_claim(level) and not now.can_claim(level) {
-        (now.is_ruled_out() and not was.is_ruled_out())
-          or result.downgrades.any(it => it.id == now.id)
+        not result.is_empty()
+          and (result.downgrades.any(it => it.id == now.id)
+            or (not was.is_ruled_out()
+              and result.conflicts.any(
+                it => it.earlier.is_fact and it.later.source == :entry(now.id)
+              )))
       }
     }
   }
@@ -121,6 +124,7 @@ pub fn between(before: Season, after: Season, record: Source? = none) -> Effects
   }
 
   found = after.live_conflicts()
+  news = found.filter(it => is_news(it, before))
   var broken = List<Conflict>(), dropped = List<Lapse>()
   for at, now in after.outlooks {
     invariant every done in after.outlooks[..at] {
@@ -133,31 +137,22 @@ pub fn between(before: Season, after: Season, record: Source? = none) -> Effects
   }
 
   Effects {
-    conflicts: found.filter(it => is_news(it, before)),
+    conflicts: news,
     remaining: found.filter(
-      it => record is some(source) and it.involves(source) and not is_news(it, before)
+      it => involves_the_record(it, record, before) and not is_news(it, before)
     ),
     broken_promises: broken,
-    downgrades: downgrades(before, after),
+    downgrades: downgrades(before, after, news),
     forfeits: forfeits(before, after),
     lapses: dropped,
   }
 }
 
-// No change gets the all clear if it takes a premiere from a pending or confirmed festival.
-pub proof fn no_loss_is_all_clear(
-  before: Pack,
-  after: Pack,
-  record: Source?,
-  id: Int,
-  level: Premiere,
-  today: Date,
-) {
-  require before.entries.has(id) and after.entries.has(id)
-  require after.entries[id].is_in_play(after.film)
-  require before.entries[id].occasion(id, before.film).can_claim(level, before.events())
-  require not after.entries[id].occasion(id, after.film).can_claim(level, after.events())
-  claim not between(season.of(before, today), season.of(after, today), record: record).is_empty()
+// A new record is one that wasn't in the pack before.
+fn involves_the_record(conflict: Conflict, record: Source?, before: Season) -> Bool {
+  [conflict.earlier.source, conflict.later.source].any(
+    it => record == it or before.pack.event(it) is none
+  )
 }
 
 // A festival that's already ruled out can't be lost again, unless it has been confirmed.
@@ -201,11 +196,17 @@ fn broken_promises(before: Season, now: Outlook, film: Film) -> List<Conflict> {
   })
 }
 
-fn downgrades(before: Season, after: Season) -> List<Downgrade> {
+fn downgrades(before: Season, after: Season, news: [Conflict]) -> List<Downgrade> {
   after.in_play().filter_map(now => {
     was = try before.outlook(now.id)
-    if now.is_ruled_out() { return none }
     lost = try best_lost(was, now)
+
+    // If she's told that it's newly ruled out, that says enough.
+    if not was.is_ruled_out()
+        and news.any(it => it.earlier.is_fact and it.later.source == :entry(now.id)) {
+      return none
+    }
+
     Downgrade {
       id: now.id,
       name: now.entry.festival.name,
@@ -215,6 +216,7 @@ fn downgrades(before: Season, after: Season) -> List<Downgrade> {
       } else {
         :loses(lost)
       },
+      is_ruled_out: now.is_ruled_out(),
     }
   })
 }

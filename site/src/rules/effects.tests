@@ -27,7 +27,7 @@ test "a conflict is costly once either side is confirmed" {
   expect whole.effects_of(none, it => it.set_progress(2, sent(:confirmed))).is_costly()
 }
 
-test "a festival that's ruled out brings a warning only when she confirms it" {
+test "a festival that's ruled out can be lost again only once she confirms it" {
   pack = pack_of(
     [
       entry_in(:spain, "2027-06-01"),
@@ -36,9 +36,9 @@ test "a festival that's ruled out brings a warning only when she confirms it" {
     screenings: [cinema_night(:ireland, "2026-12-01")],
   )
   whole = season.of(pack, today())
-  expect whole
-    .effects_of(none, it => it.add_screening(cinema_night(:ireland, "2026-12-02")))
-    .is_empty()
+  another = whole.effects_of(none, it => it.add_screening(cinema_night(:ireland, "2026-12-02")))
+  expect another.remaining.map(it => it.earlier.source) == [:screening(2)]
+  expect Effects { ..another, remaining: [] }.is_empty()
   expect whole.effects_of(none, it => it.choose(2, true)).is_empty()
   expect whole
       .effects_of(none, it => it.set_progress(1, sent(:confirmed))).conflicts
@@ -54,4 +54,18 @@ test "an unchosen festival that overlooks one screening is still ruled out by th
     .effects_of(none, it => it.add_screening(cinema_night(:ireland, "2026-12-02")))
   expect words.forfeits(found.forfeits)
     == ["Of the festivals that you haven’t chosen, this rules out Spain Shorts."]
+}
+
+// What a second screening costs at a French festival that one in `first` has ruled out.
+fn cost_where_ruled_out(first: Country, second: Country) -> List<Text> {
+  pack = pack_of([entry_in(:france, "2027-07-01")], screenings: [cinema_night(first, "2026-12-01")])
+  season.of(pack, today())
+    .effects_of(none, it => it.add_screening(cinema_night(second, "2026-12-02"))).downgrades
+    .map(words.downgrade)
+}
+
+test cost_where_ruled_out {
+  :ireland, :japan  => ["France Shorts, which is ruled out already, drops to the national premiere."]
+  :ireland, :france => ["No premiere would be left at France Shorts, which is ruled out already."]
+  :japan, :india    => []
 }

@@ -119,9 +119,12 @@ pub fn conflict(found: Conflict) -> Text {
 }
 
 pub fn downgrade(drop: Downgrade) -> Text {
+  name = if drop.is_ruled_out { "{drop.name}, which is ruled out already," } else { drop.name }
   match drop.loss {
-    :drops_to(level) => "{drop.name} drops to {the_premiere(level, drop.host)}."
-    :loses(level) => "{drop.name} loses {the_premiere(level, drop.host)}."
+    :drops_to(:no_premiere) if drop.is_ruled_out =>
+      "No premiere would be left at {drop.name}, which is ruled out already."
+    :drops_to(level) => "{name} drops to {the_premiere(level, drop.host)}."
+    :loses(level) => "{name} loses {the_premiere(level, drop.host)}."
   }
 }
 
