@@ -1,6 +1,6 @@
 // What a preview says of a festival that's ruled out already, and may yet make an exception.
 import test_tabs { BrowserTab, css }
-import ./helpers { clock_on, fill_in_screening, keep_example, record_entry, save_form }
+import ./helpers { clock_on, fill_in_screening, keep_example, open_entry, record_entry, save_form }
 
 with test_tabs
 with Clock = clock_on("2027-01-09")
@@ -26,4 +26,15 @@ test "a screening that costs what's left there gets no all clear, and one that's
   save_form(tab)
   tab.click("Edit Rome preview")
   expect preview(tab) == [conflict]
+}
+
+test "a switch, and the form that confirms a festival, both say what a yes costs there" {
+  cost = "Premio Bora, which is ruled out already, drops to the national premiere."
+  tab = keep_example()
+  tab.click("Suppose yes to Lanterne d’Or")
+  expect tab.is_visible(cost)
+  open_entry(tab, "Lanterne d’Or")
+  expect not preview(tab).has(cost)
+  tab.type("Status", "Confirmed")
+  expect preview(tab).has(cost)
 }
