@@ -29,7 +29,8 @@ It opens on an example film. Try things on that, or press **Start with my film**
 The forms for a screening, a festival and an entry show which premieres a change would cost before
 you save it, and the conflicts that it leaves that record in. They never refuse a fact, however
 costly. A fact is also checked against the festivals that you haven't chosen, but an idea isn't. Undo
-takes back one save, or one field of the film, and lasts until the page is reloaded.
+takes back one save, or one field of the film. It keeps 100 steps, until the page is reloaded or another
+tab saves.
 
 If another tab changes a screening or a festival while its form is open here, saving keeps both. An
 entry's form starts over from what the other tab saved.
@@ -128,7 +129,8 @@ The brief leaves some things open, and they were settled like this.
 - **A pending entry moves on only once you say that it's over,** or that you never sent it (rule 2). The
   button asks, and a no changes nothing.
 - **An exception is for one edition.** Moving on drops those that the festival gave, and those that
-  others made for it, and the message names them. Editing its rules, even its dates, isn't moving on.
+  others made for it, and the message names them. Editing its rules keeps those that it gave, even if
+  its dates change, and a pack that was moved on by an earlier version of the page keeps its own.
 - **What you paid for an earlier edition** has its own row in the fee table, under the name and year that
   the edition had. It stays there, and in the total paid, even if you untick or remove the festival.
 - **A length that isn't whole minutes or seconds** isn't saved, and a message beside the field says so.
@@ -150,6 +152,11 @@ The brief leaves some things open, and they were settled like this.
 
 - An exception is recorded only from a conflict on Season, so a festival has to be ticked first. One to
   a limit, such as the length, is recorded by editing that festival's rules.
+- An entry that you mark as sent starts with today's premiere, so change that if you sent a better one.
+- Nothing warns you if you withdraw from a screening that has taken place, or move the completion date
+  past one. A longer cut ends the question about an unmarked entry whose limit it's over.
+- Starting a new film drops the festivals that you added.
+- Dates lists a festival's next deadline and mentions the one after it, but not a third.
 - The fee for an earlier edition can't be edited, so correct it before you move the festival on.
 - A reload drops a half-filled form without asking. The film's length is saved only when you leave
   its field, and a browser that's killed can lose the last minute of saves.
@@ -182,7 +189,8 @@ possibilities, one of which is ruled out already.
   can still claim it.
 - **Corrections.** If an entry is waiting, invited or confirmed, what you told the festival is found
   untrue just when a fact contradicts it. A reminder then corrects it. An entry's form has a warning just
-  when it can be saved, and a fact contradicts it by the status, premiere and day that are filled in.
+  when its fee and day are acceptable, and a fact contradicts it by the status, premiere and day that are
+  filled in. A day that's half typed counts as blank.
 - **Facts and possibilities (rule 2).** Only what's confirmed is a fact. Every pending entry and every
   idea is a possibility, and nothing else is. A festival that's ticked but not sent is pending just when
   the film meets its limits and isn't completed after its last deadline.

@@ -1,5 +1,9 @@
 # Reviews
 
+Bugs 1 and 2 of each review below have been fixed, and an exception no longer passes to the next
+edition. The owner has settled the other questions as the page behaves. Bug 3 of the first review, and
+bugs 3 and 4 of the second, are still as they're described.
+
 ## 9 January 2027, at 3cb7b4b
 
 Three bugs, all in what the page tells her. No wrong premiere on a prepared entry, wrong total or
