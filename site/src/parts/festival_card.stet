@@ -2,6 +2,7 @@ import icons { Icon }
 import widgets/toasts
 import ../rules/entry { Entry }
 import ../rules/outlook { Outlook }
+import ../rules/reminders
 import ../rules/words
 import ../state
 import ./next_edition { NextEdition }
@@ -35,7 +36,8 @@ pub view FestivalCard(outlook: Outlook, on.open) {
       <div class="verdict">
         <strong>{words.headline(verdict, outlook)}</strong>
         for i, reason in words.reasons(state.season, outlook) key i { <p>{reason}</p> }
-        if words.unmarked_question(outlook.entry, state.pack.film, state.today) is some(question) {
+        if reminders.unmarked_question(outlook.entry, state.pack.film, state.today)
+            is some(question) {
           <p class="question">{question}</p>
         }
       </div>

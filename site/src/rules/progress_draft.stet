@@ -5,6 +5,7 @@ import ./festival { Fee, Festival }
 import ./outlook { Outlook }
 import ./pack { Pack }
 import ./premiere { Premiere }
+import ./reminders
 import ./season { Season }
 import ./words
 
@@ -96,6 +97,5 @@ pub fn ProgressDraft.correction(self, id: Int, pack: Pack, today: Date) -> Text?
   // Saving changes no event but this festival's own.
   prove every event in saved.events() { event.source == :entry(id) or pack.events().has(event) }
   prove every event in pack.events() { event.source == :entry(id) or saved.events().has(event) }
-  after = outlook.of(saved, id, today)
-  words.correction(after, try after.false_declaration())
+  reminders.correction(outlook.of(saved, id, today))
 }

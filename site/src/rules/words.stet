@@ -171,6 +171,16 @@ pub fn obstacle(reason: Obstacle, festival: Festival, film: Film) -> Text {
   }
 }
 
+// The same for a reminder, which has to name the limit. The sentence for a film that's too old
+// leaves that to the festival's card, so here it gives the date instead.
+pub fn unmet_limit(reason: Obstacle, festival: Festival, film: Film) -> Text {
+  if reason == :too_old and festival.completed_since is some(first) {
+    "It only takes films completed since {date(first)}."
+  } else {
+    obstacle(reason, festival, film)
+  }
+}
+
 pub fn credits(film: Film) -> Text {
   var parts = List<Text>()
   if not film.director.is_blank() { parts.push(film.director) }
@@ -299,61 +309,4 @@ pub fn quote(entry: Entry, film: Film, today: Date) -> Text {
   }
 
   "{money(fee)} until {date(deadline.day)}{discount}"
-}
-
-// What she's asked about a chosen festival once its last deadline has passed.
-pub fn unmarked_question(entry: Entry, film: Film, today: Date) -> Text? {
-  claim (result is not none) == entry.is_unmarked(film, today)
-
-  if not entry.is_unmarked(film, today) { return none }
-  deadline = date(try entry.festival.last_deadline())
-  "Did you send the film to {entry.festival.name} by its last deadline, {deadline}? If you did, mark it as sent under Entries. If not, untick it under Festivals."
-}
-
-// What she's asked about an entry once its news, or her answer, is overdue.
-pub fn overdue_question(entry: Entry, today: Date) -> Text? {
-  claim if entry.has_status(:invited) and entry.festival.reply_by < today {
-    result is some(text) and text.starts_with("Your answer to {entry.festival.name} was due")
-  } else if entry.has_status(:waiting) and entry.festival.notifies < today {
-    result is some(text) and text.starts_with("{entry.festival.name} was due to send its news")
-  } else {
-    result is none
-  }
-
-  if not entry.is_overdue(today) { return none }
-  festival = entry.festival
-  if entry.has_status(:invited) {
-    "Your answer to {festival.name} was due on {date(festival.reply_by)}. If you said yes, mark it as confirmed."
-  } else {
-    "{festival.name} was due to send its news on {date(festival.notifies)}. Update the entry once you’ve heard."
-  }
-}
-
-// What she's told while a confirmed screening is still to come, if the film is outside its limits.
-pub fn limits_warning(entry: Entry, film: Film, today: Date) -> Text? {
-  claim (result is not none)
-    == (entry.has_status(:confirmed)
-      and today <= entry.window().1
-      and not entry.festival.objections(film).is_empty())
-
-  festival = entry.festival
-  unmet = festival.objections(film)
-  if not entry.has_status(:confirmed) or entry.window().1 < today or unmet.is_empty() {
-    return none
-  }
-
-  sentences = unmet.map(it => if it == :too_old and festival.completed_since is some(first) {
-    "It only takes films completed since {date(first)}."
-  } else {
-    obstacle(it, festival, film)
-  })
-
-  "Tell {festival.name} that the film no longer meets its limits. {sentences.join(" ")}"
-}
-
-// What to do about having told a festival of a premiere that the facts don't bear out.
-pub fn correction(outlook: Outlook, declared: Premiere) -> Text {
-  host = outlook.occasion.host
-  spent_by = names(outlook.spent_by(declared))
-  "{outlook.entry.festival.name} was offered {the_premiere(declared, host)}, but it counts {spent_by} as earlier. Tell them that you can claim {the_premiere(outlook.premiere, host)}."
 }
