@@ -10,7 +10,7 @@ pub view EffectList(effects: Effects) {
         <div>{words.lapse(lapse)}</div>
       </li>
     }
-    for conflict in effects.conflicts + effects.broken_promises
+    for conflict in effects.setbacks + effects.broken_promises
         key (conflict.earlier.source, conflict.later.source) {
       <li>
         <span class="danger"><Icon name={icons.circle_x}/></span>
@@ -29,7 +29,7 @@ pub view EffectList(effects: Effects) {
         <div>{loss}</div>
       </li>
     }
-    for conflict in effects.remaining key (conflict.earlier.source, conflict.later.source) {
+    for conflict in effects.other_conflicts key (conflict.earlier.source, conflict.later.source) {
       <li>
         <span class="warning"><Icon name={icons.circle_alert}/></span>
         <div>{words.conflict(conflict)}</div>

@@ -2,6 +2,7 @@
 import icons { Icon }
 import widgets/dialog
 import widgets/toasts
+import ../rules/effects
 import ../rules/entry { Entry }
 import ../rules/pack { Opened }
 import ../rules/words
@@ -29,7 +30,11 @@ action enter(seen: Opened<Entry>) {
   if not await may_move_on(seen.was) { return }
   before = copy state.pack
   if state.enter_next_edition(seen) {
-    toasts.show(words.moved_on(seen.id, before, state.pack), duration: 15s)
+    next = state.pack.entries[seen.id].festival
+    toasts.show(
+      words.moved_on(seen.id, next, effects.lapses_between(before, state.pack)),
+      duration: 15s,
+    )
 
     // The cards are in order of date, so this one has just moved down the page.
     Window.scroll_to("festival-{seen.id}")

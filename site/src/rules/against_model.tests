@@ -140,7 +140,7 @@ test "a preview names each festival where a change takes a premiere away" (
       continue
     }
 
-    expect found.conflicts.any(it => it.earlier.is_fact and it.later.source == :entry(index + 1))
+    expect found.setbacks.any(it => it.earlier.is_fact and it.later.source == :entry(index + 1))
       == after.is_ruled_out(index)
     expect found.downgrades.any(it => it.id == index + 1)
       == (not lost.is_empty() and not after.is_ruled_out(index))
@@ -245,10 +245,10 @@ test "a new record's preview has its live conflicts, and is all clear just if it
     ("Screening {before.own.size}", World { ..before, own: before.own + [screening] })
   }
 
-  found = effects.between(seasons.of(before.pack(), today()), seasons.of(after.pack(), today()))
+  found = seasons.of(before.pack(), today()).effects_of(none, pack => pack = after.pack())
   its_own = after.clashes()
     .filter(it => not after.is_moot(it) and (it.earlier.name == name or it.later.name == name))
-  expect as_clashes(found.conflicts + found.remaining) == in_order(its_own)
+  expect as_clashes(found.setbacks + found.other_conflicts) == in_order(its_own)
 
   var is_free = its_own.is_empty()
   for index, at in before.entered {

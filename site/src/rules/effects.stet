@@ -3,6 +3,7 @@ import ./conflicts { Conflict }
 import ./countries { Country }
 import ./film { Film }
 import ./outlook { Outlook }
+import ./pack { Pack }
 import ./premiere { Event, Premiere, Source }
 import ./season { Season }
 
@@ -16,24 +17,27 @@ pub data Downgrade { key id: Int, name: Text, host: Country, loss: Loss, is_rule
 // A festival that she could enter but hasn't chosen, where a premiere is lost.
 pub data Forfeit { key id: Int, name: Text, is_ruled_out: Bool }
 
-// An exception that a change drops, by the names of the festival and of what it overlooked.
-pub data Lapse { festival: Text, overlooked: Text }
+// An exception that a change drops. The id and the name are those of the festival that gave it.
+pub data Lapse { id: Int, festival: Text, overlooked: Event }
 
 pub data Effects {
-  // The conflicts that the change brings, and then the others that the changed record is in.
-  conflicts: List<Conflict>,
-  remaining: List<Conflict>,
+  // The live conflicts that leave her worse off than she was.
+  setbacks: List<Conflict>,
+  // Every other live conflict of a record that's being saved. It may be an old one, or a new one at
+  // a festival that was ruled out already.
+  other_conflicts: List<Conflict>,
   // The conflicts over a promise that the change turns into facts. They're in no season, since they
   // rule nothing out.
   broken_promises: List<Conflict>,
   downgrades: List<Downgrade>,
   forfeits: List<Forfeit>,
+  // Like the downgrades and forfeits, these are in order of their festivals' opening days.
   lapses: List<Lapse>,
 }
 
 pub fn Effects.is_empty(self) -> Bool {
-  @conflicts.is_empty()
-    and @remaining.is_empty()
+  @setbacks.is_empty()
+    and @other_conflicts.is_empty()
     and @broken_promises.is_empty()
     and @downgrades.is_empty()
     and @forfeits.is_empty()
@@ -42,22 +46,41 @@ pub fn Effects.is_empty(self) -> Bool {
 
 // Whether the change breaks a promise, or brings a conflict in which one side is confirmed.
 pub fn Effects.is_costly(self) -> Bool {
-  not @broken_promises.is_empty() or @conflicts.any(it => it.earlier.is_fact or it.later.is_fact)
+  not @broken_promises.is_empty() or @setbacks.any(it => it.earlier.is_fact or it.later.is_fact)
 }
 
-// `record` is the one whose form is open, if it's in the pack already.
-pub fn between(before: Season, after: Season, record: Source? = none) -> Effects {
-  // A record that's left in conflict never looks safe, however old the conflict is.
-  claim every it in after.live_conflicts() {
-    if record == some(it.earlier.source) or record == some(it.later.source) {
-      not result.is_empty() and result.conflicts.has(it) != result.remaining.has(it)
+// What it would cost to save a form that was opened on that record, and so get the pack `saved`.
+pub fn of_saving(before: Season, saved: Pack, opened: Source?) -> Effects {
+  // Neither that record nor one that's new looks safe while it's in conflict.
+  claim every it in season.of(saved, before.today).live_conflicts() {
+    if opened == some(it.earlier.source)
+        or opened == some(it.later.source)
+        or before.pack.event(it.earlier.source) is none
+        or before.pack.event(it.later.source) is none {
+      not result.is_empty() and result.setbacks.has(it) != result.other_conflicts.has(it)
     }
   }
 
-  // Nor does one that's new.
+  // The form saves the record that it was opened on, or adds one. If another tab has changed that
+  // record meanwhile, it adds a copy, and then she's shown the conflicts of both.
+  records = saved.events()
+    .map(event => event.source)
+    .filter(source => opened == source or before.pack.event(source) is none)
+  after = season.of(saved, before.today)
+  prove every it in after.conflicts { conflicts.find_all(saved).has(it) }
+  prove every it in after.conflicts {
+    saved.events().has(it.earlier) and saved.events().has(it.later)
+  }
+
+  between(before, after, records: records)
+}
+
+// `records` are those that a form is saving. A switch on Season saves none.
+pub fn between(before: Season, after: Season, records: [Source] = []) -> Effects {
+  // A record that's left in conflict never looks safe, however old the conflict is.
   claim every it in after.live_conflicts() {
-    if before.pack.event(it.earlier.source) is none or before.pack.event(it.later.source) is none {
-      not result.is_empty() and result.conflicts.has(it) != result.remaining.has(it)
+    if records.has(it.earlier.source) or records.has(it.later.source) {
+      not result.is_empty() and result.setbacks.has(it) != result.other_conflicts.has(it)
     }
   }
 
@@ -68,7 +91,7 @@ pub fn between(before: Season, after: Season, record: Source? = none) -> Effects
         and not before.conflicts.any(
           known => known.earlier.is_fact and known.later.source == it.later.source
         ) {
-      result.conflicts.has(it) and result.is_costly()
+      result.setbacks.has(it) and result.is_costly()
     }
   }
 
@@ -80,7 +103,7 @@ pub fn between(before: Season, after: Season, record: Source? = none) -> Effects
         not result.is_empty()
           and (result.downgrades.any(it => it.id == now.id)
             or (not was.is_ruled_out()
-              and result.conflicts.any(
+              and result.setbacks.any(
                 it => it.earlier.is_fact and it.later.source == :entry(now.id)
               )))
       }
@@ -114,49 +137,33 @@ pub fn between(before: Season, after: Season, record: Source? = none) -> Effects
   }
 
   // Nor is an exception dropped without one.
-  claim every now in after.outlooks {
-    if before.pack.entries.get(now.id) is some(was) {
+  claim every id, now in after.pack.entries {
+    if before.pack.entries.get(id) is some(was) {
       every event in before.pack.overlooked_by(was) {
-        now.entry.overlooks.has(event.source)
-          or result.lapses.has(Lapse { festival: now.entry.festival.name, overlooked: event.name })
+        now.overlooks.has(event.source)
+          or result.lapses.has(Lapse { id, festival: now.festival.name, overlooked: event })
       }
     }
   }
 
   found = after.live_conflicts()
-  news = found.filter(it => is_news(it, before))
-  var broken = List<Conflict>(), dropped = List<Lapse>()
-  for at, now in after.outlooks {
-    invariant every done in after.outlooks[..at] {
-      (every it in broken_promises(before, done, after.pack.film) { broken.has(it) })
-        and every it in lapses(before, done) { dropped.has(it) }
-    }
-
-    broken.append(broken_promises(before, now, after.pack.film))
-    dropped.append(lapses(before, now))
-  }
-
+  setbacks = found.filter(it => is_setback(it, before))
   Effects {
-    conflicts: news,
-    remaining: found.filter(
-      it => involves_the_record(it, record, before) and not is_news(it, before)
-    ),
-    broken_promises: broken,
-    downgrades: downgrades(before, after, news),
+    setbacks,
+    other_conflicts: found
+      .filter(it => records.has(it.earlier.source) or records.has(it.later.source))
+      .filter(it => not is_setback(it, before)),
+    broken_promises: broken_promises(before, after),
+    downgrades: downgrades(before, after, setbacks),
     forfeits: forfeits(before, after),
-    lapses: dropped,
+    lapses: lapses_between(before.pack, after.pack)
+      .sorted_by(it => after.pack.entries[it.id].festival.opens),
   }
 }
 
-// A new record is one that wasn't in the pack before.
-fn involves_the_record(conflict: Conflict, record: Source?, before: Season) -> Bool {
-  [conflict.earlier.source, conflict.later.source].any(
-    it => record == it or before.pack.event(it) is none
-  )
-}
-
-// A festival that's already ruled out can't be lost again, unless it has been confirmed.
-fn is_news(conflict: Conflict, before: Season) -> Bool {
+// A conflict that she had before is no setback. Nor is one at a festival that's already ruled out,
+// which can't be lost again unless it has been confirmed.
+fn is_setback(conflict: Conflict, before: Season) -> Bool {
   if not conflict.later.is_fact and before.is_ruled_out(conflict.later.source) { return false }
   not before.conflicts.any(known => {
     known.earlier.source == conflict.earlier.source
@@ -176,8 +183,12 @@ spec fn is_newly_broken_by(fact: Event, before: Season, now: Outlook, film: Film
     and not now.entry.overlooks.has(fact.source)
 }
 
+fn broken_promises(before: Season, after: Season) -> List<Conflict> {
+  after.outlooks.flat_map(now => broken_promises_to(now, before, after.pack.film))
+}
+
 // Each fact that breaks a promise which was true before, and doesn't break the requirement too.
-fn broken_promises(before: Season, now: Outlook, film: Film) -> List<Conflict> {
+fn broken_promises_to(now: Outlook, before: Season, film: Film) -> List<Conflict> {
   claim every fact in now.spent_by(now.entry.promise()) {
     if is_newly_broken_by(fact, before, now, film) {
       result.any(it => it.earlier == fact and it.later.source == :entry(now.id))
@@ -196,14 +207,14 @@ fn broken_promises(before: Season, now: Outlook, film: Film) -> List<Conflict> {
   })
 }
 
-fn downgrades(before: Season, after: Season, news: [Conflict]) -> List<Downgrade> {
+fn downgrades(before: Season, after: Season, setbacks: [Conflict]) -> List<Downgrade> {
   after.in_play().filter_map(now => {
     was = try before.outlook(now.id)
     lost = try best_lost(was, now)
 
     // If she's told that it's newly ruled out, that says enough.
     if not was.is_ruled_out()
-        and news.any(it => it.earlier.is_fact and it.later.source == :entry(now.id)) {
+        and setbacks.any(it => it.earlier.is_fact and it.later.source == :entry(now.id)) {
       return none
     }
 
@@ -235,18 +246,27 @@ fn forfeits(before: Season, after: Season) -> List<Forfeit> {
   })
 }
 
-fn lapses(before: Season, now: Outlook) -> List<Lapse> {
-  claim if before.pack.entries.get(now.id) is some(entry) {
-    every event in before.pack.overlooked_by(entry) {
-      now.entry.overlooks.has(event.source)
-        or result.has(Lapse { festival: now.entry.festival.name, overlooked: event.name })
+// The exceptions that are dropped between two packs, in the pack's order of festivals.
+pub fn lapses_between(before: Pack, after: Pack) -> List<Lapse> {
+  claim every id, now in after.entries {
+    if before.entries.get(id) is some(was) {
+      every event in before.overlooked_by(was) {
+        now.overlooks.has(event.source)
+          or result.has(Lapse { id, festival: now.festival.name, overlooked: event })
+      }
     }
   }
 
-  was = before.pack.entries.get(now.id) else return []
-  before.pack.overlooked_by(was)
-    .filter(event => not now.entry.overlooks.has(event.source))
-    .map(event => Lapse { festival: now.entry.festival.name, overlooked: event.name })
+  var dropped = List<Lapse>()
+  for id, now in after.entries {
+    was = before.entries.get(id) else continue
+    for event in before.overlooked_by(was) {
+      if now.overlooks.has(event.source) { continue }
+      dropped.push(Lapse { id, festival: now.festival.name, overlooked: event })
+    }
+  }
+
+  dropped
 }
 
 fn best_lost(was: Outlook, now: Outlook) -> Premiere? {

@@ -1,4 +1,5 @@
 import ./helpers { cinema_night, entry_in, overlooking, pack_of, sent, today }
+import ./pack { Opened }
 import ./words
 
 // What moving an Irish film's one screening costs at a French festival.
@@ -23,7 +24,7 @@ test "a conflict is costly once either side is confirmed" {
     today(),
   )
   chosen = whole.effects_of(none, it => it.choose(2, true))
-  expect chosen.conflicts.size == 1 and not chosen.is_costly()
+  expect chosen.setbacks.size == 1 and not chosen.is_costly()
   expect whole.effects_of(none, it => it.set_progress(2, sent(:confirmed))).is_costly()
 }
 
@@ -37,13 +38,23 @@ test "a festival that's ruled out can be lost again only once she confirms it" {
   )
   whole = season.of(pack, today())
   another = whole.effects_of(none, it => it.add_screening(cinema_night(:ireland, "2026-12-02")))
-  expect another.remaining.map(it => it.earlier.source) == [:screening(2)]
-  expect Effects { ..another, remaining: [] }.is_empty()
+  expect another.other_conflicts.map(it => it.earlier.source) == [:screening(2)]
+  expect Effects { ..another, other_conflicts: [] }.is_empty()
   expect whole.effects_of(none, it => it.choose(2, true)).is_empty()
   expect whole
-      .effects_of(none, it => it.set_progress(1, sent(:confirmed))).conflicts
+      .effects_of(none, it => it.set_progress(1, sent(:confirmed))).setbacks
       .map(it => Text(words.conflict_verb(it)))
     == ["breaks your agreement with"]
+}
+
+test "a form whose record another tab has changed shows the conflicts of that, and of its copy" {
+  night = cinema_night(:ireland, "2026-12-01")
+  pack = pack_of([entry_in(:spain, "2027-06-01")], screenings: [
+    cinema_night(:ireland, "2026-12-02"), cinema_night(:ireland, "2026-12-03"),
+  ])
+  found = season.of(pack, today())
+    .effects_of(:screening(1), it => it.put_screening(Opened { id: 1, was: night }, night))
+  expect found.other_conflicts.map(it => it.earlier.source) == [:screening(3), :screening(1)]
 }
 
 test "an unchosen festival that overlooks one screening is still ruled out by the next" {

@@ -1,11 +1,13 @@
 // How long an exception lasts, as the pack is changed around it.
 import ./conflicts
+import ./effects
 import ./festival { Festival }
 import ./film { Screening }
 import ./helpers { cinema_night, day, entry_in, moved_on, overlooking, pack_of, sent, today }
 import ./pack { Opened, Pack }
 import ./premiere { Source }
 import ./season
+import ./words
 
 // France, which is entry 1, overlooks both screening 1 and entry 2. Japan overlooks screening 1.
 fn excused() -> Pack {
@@ -35,7 +37,7 @@ fn dropped_by(make_change: fn(edit Pack)) -> List<Text> {
   }
 
   previewed = season.of(before, today()).effects_of(none, make_change).lapses
-  expect previewed.map(it => "{it.festival}: {it.overlooked}") == dropped
+  expect previewed.map(it => "{it.festival}: {it.overlooked.name}") == dropped
   dropped
 }
 
@@ -102,6 +104,18 @@ test "a next edition loses the exceptions that were made for it, and those that 
   expect dropped_by(pack => pack = moved_on(pack, 1, "2027-02-21"))
     == ["France Shorts: Cinema night", "France Shorts: Spain Shorts"]
   expect dropped_by(pack => pack = moved_on(pack, 2, "2027-02-20")) == []
+}
+
+test "a preview names those who gave them by opening day, and a move in the pack's order" {
+  entries = [
+    entry_in(:spain, "2027-06-01"), entry_in(:japan, "2027-08-01"), entry_in(:france, "2027-07-01"),
+  ]
+  before = overlooking(overlooking(pack_of(entries), 2, :entry(1)), 3, :entry(1))
+  after = moved_on(before, 1, "2027-02-21")
+  expect season.of(before, today()).effects_of(none, it => it = after).lapses.map(it => it.festival)
+    == ["France Shorts", "Japan Shorts"]
+  expect words.moved_on(1, after.entries[1].festival, effects.lapses_between(before, after))
+    == "Spain Shorts now opens on 1 Jun 2028. Its dates are a guess, so check them with the festival. It’s no longer overlooked by Japan Shorts and France Shorts."
 }
 
 test "a record that takes a removed one's number doesn't get its exceptions" {

@@ -216,11 +216,11 @@ pub fn Season.counting(self, event: Event) -> List<Outlook> {
   @in_play().filter(it => it.occasion.counts(event))
 }
 
-// `record` is the one that's being changed, or none for a new one.
-pub fn Season.effects_of(self, record: Source?, make_change: fn(edit Pack)) -> Effects {
+// What saving a form would cost. `opened` is the record that's in the form, or none for a new one.
+pub fn Season.effects_of(self, opened: Source?, make_change: fn(edit Pack)) -> Effects {
   var pack = copy @pack
   make_change(edit pack)
-  effects.between(self, of(pack, @today), record: record)
+  effects.of_saving(self, pack, opened)
 }
 
 // From the pack to the table of what each yes would cost: all that she's told to give up is hers to

@@ -7,7 +7,6 @@ import ./entry { Entry }
 import ./festival { Euros, Festival, Obstacle }
 import ./film { Film }
 import ./outlook { Outlook, Verdict }
-import ./pack { Pack }
 import ./premiere { Area, Clause, Definition, Event, Kind, Occasion, Premiere }
 import ./season { Season }
 
@@ -140,24 +139,20 @@ pub fn forfeits(lost: [Forfeit]) -> List<Text> {
 }
 
 pub fn lapse(dropped: Lapse) -> Text {
-  "The exception that {dropped.festival} made for {dropped.overlooked} will be dropped, since it was for that event as it stood."
+  "The exception that {dropped.festival} made for {dropped.overlooked.name} will be dropped, since it was for that event as it stood."
 }
 
 // What she's told once the festival with this id has moved on to its next edition.
-pub fn moved_on(id: Int, before: Pack, after: Pack) -> Text {
-  festival = after.entries[id].festival
-  var message = "{festival.name} now opens on {date(festival.opens)}. Its dates are a guess, so check them with the festival."
-  given = before.overlooked_by(before.entries[id])
+pub fn moved_on(id: Int, next: Festival, dropped: [Lapse]) -> Text {
+  var message = "{next.name} now opens on {date(next.opens)}. Its dates are a guess, so check them with the festival."
+  given = dropped.filter(it => it.id == id).map(it => it.overlooked)
   if given.size == 1 { message.add(" Its exception for {names(given)} is dropped.") }
   if given.size > 1 {
     message.add(" Its exceptions for {names(given)} are dropped.")
   }
 
-  givers = before.entries.values().filter(it => it.overlooks.has(:entry(id)))
-  if not givers.is_empty() {
-    message.add(" It’s no longer overlooked by {list(givers.map(it => it.festival.name))}.")
-  }
-
+  givers = dropped.filter(it => it.overlooked.source == :entry(id)).map(it => it.festival)
+  if not givers.is_empty() { message.add(" It’s no longer overlooked by {list(givers)}.") }
   message
 }
 
