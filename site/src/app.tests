@@ -1,4 +1,5 @@
 import test_tabs { css, open_blank_tab, open_tab }
+import ./helpers { carry_to_another_browser }
 
 with test_tabs
 
@@ -7,12 +8,7 @@ test "a backup carries the whole pack to another browser" {
   tab.click("Film")
   tab.type("Title", "Low Tide")
   tab.click("Remove Graduation showcase")
-  tab.click("Download a backup")
-
-  phone = open_tab("/", browser: "phone")
-  phone.click("Film")
-  phone.add_file("pack.json", "application/json", tab.downloads()[0].body)
-  phone.type(css("input[type=file]"), "pack.json")
+  phone = carry_to_another_browser(tab)
   phone.click("Season")
   expect phone.texts(css("h1")) == ["Low Tide"]
   expect phone.texts(css(".tally")) == ["yours to claim at 7 of 7 festivals"]

@@ -1,7 +1,7 @@
 // She types over the completion date a key at a time, in a browser that puts the month first.
 import test_tabs { BrowserTab, becomes_true, css, wait }
 import time { Date }
-import ./helpers { clock_on, fees_due, keep_example, texts_for }
+import ./helpers { clock_on, keep_example, move_to_chromium, paid_and_due, texts_for }
 import ./state
 
 with test_tabs
@@ -11,8 +11,8 @@ fn begin_typing() -> BrowserTab {
   tab = keep_example()
   tab.click("Film")
 
-  // Only a real browser has half-typed dates. Asking about layout moves the test to Chromium.
-  expect not tab.overflows_horizontally(css("html"))
+  // Only a real browser has half-typed dates.
+  move_to_chromium(tab)
   tab.focus("Completion date")
   tab
 }
@@ -49,7 +49,7 @@ test "a short year, or a day that doesn't exist, leaves the date as it was and s
   expect said == [message]
 
   tab.reload()
-  expect completion_on_entry(tab) == "31 Oct 2026" and fees_due(tab) == "€67.00"
+  expect completion_on_entry(tab) == "31 Oct 2026" and paid_and_due(tab) == ["€47.00", "€67.00"]
   expect texts_for(tab, "Festivals", "Paper Crane Week", ".verdict strong")
     == ["You can claim the world premiere"]
 }

@@ -1,17 +1,9 @@
 // What she's told once a festival is confirmed, and something then stands in its way.
-import test_tabs { BrowserTab, css }
-import ./helpers { clock_on, come_back, keep_example, reminders_about }
+import test_tabs { css }
+import ./helpers { clock_on, come_back, keep_example, record_entry, reminders_about }
 
 with test_tabs
 with Clock = clock_on("2027-01-09")
-
-fn record(tab: BrowserTab, name: Str, status: Str, slot: Str? = none) {
-  tab.click("Entries")
-  tab.click("Update the status: {name}")
-  tab.type("Status", status)
-  if slot is some(day) { tab.type("Day of your screening, if you know it", day) }
-  tab.click(css("dialog footer button:last-child"))
-}
 
 const broken_rule = "Harbour Light breaks your agreement with Lanterne d’Or. Lanterne d’Or requires the world premiere, and counts earlier festival screenings anywhere in the world."
 const correction = "Lanterne d’Or was offered the world premiere, but it counts Harbour Light as earlier. Tell them that you can claim the international premiere."
@@ -25,8 +17,8 @@ test "she's told to withdraw only until the first day on which the film might sc
   }
 
   var tab = keep_example()
-  record(tab, "Harbour Light", "Confirmed")
-  record(tab, "Lanterne d’Or", "Confirmed", slot: slot)
+  record_entry(tab, "Harbour Light", "Confirmed")
+  record_entry(tab, "Lanterne d’Or", "Confirmed", slot: slot)
   tab = come_back(tab, eve)
   expect reminders_about(tab, "Lanterne d’Or") == [
     "Withdraw from Lanterne d’Or, or ask Lanterne d’Or for an exception. {broken_rule}",
@@ -44,8 +36,8 @@ test "she's told to withdraw only until the first day on which the film might sc
 
 test "an invitation that's ruled out is listed on its day, with the reason and as no choice" {
   var tab = keep_example()
-  record(tab, "Harbour Light", "Confirmed")
-  record(tab, "Lanterne d’Or", "Invited, not answered yet")
+  record_entry(tab, "Harbour Light", "Confirmed")
+  record_entry(tab, "Lanterne d’Or", "Invited, not answered yet")
   tab = come_back(tab, "2027-04-01")
   tab.click("Dates")
   expect tab.texts(css(".item[data-topic=answer]", showing: "Lanterne d’Or")) == [
@@ -57,7 +49,7 @@ test "an invitation that's ruled out is listed on its day, with the reason and a
 test "a confirmed festival's limit is named until it closes, and it stays a fact" {
   seconds = each(0, 1)
   var tab = keep_example()
-  record(tab, "Lanterne d’Or", "Confirmed")
+  record_entry(tab, "Lanterne d’Or", "Confirmed")
   tab.click("Film")
   tab.type("Minutes", "15")
   tab.type("Seconds", "{seconds}")

@@ -1,7 +1,8 @@
 // One everyday change to the example at a time, read back from each screen that it reaches.
 import test_tabs { BrowserTab, css }
 import ./helpers {
-  clock_on, come_back, cost_of, fees_due, keep_example, record_entry, record_exception, texts_for,
+  clock_on, come_back, cost_of, keep_example, paid_and_due, record_entry, record_exception,
+  texts_for,
 }
 
 with test_tabs
@@ -17,7 +18,7 @@ test "a film that wasn't made as a student loses its discounts, and the student 
     == ["Not eligible", "It only takes student films."]
   expect ["Long Night Shorts", "Copper Sky", "Paper Crane Week"].map(it => fee_on_card(tab, it))
     == ["€22.00 until 23 Feb 2027", "€45.00 until 2 Apr 2027", "€20.00 until 28 May 2027"]
-  expect fees_due(tab) == "€87.00" and tab.texts(css("#fees dd"))[0] == "€47.00"
+  expect paid_and_due(tab) == ["€47.00", "€87.00"]
   expect cost_of(tab, "Lanterne d’Or") == ["Harbour Light and Long Night Shorts"]
 }
 
@@ -32,7 +33,7 @@ test "a film that's finished later misses one festival, and pays another's late 
     == "€24.00 until 16 Mar 2027, with 25% off for students"
   expect texts_for(tab, "Entries", "First Reel", ":is(.declaration, .why-not strong)")
     == ["Not eligible, so no entry is prepared."]
-  expect fees_due(tab) == "€74.50"
+  expect paid_and_due(tab) == ["€47.00", "€74.50"]
 }
 
 test "Dates counts down to a deadline, and then goes on to the next" {

@@ -1,8 +1,8 @@
 // A festival agrees to overlook one event.
 import test_tabs { BrowserTab, css, open_tab }
 import ./helpers {
-  clock_on, conflicts_with, cost_of, fees_due, keep_example, record_entry, record_exception,
-  reminders_about, save_form, texts_for,
+  carry_to_another_browser, clock_on, conflicts_with, cost_of, keep_example, paid_and_due,
+  record_entry, record_exception, reminders_about, save_form, texts_for,
 }
 
 with test_tabs
@@ -21,7 +21,7 @@ fn exceptions_of(tab: BrowserTab, name: Str) -> List<Text> {
 fn expect_bora_to_overlook_the_showcase(tab: BrowserTab) {
   expect verdict_of(tab, "Premio Bora") == "You can claim the international premiere"
   expect exceptions_of(tab, "Premio Bora") == ["Graduation showcase"]
-  expect fees_due(tab) == "€107.00"
+  expect paid_and_due(tab) == ["€47.00", "€107.00"]
   expect texts_for(tab, "Entries", "Premio Bora", ".declaration")[0]
     .contains("this screening would be the international premiere and the national premiere of")
   expect texts_for(tab, "Entries", "Premio Bora", ".history p")[1]
@@ -33,7 +33,7 @@ fn expect_bora_to_overlook_the_showcase(tab: BrowserTab) {
 
 test "an exception reopens a festival, through a reload and a backup, until it's taken back" {
   tab = keep_example()
-  expect fees_due(tab) == "€67.00"
+  expect paid_and_due(tab) == ["€47.00", "€67.00"]
   record_exception(tab, "Premio Bora", "Graduation showcase")
   expect tab.is_visible(
     "Premio Bora will overlook Graduation showcase. You can take that back on its card, under Festivals."
@@ -42,20 +42,14 @@ test "an exception reopens a festival, through a reload and a backup, until it's
   tab.reload()
   expect_bora_to_overlook_the_showcase(tab)
 
-  tab.click("Film")
-  tab.click("Download a backup")
-  phone = open_tab("/", browser: "phone")
-  phone.click("Film")
-  phone.add_file("pack.json", "application/json", tab.downloads()[0].body)
-  phone.type(css("input[type=file]"), "pack.json")
-  expect_bora_to_overlook_the_showcase(phone)
+  expect_bora_to_overlook_the_showcase(carry_to_another_browser(tab))
 
   tab.click("Festivals")
   tab.click("Take back Premio Bora’s exception for Graduation showcase")
   expect verdict_of(tab, "Premio Bora") == "Ruled out" and exceptions_of(tab, "Premio Bora") == []
-  expect fees_due(tab) == "€67.00"
+  expect paid_and_due(tab) == ["€47.00", "€67.00"]
   tab.click("Undo")
-  expect fees_due(tab) == "€107.00"
+  expect paid_and_due(tab) == ["€47.00", "€107.00"]
 }
 
 test "an exception ends the advice to withdraw, but not the correction or any other conflict" {

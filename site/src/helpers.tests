@@ -1,4 +1,4 @@
-// Steps for the page tests that follow the example through its season.
+// Steps that the page tests share.
 import clock { FakeClock }
 import test_tabs { BrowserTab, css, open_tab, wait }
 import ./rules/helpers { day }
@@ -20,20 +20,46 @@ pub fn come_back(tab: BrowserTab, date: Str) -> BrowserTab {
   open_tab("/")
 }
 
+// Opens a backup of this tab's pack in another browser, and returns the tab there.
+pub fn carry_to_another_browser(tab: BrowserTab) -> BrowserTab {
+  tab.click("Film")
+  tab.click("Download a backup")
+  phone = open_tab("/", browser: "phone")
+  phone.click("Film")
+  phone.add_file("pack.json", "application/json", tab.downloads()[0].body)
+  phone.type(css("input[type=file]"), "pack.json")
+  phone
+}
+
+// The simulated browser has no layout, so asking about that moves the test to a real one.
+pub fn move_to_chromium(tab: BrowserTab) { expect not tab.overflows_horizontally(css("html")) }
+
+// The target for what matches `selector` in a festival's card or entry.
+pub fn within(name: Str, selector: Str) -> Text { css("article[aria-label='{name}'] {selector}") }
+
 // Saves the form that's open, whether or not it warns of a cost.
 pub fn save_form(tab: BrowserTab) { tab.click(css("dialog footer button:last-child")) }
 
 // Opens an entry's form, whether or not it has been sent.
 pub fn open_entry(tab: BrowserTab, name: Str) {
-  tab.click("Entries")
-  tab.click(css("article[aria-label='{name}'] .notes > button:last-of-type"))
+  is_unsent = texts_for(tab, "Entries", name, ".progress") == ["Not sent yet"]
+  tab.click(if is_unsent { "Mark as sent: {name}" } else { "Update the status: {name}" })
 }
 
-pub fn record_entry(tab: BrowserTab, name: Str, status: Str, told: Str? = none) {
+// `slot` is the day of her screening. With `is_costly`, the form has to warn that there's a cost.
+pub fn record_entry(
+  tab: BrowserTab,
+  name: Str,
+  status: Str,
+  told: Str? = none,
+  slot: Str? = none,
+  is_costly: Bool = false,
+) {
   open_entry(tab, name)
   tab.type("Status", status)
   if told is some(premiere) { tab.type("What you told them", premiere) }
-  save_form(tab)
+  if slot is some(date) { tab.type("Day of your screening, if you know it", date) }
+  if is_costly { tab.click("Save anyway") } else { save_form(tab) }
 }
 
 // Fills in the form for a confirmed screening, and leaves it open.
@@ -66,15 +92,15 @@ pub fn cost_of(tab: BrowserTab, name: Str) -> List<Text> {
   tab.texts(css("#trade-offs tbody td")).chunks(4).filter(row => row[0] == name).map(row => row[3])
 }
 
-// What matches `selector` in a festival's card or entry.
+// Goes to that screen, and reads part of a festival's card or entry.
 pub fn texts_for(tab: BrowserTab, screen: Str, name: Str, selector: Str) -> List<Text> {
   tab.click(screen)
-  tab.texts(css("article[aria-label='{name}'] {selector}"))
+  tab.texts(within(name, selector))
 }
 
-pub fn fees_due(tab: BrowserTab) -> Text {
+pub fn paid_and_due(tab: BrowserTab) -> List<Text> {
   tab.click("Entries")
-  tab.texts(css("#fees dd"))[1]
+  tab.texts(css("#fees dd"))[..2]
 }
 
 pub fn reminders_about(tab: BrowserTab, name: Str) -> List<Text> {

@@ -1,8 +1,9 @@
 // She tries a festival again next year.
 import test_tabs { BrowserTab, css, open_tab, wait }
 import ./helpers {
-  clock_on, come_back, conflicts_with, cost_of, fill_in_screening, keep_example, open_entry,
-  record_entry, record_exception, save_form, texts_for,
+  carry_to_another_browser, clock_on, come_back, conflicts_with, cost_of, fill_in_screening,
+  keep_example, open_entry, paid_and_due, record_entry, record_exception, save_form, texts_for,
+  within,
 }
 
 with test_tabs
@@ -23,7 +24,7 @@ fn run_of(tab: BrowserTab, name: Str) -> Text {
 
 // The test's window is 800 pixels high.
 fn is_in_sight(tab: BrowserTab, name: Str) -> Bool {
-  0.0 <= tab.bounding_box(css("article[aria-label='{name}'] h3")).y < 800.0
+  0.0 <= tab.bounding_box(within(name, "h3")).y < 800.0
 }
 
 fn dates_for(tab: BrowserTab, name: Str) -> List<Text> {
@@ -32,11 +33,6 @@ fn dates_for(tab: BrowserTab, name: Str) -> List<Text> {
     .chunks(2)
     .filter(it => it[1].contains(name))
     .map(it => it.join(": "))
-}
-
-fn paid_and_due(tab: BrowserTab) -> List<Text> {
-  tab.click("Entries")
-  tab.texts(css("#fees dd"))[..2]
 }
 
 fn without_first_reel() -> BrowserTab {
@@ -105,7 +101,7 @@ fn expect_harbour_light_2028(tab: BrowserTab) {
   expect run_of(tab, "Harbour Light") == "13–18 Apr 2028"
   expect paid_and_due(tab) == ["€47.00", "€86.50"]
   expect fee_rows(tab, "Harbour Light") == ["To send | 12 Jan 2028 | €12.00", earlier_row]
-  expect tab.texts(css("[aria-label='Harbour Light'] .progress")) == ["Not sent yet"]
+  expect tab.texts(within("Harbour Light", ".progress")) == ["Not sent yet"]
   expect conflicts_with(tab, "Harbour Light")
     == ["Release on my channel: requires the national premiere"]
   expect tab.texts(css("#conflicts .party strong")).count(it => it == "Harbour Light") == 1
@@ -118,13 +114,7 @@ test "an earlier edition's fee has its own row, through a reload and a backup" {
   tab.reload()
   expect_harbour_light_2028(tab)
 
-  tab.click("Film")
-  tab.click("Download a backup")
-  phone = open_tab("/", browser: "phone")
-  phone.click("Film")
-  phone.add_file("pack.json", "application/json", tab.downloads()[0].body)
-  phone.type(css("input[type=file]"), "pack.json")
-  expect_harbour_light_2028(phone)
+  expect_harbour_light_2028(carry_to_another_browser(tab))
 }
 
 test "that fee stays paid whatever becomes of the new edition" {

@@ -1,7 +1,7 @@
 // What she told a festival binds her once it's confirmed.
 import test_tabs { css }
 import ./helpers {
-  clock_on, conflicts_with, cost_of, fees_due, keep_example, open_entry, record_entry,
+  clock_on, conflicts_with, cost_of, keep_example, open_entry, paid_and_due, record_entry,
   reminders_about, save_form,
 }
 
@@ -13,7 +13,7 @@ const release = "Release on my channel: requires the North American premiere"
 test "an invitation promises nothing, and nor does a supposed yes" {
   tab = keep_example()
   record_entry(tab, "Copper Sky", "Invited, not answered yet", told: "World premiere")
-  expect tab.texts(css("#fees dd"))[0] == "€87.50"
+  expect paid_and_due(tab)[0] == "€87.50"
   expect conflicts_with(tab, "Copper Sky") == [release]
   tab.click("Suppose yes to Copper Sky")
   expect tab.texts(css(".outcome li strong"))
@@ -45,12 +45,12 @@ test "a promise costs what a requirement would, until she lowers it" {
   expect reminders_about(tab, "Withdraw from Harbour Light") == [
     "Withdraw from Harbour Light, or ask Copper Sky for an exception. Harbour Light would break your agreement with Copper Sky. Copper Sky was promised the world premiere, and counts earlier festival screenings anywhere in the world.",
   ]
-  expect fees_due(tab) == "€10.00"
+  expect paid_and_due(tab) == ["€87.50", "€10.00"]
   expect tab.texts(css(".entry:not(.unprepared) h3")) == ["Copper Sky", "Paper Crane Week"]
 
   record_entry(tab, "Copper Sky", "Confirmed", told: "North American premiere")
   expect conflicts_with(tab, "Copper Sky") == [release]
-  expect fees_due(tab) == "€26.50"
+  expect paid_and_due(tab) == ["€87.50", "€26.50"]
 }
 
 test "a promise that a fact has broken rules nothing out, and binds again once it's corrected" {

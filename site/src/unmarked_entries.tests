@@ -1,22 +1,17 @@
 // A chosen festival whose last deadline passes before she has marked it as sent.
-import test_tabs { BrowserTab, css }
-import ./helpers { clock_on, come_back, keep_example, reminders_about }
+import test_tabs { css }
+import ./helpers {
+  clock_on, come_back, cost_of, keep_example, paid_and_due, reminders_about, within,
+}
 
 with test_tabs
 with Clock = clock_on("2027-01-09")
-
-fn given_up_for_lanterne(tab: BrowserTab) -> List<Text> {
-  tab.texts(css("#trade-offs tbody td"))
-    .chunks(4)
-    .filter(row => row[0] == "Lanterne d’Or")
-    .map(row => row[3])
-}
 
 test "a yes costs as much on the day after a rival's last deadline as it did on that day" {
   var tab = keep_example()
   for date in ["2027-03-16", "2027-03-17"] {
     tab = come_back(tab, date)
-    expect given_up_for_lanterne(tab) == ["Harbour Light, First Reel and Long Night Shorts"]
+    expect cost_of(tab, "Lanterne d’Or") == ["Harbour Light, First Reel and Long Night Shorts"]
   }
 }
 
@@ -39,9 +34,8 @@ test "she's asked from the day after the last deadline, until she says either wa
   tab.type("Fee paid, in euros", "24.00")
   tab.click("Save")
   expect reminders_about(tab, "Did you send") == []
-  expect tab.texts(css("#fees dd"))[..2] == ["€71.00", "€50.50"]
-  tab.click("Season")
-  expect given_up_for_lanterne(tab) == ["Harbour Light and Long Night Shorts"]
+  expect paid_and_due(tab) == ["€71.00", "€50.50"]
+  expect cost_of(tab, "Lanterne d’Or") == ["Harbour Light and Long Night Shorts"]
 }
 
 test "it keeps its news and its answer, but has no fee, deadline or prepared entry" {
@@ -56,18 +50,17 @@ test "it keeps its news and its answer, but has no fee, deadline or prepared ent
       "7 May 2027: Answer Long Night Shorts, if it invites you",
     ]
 
-  tab.click("Entries")
-  expect tab.texts(css("#fees dd"))[..2] == ["€47.00", "€50.50"]
+  expect paid_and_due(tab) == ["€47.00", "€50.50"]
   expect tab.texts(css("#fees tbody td"))[12..16]
     == ["Long Night Shorts", "Not marked as sent", "–", "–"]
-  expect tab.texts(css("[aria-label='Long Night Shorts'] .why-not strong"))
+  expect tab.texts(within("Long Night Shorts", ".why-not strong"))
     == ["Not marked as sent, so no entry is prepared."]
 }
 
 test "its card asks too, even if she ticks it late or it's ruled out" {
   tab = come_back(keep_example(), "2027-05-10")
   tab.click("Festivals")
-  on_card = css("[aria-label='Open Window'] .verdict > *")
+  on_card = within("Open Window", ".verdict > *")
   expect tab.texts(on_card) == ["Not eligible", "Its last deadline has passed."]
   tab.click("Enter Open Window")
   expect tab.texts(on_card) == [
@@ -76,8 +69,8 @@ test "its card asks too, even if she ticks it late or it's ruled out" {
     "Did you send the film to Open Window by its last deadline, 4 Apr 2027? If you did, mark it as sent under Entries. If not, untick it under Festivals.",
   ]
 
-  expect tab.texts(css("[aria-label='Premio Bora'] .verdict strong")) == ["Ruled out"]
-  expect tab.has_text(css("[aria-label='Premio Bora'] .question"), "last deadline, 9 May 2027?")
+  expect tab.texts(within("Premio Bora", ".verdict strong")) == ["Ruled out"]
+  expect tab.has_text(within("Premio Bora", ".question"), "last deadline, 9 May 2027?")
 }
 
 test "a festival that the film is too long for isn't asked about, and is in no conflict" {

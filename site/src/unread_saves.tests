@@ -1,5 +1,5 @@
 import test_tabs { BrowserTab, css, open_blank_tab, open_tab }
-import ./helpers { keep_example }
+import ./helpers { keep_example, move_to_chromium }
 
 with test_tabs
 
@@ -119,8 +119,8 @@ test "a change doesn't write over it when there's no room for a copy" {
   tab = keep_example()
   damaged = damage(tab)
 
-  // Chromium gives a site 5 MiB. Asking about layout moves the test there.
-  expect not tab.overflows_horizontally(css("html"))
+  // Chromium gives a site 5 MiB.
+  move_to_chromium(tab)
   tab.store(:local, "filler", "x".repeat(5 * 1024 * 1024 - damaged.size - 2000))
   tab.reload()
   retitle(tab, "Low Tide")

@@ -1,4 +1,5 @@
 import test_tabs { BrowserTab, css, open_tab }
+import ../helpers { move_to_chromium }
 
 with test_tabs
 
@@ -91,8 +92,8 @@ test "the question goes if another tab's change starts the entry's form over" {
 test "a date that's half typed is a change, and outlasts any number of Escapes" {
   tab = open_form("Film", "Add a screening")
 
-  // Only a real browser has half-typed dates. Asking about layout moves the test to Chromium.
-  expect not tab.overflows_horizontally(css("html"))
+  // Only a real browser has half-typed dates.
+  move_to_chromium(tab)
   tab.press_in("Date", "3")
   tab.press("escape")
   tab.click("Keep editing")

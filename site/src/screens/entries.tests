@@ -1,4 +1,5 @@
 import test_tabs { BrowserTab, css, open_tab, wait }
+import ../helpers { record_entry, within }
 
 with test_tabs
 
@@ -7,8 +8,6 @@ fn open_entries() -> BrowserTab {
   tab.click("Entries")
   tab
 }
-
-fn on_sheet(name: Str, selector: Str) -> Text { css("article[aria-label='{name}'] {selector}") }
 
 test "an entry is copied with its fee, its declaration and every earlier screening" {
   tab = open_entries()
@@ -36,23 +35,23 @@ test "an entry is copied with its fee, its declaration and every earlier screeni
 
 test "the notes say what puts each premiere at risk" {
   tab = open_entries()
-  expect tab.texts(on_sheet("Long Night Shorts", ".ladder small")) == [
+  expect tab.texts(within("Long Night Shorts", ".ladder small")) == [
     "At risk from Harbour Light and Lanterne d’Or",
     "At risk from Lanterne d’Or",
     "At risk from Harbour Light and Lanterne d’Or",
     "Safe",
   ]
-  expect tab.texts(on_sheet("Long Night Shorts", ".fallback"))
+  expect tab.texts(within("Long Night Shorts", ".fallback"))
     == ["If they all go ahead, that leaves the national premiere."]
-  expect tab.texts(on_sheet("Long Night Shorts", ".ladder li:has(.badge) strong"))
+  expect tab.texts(within("Long Night Shorts", ".ladder li:has(.badge) strong"))
     == ["International premiere"]
-  expect tab.texts(on_sheet("Harbour Light", ".ladder strong"))
+  expect tab.texts(within("Harbour Light", ".ladder strong"))
     == ["World premiere", "European premiere", "National premiere"]
 }
 
 test "no entry is prepared for a festival that's ruled out" {
   tab = open_entries()
-  expect tab.texts(on_sheet("Premio Bora", ".why-not strong"))
+  expect tab.texts(within("Premio Bora", ".why-not strong"))
     == ["Ruled out, so no entry is prepared."]
   expect tab.count(css(".entry")) == 7 and tab.count(css(".declaration")) == 6
 }
@@ -73,12 +72,6 @@ test "a printout has the entries, and none of her private notes" {
   tab.set_printing(true)
   expect tab.screen().split_text("by your own definition").list().size == 7
   expect not tab.screen().contains("At risk from") and not tab.is_visible("Premio Bora")
-}
-
-fn confirm(tab: BrowserTab, name: Str) {
-  tab.click("Update the status: {name}")
-  tab.type("Status", "Confirmed")
-  tab.click("Save anyway")
 }
 
 test "sending an entry, or being invited, spends nothing" {
@@ -110,27 +103,27 @@ test "confirming a festival warns first, and then rewrites the other entries" {
   tab.click("Save anyway")
   expect tab.texts(css(".claim")) == ["World premiere", "North American premiere", "Asian premiere"]
   expect tab.has_text(
-    on_sheet("Copper Sky", ".declaration"),
+    within("Copper Sky", ".declaration"),
     "would be the North American premiere and the national premiere of",
   )
-  expect tab.texts(on_sheet("Copper Sky", ".history p"))[2]
+  expect tab.texts(within("Copper Sky", ".history p"))[2]
     == "Lanterne d’Or: Festival screening · France · 9 Jul 2027 (counts under your rules)"
-  expect tab.texts(on_sheet("Copper Sky", ".ladder small"))[0] == "Spent by Lanterne d’Or"
+  expect tab.texts(within("Copper Sky", ".ladder small"))[0] == "Spent by Lanterne d’Or"
 }
 
 test "withdrawing from a confirmed festival gives its premiere back" {
   tab = open_entries()
-  confirm(tab, "Harbour Light")
-  expect tab.texts(on_sheet("Copper Sky", ".claim")) == ["International premiere"]
+  record_entry(tab, "Harbour Light", "Confirmed", is_costly: true)
+  expect tab.texts(within("Copper Sky", ".claim")) == ["International premiere"]
   tab.click("Update the status: Harbour Light")
   tab.type("Status", "Withdrawn or declined")
   tab.click("Save")
-  expect tab.texts(on_sheet("Copper Sky", ".claim")) == ["World premiere"]
+  expect tab.texts(within("Copper Sky", ".claim")) == ["World premiere"]
 }
 
 test "an entry is never offered a spent premiere, and recording one brings a warning" {
   tab = open_entries()
-  confirm(tab, "Harbour Light")
+  record_entry(tab, "Harbour Light", "Confirmed", is_costly: true)
   tab.click("Mark as sent: Copper Sky")
   expect tab.value("What you told them") == "international" and tab.count(css("dialog .alert")) == 0
   tab.type("What you told them", "World premiere")
@@ -141,10 +134,10 @@ test "an entry is never offered a spent premiere, and recording one brings a war
 
 test "an entry's notes and form name the festival's continent, and not the film's" {
   tab = open_entries()
-  expect tab.texts(on_sheet("Paper Crane Week", ".ladder strong"))[2] == "Asian premiere"
-  expect tab.texts(on_sheet("Paper Crane Week", ".fallback"))
+  expect tab.texts(within("Paper Crane Week", ".ladder strong"))[2] == "Asian premiere"
+  expect tab.texts(within("Paper Crane Week", ".fallback"))
     == ["If they all go ahead, that leaves the Asian premiere."]
-  confirm(tab, "Lanterne d’Or")
+  record_entry(tab, "Lanterne d’Or", "Confirmed", is_costly: true)
   tab.click("Mark as sent: Paper Crane Week")
   tab.type("What you told them", "International premiere")
   expect tab.texts(css("dialog .alert")) == [
@@ -185,7 +178,7 @@ test "the fees add up, and leave out a festival that's ruled out" {
 
 test "a fee that was paid stays paid, but nothing more is due where she can no longer screen" {
   tab = open_entries()
-  confirm(tab, "Lanterne d’Or")
+  record_entry(tab, "Lanterne d’Or", "Confirmed", is_costly: true)
   expect tab.texts(css("#fees dd"))[..3] == ["€47.00", "€50.50", "€97.50"]
 }
 
@@ -197,9 +190,9 @@ test "a fee goes up when its deadline passes, even on a page that's left open" {
 
   // It's now 13 March, the day of First Reel's early deadline.
   tab = open_entries()
-  expect tab.texts(on_sheet("First Reel", "dd")).has("€0.00 until 13 Mar 2027")
+  expect tab.texts(within("First Reel", "dd")).has("€0.00 until 13 Mar 2027")
   wait(16h)
-  expect tab.texts(on_sheet("First Reel", "dd")).has("€10.00 until 3 Apr 2027")
+  expect tab.texts(within("First Reel", "dd")).has("€10.00 until 3 Apr 2027")
   expect tab.texts(css("#fees dd"))[1] == "€77.00"
 }
 
@@ -208,7 +201,7 @@ test "a confirmation says which entries to withdraw, and which to correct" {
   tab.click("Mark as sent: Copper Sky")
   tab.click("Save")
   expect tab.count(css(".reminders")) == 0
-  confirm(tab, "Harbour Light")
+  record_entry(tab, "Harbour Light", "Confirmed", is_costly: true)
   expect tab.texts(css(".reminders li")) == [
     "Withdraw from Lanterne d’Or, or ask Lanterne d’Or for an exception. Harbour Light rules out Lanterne d’Or. Lanterne d’Or requires the world premiere, and counts earlier festival screenings anywhere in the world.",
     "Lanterne d’Or was offered the world premiere, but it counts Harbour Light as earlier. Tell them that you can claim the international premiere.",
@@ -240,8 +233,8 @@ test "the day of her screening is kept, and goes on the agenda" {
 
 test "a confirmed screening that's still to come is listed, but not as one that has been shown" {
   tab = open_entries()
-  confirm(tab, "Harbour Light")
-  expect tab.texts(on_sheet("Copper Sky", "dt")).last() == "Earlier screenings"
-  expect tab.texts(on_sheet("Copper Sky", ".history p"))[2].starts_with("Harbour Light:")
-  expect not tab.texts(on_sheet("Copper Sky", ".paper"))[0].lower_ascii().contains("shown")
+  record_entry(tab, "Harbour Light", "Confirmed", is_costly: true)
+  expect tab.texts(within("Copper Sky", "dt")).last() == "Earlier screenings"
+  expect tab.texts(within("Copper Sky", ".history p"))[2].starts_with("Harbour Light:")
+  expect not tab.texts(within("Copper Sky", ".paper"))[0].lower_ascii().contains("shown")
 }

@@ -1,4 +1,5 @@
 import test_tabs { BrowserTab, css, open_tab }
+import ../helpers { within }
 
 with test_tabs
 
@@ -8,41 +9,39 @@ fn open_festivals() -> BrowserTab {
   tab
 }
 
-fn on_card(name: Str, selector: Str) -> Text { css("article[aria-label='{name}'] {selector}") }
-
 test "a card gives the festival's own rules, and this film's fee" {
   tab = open_festivals()
-  expect tab.texts(on_card("Long Night Shorts", "dd")) == [
+  expect tab.texts(within("Long Night Shorts", "dd")) == [
     "International premiere",
     "Earlier festival screenings, public screenings, open online releases and TV broadcasts",
     "Films of up to 25 min, completed since 2 Feb 2026",
     "€16.50 until 15 Apr 2027, with 25% off for students",
   ]
-  expect tab.has_text(on_card("Lanterne d’Or", "dl"), "private screenings for more than 100 people")
+  expect tab.has_text(within("Lanterne d’Or", "dl"), "private screenings for more than 100 people")
 }
 
 test "a card says why a festival can't be entered, or what it would cost, before it's chosen" {
   tab = open_festivals()
-  expect tab.texts(on_card("Ten Below", ".verdict > *"))
+  expect tab.texts(within("Ten Below", ".verdict > *"))
     == ["Not eligible", "The limit is 10 min, and the film runs 14 min 32 s."]
   expect tab.has_text(
-    on_card("Premio Bora", ".verdict"),
+    within("Premio Bora", ".verdict"),
     "Graduation showcase rules out Premio Bora.",
   )
-  expect tab.texts(on_card("Open Window", ".verdict p"))
+  expect tab.texts(within("Open Window", ".verdict p"))
     == ["Saying yes would mean giving up Copper Sky."]
-  expect tab.texts(on_card("Cortos del Faro", ".verdict p"))
+  expect tab.texts(within("Cortos del Faro", ".verdict p"))
     == ["It conflicts with nothing that’s still in your plans."]
 }
 
 test "choosing a festival brings in its conflicts, and dropping one takes them away" {
   tab = open_festivals()
   tab.click("Enter Open Window")
-  expect tab.texts(on_card("Copper Sky", ".verdict p"))
+  expect tab.texts(within("Copper Sky", ".verdict p"))
     == ["Saying yes would mean giving up Open Window and Release on my channel."]
   tab.click("Enter First Reel")
   expect tab.has_text(css("hgroup"), "7 of 12 chosen.")
-  expect tab.texts(on_card("Lanterne d’Or", ".verdict p"))
+  expect tab.texts(within("Lanterne d’Or", ".verdict p"))
     == ["Saying yes would mean giving up Harbour Light and Long Night Shorts."]
 }
 
@@ -51,14 +50,13 @@ test "changing what a festival counts changes what can be claimed there" {
   tab.click("Edit Premio Bora")
   tab.click("Degree show")
   tab.click("Save")
-  expect tab.texts(on_card("Premio Bora", ".verdict strong"))
-    == ["You can claim the world premiere"]
+  expect tab.texts(within("Premio Bora", ".verdict strong")) == ["You can claim the world premiere"]
 
   tab.click("Edit Harbour Light")
   tab.click("Private screening")
   tab.click("Save anyway")
-  expect tab.texts(on_card("Harbour Light", ".verdict strong")) == ["Ruled out"]
-  expect tab.texts(on_card("Harbour Light", ".badge")) == ["Sent, waiting to hear"]
+  expect tab.texts(within("Harbour Light", ".verdict strong")) == ["Ruled out"]
+  expect tab.texts(within("Harbour Light", ".badge")) == ["Sent, waiting to hear"]
 }
 
 test "a festival of her own is refused until it's complete, and is then checked like any other" {
@@ -74,8 +72,8 @@ test "a festival of her own is refused until it's complete, and is then checked 
   for field in ["Invitations", "Answer by", "Opens", "Closes"] { tab.type(field, "2027-08-01") }
   tab.click("Save")
   expect tab.is_checked("Enter Attic Films")
-  expect tab.texts(on_card("Attic Films", "dd"))[3] == "€7.50 until 1 Apr 2027"
-  expect tab.texts(on_card("Attic Films", ".verdict p"))
+  expect tab.texts(within("Attic Films", "dd"))[3] == "€7.50 until 1 Apr 2027"
+  expect tab.texts(within("Attic Films", ".verdict p"))
     == ["Saying yes would mean giving up Long Night Shorts and Copper Sky."]
 
   tab.click("Remove Attic Films")
@@ -91,10 +89,10 @@ test "a card offers the premiere of the festival's continent, and not the film's
   expect tab.is_visible("Paper Crane Week drops to the Asian premiere.")
   tab.click("Save anyway")
   tab.click("Festivals")
-  expect tab.texts(on_card("Paper Crane Week", ".verdict strong"))
+  expect tab.texts(within("Paper Crane Week", ".verdict strong"))
     == ["You can claim the Asian premiere"]
-  expect tab.texts(on_card("Paper Crane Week", "dd"))[0] == "Asian premiere"
-  expect tab.texts(on_card("Harmattan Shorts", ".verdict p")) == [
+  expect tab.texts(within("Paper Crane Week", "dd"))[0] == "Asian premiere"
+  expect tab.texts(within("Harmattan Shorts", ".verdict p")) == [
     "Public screening rules out Harmattan Shorts. Harmattan Shorts requires the national premiere, and counts earlier public screenings in Ghana.",
   ]
 }

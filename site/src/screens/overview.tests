@@ -1,5 +1,6 @@
 // A page test's clock starts on 1 March 2027, so the example's dates are counted from then.
 import test_tabs { BrowserTab, css, open_tab }
+import ../helpers { record_entry }
 
 with test_tabs
 
@@ -164,19 +165,11 @@ test "an empty season says where to begin" {
   expect tab.is_visible("No screening, past or possible, rules out a festival that you’ve chosen.")
 }
 
-// Records an entry's status, and comes back to the season.
-fn record(tab: BrowserTab, opener: Str, status: Str) {
-  tab.click("Entries")
-  tab.click(opener)
-  tab.type("Status", status)
-  tab.click(css("dialog footer button:last-child"))
-  tab.click("Season")
-}
-
 test "the world premiere doesn't go to a confirmed festival where it has been spent" {
   tab = open_tab("/")
-  record(tab, "Update the status: Lanterne d’Or", "Confirmed")
-  record(tab, "Mark as sent: Paper Crane Week", "Confirmed")
+  record_entry(tab, "Lanterne d’Or", "Confirmed")
+  record_entry(tab, "Paper Crane Week", "Confirmed")
+  tab.click("Season")
   expect tab.texts(css(".tally")) == ["goes to Lanterne d’Or"]
   expect tab.texts(css(".lane[data-verdict=confirmed] small"))
     == ["Confirmed · World premiere", "Confirmed · Asian premiere"]
@@ -185,7 +178,8 @@ test "the world premiere doesn't go to a confirmed festival where it has been sp
 
 test "a yes doesn't cost a festival that has turned the film down" {
   tab = open_tab("/")
-  record(tab, "Update the status: Lanterne d’Or", "Not selected")
+  record_entry(tab, "Lanterne d’Or", "Not selected")
+  tab.click("Season")
   expect tab.texts(css("#trade-offs tbody td")).chunks(4).map(row => "{row[0]}, {row[2]}: {row[3]}")
     == [
       "Harbour Light, National premiere: Nothing",
