@@ -1,7 +1,8 @@
 import test_tabs { css, open_blank_tab, open_tab }
-import ./helpers { carry_to_another_browser }
+import ./helpers { carry_to_another_browser, clock_on }
 
 with test_tabs
+with Clock = clock_on("2027-01-09")
 
 test "a backup carries the whole pack to another browser" {
   tab = open_tab("/")
@@ -75,7 +76,7 @@ test "a screening's form that was left open doesn't overwrite what another tab h
   second.click("Remove Release on my channel")
   second.click("Add a screening")
   second.type("Name", "Pub night")
-  second.type("Date", "2027-02-02")
+  second.type("Date", "2026-12-13")
   second.click("Save anyway")
   first.click("Save")
   expect second.texts(css(".screening h3"))

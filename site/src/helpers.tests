@@ -5,6 +5,8 @@ import ./rules/helpers { day }
 
 fn morning_of(date: Str) -> Moment { day(date).start_of_day() + 9h }
 
+// Every file of page tests starts its clock on 9 January 2027. The example's dates are counted from
+// the day that it's first opened, so Harbour Light opens on 13 April in them all.
 pub fn clock_on(date: Str) -> FakeClock { FakeClock { ms: morning_of(date).ms() } }
 
 pub fn keep_example() -> BrowserTab {

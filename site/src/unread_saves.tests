@@ -1,7 +1,8 @@
 import test_tabs { BrowserTab, css, open_blank_tab, open_tab }
-import ./helpers { keep_example, move_to_chromium }
+import ./helpers { clock_on, keep_example, move_to_chromium }
 
 with test_tabs
+with Clock = clock_on("2027-01-09")
 
 // Cuts the last character off the saved text.
 fn damage(tab: BrowserTab, is_heard: Bool = false) -> Text {

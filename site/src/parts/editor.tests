@@ -1,7 +1,8 @@
 import test_tabs { BrowserTab, css, open_tab }
-import ../helpers { move_to_chromium }
+import ../helpers { clock_on, move_to_chromium }
 
 with test_tabs
+with Clock = clock_on("2027-01-09")
 
 fn open_form(screen: Str, opener: Str) -> BrowserTab {
   tab = open_tab("/")
@@ -14,7 +15,7 @@ fn open_form(screen: Str, opener: Str) -> BrowserTab {
 const changes: List<(Text, Text, Text, Text)> = [
   ("Festivals", "Add a festival", "Name", "Attic Films"),
   ("Festivals", "Add a festival", "Early fee, in euros", "twelve"),
-  ("Festivals", "Edit Premio Bora", "Closes", "2027-10-20"),
+  ("Festivals", "Edit Premio Bora", "Closes", "2027-08-30"),
   ("Film", "Add a screening", "Date", "2027-12-01"),
   ("Film", "Edit Cast and crew night", "Audience", "about 90"),
   ("Entries", "Mark as sent: Copper Sky", "Fee paid, in euros", "41"),

@@ -2,6 +2,7 @@ import test_tabs { BrowserTab, css, open_tab }
 import ../helpers { clock_on, come_back, keep_example }
 
 with test_tabs
+with Clock = clock_on("2027-01-09")
 
 fn open_dates() -> BrowserTab {
   tab = open_tab("/")
@@ -18,9 +19,9 @@ test "the agenda starts with the deadlines of entries that haven't been sent" {
     "Answer Harbour Light, if it invites you",
   ]
   expect tab.texts(css(".item time"))[..4]
-    == ["13 Mar 2027", "15 Apr 2027", "28 Apr 2027", "8 May 2027"]
+    == ["21 Jan 2027", "23 Feb 2027", "8 Mar 2027", "18 Mar 2027"]
   expect tab.texts(css(".when small"))[0] == "in 12 days"
-  expect tab.texts(css(".note"))[1] == "€16.50. After that it’s €24.00, until 6 May 2027."
+  expect tab.texts(css(".note"))[1] == "€16.50. After that it’s €24.00, until 16 Mar 2027."
   expect not tab.screen().contains("Premio Bora")
 }
 
@@ -28,11 +29,11 @@ test "each choice gives its day, what a yes gives up, and whether she'll know by
   tab = open_dates()
   tab.click("Only the choices")
   expect tab.is_visible("You may have to choose 4 times.")
-  expect tab.texts(css(".item time")) == ["8 May 2027", "26 May 2027", "30 May 2027", "14 Aug 2027"]
+  expect tab.texts(css(".item time")) == ["18 Mar 2027", "5 Apr 2027", "9 Apr 2027", "24 Jun 2027"]
   expect tab.texts(css(".note")) == [
-    "A yes gives up Lanterne d’Or, whose news isn’t due until 20 May 2027, 12 days too late.",
-    "A yes gives up Lanterne d’Or, whose news is due in time, on 20 May 2027.",
-    "A yes gives up Long Night Shorts, whose news isn’t due until 15 Jun 2027, 16 days too late.",
+    "A yes gives up Lanterne d’Or, whose news isn’t due until 30 Mar 2027, 12 days too late.",
+    "A yes gives up Lanterne d’Or, whose news is due in time, on 30 Mar 2027.",
+    "A yes gives up Long Night Shorts, whose news isn’t due until 25 Apr 2027, 16 days too late.",
     "A yes gives up Release on my channel, as you’ve planned it.",
   ]
   expect tab.count(css("[data-topic=blind_choice]")) == 2
@@ -45,7 +46,7 @@ test "the calendar file has the dates that are shown" {
   [file] = tab.downloads() else panic("there should be one file")
   lines = file.text().lines()
   expect lines.filter_map(line => line.strip_prefix("DTSTART;VALUE=DATE:"))
-    == ["20270508", "20270526", "20270530", "20270814"]
+    == ["20270318", "20270405", "20270409", "20270624"]
   expect lines.has(`SUMMARY:Answer Harbour Light\, if it invites you`)
 }
 
@@ -82,8 +83,7 @@ fn calendar_event(tab: BrowserTab, summary: Str) -> (Text, Text) {
   )
 }
 
-test "an answer that's moved and reworded is the same event in a later calendar file"
-    with Clock = clock_on("2027-01-09") {
+test "an answer that's moved and reworded is the same event in a later calendar file" {
   var tab = keep_example()
   (id, day) = calendar_event(tab, `Answer Copper Sky\, if it invites you`)
   expect day == "20270624"

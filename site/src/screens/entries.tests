@@ -1,7 +1,8 @@
 import test_tabs { BrowserTab, css, open_tab, wait }
-import ../helpers { record_entry, within }
+import ../helpers { clock_on, record_entry, within }
 
 with test_tabs
+with Clock = clock_on("2027-01-09")
 
 fn open_entries() -> BrowserTab {
   tab = open_tab("/")
@@ -21,15 +22,15 @@ test "an entry is copied with its fee, its declaration and every earlier screeni
     Logline: A ferryman’s daughter keeps the last crossing running for one passenger.
     Country: Ireland
     Length: 14 min 32 s
-    Completion: 21 Dec 2026
-    Fee: €16.50 until 15 Apr 2027, with 25% off for students
+    Completion: 31 Oct 2026
+    Fee: €16.50 until 23 Feb 2027, with 25% off for students
 
     Premiere status
-    As of 1 Mar 2027, and by your own definition, this screening would be the world premiere of “The Salt Year”. Earlier screenings are possible, but not confirmed. I will tell you if one changes this.
+    As of 9 Jan 2027, and by your own definition, this screening would be the world premiere of “The Salt Year”. Earlier screenings are possible, but not confirmed. I will tell you if one changes this.
 
     Earlier screenings
-    - Cast and crew night: Private screening for 60 · Ireland · 4 Jan 2027 (doesn’t count under your rules)
-    - Graduation showcase: Degree show · Ireland · 30 Jan 2027 (doesn’t count under your rules)
+    - Cast and crew night: Private screening for 60 · Ireland · 14 Nov 2026 (doesn’t count under your rules)
+    - Graduation showcase: Degree show · Ireland · 10 Dec 2026 (doesn’t count under your rules)
     """
 }
 
@@ -107,7 +108,7 @@ test "confirming a festival warns first, and then rewrites the other entries" {
     "would be the North American premiere and the national premiere of",
   )
   expect tab.texts(within("Copper Sky", ".history p"))[2]
-    == "Lanterne d’Or: Festival screening · France · 9 Jul 2027 (counts under your rules)"
+    == "Lanterne d’Or: Festival screening · France · 19 May 2027 (counts under your rules)"
   expect tab.texts(within("Copper Sky", ".ladder small"))[0] == "Spent by Lanterne d’Or"
 }
 
@@ -151,9 +152,9 @@ test "a screening day outside the festival, or a blank fee, is refused" {
   tab = open_entries()
   tab.click("Update the status: Harbour Light")
   tab.type("Status", "Confirmed")
-  tab.type("Day of your screening, if you know it", "2027-06-09")
+  tab.type("Day of your screening, if you know it", "2027-04-19")
   tab.click("Save")
-  expect tab.is_visible("The festival runs 3–8 Jun 2027. Choose one of those days.")
+  expect tab.is_visible("The festival runs 13–18 Apr 2027. Choose one of those days.")
   tab.type("Fee paid, in euros", "")
   expect tab.is_visible("Give the fee that you paid, even if it’s 0.")
   tab.click("Cancel")
@@ -162,7 +163,7 @@ test "a screening day outside the festival, or a blank fee, is refused" {
 
 test "the fees add up, and leave out a festival that's ruled out" {
   tab = open_entries()
-  expect tab.texts(css("#fees tbody td"))[4..8] == ["First Reel", "To send", "13 Mar 2027", "€0.00"]
+  expect tab.texts(css("#fees tbody td"))[4..8] == ["First Reel", "To send", "21 Jan 2027", "€0.00"]
   expect tab.texts(css("#fees tbody td"))[20..24] == ["Premio Bora", "Ruled out", "–", "–"]
   expect tab.texts(css("#fees tbody td:last-child"))
     == ["€12.00", "€0.00", "€35.00", "€16.50", "€40.50", "–", "€10.00"]
@@ -188,11 +189,11 @@ test "a fee goes up when its deadline passes, even on a page that's left open" {
   first_visit.close()
   wait(12 * 24h)
 
-  // It's now 13 March, the day of First Reel's early deadline.
+  // It's now 21 January, the day of First Reel's early deadline.
   tab = open_entries()
-  expect tab.texts(within("First Reel", "dd")).has("€0.00 until 13 Mar 2027")
+  expect tab.texts(within("First Reel", "dd")).has("€0.00 until 21 Jan 2027")
   wait(16h)
-  expect tab.texts(within("First Reel", "dd")).has("€10.00 until 3 Apr 2027")
+  expect tab.texts(within("First Reel", "dd")).has("€10.00 until 11 Feb 2027")
   expect tab.texts(css("#fees dd"))[1] == "€77.00"
 }
 
@@ -222,13 +223,13 @@ test "the day of her screening is kept, and goes on the agenda" {
   tab = open_entries()
   tab.click("Update the status: Harbour Light")
   tab.type("Status", "Confirmed")
-  tab.type("Day of your screening, if you know it", "2027-06-05")
+  tab.type("Day of your screening, if you know it", "2027-04-15")
   tab.click("Save anyway")
   tab.click("Update the status: Harbour Light")
-  expect tab.value("Day of your screening, if you know it") == "2027-06-05"
+  expect tab.value("Day of your screening, if you know it") == "2027-04-15"
   tab.click("Cancel")
   tab.click("Dates")
-  expect tab.texts(css("[data-topic=screening] time"))[0] == "5 Jun 2027"
+  expect tab.texts(css("[data-topic=screening] time"))[0] == "15 Apr 2027"
 }
 
 test "a confirmed screening that's still to come is listed, but not as one that has been shown" {

@@ -1,7 +1,8 @@
 import test_tabs { BrowserTab, css, open_tab }
-import ../helpers { within }
+import ../helpers { clock_on, within }
 
 with test_tabs
+with Clock = clock_on("2027-01-09")
 
 fn open_festivals() -> BrowserTab {
   tab = open_tab("/")
@@ -14,8 +15,8 @@ test "a card gives the festival's own rules, and this film's fee" {
   expect tab.texts(within("Long Night Shorts", "dd")) == [
     "International premiere",
     "Earlier festival screenings, public screenings, open online releases and TV broadcasts",
-    "Films of up to 25 min, completed since 2 Feb 2026",
-    "€16.50 until 15 Apr 2027, with 25% off for students",
+    "Films of up to 25 min, completed since 13 Dec 2025",
+    "€16.50 until 23 Feb 2027, with 25% off for students",
   ]
   expect tab.has_text(within("Lanterne d’Or", "dl"), "private screenings for more than 100 people")
 }
@@ -67,12 +68,12 @@ test "a festival of her own is refused until it's complete, and is then checked 
   tab.type("Name", "Attic Films")
   tab.type("Country", "Mexico")
   expect tab.is_visible("Give at least one deadline, with its fee.")
-  tab.type("Regular deadline", "2027-04-01")
+  tab.type("Regular deadline", "2027-02-09")
   tab.type("Regular fee, in euros", "7.5")
-  for field in ["Invitations", "Answer by", "Opens", "Closes"] { tab.type(field, "2027-08-01") }
+  for field in ["Invitations", "Answer by", "Opens", "Closes"] { tab.type(field, "2027-06-11") }
   tab.click("Save")
   expect tab.is_checked("Enter Attic Films")
-  expect tab.texts(within("Attic Films", "dd"))[3] == "€7.50 until 1 Apr 2027"
+  expect tab.texts(within("Attic Films", "dd"))[3] == "€7.50 until 9 Feb 2027"
   expect tab.texts(within("Attic Films", ".verdict p"))
     == ["Saying yes would mean giving up Long Night Shorts and Copper Sky."]
 
@@ -84,7 +85,7 @@ test "a card offers the premiere of the festival's continent, and not the film's
   tab = open_tab("/")
   tab.click("Film")
   tab.click("Add a screening")
-  tab.type("Date", "2027-02-01")
+  tab.type("Date", "2026-12-12")
   tab.type("Country", "Ghana")
   expect tab.is_visible("Paper Crane Week drops to the Asian premiere.")
   tab.click("Save anyway")

@@ -1,6 +1,8 @@
 import test_tabs { css, open_tab }
+import ../helpers { clock_on }
 
 with test_tabs
+with Clock = clock_on("2027-01-09")
 
 test "a film of her own starts empty, and is still there after a reload" {
   tab = open_tab("/")
@@ -132,9 +134,9 @@ test "each screening says which festivals count it" {
   tab = open_tab("/")
   tab.click("Film")
   expect tab.texts(css(".screening .details")) == [
-    "Private screening for 60 · Ireland · 4 Jan 2027",
-    "Degree show · Ireland · 30 Jan 2027",
-    "Open online release · Worldwide · 7 Sep 2027",
+    "Private screening for 60 · Ireland · 14 Nov 2026",
+    "Degree show · Ireland · 10 Dec 2026",
+    "Open online release · Worldwide · 18 Jul 2027",
   ]
   expect tab.texts(css(".screening:has(.badge) h3")) == ["Release on my channel"]
   expect tab.texts(css(".counted")) == [
@@ -149,7 +151,7 @@ test "an upload is warned of before it's saved, and Cancel leaves the premiere a
   tab.click("Film")
   tab.click("Add a screening")
   tab.type("Kind", "Open online release")
-  tab.type("Date", "2027-03-02")
+  tab.type("Date", "2027-01-10")
   expect tab.texts(css(".preview strong")) == [
     "Open online release rules out Harbour Light.",
     "Open online release rules out Lanterne d’Or.",
@@ -191,7 +193,7 @@ test "a half-filled screening isn't saved, and nor is an idea whose day has pass
   tab.click("Add a screening")
   tab.click("Save")
   expect tab.is_visible("Give the date.")
-  tab.type("Date", "2027-02-28")
+  tab.type("Date", "2027-01-08")
   tab.click("It has happened, or is confirmed")
   tab.click("Save")
   expect tab.has_text(css("dialog [role=alert]"), "That day has passed.")
@@ -217,7 +219,7 @@ test "an upload is warned of even before she has chosen any festival" {
   tab.type("Minutes", "12")
   tab.click("Add a screening")
   tab.type("Kind", "Open online release")
-  tab.type("Date", "2027-03-02")
+  tab.type("Date", "2027-01-10")
 
   // The film is too long for Ten Below anyway, and the last three don't count online releases.
   expect tab.texts(css(".preview li")) == [
@@ -234,10 +236,10 @@ test "moving a release to a day that's no safer doesn't get the all-clear" {
   tab.click("Film")
   tab.click("Edit Release on my channel")
 
-  // Copper Sky closes on 28 September.
-  tab.type("Date", "2027-09-28")
+  // Copper Sky closes on 8 August.
+  tab.type("Date", "2027-08-08")
   expect tab.has_text(css(".preview"), "Release on my channel would rule out Copper Sky.")
   expect tab.count(css(".preview .success")) == 0
-  tab.type("Date", "2027-09-29")
+  tab.type("Date", "2027-08-09")
   expect tab.count(css(".preview li")) == 1 and tab.count(css(".preview .success")) == 1
 }

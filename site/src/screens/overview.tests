@@ -1,8 +1,8 @@
-// A page test's clock starts on 1 March 2027, so the example's dates are counted from then.
 import test_tabs { BrowserTab, css, open_tab }
-import ../helpers { record_entry }
+import ../helpers { clock_on, record_entry }
 
 with test_tabs
+with Clock = clock_on("2027-01-09")
 
 test "a first visit shows the example film and what's left of its world premiere" {
   tab = open_tab("/")
@@ -28,7 +28,7 @@ test "each conflict shows its two events and its rule" {
   expect tab.texts(css(".settled .verb")) == ["rules out"]
   expect tab.texts(css(".settled .badge")) == ["Fact", "Pending"]
   expect tab.texts(css(".settled small"))
-    == ["Degree show · Ireland · 30 Jan 2027", "Festival screening · Italy · 9 Oct 2027"]
+    == ["Degree show · Ireland · 10 Dec 2026", "Festival screening · Italy · 19 Aug 2027"]
   expect tab.has_text(
     css(".settled .rule"),
     "Premio Bora requires the world premiere, and counts earlier degree shows anywhere in the world.",
@@ -90,7 +90,7 @@ test "each acceptance is listed with what it rules out" {
     "Harbour Light", "First Reel", "Lanterne d’Or", "Long Night Shorts", "Copper Sky",
     "Paper Crane Week",
   ]
-  expect tab.texts(css("#trade-offs tbody td"))[1..3] == ["3 Jun 2027", "National premiere"]
+  expect tab.texts(css("#trade-offs tbody td"))[1..3] == ["13 Apr 2027", "National premiere"]
   expect tab.texts(css("#trade-offs tbody span:is(.danger, .muted)")) == [
     "Lanterne d’Or",
     "Lanterne d’Or",
@@ -144,7 +144,7 @@ test "supposing a later yes shows which earlier invitations would have to be tur
 
 test "the first screen gives the next choice" {
   tab = open_tab("/")
-  expect tab.texts(css(".next-choice h3")) == ["8 May 2027"]
+  expect tab.texts(css(".next-choice h3")) == ["18 Mar 2027"]
   expect tab.has_text(
     css(".next-choice"),
     "Answer Harbour Light, if it invites you. A yes gives up Lanterne d’Or",
@@ -196,7 +196,7 @@ test "one public screening spends the world premiere everywhere, and no conflict
   tab = open_tab("/")
   tab.click("Film")
   tab.click("Add a screening")
-  tab.type("Date", "2027-02-01")
+  tab.type("Date", "2026-12-12")
   tab.click("Save anyway")
   tab.click("Season")
   expect tab.texts(css(".spent .tally")) == ["spent at all your festivals"]
