@@ -41,9 +41,6 @@ pub data Festival {
   definition: Definition,
 } where @opens <= @closes
 
-// What another festival's exception for it is given on.
-pub fn Festival.terms(self) -> (Format, Country, Date) { (@format, @country, @opens) }
-
 pub fn Festival.area(self) -> Area {
   if @format == :online { :worldwide } else { :within(@country) }
 }

@@ -39,9 +39,6 @@ pub data Screening {
   is_confirmed: Bool = true,
 }
 
-// What an exception for it is given on.
-pub fn Screening.terms(self) -> (Kind, Area, Size?, Date) { (@kind, @area, @audience, @day) }
-
 pub fn Screening.event(self, id: Int) -> Event {
   claim result.source == :screening(id) and result.name == @name and result.is_fact == @is_confirmed
   claim (result.kind, result.area, result.day, result.audience) == (@kind, @area, @day, @audience)

@@ -1,10 +1,11 @@
 // Everything that the filmmaker has entered, and the facts and possibilities that it amounts to.
 // The ways to change it are in pack/.
 import time { Date }
+import ./countries { Country }
 import ./entry { Entry, Progress, Submission }
-import ./festival { Fee, Festival }
+import ./festival { Fee, Festival, Format }
 import ./film { Film, Screening }
-import ./premiere { Event, Premiere, Source }
+import ./premiere { Area, Event, Kind, Premiere, Source }
 
 part pack/editing, pack/editions, pack/exceptions, pack/exception_specs
 

@@ -1,4 +1,5 @@
 // Adding, editing and removing her screenings and festivals, and recording how an entry is going.
+// All but the last go through `change_record`, so that no exception outlasts its event.
 part of pack
 
 // A record as she saw it when she set out to change it. By the time that she's done, another tab
@@ -10,18 +11,15 @@ pub fn Pack.add_screening(edit self, take screening: Screening) {
   claim every id, other in old @screenings { @screenings.get(id) == other }
   claim @has_the_lasting_exceptions_of(old self)
 
-  // A backup that was edited by hand may have an exception for a record that isn't there.
   id = unused_id(@screenings.keys())
-  @drop_exceptions_for(:screening(id))
-  @screenings[id] = screening
+  @change_record(:screening(id), it => it.screenings[id] = screening)
 }
 
 pub fn Pack.remove_screening(edit self, id: Int) {
   claim not @screenings.has(id)
   claim @has_the_lasting_exceptions_of(old self)
 
-  @drop_exceptions_for(:screening(id))
-  _ = @screenings.swap_remove(id)
+  @change_record(:screening(id), it => _ = it.screenings.swap_remove(id))
 }
 
 // Replaces the screening that was opened. If there's no such screening now, this one is added.
@@ -34,9 +32,8 @@ pub fn Pack.put_screening(edit self, opened: Opened<Screening>?, take screening:
   claim @screenings.values().has(screening)
   claim @has_the_lasting_exceptions_of(old self)
 
-  if opened is some(it) and @screenings.get(it.id) == it.was {
-    if screening.terms() != it.was.terms() { @drop_exceptions_for(:screening(it.id)) }
-    @screenings[it.id] = screening
+  if opened is some(seen) and @screenings.get(seen.id) == seen.was {
+    @change_record(:screening(seen.id), it => it.screenings[seen.id] = screening)
   } else {
     @add_screening(screening)
   }
@@ -51,16 +48,14 @@ pub fn Pack.add_entry(edit self, take entry: Entry) {
   claim @has_the_lasting_exceptions_of(old self)
 
   id = unused_id(@entries.keys())
-  @drop_exceptions_for(:entry(id))
-  @entries[id] = entry
+  @change_record(:entry(id), it => it.entries[id] = entry)
 }
 
 pub fn Pack.remove_entry(edit self, id: Int) {
   claim not @entries.has(id)
   claim @has_the_lasting_exceptions_of(old self)
 
-  @drop_exceptions_for(:entry(id))
-  _ = @entries.swap_remove(id)
+  @change_record(:entry(id), it => _ = it.entries.swap_remove(id))
 }
 
 // Changes the rules of the festival that was opened. If there's no such festival now, this one is
@@ -81,9 +76,8 @@ pub fn Pack.put_festival(edit self, opened: Opened<Festival>?, take festival: Fe
   claim any _, entry in @entries { entry.festival == festival }
   claim @has_the_lasting_exceptions_of(old self)
 
-  if opened is some(it) and @entries.get(it.id) is some(entry) and entry.festival == it.was {
-    if festival.terms() != it.was.terms() { @drop_exceptions_for(:entry(it.id)) }
-    @entries[it.id].festival = festival
+  if opened is some(seen) and @entries.get(seen.id) is some(entry) and entry.festival == seen.was {
+    @change_record(:entry(seen.id), it => it.entries[seen.id].festival = festival)
   } else {
     @add_entry(Entry { festival, progress: :chosen })
   }

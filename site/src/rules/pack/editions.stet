@@ -43,8 +43,9 @@ pub fn Pack.enter_next_edition(edit self, seen: Opened<Entry>, today: Date) {
 
   if @entries.get(seen.id) != seen.was { return }
   next = seen.was.next_edition(today) else return
-  @replace_edition(seen.id, next)
-  @drop_exceptions_for(:entry(seen.id))
+
+  // It opens on another day, so that drops the exceptions that were made for it.
+  @change_record(:entry(seen.id), it => it.replace_edition(seen.id, next))
   prove every other, entry in old @entries {
     if entry.has_status(:confirmed) {
       @entries[other].has_status(:confirmed) and @entries[other].event(other) == entry.event(other)
@@ -52,6 +53,7 @@ pub fn Pack.enter_next_edition(edit self, seen: Opened<Entry>, today: Date) {
   }
 }
 
+// The new entry overlooks nothing, and what she paid for the old one is kept apart.
 fn Pack.replace_edition(edit self, id: Int, take next: Festival) {
   require @entries.has(id)
   claim @total_paid() == old @total_paid()

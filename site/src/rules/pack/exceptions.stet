@@ -1,5 +1,47 @@
-// The exceptions that festivals make, each to overlook one event.
+// The exceptions that festivals make, each to overlook one event. An exception is for that event as
+// it stood, so it's dropped if the record is removed or its basis is edited. It never passes to
+// another record.
 part of pack
+
+// What an exception for a record is given on. Its name and its status aren't part of that.
+type Basis =
+  | screening(kind: Kind, area: Area, audience: Size?, day: Date)
+  | festival(format: Format, country: Country, opens: Date)
+
+fn Pack.basis_of(self, source: Source) -> Basis? {
+  match source {
+    :screening(id) => {
+      it = try @screenings.get(id)
+      :screening(it.kind, it.area, it.audience, it.day)
+    }
+    :entry(id) => {
+      it = (try @entries.get(id)).festival
+      :festival(it.format, it.country, it.opens)
+    }
+  }
+}
+
+// Adds, edits or removes one record, and drops the exceptions for it that don't outlast that.
+fn Pack.change_record(edit self, source: Source, make_change: fn(edit Pack)) {
+  was = @basis_of(source)
+
+  // A backup that was edited by hand may have an exception for a record that isn't there.
+  if was is none { @drop_exceptions_for(source) }
+  make_change(edit self)
+  if was is not none and @basis_of(source) != was { @drop_exceptions_for(source) }
+}
+
+fn Pack.drop_exceptions_for(edit self, dropped: Source) {
+  claim @is_the_same_but_for_exceptions(old self) and @entries.size == old @entries.size
+  claim @total_paid() == old @total_paid()
+  claim every id, entry in old @entries {
+    every source: Source {
+      @entries[id].overlooks.has(source) == (entry.overlooks.has(source) and source != dropped)
+    }
+  }
+
+  for _, edit entry in @entries { entry.overlooks.swap_remove(dropped) }
+}
 
 // The events that this festival overlooks, in order of date.
 pub fn Pack.overlooked_by(self, entry: Entry) -> List<Event> {
@@ -39,16 +81,4 @@ pub fn Pack.take_back(edit self, id: Int, overlooked: Source) {
   }
 
   if edit @entries.get(id) is some(entry) { entry.overlooks.swap_remove(overlooked) }
-}
-
-fn Pack.drop_exceptions_for(edit self, dropped: Source) {
-  claim @is_the_same_but_for_exceptions(old self) and @entries.size == old @entries.size
-  claim @total_paid() == old @total_paid()
-  claim every id, entry in old @entries {
-    every source: Source {
-      @entries[id].overlooks.has(source) == (entry.overlooks.has(source) and source != dropped)
-    }
-  }
-
-  for _, edit entry in @entries { entry.overlooks.swap_remove(dropped) }
 }
