@@ -12,7 +12,7 @@ import ./screens/dates { Dates }
 import ./screens/entries { Entries }
 import ./screens/festivals { Festivals }
 import ./screens/film_screen { FilmScreen }
-import ./screens/overview { Overview }
+import ./screens/season_screen { SeasonScreen }
 import ./sections { Section }
 import ./state
 import ./unread_saves
@@ -41,7 +41,7 @@ view Page() {
       if state.is_example { <ExampleNotice/> }
       <tabs.Panel id="sections" class="screen">
         match sections.current {
-          :season => <Overview/>
+          :season => <SeasonScreen/>
           :film => <FilmScreen/>
           :festivals => <Festivals/>
           :dates => <Dates/>

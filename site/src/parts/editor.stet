@@ -1,5 +1,6 @@
 // The dialog that a screening's, a festival's or an entry's form is in.
 import widgets/dialog
+import ../rules/effects { Effects }
 
 pub view Editor(label: Str, is_changed: Bool, children: view(), on.save, on.close) {
   var is_asking = false
@@ -16,6 +17,19 @@ pub view Editor(label: Str, is_changed: Bool, children: view(), on.save, on.clos
   if @is_asking {
     <DropQuestion on.keep={@is_asking = false} on.drop={on.close()}/>
   }
+}
+
+// The foot of an Editor's form. `problem` says why it can't be saved yet.
+pub view DialogButtons(effects: Effects?, problem: Text?, on.cancel) {
+  <footer>
+    if problem is some(message) { <p class="danger" role="alert">{message}</p> }
+    <button type="button" on.click={on.cancel()}>"Cancel"</button>
+    if effects is some(found) and found.is_costly() {
+      <button class="danger">"Save anyway"</button>
+    } else {
+      <button class="primary">"Save"</button>
+    }
+  </footer>
 }
 
 // This isn't dialog.confirm, since Stet clears invalid text from a field when a click elsewhere

@@ -29,7 +29,7 @@ pub view FestivalCard(outlook: Outlook, on.open) {
       <p>"{words.place(festival)} · {words.dates(festival.opens, festival.closes)}"</p>
     </header>
     <div class="rules" tabindex="-1">
-      <Terms entry={outlook.entry}/>
+      <TermsOfEntry entry={outlook.entry}/>
       <Exceptions outlook={outlook}/>
     </div>
     <div class="standing">
@@ -79,7 +79,7 @@ pub view FestivalCard(outlook: Outlook, on.open) {
   </article>
 }
 
-view Terms(entry: Entry) {
+view TermsOfEntry(entry: Entry) {
   festival = entry.festival
 
   <dl class="terms">

@@ -6,8 +6,8 @@ import ../rules/premiere { Kind, Premiere, Source }
 import ../rules/words
 import ../state
 import ./country_options { CountryOptions }
-import ./editor { Editor }
-import ./preview { DialogButtons, Preview }
+import ./editor { DialogButtons, Editor }
+import ./preview { Preview }
 
 // `opened` is none for a new festival.
 pub view FestivalDialog(opened: Opened<Festival>?, initial: FestivalDraft, on.close) {

@@ -6,8 +6,8 @@ import ../rules/premiere { Premiere }
 import ../rules/progress_draft { ProgressDraft }
 import ../rules/words
 import ../state
-import ./editor { Editor }
-import ./preview { DialogButtons, Preview }
+import ./editor { DialogButtons, Editor }
+import ./preview { Preview }
 
 pub view ProgressButton(outlook: Outlook) {
   var is_open = false

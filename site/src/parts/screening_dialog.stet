@@ -5,8 +5,8 @@ import ../rules/premiere { Kind, Source }
 import ../rules/screening_draft { ScreeningDraft, is_remote }
 import ../state
 import ./country_options { CountryOptions }
-import ./editor { Editor }
-import ./preview { DialogButtons, Preview }
+import ./editor { DialogButtons, Editor }
+import ./preview { Preview }
 
 // `opened` is none for a new screening.
 pub view ScreeningDialog(opened: Opened<Screening>?, initial: ScreeningDraft, on.close) {

@@ -5,8 +5,8 @@ import ./laurels { Laurels }
 
 pub view Ticket(season: Season) {
   film = season.pack.film
-  (open, chosen) = season.world_premiere_count()
-  promised = season.world_premiere_hosts()
+  (claimable, in_play) = season.world_premiere_count()
+  hosts = season.world_premiere_hosts()
 
   <header class="ticket">
     <div class="billing">
@@ -17,18 +17,18 @@ pub view Ticket(season: Season) {
       <p class="credits">{words.credits(film)}</p>
       <p class="summary">{words.summary(season)}</p>
     </div>
-    <div class="stub" class.spent={open == 0 and chosen > 0}>
+    <div class="stub" class.spent={claimable == 0 and in_play > 0}>
       <Laurels>
         <strong>"World premiere"</strong>
         <span class="tally">
-          if chosen == 0 {
+          if in_play == 0 {
             "no festival in play"
-          } else if not promised.is_empty() {
-            "goes to {words.list(promised.map(it => it.entry.festival.name))}"
-          } else if open == 0 {
+          } else if not hosts.is_empty() {
+            "goes to {words.list(hosts.map(it => it.entry.festival.name))}"
+          } else if claimable == 0 {
             "spent at all your festivals"
           } else {
-            "yours to claim at {open} of {chosen.with_noun("festival", "festivals")}"
+            "yours to claim at {claimable} of {in_play.with_noun("festival", "festivals")}"
           }
         </span>
       </Laurels>

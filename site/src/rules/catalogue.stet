@@ -23,7 +23,7 @@ pub table Listing | title: Str          | city: Str    | country: Country | form
   harmattan       | "Harmattan Shorts"  | "Accra"      | :ghana           | :cinema
 }
 
-table terms(listing: Listing) -> (Premiere, Minutes, Fee, Percent) {
+table terms_of_entry(listing: Listing) -> (Premiere, Minutes, Fee, Percent) {
   // The premiere that's required, the longest film, the early fee and the student discount.
   :harbour_light => (:national, 20, 15, 20)
   :first_reel    => (:no_premiere, 30, 0, 0)
@@ -76,7 +76,7 @@ pub fn days_after(start: Date, count: Int) -> Date {
 }
 
 fn Listing.festival(self, start: Date) -> Festival {
-  (requires, max_minutes, fee, student_discount) = terms(self)
+  (requires, max_minutes, fee, student_discount) = terms_of_entry(self)
   (last_deadline, notifies, reply_by, opens, closes) = days(self)
   Festival {
     name: @title,

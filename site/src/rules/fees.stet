@@ -20,8 +20,8 @@ pub fn charge(season: Season, outlook: Outlook) -> Charge {
   }
 
   // One is due for every chosen festival that can take the film without breaking an agreement.
-  spec terms = outlook.entry.festival
-  spec deadline = terms.next_deadline(season.pack.film, season.today)
+  spec this_festival = outlook.entry.festival
+  spec deadline = this_festival.next_deadline(season.pack.film, season.today)
   claim (result is :due(_, _, _))
     == (outlook.entry.progress == :chosen
       and not outlook.is_ruled_out()
@@ -30,23 +30,23 @@ pub fn charge(season: Season, outlook: Outlook) -> Charge {
       and deadline is not none)
   claim if result is :paid(_) { outlook.entry.progress is :sent(_) }
   claim if result is :due(amount, until, _) {
-    deadline is some(it) and until == it.day and amount == terms.fee(it, season.pack.film)
+    deadline is some(it) and until == it.day and amount == this_festival.fee(it, season.pack.film)
   }
 
   // However late she leaves it she's quoted no more than `at_most`, and on some day just that.
   claim if result is :due(amount, until, at_most) {
-    amount <= at_most and every it in terms.deadlines {
-      if it.day > until and terms.next_deadline(season.pack.film, it.day) is some(quoted) {
-        terms.fee(quoted, season.pack.film) <= at_most
+    amount <= at_most and every it in this_festival.deadlines {
+      if it.day > until and this_festival.next_deadline(season.pack.film, it.day) is some(quoted) {
+        this_festival.fee(quoted, season.pack.film) <= at_most
       }
     }
   }
 
   claim if result is :due(amount, until, at_most) and at_most != amount {
-    any it in terms.deadlines {
+    any it in this_festival.deadlines {
       it.day > until
-        and terms.next_deadline(season.pack.film, it.day) is some(quoted)
-        and terms.fee(quoted, season.pack.film) == at_most
+        and this_festival.next_deadline(season.pack.film, it.day) is some(quoted)
+        and this_festival.fee(quoted, season.pack.film) == at_most
     }
   }
 

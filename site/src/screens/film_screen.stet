@@ -1,4 +1,5 @@
-// The form for the film itself, which saves as she types.
+// The Film tab, with the film's form, her screenings and the backups. The form saves its text as
+// she types, but the length and the completion date only once she has finished with them.
 import ../parts/completion_field { CompletionField }
 import ../parts/country_options { CountryOptions }
 import ../parts/length_field { LengthField }

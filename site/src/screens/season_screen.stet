@@ -1,4 +1,4 @@
-// The first screen, which shows the whole season and its conflicts.
+// The Season tab, which comes first, and shows the whole season and its conflicts.
 import ../parts/conflict_list { ConflictGroups }
 import ../parts/reminder_list { ReminderList }
 import ../parts/ticket { Ticket }
@@ -10,7 +10,7 @@ import ../state
 
 const most_conflicts_unfolded = 12
 
-pub view Overview() {
+pub view SeasonScreen() {
   <Ticket season={state.season}/>
   <ReminderList/>
   if state.season.chosen().is_empty() {
