@@ -146,6 +146,7 @@ test "a conflict's letter asks the festival whose rule it is, and copying it cha
   saved = tab.stored(:local, "entry-pack")
   tab.click("Write a letter to Lanterne d’Or about Harbour Light")
   tab.click("Copy the letter")
+  expect tab.is_visible("Copied the letter.")
   expect tab.copied() == """
     Dear Lanterne d’Or,
 

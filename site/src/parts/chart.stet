@@ -104,7 +104,7 @@ view Arrow(link: Link) {
   <span
     class="arrow"
     class.up={link.to_row < link.from_row}
-    class.settled={link.conflict.earlier.is_fact or link.conflict.later.is_fact}
+    class.settled={link.conflict.has_confirmed_side()}
     style.left="{link.left}%"
     style.width="{link.right - link.left}%"
     style.--first-row={min(link.from_row, link.to_row)}

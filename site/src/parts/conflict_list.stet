@@ -30,7 +30,7 @@ view ConflictGroup(group: Group, starts_open: Bool) {
 view ConflictList(conflicts: [Conflict]) {
   <ul class="conflicts">
     for conflict in conflicts key (conflict.earlier.source, conflict.later.source) {
-      <li class="conflict" class.settled={conflict.earlier.is_fact or conflict.later.is_fact}>
+      <li class="conflict" class.settled={conflict.has_confirmed_side()}>
         <Party event={conflict.earlier}/>
         <span class="verb">{words.conflict_verb(conflict)}</span>
         <Party event={conflict.later}/>

@@ -1,11 +1,11 @@
 // One festival's entry, with private notes beside it that aren't copied or printed.
 import icons { Icon }
-import widgets/toasts
 import ../rules/outlook { Outlook }
 import ../rules/premiere { Premiere }
 import ../rules/sheet { Sheet }
 import ../rules/words
 import ../state
+import ./copying
 import ./laurels { Laurels }
 import ./progress_dialog { ProgressButton }
 
@@ -44,23 +44,16 @@ pub view EntrySheet(outlook: Outlook) {
       </p>
       if prepared is some(ready) {
         <Ladder outlook={outlook}/>
-        <button aria-label="Copy the entry for {festival.name}" on.click={copy_sheet(ready)}>
+        <button
+          aria-label="Copy the entry for {festival.name}"
+          on.click={copying.copy_text(ready.text(), "the entry for {ready.festival}")}
+        >
           <Icon name={icons.clipboard_copy}/>"Copy the entry"
         </button>
       }
       <ProgressButton outlook={outlook}/>
     </aside>
   </article>
-}
-
-action copy_sheet(sheet: Sheet) {
-  skip if running
-
-  if await Clipboard.write(sheet.text()) {
-    toasts.show("Copied the entry for {sheet.festival}.", kind: :success)
-  } else {
-    toasts.show("This browser wouldn’t copy it. Select the text instead.", kind: :error)
-  }
 }
 
 view Contents(sheet: Sheet) {

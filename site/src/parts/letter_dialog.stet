@@ -1,10 +1,10 @@
 // Shows the letter that asks for an exception, to be copied.
 import icons { Icon }
 import widgets/dialog
-import widgets/toasts
 import ../rules/conflicts { Conflict }
 import ../rules/letter
 import ../state
+import ./copying
 
 pub view LetterDialog(conflict: Conflict, on.close) {
   live text = letter.write(conflict, state.pack)
@@ -14,19 +14,9 @@ pub view LetterDialog(conflict: Conflict, on.close) {
     <p class="letter">{@text}</p>
     <footer>
       <button on.click={on.close()}>"Close"</button>
-      <button class="primary" autofocus on.click={copy_letter(@text)}>
+      <button class="primary" autofocus on.click={copying.copy_text(@text, "the letter")}>
         <Icon name={icons.clipboard_copy}/>"Copy the letter"
       </button>
     </footer>
   </dialog.Dialog>
-}
-
-action copy_letter(text: Text) {
-  skip if running
-
-  if await Clipboard.write(text) {
-    toasts.show("Copied the letter.", kind: :success)
-  } else {
-    toasts.show("This browser wouldn’t copy it. Select the text instead.", kind: :error)
-  }
 }

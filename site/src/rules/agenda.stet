@@ -103,8 +103,7 @@ fn for_festival(outlook: Outlook, season: Season) -> List<Item> {
     ]
   }
 
-  verdict = season.verdict(outlook)
-  if verdict == :ruled_out and entry.has_status(:invited) {
+  if outlook.is_ruled_out() and entry.has_status(:invited) {
     // It still needs an answer, though there's nothing to choose.
     notes = words.reasons(season, outlook)
     return [
@@ -118,7 +117,7 @@ fn for_festival(outlook: Outlook, season: Season) -> List<Item> {
     ]
   }
 
-  if verdict == :ruled_out or (entry.progress == :chosen and verdict == :would_spoil) { return [] }
+  if outlook.is_ruled_out() or season.is_held_back(outlook) { return [] }
 
   var items = List<Item>()
   if fees.charge(season, outlook) is :due(amount, until, _) {

@@ -43,12 +43,8 @@ fn opponent(event: Event, conflict: Conflict) -> Event? {
   if conflict.later == event { conflict.earlier } else { none }
 }
 
-// An unsent entry that would break an agreement isn't to be sent, so it has no dates on the agenda.
-fn is_held_back(event: Event, season: Season) -> Bool {
-  event.source is :entry(id)
-    and season.outlook(id) is some(it)
-    and it.entry.progress == :chosen
-    and season.verdict(it) == :would_spoil
+fn is_off_the_agenda(event: Event, season: Season) -> Bool {
+  event.source is :entry(id) and season.outlook(id) is some(it) and season.is_held_back(it)
 }
 
 // The choice that comes with a possible event. A rival that she has to settle sooner is left out,
@@ -77,7 +73,7 @@ pub fn at(event: Event, season: Season) -> Choice {
     other = opponent(event, conflict) else continue
     is_settled_sooner = not other.is_fact
       and season.today <= last_chance(other, season.pack) < day
-      and not is_held_back(other, season)
+      and not is_off_the_agenda(other, season)
     if is_settled_sooner or rivals.any(it => it.event == other) { continue }
     rivals.push(Rival { event: other, knowledge: knowledge_of(other, day, season.pack) })
   }

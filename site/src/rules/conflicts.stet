@@ -16,6 +16,8 @@ pub data Conflict {
   clause: Clause,
 }
 
+pub fn Conflict.has_confirmed_side(self) -> Bool { @earlier.is_fact or @later.is_fact }
+
 // `events` are all that the pack has, since any fact among them can make a promise untrue.
 pub fn between(earlier: Event, id: Int, entry: Entry, film: Film, events: [Event]) -> Conflict? {
   spec at_festival = entry.occasion(id, film)

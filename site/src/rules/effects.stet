@@ -46,7 +46,7 @@ pub fn Effects.is_empty(self) -> Bool {
 
 // Whether the change breaks a promise, or brings a conflict in which one side is confirmed.
 pub fn Effects.is_costly(self) -> Bool {
-  not @broken_promises.is_empty() or @setbacks.any(it => it.earlier.is_fact or it.later.is_fact)
+  not @broken_promises.is_empty() or @setbacks.any(it => it.has_confirmed_side())
 }
 
 // What it would cost to save a form that was opened on that record, and so get the pack `saved`.

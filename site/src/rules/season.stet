@@ -71,8 +71,7 @@ pub fn Season.is_moot(self, conflict: Conflict) -> Bool {
     result == (@ruled_out.has(conflict.earlier.source) or @ruled_out.has(conflict.later.source))
   }
 
-  not conflict.earlier.is_fact
-    and not conflict.later.is_fact
+  not conflict.has_confirmed_side()
     and (@is_ruled_out(conflict.earlier.source) or @is_ruled_out(conflict.later.source))
 }
 
@@ -138,12 +137,6 @@ pub fn Season.rivals(self, outlook: Outlook) -> List<Event> {
 }
 
 pub fn Season.verdict(self, outlook: Outlook) -> Verdict {
-  claim if result is :clear | :contested | :unmarked | :would_spoil | :confirmed {
-    not outlook.is_ruled_out()
-  }
-
-  claim if result is :clear | :contested { outlook.obstacles.is_empty() }
-
   spec is_over = outlook.entry.has_status(:rejected) or outlook.entry.has_status(:withdrawn)
   claim (result == :over) == is_over
   claim (result == :ruled_out) == (not is_over and outlook.is_ruled_out())
@@ -169,6 +162,11 @@ pub fn Season.verdict(self, outlook: Outlook) -> Verdict {
   if outlook.causes.any(it => it.later.is_fact) { return :would_spoil }
   if entry.is_unmarked(@pack.film, @today) { return :unmarked }
   if @rivals(outlook).is_empty() { :clear } else { :contested }
+}
+
+// An unsent entry that would break an agreement isn't to be sent, so it has no dates on the agenda.
+pub fn Season.is_held_back(self, outlook: Outlook) -> Bool {
+  outlook.entry.progress == :chosen and @verdict(outlook) == :would_spoil
 }
 
 // The festivals where the film will screen, or still may.

@@ -13,6 +13,7 @@ fn open_entries() -> BrowserTab {
 test "an entry is copied with its fee, its declaration and every earlier screening" {
   tab = open_entries()
   tab.click("Copy the entry for Long Night Shorts")
+  expect tab.is_visible("Copied the entry for Long Night Shorts.")
   expect tab.copied() == """
     Entry for Long Night Shorts
 
