@@ -184,6 +184,10 @@ spec fn is_newly_broken_by(fact: Event, before: Season, now: Outlook, film: Film
 }
 
 fn broken_promises(before: Season, after: Season) -> List<Conflict> {
+  claim every now in after.outlooks {
+    every it in broken_promises_to(now, before, after.pack.film) { result.has(it) }
+  }
+
   after.outlooks.flat_map(now => broken_promises_to(now, before, after.pack.film))
 }
 

@@ -8,28 +8,8 @@ import ./season { Season }
 import ./words
 
 pub fn of(season: Season) -> List<Text> {
-  // Whatever else is wrong with an entry, she's told to correct a claim that a fact contradicts.
   claim every it in season.in_play() {
-    if correction(it) is some(warning) { result.has(warning) }
-  }
-
-  // No entry is left in doubt without her being asked.
-  claim every it in season.in_play() {
-    if unmarked_question(it.entry, season.pack.film, season.today) is some(question) {
-      result.has(question)
-    }
-  }
-
-  // An overdue answer, or overdue news, is asked about until she records what happened.
-  claim every it in season.in_play() {
-    if overdue_question(it.entry, season.today) is some(question) { result.has(question) }
-  }
-
-  // A confirmation doesn't hide a limit that the film has since gone past.
-  claim every it in season.in_play() {
-    if limits_warning(it.entry, season.pack.film, season.today) is some(warning) {
-      result.has(warning)
-    }
+    every reminder in for_entry(it, season) { result.has(reminder) }
   }
 
   var found = List<Text>()
@@ -53,8 +33,24 @@ fn idea_question(screening: Screening, today: Date) -> Text? {
   "Did {screening.name} go ahead on {words.date(screening.day)}? Confirm it or remove it before you send another entry."
 }
 
-// All that she's told about one entry, in order. No reminder hides another.
+// All that she's told about one entry, in order.
 fn for_entry(outlook: Outlook, season: Season) -> List<Text> {
+  // Whatever else is wrong with an entry, she's told to correct a claim that a fact contradicts.
+  claim if correction(outlook) is some(warning) { result.has(warning) }
+
+  // No entry is left in doubt without her being asked.
+  claim if unmarked_question(outlook.entry, season.pack.film, season.today) is some(question) {
+    result.has(question)
+  }
+
+  // An overdue answer, or overdue news, is asked about until she records what happened.
+  claim if overdue_question(outlook.entry, season.today) is some(question) { result.has(question) }
+
+  // A confirmation doesn't hide a limit that the film has since gone past.
+  claim if limits_warning(outlook.entry, season.pack.film, season.today) is some(warning) {
+    result.has(warning)
+  }
+
   (entry, film, today) = (outlook.entry, season.pack.film, season.today)
   [
     unmarked_question(entry, film, today),
