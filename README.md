@@ -1,41 +1,53 @@
 # Film Festival Entry Pack
 
-A short film has only one world premiere, and it's easy to spend by accident. This page works out
-which premiere you can honestly claim at each festival, and which acceptance would rule out which
-other festival. Then it prepares the entries, with their fees and the dates when you may have to
-choose.
+A short film has only one world premiere, and it's easy to spend by accident. This page is for a
+graduate who is entering festivals. It works out which premiere you can honestly claim at each, and
+which acceptance would rule out which other festival. Then it prepares the entries, with their fees
+and the dates when you may have to choose.
 
-It runs in the browser with no server, and saves there. It's written in Stet, whose pages are
-experimental. The twelve festivals that it comes with are invented, and so are their rules.
+The page runs in the browser with no server, and saves there. The twelve festivals that it comes with
+are invented, and so are their rules.
 
-    stet run --watch    # serves it at http://127.0.0.1:8080, and needs Node 22.15 or later
-    stet release        # writes the site to site/dist, which works from any folder of a web server
+## Running it
 
-## Using it
+It's written in Stet, whose pages are experimental. You need `stet` and Node 22.15 or later, and
+Chromium for the tests.
 
-It opens on an example film. Try things on that, or press **Start with my film**.
+    stet run --watch                  # serves it at http://127.0.0.1:8080
+    stet release                      # writes site/dist, which works from any folder of a web server
+    stet prove --thorough             # proves the claims
+    stet test --thorough --scripts    # runs the tests
 
-- **Season** draws the screenings and festivals on a timeline, with an arrow for each conflict. Turn
-  on a festival's switch to see what saying yes to it would cost. Each conflict below has a letter that
-  asks for an exception, and a button to record one.
+## An example
+
+A first visit opens on an example film, *The Salt Year*. Its dates are counted from that day, so these
+steps work on any day. If you've saved a pack already, try them in a private window.
+
+1. On **Season**, turn on the switch beside Harbour Light to suppose that you say yes to it. The page
+   answers "Harbour Light rules out Lanterne d’Or", since Lanterne requires the world premiere, and
+   "Long Night Shorts drops to the international premiere". Nothing has been saved.
+2. Go to **Entries**. The entry for Long Night Shorts still declares the world premiere, since Harbour
+   Light is only a possibility.
+3. Beside Harbour Light, press **Update the status** and choose **Confirmed**. The form shows the same
+   cost. Press **Save anyway**.
+4. The entry for Long Night Shorts now declares the international premiere, discloses Harbour Light,
+   and gives a fee of €16.50. Press **Copy the entry**, and it's ready to send.
+
+When you want to enter your own film, press **Start with my film**.
+
+## The five screens
+
+- **Season** draws the screenings and festivals on a timeline, and lists their conflicts. From a
+  conflict you can write a letter that asks for an exception, or record one.
 - **Film** takes the length, the completion date, and each screening or online release, whether it's
   confirmed or only an idea. Backups are here too.
-- **Festivals** shows each one's rules and how the film stands there. You can edit them or add more,
-  and take back an exception. Once a festival's last deadline has passed, you can enter its next edition.
+- **Festivals** shows each one's rules and how the film stands there. You can tick, edit or add
+  festivals, take back an exception, and enter a next edition.
 - **Dates** lists the deadlines and the choices, and marks a choice that's due before a rival's news.
-- **Entries** has the fees, and an entry for each festival to copy or print. Record there what you've
-  sent, and what they answered.
+- **Entries** has the fees, and an entry for each festival to copy or print. You record there what
+  you've sent, and what they answered.
 
-The forms for a screening, a festival and an entry show which premieres a change would cost before
-you save it, and the conflicts that it leaves that record in. They never refuse a fact, however
-costly. A fact is also checked against the festivals that you haven't chosen, but an idea isn't. Undo
-takes back one save, or one field of the film. It keeps 100 steps, until the page is reloaded or another
-tab saves.
-
-If another tab changes a screening or a festival while its form is open here, saving keeps both. An
-entry's form starts over from what the other tab saved.
-
-## The rules that it keeps
+## The rules that it always keeps
 
 1. A premiere is never claimed where an earlier screening counts under that festival's own definition.
 2. Pending entries are possibilities, and confirmed screenings are facts. Only a fact takes a
@@ -45,121 +57,175 @@ entry's form starts over from what the other tab saved.
 5. The page never advises withdrawing from a screening that may have taken place, whether it's
    confirmed, or is an overdue entry whose festival has opened.
 6. Two different items never share an id in a calendar file.
-7. An exception never changes which premiere you can claim, at any festival.
+7. A festival's exception never changes which premiere you can claim, there or anywhere else.
 8. An exception excuses only the one event, at the one festival, that it was given for.
-9. A possibility that would break a promise that's still true is always in conflict with that
-   festival, unless it's been excused.
+9. While what you promised a confirmed festival is still true, a possibility that would break that
+   promise is in conflict with the festival, unless the festival has made an exception for it.
 10. No festival moves on to its next edition unless you press its button.
-11. Moving a festival on never changes the total paid.
-12. It leaves every other festival's dates, rules and status as they were.
-13. An overdue answer is asked about until you record what happened.
+11. Moving a festival on to its next edition never changes the total paid.
+12. Moving a festival on to its next edition leaves every other festival's dates, rules and status as
+    they were.
+13. Once your answer to an invitation is overdue, the page asks about it until you record what happened.
 14. No exception passes from one edition of a festival to the next.
 15. A form never gives the all clear to a change that takes a premiere from a pending or confirmed
     festival.
 
-The brief leaves some things open, and they were settled like this.
+## How the details were settled
 
-- **A festival's definition** is the kinds of showing that it counts, and perhaps an audience above
-  which a private screening counts too. An audience that's left blank is taken to be above it.
-- **There are four premieres:** world, international (outside the film's country), continental and
-  national. At a festival in the film's own country, an international premiere means a world one.
-  Each country is on one continent, so Cyprus and Russia are in Europe, and Türkiye is in Asia.
-- **"Earlier" includes "might be earlier".** A showing counts if it's on or before the festival's
-  last day. Two festivals that overlap each count against the other, until you confirm them and give
-  the days of your screenings. Two showings on one day always do.
-- **An online release** reaches every country unless it's limited to one, and taking it down gives
-  nothing back. An online festival is a worldwide online release.
-- **An invitation is still a possibility** until you confirm it. So is a festival that you've chosen
-  but not marked as sent, if the film meets its limits and is completed by its last deadline. A
-  confirmed screening is a fact even before it takes place.
-- **Once a chosen festival's last deadline has passed,** a reminder and its card ask whether you sent
-  the film, even if you ticked it after that day or it's ruled out. Until you mark it as sent or untick
-  it, its conflicts, news, answer and choices stay as they were on its last open day. It has no fee
-  due, no deadline in Dates and no prepared entry.
-- **An entry that's ruled out is still pending** until you withdraw it or untick it, since a festival
-  can make an exception. It goes on putting other premieres at risk, but brings no choice. If it has
-  invited you, Dates lists the answer on its day, and says what rules it out. A preview or a switch
-  says which premieres a change would cost there, as it does at a confirmed festival that's ruled out.
-- **What you told a confirmed festival is a promise.** A pending entry promises nothing, and nor does a
-  supposed yes. A possibility that would use up the promised premiere, by that festival's definition,
-  conflicts with it just as if it were required. If it breaks the requirement too, there's one conflict,
-  for the requirement.
-- **A fact that breaks only a promise** rules nothing out. A preview or a switch warns of it first, and
-  afterwards you're told to correct the claim. The promise binds nothing while it's untrue, even if the
-  festival overlooks that fact.
-- **An exception** is recorded from a conflict, live or not, and means that the festival whose rule it
-  is will overlook the other event. That pair then has no conflict, for a requirement or a promise. Two
-  festivals that overlap each need their own. Corrections are still due, and the entry declares only
-  what's left, and discloses an overlooked fact as counting. The festival's card lists its exceptions,
-  and takes them back.
-- **An exception is for the event as it stood.** It's dropped when the event is removed, or its kind,
-  place, audience or day is edited, which for a festival are its format, country and opening day. The
-  form's preview says so first. A new name or status keeps it, as does the day of a festival screening,
-  or a change to the rules of the festival that gave it. It never passes to another record.
-- **Each conflict has a letter** that asks for the exception. It offers the best premiere that the facts
-  would leave if the other event happened, and takes no account of other possibilities. Advice to ask
-  for an exception names the festival whose rule is in the way, or each of them if an entry would break
-  several agreements.
-- **Conflicts are grouped** under the festival whose rule it is, with ruled-out festivals first and then
-  by opening day. With more than twelve live conflicts, the groups start folded. They then stay as you
-  leave them until you go to another screen. Conflicts that leave nothing to decide are grouped apart.
-- **A confirmed entry that's ruled out** brings advice to withdraw or ask for an exception, but only
-  until the first day on which it might screen. From then on you're told to tell the festival, and
-  the reminder still names both events and the rule.
-- **A confirmed entry whose limits the film no longer meets** brings a reminder that names the limit,
-  until the last possible day of its screening has passed. It remains a fact throughout.
-- **A choice falls on the day that its first side is due.** An unsent entry that would break the rule
-  of a confirmed festival has no fee and no dates, so its choices fall on its rivals' days.
-- **Nothing is settled by the passing of time.** An idea whose day has gone, or an overdue answer,
-  stays a possibility, and the page asks you what happened.
-- **An overdue answer, or overdue news,** is asked about whatever else is wrong with the entry. Once its
-  festival has opened too, the advice to withdraw gives way to a reminder that the film may have been
-  shown, with the same reasons, and "Must be turned down" becomes "May have screened". Its conflicts and
-  corrections stay.
-- **What you told a festival is recorded,** even if it was untrue or has become so. The page then
-  says what to correct, whatever else is wrong with that entry. The entry's form warns of a correction
-  just when saving it, as it's filled in, would bring one. So there's no warning for an entry that's
-  over, or while the fee is blank or the day is outside the festival.
-- **The next edition** can be entered from the day after a festival's last deadline. All its dates move
-  on by the fewest whole years that bring that deadline to today or later, and 29 February becomes the
-  28th in a year that has none. It's then ticked and not sent yet, and a message says that the dates are
-  a guess.
-- **A confirmed festival doesn't move on,** even after it has closed, since that would erase a fact and a
-  promise (rules 1, 2 and 9). Its card says to add the next edition as a festival of its own.
-- **A pending entry moves on only once you say that it's over,** or that you never sent it (rule 2). The
-  button asks, and a no changes nothing.
-- **An exception is for one edition.** Moving on drops those that the festival gave, and those that
-  others made for it, and the message names them. Editing its rules keeps those that it gave, even if
-  its dates change, and a pack that was moved on by an earlier version of the page keeps its own.
-- **What you paid for an earlier edition** has its own row in the fee table, under the name and year that
+The brief, SPEC.md, leaves these open.
+
+### Premieres
+
+- There are four premieres: world, international (outside the film's country), continental and
+  national. At a festival in the film's own country, an international premiere means a world one. Each
+  country is on one continent, so Cyprus and Russia are in Europe, and Türkiye is in Asia.
+- A festival's definition is the kinds of showing that it counts, and perhaps an audience above which a
+  private screening counts too. An audience that's left blank is taken to be above it.
+- A showing is earlier if it might be, that is, if it's on or before the festival's last day. Two
+  festivals that overlap each count against the other, until you confirm them and give the days of your
+  screenings. Two showings on one day always do.
+- An online release reaches every country unless it's limited to one, and taking it down gives nothing
+  back. An online festival is a worldwide online release.
+
+### Facts and possibilities
+
+- A confirmed screening is a fact, even before it takes place. An invitation is a possibility until you
+  confirm it. So is a festival that's ticked but not marked as sent, if the film meets its limits and is
+  completed by its last deadline.
+- An entry that's ruled out is still pending until you withdraw it or untick it, since a festival can
+  make an exception. It goes on putting other premieres at risk, but brings no choice. If it has invited
+  you, Dates lists the answer on its day, and says what rules it out.
+- A conflict is live unless it's between two possibilities, one of which is ruled out already. Conflicts
+  are grouped under the festival whose rule it is, with ruled-out festivals first and then by opening
+  day, and those that aren't live are kept apart. With more than twelve live ones, the groups start
+  folded. They stay as you leave them until you go to another screen.
+
+### Promises and corrections
+
+- What you told a festival is recorded, even if it was untrue or has become so. The page then says what
+  to correct, whatever else is wrong with that entry.
+- Once the festival is confirmed, what you told it is a promise. A pending entry promises nothing, and
+  nor does a supposed yes. A possibility that would use up the promised premiere, by that festival's
+  definition, conflicts with it just as if it were required. If it breaks the requirement too, there's
+  one conflict, for the requirement.
+- A fact that breaks only a promise rules nothing out. A preview or a switch warns of it first, and
+  afterwards a correction is due. An untrue promise binds nothing, even if that fact is overlooked.
+
+### Exceptions
+
+- An exception is recorded from any conflict, and means that the festival whose rule it is will overlook
+  the other event. That pair then has no conflict, for a requirement or a promise. Two festivals that
+  overlap each need their own. Corrections are still due, and the entry declares only what's left, and
+  discloses an overlooked fact as counting. The festival's card lists its exceptions.
+- An exception is for the event as it stood, and never passes to another record. It's dropped when the
+  event is removed, or its kind, place, audience or day is edited, which for a festival are its format,
+  country and opening day. A new name or status keeps it, as does the day of a festival screening, or
+  any edit to the rules or dates of the festival that gave it.
+- A conflict's letter offers the best premiere that the facts would leave if the other event happened,
+  and takes no account of other possibilities. Advice to ask for an exception names the festival whose
+  rule is in the way, or each of them if an entry would break several agreements.
+
+### Reminders
+
+- An idea whose day has gone stays a possibility, and so does an entry whose news or answer is overdue.
+  The page asks you what happened, whatever else is wrong with the entry.
+- Once a ticked festival's last deadline has passed, a reminder and its card ask whether you sent the
+  film, even if you ticked it after that day or it's ruled out. Until you mark it as sent or untick it,
+  its conflicts, news, answer and choices stay as they were on its last open day. It has no deadline in
+  Dates.
+- If something is in the way of an entry that you've sent, you're advised to withdraw or ask for an
+  exception, but only until the film may have screened there. For a confirmed entry that's ruled out,
+  that's the first day on which it might screen, and you're then told to tell the festival. For an
+  overdue entry it's the opening day. You're then told that the film may have been shown, and "Must be
+  turned down" becomes "May have screened". Either way, the reasons, conflicts and corrections stay.
+- If the film no longer meets a confirmed festival's limits, a reminder names the limit until the last
+  possible day of its screening has passed. The screening remains a fact throughout.
+
+### Entries, fees and dates
+
+- Once the film is described, an entry is prepared for each confirmed festival that isn't ruled out, and
+  for none that's over. A pending one gets an entry unless it's ruled out, can't take the film, would
+  break a confirmed one's rule or promise, or is unsent after its last deadline. A ticked, unsent
+  festival's fee is due unless one of those same four things is true.
+- The fee is that of the first deadline that can still be met, or the cheaper of two on one day. Fees are
+  in euros, and a discounted one is rounded down to the cent. The cost of leaving it late comes from the
+  most that you'd be quoted on a later day.
+- A choice falls on the day that its first side is due. An unsent entry that would break the rule of a
+  confirmed festival has no dates, so its choices fall on its rivals' days.
+- In the calendar file, a festival's deadline, news, answer and screening each keep their id when their
+  day or wording changes, and so does each of your own screenings. So importing a later file moves the
+  event.
+
+### Next editions
+
+- You can enter a festival's next edition from the day after its last deadline. All its dates move on by
+  the fewest whole years that bring that deadline to today or later, and 29 February becomes the 28th in
+  a year that has none. It's then ticked and not sent yet, and a message says that the dates are a guess.
+- A pending entry moves on only once you say that it's over, or that you never sent it, and a no changes
+  nothing. A confirmed festival never moves on, even after it has closed, since that would erase a fact
+  and a promise. Its card says to add the next edition as a festival of its own.
+- Moving on drops the exceptions that the festival gave, and those that others made for it, and the
+  message names them. A pack that was moved on by an earlier version of the page keeps its own.
+- What you paid for an earlier edition has its own row in the fee table, under the name and year that
   the edition had. It stays there, and in the total paid, even if you untick or remove the festival.
-- **A length that isn't whole minutes or seconds** isn't saved, and a message beside the field says so.
-- **A completion date that you type** is saved when you press Enter, or leave the field or the page. One
-  that's unfinished, doesn't exist or hasn't a four-digit year leaves the date as it was before you began,
-  and a message says why. Erasing all of it clears the date.
-- **Fees** are in euros, and a discounted fee is rounded down to the cent. Of two deadlines on one
-  day, the cheaper is quoted.
-- **A save that can't be read** is offered as a download of its exact text. The offer stays, through
-  later changes and reloads, until you dismiss it, which asks first and then erases the text. If
-  there are several, each is offered.
-- **Escape asks before it drops a form** for a screening, a festival or an entry that you've changed,
-  and saying no keeps all that you typed. An unchanged form closes at once, and so does Cancel.
-- **In the calendar file,** a festival's deadline, news, answer and screening each keep their event's
-  id when their day or wording changes, and so does each of your own screenings. So importing a later
-  file moves the event.
+
+### Forms
+
+- The forms for a screening, a festival and an entry never refuse a fact, however costly, but they
+  preview its cost. A preview names the record's live conflicts, each exception that's dropped, and each
+  fact that breaks only a promise that was already made and true, unless that fact is overlooked.
+- A preview or a switch also names each pending or confirmed festival that's newly ruled out, or that
+  loses a premiere, even if it's ruled out already. A fact is checked against the unticked festivals
+  that you could enter too, but an idea isn't.
+- An entry's form warns of a correction just when saving it, as it's filled in, would bring one. So
+  there's no warning for an entry that's over, or while the fee is blank or the day is outside the
+  festival. A day that's half typed counts as blank.
+- Escape asks before it drops one of those three forms if you've changed it, and saying no keeps all
+  that you typed. An unchanged form closes at once, and so does Cancel.
+- A length that isn't whole minutes or seconds isn't saved, and a message beside the field says so.
+- A completion date that you type is saved when you press Enter, or leave the field or the page. One
+  that's unfinished, doesn't exist or hasn't a four-digit year leaves the date as it was before you
+  began, and a message says why. Erasing all of it clears the date.
+
+### Saving
+
+- Undo takes back one save, or one field of the film. It keeps 100 steps, until the page is reloaded or
+  another tab saves.
+- If another tab changes a screening or a festival while its form is open here, saving keeps both. An
+  entry's form starts over from what the other tab saved.
+- Each save that can't be read is offered as a download of its exact text. The offer stays, through
+  later changes and reloads, until you dismiss it, which asks first and then erases the text.
 
 ## Its limits
 
-- An exception is recorded only from a conflict on Season, so a festival has to be ticked first. One to
-  a limit, such as the length, is recorded by editing that festival's rules.
+The page can tell you too little, or mislead you, in these cases.
+
+- The forecast of a yes leaves out your promise, so confirming can cost more. You may also have to turn
+  down earlier festivals to keep it.
+- A festival that's both ruled out and outside its limits shows only as ruled out, with no conflict
+  listed.
+- A confirmed festival's card can say that it conflicts with nothing, while a ruled-out invitation would
+  break your promise to it.
+- A ticked entry that was never marked as sent can still read "Must be turned down" after its festival
+  opens. You're asked whether you sent it.
+- After its message has gone, nothing marks a next edition's dates as guessed.
 - An entry that you mark as sent starts with today's premiere, so change that if you sent a better one.
 - Nothing warns you if you withdraw from a screening that has taken place, or move the completion date
   past one. A longer cut ends the question about an unmarked entry whose limit it's over.
-- Starting a new film drops the festivals that you added.
 - Dates lists a festival's next deadline and mentions the one after it, but not a third.
+
+Editing and saving have these limits.
+
+- An exception is recorded only from a conflict on Season, so a festival has to be ticked first. One to
+  a limit, such as the length, is recorded by editing that festival's rules.
 - The fee for an earlier edition can't be edited, so correct it before you move the festival on.
-- A reload drops a half-filled form without asking. The film's length is saved only when you leave
-  its field, and a browser that's killed can lose the last minute of saves.
+- Starting a new film drops the festivals that you added.
+- A festival's form that's open over midnight, before anything has been saved, adds a copy.
+- A reload drops a half-filled form without asking. The film's length is saved only when you press Enter
+  or leave its field, and a browser that's killed can lose the last minute of saves.
+
+The calendar file has these.
+
 - Renaming the film, a festival or a screening makes new calendar events, beside the old ones. So does
   the first import after one from an earlier version of the page, whose ids came from the day and title.
 - An item that has gone from Dates stays in your calendar until you delete it there. If you remove a
@@ -168,154 +234,82 @@ The brief leaves some things open, and they were settled like this.
 
 ## What's proved, and what's only tested
 
-`stet prove` shows the rules below for every pack. Three gaps apply to all of them.
+`stet prove` checks the answers that the page works out, for every pack. That a screen asks the right
+question and shows the answer is only tested, and so is most wording. No proof rules out a crash.
 
-- The proofs are about the answers that the page works out. That a screen asks the right question, and
-  shows the answer, is only tested.
-- Wording is only tested, except where a rule below says otherwise.
-- No proof rules out a crash.
-
-A festival is *in play* if it's pending or confirmed. A conflict is *live* unless it's between two
-possibilities, one of which is ruled out already.
-
-**Premieres and conflicts**
-
-- **What counts.** A showing uses up a premiere just when it's on or before the festival's last
-  possible day, its kind or its audience counts there, and it's inside that premiere's territory.
-  Which continent each country is on is only tested, by a count and a few examples.
-- **Premieres (rule 1).** A festival's premiere is the best one that no fact has used up there, and none
-  that's picked for a declaration has been used up. Where the chart or a card offers a premiere, or says
-  "Confirmed", it names that one. The world premiere "goes to" just the confirmed festivals where you
-  can still claim it.
-- **Corrections.** If an entry is waiting, invited or confirmed, what you told the festival is found
-  untrue just when a fact contradicts it. A reminder then corrects it. An entry's form has a warning just
-  when its fee and day are acceptable, and a fact contradicts it by the status, premiere and day that are
-  filled in. A day that's half typed counts as blank.
-- **Facts and possibilities (rule 2).** Only what's confirmed is a fact. Every pending entry and every
-  idea is a possibility, and nothing else is. A festival that's ticked but not sent is pending just when
-  the film meets its limits and isn't completed after its last deadline.
-- **Conflicts (rule 3).** A festival in play has a conflict with each event that would use up the premiere
-  that it requires, and with each possibility that would break a promise to it that's still true. It has
-  none with an event that it overlooks, and no others. Each conflict's sentence names both events, the
-  premiere, and why the earlier event counts. Each is grouped under the festival whose rule it is, and
-  none is left out. The order of the groups, and folding them, are only tested.
-- **What a yes costs.** If a festival isn't ruled out yet, a yes to another rules it out just when the two
-  conflict over the premiere that it requires. Every festival in play that a yes would newly rule out is
-  listed as given up, and no festival that's out of play is. This leaves out your promise, so confirming
-  can cost more: you may also have to turn down earlier festivals to keep it.
-- **Promises (rule 9).** Only a confirmed entry promises, and its promise is what you told it. A supposed
-  yes promises nothing. A possibility that would break a true promise is in a live conflict with that
-  festival, unless it's excused.
-- **Exceptions (rules 7 and 8).** Recording one, or taking it back, changes nothing else in the pack, and
-  no premiere that you can claim. Recording one removes the conflict between that event and that
-  festival's rule, and adds or removes no other. Saving or removing a screening or a festival drops just
-  the exceptions whose event no longer stands as it stood, and none passes to a new record. Recording a
-  status keeps them all.
-- **Letters.** A letter offers the best premiere that the facts and that one event leave. Whom you're
-  advised to ask is only tested.
-
-**Dates and fees**
-
-- **Time (rule 4).** A pack that's left alone keeps every possibility and conflict. A live conflict stays
-  live, and a yes gives up all that it did. Once a pending festival's last deadline has passed and you
-  haven't marked it as sent, a reminder asks about it. That Dates keeps its news, its answer and its
-  choices is only tested.
-- **Advice (rule 5).** From the first day on which a confirmed entry might screen, the advice about its
-  being ruled out begins with "Tell" and the festival's name. Once an overdue entry's festival has
-  opened, any advice about what's in its way begins by saying that it may have shown the film. That
-  nothing on the page then advises withdrawing is only tested. If the film fails a confirmed festival's
-  limits, a reminder warns you until its last possible day there has passed.
-- **What's overdue (rule 13).** From the day after an invitation's answer was due, or a waiting entry's
-  news, a reminder names the festival and says that it was due.
-- **Choices.** A possibility's choice names every rival in a live conflict with it that's confirmed, or
-  that has to be settled on the same day or later. It names nothing that isn't in conflict with it. An
-  invitation that's ruled out brings a plain answer on its day, and no choice. Finding the day of a
-  choice, marking one that's due before a rival's news, and listing these in Dates are only tested.
-- **Calendar ids (rule 6).** No two items in Dates get the same id. An id depends only on the film's
-  title, the record and its name, and whether the item is its deadline, news, answer or screening.
-  Telling those four apart, and writing the file, are only tested.
-- **Limits and fees.** The length limit and the oldest completion date are applied exactly. A fee is
-  due just for a ticked, unsent festival that the film can enter, that isn't ruled out, and that
-  wouldn't break a confirmed one's rule or promise. It's the fee for the first deadline that can still
-  be met, with the right discount. The cost of leaving it late comes from the most that you'd be quoted
-  on a later day. The totals add up, and the total paid includes earlier editions. The price that's
-  written for each festival, on any screen, is only tested.
-- **Next editions (rules 11, 12 and 14).** A festival has a next edition just when its last deadline has
-  passed, short of the year 9999. Every date moves on by the fewest whole years that bring that deadline
-  to today or later, and nothing else differs. Moving on makes it that edition, ticked and not sent. If
-  it's confirmed, or another tab has changed it, nothing happens. The total paid stays the same, and so
-  do every other festival's dates, rules and status. No fact or promise is lost. The exceptions that
-  it gave, or that were made for it, are dropped, and no others.
-
-**Entries and forms**
-
-- **Entries.** Once the film is described, an entry is prepared for each confirmed festival that isn't
-  ruled out. A pending one gets an entry too, unless it's ruled out, can't take the film, would break a
-  confirmed one's rule or promise, or is unsent after its last deadline. One that's over gets none.
-  What "described" takes is only tested.
-- **Previews (rule 15).** A change that takes a premiere from a festival that it leaves in play never
-  gets the all clear. A preview reports:
-  - each festival in play that the change newly rules out, and each other that loses a premiere, even if
-    it's ruled out already;
-  - each unticked one that you could have entered, if it's ruled out or loses a premiere;
-  - each live conflict of the record that you're editing or adding;
-  - each exception that's dropped;
-  - each fact that breaks only a promise, if that promise was already made and true, and the festival
-    doesn't overlook the fact.
-
-  Which premiere it names, other warnings of a mere risk, and that it raises no false alarm are only
+- **Premieres.** Rules 1 and 2 are proved, with what makes an entry pending and what uses a premiere up.
+  The chart and the cards offer the best premiere that no fact has used up, and no declaration picks one
+  that's used up. The world premiere "goes to" just the confirmed festivals where you can still claim
+  it. Each country's continent is only tested.
+- **Conflicts.** Rules 3 and 9 are proved. A pending or confirmed festival has just the conflicts that
+  its requirement, its promise and its exceptions call for, and each is in that festival's group. The
+  order of the groups, and folding them, are only tested.
+- **What a yes costs.** It's proved that a yes newly rules a festival out just when the two conflict over
+  its requirement. Each such festival that's pending or confirmed is listed as given up, and none that's
+  unticked or over is.
+- **Exceptions.** Rules 7 and 8 are proved, and so are which changes drop an exception and what a letter
+  offers. Recording one, or taking it back, changes nothing else in the pack. Whom you're advised to ask
+  is only tested.
+- **Time.** Rules 4 and 13 are proved, and time alone never makes a yes look cheaper. It's proved that
+  you're reminded of overdue news, an unmarked entry, an untrue declaration and a confirmed festival's
+  unmet limit. The other reminders, and that Dates keeps an unmarked entry's items, are only tested.
+- **Advice.** Once a confirmed entry may have screened, the advice about its being ruled out is proved
+  to begin with "Tell" and the festival's name. For an overdue one, any advice begins by saying that it
+  may have shown the film. That nothing on the page then advises withdrawing (rule 5) is only tested.
+- **Choices.** It's proved that a choice names each rival in a live conflict that's confirmed, or due on
+  the same day or later, and nothing that isn't a rival. An invitation that's ruled out brings a plain
+  answer and no choice. Finding a choice's day, marking one that's due before a rival's news, and
+  listing them in Dates are only tested.
+- **The calendar file.** Rule 6 is proved, and an id depends only on the film's title, the record, its
+  name, and which of its four dates the item is. Telling those apart, and writing the file, are only
   tested.
-- **Forms.** A screening's form gives the kind, day, place, audience and status that you typed, and never
-  refuses a confirmed one that has a date. An entry's gives its status, fee and declaration. A festival's
-  gives its premiere rule, but its deadlines, fees and limits are only tested. Saving a screening or a
-  festival puts it in the pack, and replaces only the one that you opened, if that's still as it was.
-  Recording a status changes just that entry. Filling the form from a saved screening or festival, and
-  starting an entry's form over for another tab, are only tested.
+- **Fees and entries.** The length and age limits, which fees are due, their amounts, the cost of leaving
+  it late and the totals are proved. So is which entries are prepared. The price that a screen writes
+  for a festival, and when the film counts as described, are only tested.
+- **Next editions.** Rules 11, 12 and 14 are proved, and so are when a festival can move on, short of the
+  year 9999, and its new dates. Moving on loses no fact, promise or unrelated exception, and does nothing
+  if another tab has changed the entry. Rule 10 is only tested.
+- **Previews.** Rule 15 is proved, and a preview leaves out nothing that's listed under Forms. Which
+  premiere it names, other warnings of a mere risk, and that it raises no false alarm are only tested.
+- **Forms.** It's proved that a screening's and an entry's forms give the kind, day, place, audience,
+  status, fee and declaration that you typed, and a festival's its premiere rule. A confirmed screening
+  with a date is never refused, and an entry's form warns of a correction just as Forms says. Saving
+  replaces only the record that you opened, if that's still as it was. A festival's deadlines, fees and
+  limits, filling a form from a saved screening or festival, and starting one over are only tested.
+- **Asking first.** It's proved that no button replaces the pack, or moves a festival on, without the
+  check for saved work or a pending entry. That those checks then ask you is only tested. No button
+  dismisses an unreadable save without your yes. These three proofs rest on Stet's experimental model of
+  a page.
 
-**Asking first**
+The chart, Escape, the fields for the length and the completion date, saving, Undo, and finding and
+keeping an unreadable save are only tested.
 
-These three claims are in site/src/app.stet, and rest on Stet's experimental model of a page. All the
-others are in site/src/rules.
-
-- **Replacing the pack.** A backup or a new film replaces it only after the check for saved work. That
-  the check then asks you is only tested.
-- **Dismissing a save that can't be read.** No button does so without a yes to a question. Finding,
-  keeping and downloading the text are only tested.
-- **Moving a festival on.** No button does so without the check for a pending entry. That the check then
-  asks you is only tested, and so is rule 10, that nothing moves on until you press its button.
-
-**The tests**
-
-The chart, the other reminders, Escape, the fields for the length and the completion date, saving and
-Undo are only tested too.
-
-- rules/model.tests is a separate, plain model of the rules. On generated packs,
-  rules/against_model.tests compares with it each conflict's events and rule, and each festival's
-  premiere, verdict, cost and declaration, as well as the choices, the previews and what each letter
-  offers. Those packs have promises, exceptions, audiences, crowd limits, screening days, every status,
-  and festivals that the film can't enter. The film is always Irish. On later days it compares the
-  corrections, the questions about unmarked and overdue entries, the advice to withdraw and the warnings
-  about limits. It also compares the dates of a next edition, around the end of February in leap years
-  and others.
-- Page tests read the screens back, also once a premiere has been spent or a festival has said no, and
-  on later days of the example's season.
-
-The page has been tried only in Chromium, and the calendar file hasn't been tried in a calendar app.
-
-    stet prove --thorough && stet test --thorough --scripts
+The tests compare the rules with a separate, plain model on generated packs, whose film is always Irish.
+Page tests read the screens back as the example goes through its season. The page has been tried only in
+Chromium, and the calendar file hasn't been tried in a calendar app.
 
 ## The code
 
-site/src/rules has the rules, with no vars or views. Start with premiere.stet, and go on to pack.stet,
-conflicts.stet and season.stet. state.stet keeps the pack, and unread_saves.stet any save that couldn't
-be read. screens/ has a file for each tab, and parts/ has the views that they're made of.
+The code is in site/src, with each file's tests beside it.
 
-It uses Stet's look, tabs, dialogs, toasts, tooltips, icons, file button, data tables and undo. Three
-parts that might have fitted were left out.
+- rules/ has the rules, with no vars or views. Start with premiere.stet, and go on to pack.stet,
+  conflicts.stet and season.stet. The ways to change a pack are in rules/pack/. effects.stet works out
+  the previews, reminders.stet decides every reminder, and words.stet has the wording that's shared.
+- state.stet keeps the pack, and unread_saves.stet keeps any save that couldn't be read.
+- screens/ has a file for each tab, and parts/ has the views that they're made of.
+- helpers.tests has the steps that page tests share. They all start on 9 January 2027.
 
-- The combobox, for countries and for the kinds that a festival counts. A plain select is tied straight
-  to a country and can't be left half typed, and checkboxes also show the kinds that aren't counted.
-- The data table, for the timeline. Its arrows cross from row to row, so the rows have to keep their
-  height and their order.
-- The ready-made confirm dialog, for the question at Escape. A click on its "no" makes Stet clear any
-  field whose text isn't valid yet, so that question is a form in a plain dialog.
+The claims stand in the functions that they're about, in rules/ and app.stet. rules/model.tests and each
+`spec fn` say a rule a second time on purpose. Never merge one with the code that it checks, or one slip
+would change both.
+
+The page uses Stet's look, tabs, dialogs, toasts, tooltips, icons, file button, data tables and undo.
+Three parts that might have fitted were left out.
+
+- The combobox isn't used for countries, or for the kinds that a festival counts. A plain select is tied
+  straight to a country and can't be left half typed, and checkboxes also show the kinds that aren't
+  counted.
+- The data table isn't used for the timeline, whose arrows cross from row to row. So the rows have to
+  keep their height and their order.
+- The ready-made confirm dialog isn't used for the question at Escape. A click on its "no" makes Stet
+  clear any field whose text isn't valid yet, so that question is a form in a plain dialog.
